@@ -1,0 +1,46 @@
+# Notes
+
+## Open questions
+- **What if nobody ranks?** Then nothing is worn away, so every scheme ties and the drawn order picks the winner. The result says so. The owner may prefer no winner.
+- **What if very few households rank?** The timeline is still shown, as the brief asks. It names nobody, but with one ranking it is that ranking, and if everyone agrees it shows that. The ranking screen warns of this. The owner may prefer a minimum turnout.
+- **Does a household that doesn't rank spend any veto?** No. "All spend the same" is taken to mean all that saved a ranking.
+- **Is the tie order secret?** No. Residents see it from the moment that voting opens, so they can check that it wasn't chosen afterward.
+
+## Rules that always hold
+Who sees and does what:
+- A visitor sees only how the method works. Someone with an account sees no vote until they're in one of its households.
+- A resident sees their vote's schemes, tie order, turnout, record and result, and their own household's people and ranking.
+- The office (managers and admins) sets up, opens and closes votes. It sees each household's code, who has joined it and whether it has ranked, but never a ranking.
+- Only the office changes a vote or its list of households, except that a vote closes by itself on time.
+
+Rankings:
+- Each household has at most one ranking, which lists every scheme exactly once.
+- Only a household's own residents can read or save its ranking.
+- No ranking is saved before voting opens, or at or after the closing time.
+- Nobody is in two households of one vote.
+- Nobody gets into a household that has residents unless one of them lets them in.
+- A ranking is only discarded when the office resets its household, and whoever joins next never sees it.
+
+The count:
+- Every scheme starts with the same stock of support.
+- Each household wears away its most disliked survivor, all at the same rate.
+- All households that ranked spend exactly the same amount of veto, and no fraction is lost.
+- Schemes that run out together leave together.
+- The last survivor wins. If the last ones run out together, the earliest of them in the tie order wins.
+
+Fair play:
+- The tie order is drawn before any ranking can be saved. From then on, neither it nor the schemes change.
+- A closed vote and its result never change.
+- Whatever the office does to the households or the closing time during voting goes on a record that residents see, and that's never rewritten.
+
+## Other rules
+- A vote has 2 to 12 schemes and 1 to 1,000 households. Within a vote, no two schemes or households share a name, ignoring case.
+- Each scheme's stock is 100 points. Any other amount would give the same result.
+- Each household gets a letter with a code, which works once voting has opened, and still works after closing, to see the result. The first person to use it joins at once, and later ones wait to be let in. A household has room for 10 people, counting those who wait.
+- An office account can't use a code, since it can see them all. A manager who lives in the block uses a personal account.
+- A household can change its ranking until closing. If a housemate has changed it meanwhile, the save is refused once, and they're shown the change.
+- The closing time is in the future and at most a year away. It can be postponed, but not brought forward.
+- The office can close early once at least half of the households have ranked.
+- During voting the office can add a household that it forgot, or reset one whose letter reached the wrong person, but can't remove one. A reset removes its people and its ranking, and gives it a new code.
+- A vote can be deleted while it isn't closed and has no rankings.
+- Every resident is emailed the winner when the vote closes.
