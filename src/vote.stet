@@ -1,4 +1,5 @@
 // A vote on one building's colors, as it's saved.
+import ../share/scheme { Scheme, max_schemes }
 
 // A form shows the message that follows each `where`.
 pub type Building = Text
@@ -8,4 +9,4 @@ pub type Message = Text where it.char_count() <= 600, "Keep the message to 600 c
 
 pub data Details { building: Building, message: Message }
 
-pub data Vote { details: Details }
+pub data Vote { details: Details, schemes: List<Scheme> = [] } where schemes.size <= max_schemes

@@ -1,9 +1,8 @@
 // The first screen, which lists the votes that this person may see.
-import widgets/dialog
 import ../../src/account
-import ../../src/drafts
 import ../../src/votes
-import ./layout { Field, Shell }
+import ./details_forms { NewVoteDialog }
+import ./layout { Shell }
 
 view HomeScreen() at "/" in Shell {
   live all_votes = await Server.votes.list()
@@ -16,19 +15,8 @@ view HomeScreen() at "/" in Shell {
       <button class="primary" on.click={@is_creating = true}>"New vote"</button>
     }
   </header>
-  for vote in @all_votes { <h2>{vote.details.building}</h2> }
-  if @is_creating {
-    <dialog.Dialog aria-label="Start a vote" on.close={@is_creating = false}>
-      <form
-        on.submit={
-          _ = await Server.drafts.create(form)
-          @is_creating = false
-        }
-      >
-        <Field label="Building" name="building" required autofocus/>
-        <label>"Message to residents" <textarea name="message"></textarea></label>
-        <footer><button class="primary">"Create draft"</button></footer>
-      </form>
-    </dialog.Dialog>
+  for vote in @all_votes {
+    <h2><a href="/votes/{vote.id}">{vote.details.building}</a></h2>
   }
+  if @is_creating { <NewVoteDialog on.close={@is_creating = false}/> }
 }

@@ -1,0 +1,26 @@
+// What the scenes share: a vote at Alder Court, at each stage of its life.
+import server/scenarios { TestClient }
+import ../share/scheme { Design, Paints }
+import ./account { signed_in }
+import ./drafts
+import ./vote { Details }
+import ./votes { Overview }
+
+pub data Block { office: TestClient, id: Text }
+
+pub fn design(name: Str) -> Design {
+  paints = Paints { walls: "#a3b18a", base: "#588157", trim: "#ffffff", doors: "#344e41" }
+  Design { name, description: "", paints }
+}
+
+// The schemes are Brick, Moss and Sky, at positions 0, 1 and 2.
+pub fn drafted() -> Block {
+  office = signed_in("admin")
+  id = office.send(Server.drafts.create(Details { building: "Alder Court", message: "" }))
+  for name in ["Brick", "Moss", "Sky"] { office.send(Server.drafts.add_scheme(id, design(name))) }
+  Block { office, id }
+}
+
+pub fn Block.address(self) -> Text { "/votes/{@id}" }
+
+pub fn Block.overview(self) -> Overview { @office.send(Server.votes.get(@id)) }
