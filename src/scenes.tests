@@ -3,6 +3,7 @@ import server/scenarios { TestClient }
 import ../share/scheme { Design, Paints }
 import ./account { signed_in }
 import ./drafts
+import ./roll
 import ./vote { Details }
 import ./votes { Overview }
 
@@ -18,6 +19,7 @@ pub fn drafted() -> Block {
   office = signed_in("admin")
   id = office.send(Server.drafts.create(Details { building: "Alder Court", message: "" }))
   for name in ["Brick", "Moss", "Sky"] { office.send(Server.drafts.add_scheme(id, design(name))) }
+  office.send(Server.roll.add(id, "Flat 1..4"))
   Block { office, id }
 }
 

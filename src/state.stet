@@ -3,6 +3,7 @@
 import server/members
 import server/saved_state
 import server/store
+import ./household { Household, HouseholdIndexes, HouseholdKey }
 import ./roles { Role }
 import ./vote { Vote }
 
@@ -14,6 +15,8 @@ pub type State {
   // By user id. Show these to others, and not email addresses.
   pub names: store.Table<Text, UserName> = store.Table(),
   pub votes: store.Table<Text, Vote> = store.Table(),  // by id
+  pub households: store.Table<HouseholdKey, Household, store.InMemory, HouseholdIndexes> =
+    store.Table(),
 }
 
 pub State is store.Tables
@@ -39,7 +42,7 @@ pub State is saved_state.Stored {
   // This runs after every change, whichever mutation, job or sign-up made it. If a rule is broken,
   // nothing is saved. Each `proved require` has `stet prove` show that no change breaks it.
   fn rules(before: State, after: State, edit tx: saved_state.Tx) {
-    State { names, votes } = after
+    State { names, votes, households } = after
     is_office = tx.role >= Role.manager.rank()
 
     only_own_name = names.all_changes(before.names, (member_id, _, _) => member_id == tx.user_id)
@@ -48,5 +51,12 @@ pub State is saved_state.Stored {
     votes_are_untouched = votes.all_changes(before.votes, (_, _, _) => false)
     kept_office = tx.keeps_rule("only the office changes a vote", is_office or votes_are_untouched)
     proved require kept_office
+
+    list_is_untouched = households.all_changes(before.households, (_, _, _) => false)
+    kept_list = tx.keeps_rule(
+      "only the office changes the list of households",
+      is_office or list_is_untouched,
+    )
+    proved require kept_list
   }
 }

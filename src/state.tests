@@ -20,3 +20,9 @@ test "only the office changes a vote" {
   expect is_allowed("office", db => db.votes.put("alder", draft))
   expect not is_allowed(each("ann", ""), db => db.votes.put("alder", draft))
 }
+
+test "only the office changes the list of households" {
+  lodge = Household { name: "Lodge", code: "LODGE" }
+  expect is_allowed("office", db => db.households.put(("alder", "lodge"), lodge))
+  expect not is_allowed("ann", db => db.households.put(("alder", "lodge"), lodge))
+}

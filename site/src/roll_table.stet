@@ -1,0 +1,71 @@
+// The office's list of a vote's households.
+import icons { Icon }
+import extra/data_table { DataTable }
+import widgets/dialog
+import ../../src/roll { Entry }
+import ../../src/votes { Overview }
+
+pub view RollTable(vote: Overview) {
+  live entries = Server.roll.list(vote.id)
+  live columns = [
+    data_table.column("name", "Household"),
+    data_table.column("code", "Code", sortable: false),
+    data_table.actions_column("Actions", width: 170),
+  ]
+  live table = data_table.table(@entries, entry => entry.id, @columns)
+  var is_adding = false
+
+  <DataTable table={@table} label="List of households" empty="There are no households yet.">
+    view buttons() {
+      <button on.click={@is_adding = true}><Icon name={icons.plus}/>"Add households"</button>
+    }
+    view cell(entry, field) {
+      match field {
+        "code" => <code>{entry.code}</code>
+        "actions" => <EntryActions vote={vote} entry={entry}/>
+        else => "{@table.cell_text(entry, field)}"
+      }
+    }
+  </DataTable>
+  if @is_adding { <AddDialog vote={vote} on.close={@is_adding = false}/> }
+}
+
+view EntryActions(vote: Overview, entry: Entry) {
+  <button
+    class="small ghost"
+    aria-label="Remove {entry.name}"
+    on.click={await Server.roll.remove(vote.id, entry.id)}
+  >
+    "Remove"
+  </button>
+}
+
+view AddDialog(vote: Overview, on.close) {
+  <dialog.Dialog aria-label="New households" on.close={on.close()}>
+    <form
+      on.submit={
+        await Server.roll.add(vote.id, form)
+        await on.close()
+      }
+    >
+      <h2>"New households"</h2>
+      <label>
+        "One to a line"
+        <textarea
+          name="names"
+          rows="6"
+          placeholder="Flat 1..24\nCaretaker's lodge"
+          required
+          autofocus
+        ></textarea>
+      </label>
+      <p class="muted">
+        "A line such as “Flat 1..24” adds all 24. Each household gets one ranking."
+      </p>
+      <footer>
+        <button class="primary">"Add to the list"</button>
+        <button type="button" on.click={on.close()}>"Cancel"</button>
+      </footer>
+    </form>
+  </dialog.Dialog>
+}

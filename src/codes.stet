@@ -1,0 +1,18 @@
+// The codes on households' letters, such as 7KQM-2X9D-HT4B.
+
+// This leaves out what's easily misread on paper: 0, 1, I, L and O. Twelve of these hold 59 bits.
+const alphabet = "23456789ABCDEFGHJKMNPQRSTUVWXYZ"
+
+pub fn draw() -> Text {
+  grouped(List.filled_by(12, _ => alphabet[Random.below(alphabet.size)]))
+}
+
+// Spells a typed code as it's saved, whatever its case, spaces and hyphens.
+pub fn tidy(typed: Str) -> Text {
+  grouped(typed.bytes.upper_ascii().filter(byte => byte is 'A'..='Z' | '0'..='9'))
+}
+
+fn grouped(symbols: [u8]) -> Text { symbols.chunks(4).map(group => group.utf8_lossy()).join("-") }
+
+expect tidy(" 7kqm 2x9d–ht4b\n") == "7KQM-2X9D-HT4B"
+expect tidy("") == ""

@@ -1,0 +1,50 @@
+// Reads the list of households that the office types or pastes.
+import calls
+import unicode
+import ./household { HouseholdName, max_households }
+
+// There's one to a line, and a line such as "Flat 1..24" stands for each of those numbers.
+pub fn read(typed: Str) -> List<HouseholdName> {
+  var names = List<HouseholdName>()
+  for line in typed.lines() {
+    for name in expand(unicode.trim(line)) {
+      names.push(HouseholdName.of(name) else fail refusal("Keep each name to 40 characters."))
+    }
+
+    check_count(names.size)
+  }
+
+  if names.is_empty() { fail refusal("Enter at least one household.") }
+  names
+}
+
+// Refuses a list that's too long, or has a name twice.
+pub fn check_list(names: [HouseholdName]) {
+  check_count(names.size)
+  var seen = Set<Text>()
+  for name in names {
+    key = unicode.name_key(name)
+    if seen.has(key) { fail refusal("{name} would be on the list twice.") }
+    seen.add(key)
+  }
+}
+
+fn expand(line: Str) -> List<Text> {
+  if line.is_empty() { return [] }
+  (start, some(end)) = line.cut_text("..") else return [Text(line)]
+  prefix = start.first_bytes((start.bytes.find_last_where(byte => not byte.is_digit()) else -1) + 1)
+  digits = start.strip_prefix(prefix) else ""
+  (some(first), some(last)) = (digits.parse_digits(10), end.parse_digits(10))
+    else fail refusal("Write a range with two numbers at the end, as in Flat 1..24.")
+  if last < first { fail refusal("A range has to count upward.") }
+  check_count(last - first)
+  List.filled_by(last - first + 1, step => "{prefix}{"{first + step}".pad_start(digits.size, '0')}")
+}
+
+fn check_count(count: Int) {
+  if count > max_households {
+    fail refusal("A vote can have at most {max_households.with_commas()} households.")
+  }
+}
+
+fn refusal(message: Str) -> calls.CallError { calls.invalid(message, field: "names") }

@@ -1,0 +1,14 @@
+test "each line is a household, or a range of them" {
+  expect read(" Lodge \r\n\nFlat 9..11\nÉ08..10\n3-12").join("|")
+    == "Lodge|Flat 9|Flat 10|Flat 11|É08|É09|É10|3-12"
+  expect read("1..1000").size == 1_000
+}
+
+test "a mistake in the list is explained" {
+  expect read(" \n") fails e and e.message == "Enter at least one household."
+  expect read("Flat 5..2") fails e and e.message == "A range has to count upward."
+  expect read(each("Flat A..D", "1..4B", "..")) fails e and e.message.contains("two numbers")
+  expect read("x".repeat(41)) fails e and e.message == "Keep each name to 40 characters."
+  expect read(each("0..1000", "0..9223372036854775807", "A1..600\nB1..600")) fails e
+    and e.message == "A vote can have at most 1,000 households."
+}

@@ -1,0 +1,44 @@
+// The office's list of a vote's households.
+import fields
+import server/backend { After, Staff, Tx }
+import ./access
+import ./codes
+import ./household { Household }
+import ./household_names
+import ./state { State }
+
+pub data Entry { key id: Text, name: Text, code: Text }
+
+pub Entry is fields.Fields
+
+export query list(staff: Staff, db: State, id: Text) -> List<Entry> {
+  _ = access.managed_vote(db, staff, id)
+  db.households.all().under(id).map(row => entry(row.key().1, row.value()))
+}
+
+fn entry(id: Str, household: Household) -> Entry {
+  Entry { id, name: household.name, code: household.code }
+}
+
+// Drawing codes needs a port, which a transaction can't use, so Addition's `save` is the
+// transaction.
+export mutation add(_: Staff, id: Text, names: Text) -> After<Addition, ()> {
+  households = household_names.read(names).map(name => Household { name, code: codes.draw() })
+  After(Addition { vote_id: id, households })
+}
+
+data Addition { vote_id: Text, households: List<Household> }
+
+Addition is backend.Change {
+  fn save(self, staff: Staff, edit db: State, edit tx: Tx) {
+    _ = access.draft(db, staff, @vote_id)
+    listed = db.households.all().under(@vote_id).values()
+    household_names.check_list((listed + @households).map(household => household.name))
+    for household in @households { db.households.insert((@vote_id, tx.new_id()), household) }
+  }
+}
+
+export mutation remove(staff: Staff, edit db: State, id: Text, household_id: Text) {
+  _ = access.draft(db, staff, id)
+  db.households.remove((id, household_id))
+}
