@@ -26,4 +26,11 @@ pub fn managed_vote(db: State, _: Staff, id: Str) -> Vote {
 }
 
 // A vote whose schemes can still be changed.
-pub fn draft(db: State, staff: Staff, id: Str) -> Vote { managed_vote(db, staff, id) }
+pub fn draft(db: State, staff: Staff, id: Str) -> Vote {
+  saved = managed_vote(db, staff, id)
+  if saved.stage() is not :draft {
+    fail calls.invalid("Voting has already opened, so that can't be changed.")
+  }
+
+  saved
+}

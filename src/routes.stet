@@ -5,6 +5,7 @@ import ./account
 import ./account_mail
 import ./drafts
 import ./people
+import ./polls
 import ./reset
 import ./roll
 import ./state { database }
@@ -22,6 +23,7 @@ pub fn add(edit router: backend.Router) {
   account.add_routes(edit router)
   drafts.add_routes(edit router)
   people.add_routes(edit router)
+  polls.add_routes(edit router)
   reset.add_routes(edit router)
   roll.add_routes(edit router)
   votes.add_routes(edit router)

@@ -1,9 +1,11 @@
 // What the scenes share: a vote at Alder Court, at each stage of its life.
+import calls { ExportCall, Seen }
 import server/scenarios { TestClient }
 import ../share/scheme { Design, Paints }
 import ./account { signed_in }
 import ./drafts
-import ./roll
+import ./polls
+import ./roll { Entry }
 import ./vote { Details }
 import ./votes { Overview }
 
@@ -21,6 +23,21 @@ pub fn drafted() -> Block {
   for name in ["Brick", "Moss", "Sky"] { office.send(Server.drafts.add_scheme(id, design(name))) }
   office.send(Server.roll.add(id, "Flat 1..4"))
   Block { office, id }
+}
+
+pub fn opened() -> Block {
+  block = drafted()
+  block.office.send(block.opening())
+  block
+}
+
+// Voting lasts an hour.
+pub fn Block.opening(self) -> ExportCall<()> {
+  Server.polls.open(@id, Seen.of(@overview().schemes), Clock.now() + 1h)
+}
+
+pub fn Block.flat(self, number: Int) -> Entry {
+  copy @office.send(Server.roll.list(@id))[number - 1]
 }
 
 pub fn Block.address(self) -> Text { "/votes/{@id}" }

@@ -5,6 +5,7 @@ import server/saved_state
 import server/store
 import ./household { Household, HouseholdIndexes, HouseholdKey }
 import ./roles { Role }
+import ./rules
 import ./vote { Vote }
 
 // A form shows the message that follows each `where`.
@@ -58,5 +59,11 @@ pub State is saved_state.Stored {
       is_office or list_is_untouched,
     )
     proved require kept_list
+
+    kept_terms = tx.keeps_rule(
+      "once voting opens, the schemes and the tie order stay, and the closing time gets no earlier",
+      rules.terms_are_fixed(before, after),
+    )
+    proved require kept_terms
   }
 }

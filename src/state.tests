@@ -1,13 +1,41 @@
 // These tests break each rule in `State.rules` on purpose. The mutations never do, so nothing else
 // would notice if a rule were weakened or removed.
-import ./vote { Details }
+import ../share/scheme { Scheme }
+import ./scenes { design }
+import ./vote { Details, Poll }
+
+const closing_time = Moment.epoch() + 1h
+
+fn open_vote() -> Vote {
+  Vote {
+    details: Details { building: "Alder Court", message: "" },
+    schemes: ["Brick", "Moss"].map(name => Scheme { id: name, design: design(name) }),
+    poll: Poll { tie_order: [1, 0], opened_at: Moment.epoch(), closes_at: closing_time },
+  }
+}
+
+fn sample_state() -> State {
+  var db = State {}
+  db.votes.put("alder", open_vote())
+  db
+}
+
+// Returns the name of the first rule that this edit breaks, or "" if it's allowed.
+fn objection(
+  user_id: Str,
+  before: State = sample_state(),
+  now: Moment = Moment.epoch(),
+  make_edit: fn(edit State),
+) -> Text {
+  role = if user_id == "office" { Role.manager } else { Role.resident }
+  var after = copy before, tx = saved_state.fake_tx(user_id, now, role.rank())
+  make_edit(edit after)
+  saved_state.run_rules(before, after, edit tx)
+  if tx.broken_rule is some(broken) { "{broken.text()}" } else { "" }
+}
 
 fn is_allowed(user_id: Str, make_edit: fn(edit State)) -> Bool {
-  role = if user_id == "office" { Role.manager } else { Role.resident }
-  var after = State {}, tx = saved_state.fake_tx(user_id, Moment.epoch(), role.rank())
-  make_edit(edit after)
-  saved_state.run_rules(State {}, after, edit tx)
-  tx.broken_rule is none
+  objection(user_id, make_edit) == ""
 }
 
 test "only the office can set someone else's name" {
@@ -17,12 +45,25 @@ test "only the office can set someone else's name" {
 
 test "only the office changes a vote" {
   draft = Vote { details: Details { building: "Alder Court", message: "" } }
-  expect is_allowed("office", db => db.votes.put("alder", draft))
-  expect not is_allowed(each("ann", ""), db => db.votes.put("alder", draft))
+  expect is_allowed("office", db => db.votes.put("birch", draft))
+  expect not is_allowed(each("ann", ""), db => db.votes.put("birch", draft))
 }
 
 test "only the office changes the list of households" {
   lodge = Household { name: "Lodge", code: "LODGE" }
-  expect is_allowed("office", db => db.households.put(("alder", "lodge"), lodge))
-  expect not is_allowed("ann", db => db.households.put(("alder", "lodge"), lodge))
+  expect is_allowed("office", db => db.households.put(("birch", "lodge"), lodge))
+  expect not is_allowed("ann", db => db.households.put(("birch", "lodge"), lodge))
+}
+
+test "once voting opens, its terms stay" {
+  var vote = open_vote()
+  poll = copy (vote.poll else never)
+  match each(0..4) {
+    0 => vote.schemes.reverse()
+    1 => vote.poll = Poll { ..poll, tie_order: [0, 1] }
+    2 => vote.poll = Poll { ..poll, closes_at: closing_time - 1ms }
+    else => vote.poll = none
+  }
+
+  expect objection("office", db => db.votes.put("alder", vote)).starts_with("once voting opens")
 }

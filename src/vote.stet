@@ -1,5 +1,6 @@
 // A vote on one building's colors, as it's saved.
 import ../share/scheme { Scheme, max_schemes }
+import ../share/veto
 
 // A form shows the message that follows each `where`.
 pub type Building = Text
@@ -9,4 +10,19 @@ pub type Message = Text where it.char_count() <= 600, "Keep the message to 600 c
 
 pub data Details { building: Building, message: Message }
 
-pub data Vote { details: Details, schemes: List<Scheme> = [] } where schemes.size <= max_schemes
+// What's settled as voting opens. From then on, a scheme is known by its position in the vote.
+pub data Poll { tie_order: List<Size>, opened_at: Moment, closes_at: Moment }
+
+pub data Vote { details: Details, schemes: List<Scheme> = [], poll: Poll? = none }
+  where schemes.size <= max_schemes and has_full_tie_order(poll, schemes.size)
+
+fn has_full_tie_order(poll: Poll?, scheme_count: Size) -> Bool {
+  opened = poll else return true
+  veto.is_order(opened.tie_order, scheme_count)
+}
+
+pub type Stage = draft | open
+
+pub fn Vote.stage(self) -> Stage {
+  if @poll is none { :draft } else { :open }
+}

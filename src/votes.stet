@@ -3,9 +3,16 @@ import server/backend { User }
 import ../share/scheme { Scheme }
 import ./access
 import ./state { State }
-import ./vote { Details }
+import ./vote { Details, Poll, Stage }
 
-pub data Overview { key id: Text, details: Details, schemes: List<Scheme> }
+pub data Overview {
+  key id: Text,
+  details: Details,
+  schemes: List<Scheme>,
+  stage: Stage,
+  poll: Poll?,
+  household_count: Int,
+}
 
 export query list(user: User, db: State) -> List<Overview> {
   access.vote_ids(db, user).map(id => overview(db, user, id))
@@ -15,5 +22,12 @@ export query get(user: User, db: State, id: Text) -> Overview { overview(db, use
 
 fn overview(db: State, user: User, id: Str) -> Overview {
   vote = access.vote(db, user, id)
-  Overview { id, details: vote.details, schemes: vote.schemes }
+  Overview {
+    id,
+    details: vote.details,
+    schemes: vote.schemes,
+    stage: vote.stage(),
+    poll: vote.poll,
+    household_count: db.households.count_under(id),
+  }
 }

@@ -27,3 +27,13 @@
   box-shadow: inset 0 0 0 1px #8884;
   print-color-adjust: exact;
 }
+
+.scheme-chip { overflow-wrap: anywhere }
+.scheme-chip svg {
+  display: inline-block;
+  width: 1.25em;
+  margin-inline-end: 0.45em;
+  border-radius: 3px;
+  outline: 1px solid #8884;
+  vertical-align: -0.25em;
+}

@@ -71,3 +71,15 @@ pub view Swatches(paints: Paints) {
 view Swatch(label: Str, paint: Paint) {
   <span title={paint}><i style.background-color="{color_of(paint)}"></i>{label}</span>
 }
+
+// A scheme's name, after a dab of its colors.
+pub view Chip(design: Design) {
+  <span class="scheme-chip">
+    <svg viewBox="0 0 20 20" aria-hidden="true">
+      <rect width="20" height="20" fill="{color_of(design.paints.walls)}"/>
+      <rect y="13" width="20" height="7" fill="{color_of(design.paints.base)}"/>
+      <rect x="7" y="10" width="6" height="10" fill="{color_of(design.paints.doors)}"/>
+    </svg>
+    {design.name}
+  </span>
+}

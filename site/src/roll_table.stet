@@ -31,13 +31,15 @@ pub view RollTable(vote: Overview) {
 }
 
 view EntryActions(vote: Overview, entry: Entry) {
-  <button
-    class="small ghost"
-    aria-label="Remove {entry.name}"
-    on.click={await Server.roll.remove(vote.id, entry.id)}
-  >
-    "Remove"
-  </button>
+  if vote.stage is :draft {
+    <button
+      class="small ghost"
+      aria-label="Remove {entry.name}"
+      on.click={await Server.roll.remove(vote.id, entry.id)}
+    >
+      "Remove"
+    </button>
+  }
 }
 
 view AddDialog(vote: Overview, on.close) {

@@ -1,8 +1,13 @@
-// One vote.
+// One vote, as the office or a resident sees it.
+import locale
+import widgets/relative_time { RelativeTime }
 import widgets/tabs
-import ../../src/votes
-import ./details_forms { EditDetailsDialog }
+import ../../src/account
+import ../../src/votes { Overview }
+import ./facade { SchemeCard }
 import ./layout { Shell }
+import ./notice_board { NoticeBoard }
+import ./office_actions { OfficeActions }
 import ./roll_table { RollTable }
 import ./scheme_editor { SchemeEditor }
 
@@ -13,13 +18,21 @@ table Section | label: Str {
 
 view VoteScreen(id: Text, edit section: Section = :schemes) at "/votes/{id}" in Shell {
   live vote = await Server.votes.get(id)
-  var is_editing = false
+  live is_office = await Server.account.is_staff()
 
   <title>{@vote.details.building}</title>
   <header>
-    <hgroup><h1>{@vote.details.building}</h1><p>{@vote.details.message}</p></hgroup>
-    <button on.click={@is_editing = true}>"Edit details"</button>
+    <hgroup><h1>{@vote.details.building}</h1><StatusLine vote={@vote}/></hgroup>
+    if @is_office { <OfficeActions vote={@vote}/> }
   </header>
+  if not @vote.details.message.is_blank() { <p class="message">{@vote.details.message}</p> }
+  if @is_office { <OfficeSections vote={@vote} section={edit @section}/> }
+  if @vote.poll is some(poll) and @section is :schemes {
+    <NoticeBoard schemes={@vote.schemes} poll={poll}/>
+  }
+}
+
+view OfficeSections(vote: Overview, edit section: Section) {
   <tabs.Tabs
     id="sections"
     aria-label="Sections"
@@ -30,12 +43,30 @@ view VoteScreen(id: Text, edit section: Section = :schemes) at "/votes/{id}" in 
     view label(item) { {item.label} }
   </tabs.Tabs>
   <tabs.Panel id="sections" class="stack">
-    match @section {
-      :schemes => <SchemeEditor vote={@vote}/>
-      :households => <RollTable vote={@vote}/>
+    match (@section, vote.stage) {
+      (:households, _) => <RollTable vote={vote}/>
+      (:schemes, :draft) => <SchemeEditor vote={vote}/>
+      else => <Gallery vote={vote}/>
     }
   </tabs.Panel>
-  if @is_editing {
-    <EditDetailsDialog key={@vote.id} vote={@vote} on.close={@is_editing = false}/>
-  }
+}
+
+view Gallery(vote: Overview) {
+  <ul class="gallery">
+    for scheme in vote.schemes { <SchemeCard design={scheme.design}/> }
+  </ul>
+}
+
+pub view StatusLine(vote: Overview) {
+  <p class="status-line">
+    if vote.poll is some(poll) {
+      <span class="badge success">"Open"</span>
+      <span>
+        "Closes {locale.date_time(poll.closes_at)} (" <RelativeTime at={poll.closes_at}/> ")"
+      </span>
+    } else {
+      <span class="badge warning">"Draft"</span>
+      <span>"Only the office can see this."</span>
+    }
+  </p>
 }

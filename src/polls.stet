@@ -1,0 +1,54 @@
+// How the office opens and runs a vote.
+import calls { Seen }
+import server/backend { After, Staff, Tx }
+import ../share/scheme { Scheme, max_schemes, min_schemes }
+import ../share/veto
+import ./access
+import ./state { State }
+import ./vote { Poll }
+
+const longest_vote = 24h * 366
+
+// Draws the tie order, and then opens voting. `seen` has the schemes that the manager checked.
+export mutation open(
+  _: Staff,
+  id: Text,
+  seen: Seen<List<Scheme>>,
+  closes_at: Moment,
+) -> After<Opening, ()> {
+  After(Opening { vote_id: id, seen, closes_at, drawn: draw_order() })
+}
+
+// Draws from a hat that has every position that a vote could have. Leaving out those that this vote
+// doesn't have keeps each order of the rest equally likely.
+fn draw_order() -> List<Size> {
+  var hat = veto.positions(max_schemes), drawn = List<Size>()
+  while not hat.is_empty() { drawn.push(hat.remove(Random.below(hat.size))) }
+  drawn
+}
+
+data Opening { vote_id: Text, seen: Seen<List<Scheme>>, closes_at: Moment, drawn: List<Size> }
+
+Opening is backend.Change {
+  fn save(self, staff: Staff, edit db: State, edit tx: Tx) {
+    var vote = access.draft(db, staff, @vote_id)
+    @seen.check_unchanged(vote.schemes)
+    if vote.schemes.size < min_schemes { fail calls.invalid("Add at least two schemes first.") }
+    if db.households.count_under(@vote_id) == 0 { fail calls.invalid("Add the households first.") }
+    check_closing_time(@closes_at, tx.now)
+
+    tie_order = @drawn.filter(position => position < vote.schemes.size)
+    vote.poll = Poll { tie_order, opened_at: tx.now, closes_at: @closes_at }
+    db.votes.put(@vote_id, vote)
+  }
+}
+
+fn check_closing_time(closes_at: Moment, now: Moment) {
+  if closes_at <= now {
+    fail calls.invalid("That time has already passed.", field: "closes_at")
+  }
+
+  if closes_at > now + longest_vote {
+    fail calls.invalid("Choose a time within a year from now.", field: "closes_at")
+  }
+}

@@ -1,0 +1,70 @@
+import test_tabs { css }
+import server/scenarios
+import ./drafts
+import ./main { play }
+import ./roll
+import ./scenes { design, drafted, opened }
+import ./vote { Details }
+
+test "opening takes a time in the future, and shows the drawn order" with scenarios, test_tabs {
+  play(() => {
+    block = drafted()
+    tab = block.office.open_tab(block.address())
+    tab.click("Open voting")
+    expect tab.has_text(css("dialog"), "4 households will rank 3 schemes.")
+    tab.type("Voting closes", "2027-02-27T18:00")
+    tab.click("Draw and open")
+    expect tab.is_visible("That time has already passed.")
+    tab.type("Voting closes", "2207-03-08T18:00")
+    tab.click("Draw and open")
+    expect tab.is_visible("Choose a time within a year from now.")
+    tab.type("Voting closes", "2027-03-08T18:00")
+    tab.click("Draw and open")
+    expect tab.has_text(css(".status-line"), "Closes Mar 8, 2027, 6:00")
+
+    (names, poll) = (["Brick", "Moss", "Sky"], block.overview().poll else never)
+    expect tab.texts(css(".tie-order li")) == poll.tie_order.map(at => Text(names[at]))
+    expect not tab.is_visible("Add a scheme")
+  })
+}
+
+test "any scheme may be drawn first" {
+  firsts = List.filled_by(600, _ => draw_order()[0])
+  for position in 0..12 { expect 15 <= firsts.count(first => first == position) <= 100 }
+}
+
+test "a vote can't open without two schemes and a household, or with unseen schemes"
+    with scenarios {
+  play(() => {
+    var block = drafted()
+    office = copy block.office
+    block.id = office.send(Server.drafts.create(Details { building: "Birch Row", message: "" }))
+    office.send(Server.drafts.add_scheme(block.id, design("Brick")))
+    early_opening = block.opening()
+    expect office.send(early_opening) fails e and e.message == "Add at least two schemes first."
+    office.send(Server.drafts.add_scheme(block.id, design("Moss")))
+    expect office.send(block.opening()) fails e and e.message == "Add the households first."
+    expect office.send(early_opening) fails e and e.code == "changed_elsewhere"
+  })
+}
+
+test "once voting is open, nothing is redrawn, redescribed or struck off" with scenarios {
+  play(() => {
+    block = opened()
+    (office, id, before) = (block.office, block.id, block.overview())
+    moss = before.schemes[1]
+    replies = [
+      office.post_call(block.opening()),
+      office.post_call(Server.drafts.describe(id, calls.Edit.of(before.details, before.details))),
+      office.post_call(Server.drafts.add_scheme(id, design("Plum"))),
+      office.post_call(
+        Server.drafts.change_scheme(id, moss.id, calls.Edit.of(moss.design, design("Fern")))
+      ),
+      office.post_call(Server.drafts.remove_scheme(id, Seen.of(moss))),
+      office.post_call(Server.roll.remove(id, block.flat(1).id)),
+    ]
+
+    for reply in replies { expect reply.contains("Voting has already opened") }
+    expect block.overview() == before
+  })
+}
