@@ -20,6 +20,8 @@ h2 { font-size: 1.35rem }
 }
 .status-line { display: flex; flex-wrap: wrap; align-items: center; gap: 0.25rem 0.6rem }
 .message { max-width: 46rem; white-space: pre-line; overflow-wrap: anywhere }
+.notice { display: flex; flex-wrap: wrap; align-items: center; gap: 0.5rem }
+.notice p { flex: 1 1 20rem; overflow-wrap: anywhere }
 .own-account { display: flex; align-items: center; gap: 0.5rem; color: inherit; text-decoration: none }
 .short-form { max-width: 28rem }
 dialog.roomy { width: 46rem }

@@ -2,20 +2,62 @@
 // test the user themselves.
 import calls
 import server/backend { Staff, User }
+import ./household { HouseholdKey, Membership }
 import ./roles { Role }
 import ./state { State }
 import ./vote { Vote }
 
-fn is_office(user: User) -> Bool { user.role >= Role.manager.rank() }
+fn is_office(rank: Int) -> Bool { rank >= Role.manager.rank() }
+
+fn may_see(db: State, user: User, vote_id: Str) -> Bool {
+  is_office(user.role) or db.home_of(user.id, vote_id) is not none
+}
+
+fn no_such_vote() -> calls.CallError {
+  calls.not_found("That vote doesn't exist, or you aren't in one of its households.")
+}
 
 // The ids of the votes that the user may see, newest first.
 pub fn vote_ids(db: State, user: User) -> List<Text> {
-  if is_office(user) { db.votes.all().reversed().keys() } else { [] }
+  db.votes.all().reversed().keys().filter(id => may_see(db, user, id))
 }
 
 pub fn vote(db: State, user: User, id: Str) -> Vote {
-  if is_office(user) and db.votes.get(id) is some(saved) { return saved }
-  fail calls.not_found("That vote doesn't exist, or you aren't in one of its households.")
+  if not may_see(db, user, id) { fail no_such_vote() }
+  db.votes.get(id) else fail no_such_vote()
+}
+
+// ## Residents
+
+pub fn home(db: State, user_id: Str, vote_id: Str) -> HouseholdKey {
+  db.home_of(user_id, vote_id) else fail no_such_vote()
+}
+
+// Someone else who is in the user's household, or is waiting to be.
+pub fn housemate(db: State, user_id: Str, vote_id: Str, person_id: Str) -> Membership {
+  (_, household_id) = home(db, user_id, vote_id)
+  if person_id != user_id
+      and db.memberships.get((person_id, vote_id)) is some(membership)
+      and membership.household_id == household_id {
+    return membership
+  }
+
+  fail calls.not_found("That person is no longer in your household, or asking to be.")
+}
+
+// The household that someone with this rank and this code may ask to join.
+pub fn household_with_code(db: State, rank: Int, code: Str) -> HouseholdKey {
+  if is_office(rank) {
+    fail calls.forbidden("An office account can't join a household. Use a personal one.")
+  }
+
+  (key, _) = db.households.find(it => it.code, code)
+    else fail calls.invalid("We don't know that code. Check it against your letter.", field: "code")
+  if db.votes.get(key.0)?.poll is none {
+    fail calls.invalid("Voting hasn't opened yet. Keep your letter, and try again later.")
+  }
+
+  key
 }
 
 // ## The office

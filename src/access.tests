@@ -1,9 +1,11 @@
 import server/access_test { Customer }
-import server/scenarios { anonymous }
+import server/scenarios { TestClient, anonymous }
 import server/two_worlds
 import ./account { joined, signed_in }
+import ./homes
 import ./main { play }
 import ./people { invited }
+import ./scenes { opened }
 
 // This fails if a user can see or change what's another's, or use what's only for staff. It finds
 // each export by itself. What the app is meant to share is listed here.
@@ -12,7 +14,7 @@ test "each route keeps users apart" with scenarios {
   access_test.run(play, set_up_users, [
     :shared("/_calls/account/join"),
     :shared("/_calls/reset/*"),
-    :untested("POST /_calls/votes/get"),  // No resident can join a vote yet.
+    :shared_input("POST /_calls/homes/join", "code"),  // Whoever holds a letter may ask to join.
   ])
 }
 
@@ -45,6 +47,7 @@ fn set_up_users(name: Str) -> Customer {
   expect signed_out.post("/_calls/sign_out", "").status() == 204
   ((clerk, _), (leaver, leaver_id)) =
     (invited("clerk-{name}", :manager), invited("left-{name}", :manager))
+  move_in(user, name)
   Customer {
     people: [user],
     staff: [copy admin, copy clerk],  // They may see every user's data.
@@ -52,4 +55,14 @@ fn set_up_users(name: Str) -> Customer {
     refused: [(signed_out, "/_calls/account/my_name"), (clerk, only_for_admins)],
     leavers: [(leaver, admin.new_call(Server.people.set_disabled(leaver_id, true)))],
   }
+}
+
+// Gives the user a household in a building of their own, with people at the door.
+fn move_in(user: TestClient, name: Str) {
+  block = opened("{name} house")
+  _ = user.send(Server.homes.join(block.flat(1).code))
+  _ = block.resident("caller-{name}", 1)
+  user.send(Server.homes.show_out(block.id, block.housemate_id(user)))
+  _ = block.resident("mate-{name}", 1)
+  user.send(Server.homes.let_in(block.id, block.housemate_id(user)))
 }

@@ -2,22 +2,24 @@
 import fields
 import server/backend { After, Staff, Tx }
 import ./access
+import ./account
 import ./codes
-import ./household { Household }
+import ./household { Household, HouseholdKey }
 import ./household_names
 import ./state { State }
 
-pub data Entry { key id: Text, name: Text, code: Text }
+pub data Entry { key id: Text, name: Text, code: Text, residents: Text }
 
 pub Entry is fields.Fields
 
 export query list(staff: Staff, db: State, id: Text) -> List<Entry> {
   _ = access.managed_vote(db, staff, id)
-  db.households.all().under(id).map(row => entry(row.key().1, row.value()))
+  db.households.all().under(id).map(row => entry(db, row.key(), row.value()))
 }
 
-fn entry(id: Str, household: Household) -> Entry {
-  Entry { id, name: household.name, code: household.code }
+fn entry(db: State, key: HouseholdKey, household: Household) -> Entry {
+  residents = db.residents_of(key).map(person_id => account.name_of(db, person_id)).join(", ")
+  Entry { id: key.1, name: household.name, code: household.code, residents }
 }
 
 // Drawing codes needs a port, which a transaction can't use, so Addition's `save` is the

@@ -4,6 +4,7 @@ import server/http
 import ./account
 import ./account_mail
 import ./drafts
+import ./homes
 import ./people
 import ./polls
 import ./reset
@@ -22,6 +23,7 @@ pub fn config() -> http.Config {
 pub fn add(edit router: backend.Router) {
   account.add_routes(edit router)
   drafts.add_routes(edit router)
+  homes.add_routes(edit router)
   people.add_routes(edit router)
   polls.add_routes(edit router)
   reset.add_routes(edit router)

@@ -17,3 +17,22 @@ fn keeps_terms(earlier: Vote, later: Vote) -> Bool {
     and poll.tie_order == promised.tie_order
     and poll.closes_at >= promised.closes_at
 }
+
+pub fn residents_keep_the_door(before: State, after: State, user_id: Str) -> Bool {
+  after.memberships.all_changes(before.memberships, (key, _, _) => {
+    (person_id, vote_id) = key
+    home = after.home_of(person_id, vote_id) else return true
+    before.home_of(user_id, vote_id) == home
+      or (person_id == user_id and before.people_in(home) == 0)
+  })
+}
+
+// Someone who is only waiting may also give up.
+pub fn no_stranger_evicts(before: State, after: State, user_id: Str) -> Bool {
+  after.memberships.all_changes(before.memberships, (key, old_membership, _) => {
+    (person_id, vote_id) = key
+    earlier = old_membership else return true
+    if person_id == user_id { return not earlier.is_let_in }
+    before.home_of(user_id, vote_id) is some(home) and home.1 == earlier.household_id
+  })
+}

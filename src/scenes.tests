@@ -2,8 +2,9 @@
 import calls { ExportCall, Seen }
 import server/scenarios { TestClient }
 import ../share/scheme { Design, Paints }
-import ./account { signed_in }
+import ./account { joined, signed_in }
 import ./drafts
+import ./homes
 import ./polls
 import ./roll { Entry }
 import ./vote { Details }
@@ -17,16 +18,16 @@ pub fn design(name: Str) -> Design {
 }
 
 // The schemes are Brick, Moss and Sky, at positions 0, 1 and 2.
-pub fn drafted() -> Block {
+pub fn drafted(building: Str = "Alder Court") -> Block {
   office = signed_in("admin")
-  id = office.send(Server.drafts.create(Details { building: "Alder Court", message: "" }))
+  id = office.send(Server.drafts.create(Details { building, message: "" }))
   for name in ["Brick", "Moss", "Sky"] { office.send(Server.drafts.add_scheme(id, design(name))) }
   office.send(Server.roll.add(id, "Flat 1..4"))
   Block { office, id }
 }
 
-pub fn opened() -> Block {
-  block = drafted()
+pub fn opened(building: Str = "Alder Court") -> Block {
+  block = drafted(building)
   block.office.send(block.opening())
   block
 }
@@ -43,3 +44,14 @@ pub fn Block.flat(self, number: Int) -> Entry {
 pub fn Block.address(self) -> Text { "/votes/{@id}" }
 
 pub fn Block.overview(self) -> Overview { @office.send(Server.votes.get(@id)) }
+
+// Signs someone up, and has them use a flat's code.
+pub fn Block.resident(self, name: Str, flat: Int) -> TestClient {
+  person = joined(name)
+  _ = person.send(Server.homes.join(@flat(flat).code))
+  person
+}
+
+pub fn Block.housemate_id(self, resident: TestClient) -> Text {
+  copy (resident.send(Server.homes.mine(@id)) else panic("not a resident")).housemates[0].id
+}

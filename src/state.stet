@@ -3,7 +3,9 @@
 import server/members
 import server/saved_state
 import server/store
-import ./household { Household, HouseholdIndexes, HouseholdKey }
+import ./household {
+  Household, HouseholdIndexes, HouseholdKey, Membership, MembershipIndexes, MembershipKey,
+}
 import ./roles { Role }
 import ./rules
 import ./vote { Vote }
@@ -18,9 +20,38 @@ pub type State {
   pub votes: store.Table<Text, Vote> = store.Table(),  // by id
   pub households: store.Table<HouseholdKey, Household, store.InMemory, HouseholdIndexes> =
     store.Table(),
+  pub memberships: store.Table<MembershipKey, Membership, store.InMemory, MembershipIndexes> =
+    store.Table(),
 }
 
 pub State is store.Tables
+
+// The household of this vote that someone has been let into.
+pub fn State.home_of(self, person_id: Str, vote_id: Str) -> HouseholdKey? {
+  // The rules and the code both call this, so only this claim would notice a mistake in it.
+  claim if @memberships.row((person_id, vote_id)) is some(found) and found.is_let_in {
+    result is some(key) and key.0 == vote_id and key.1 == found.household_id
+  } else {
+    result is none
+  }
+
+  membership = try @memberships.get((person_id, vote_id))
+  if membership.is_let_in { (vote_id, membership.household_id) } else { none }
+}
+
+// This counts those who are waiting too.
+pub fn State.people_in(self, key: HouseholdKey) -> Int {
+  @memberships.count_by(it => it.household, key)
+}
+
+pub fn State.residents_of(self, key: HouseholdKey) -> List<Text> {
+  var ids = List<Text>()
+  for row in @memberships.all_with_key(it => it.household, key) {
+    if row.value().is_let_in { ids.push(row.key().0) }
+  }
+
+  ids
+}
 
 pub const database = saved_state.Database<State>.new()
 
@@ -43,7 +74,7 @@ pub State is saved_state.Stored {
   // This runs after every change, whichever mutation, job or sign-up made it. If a rule is broken,
   // nothing is saved. Each `proved require` has `stet prove` show that no change breaks it.
   fn rules(before: State, after: State, edit tx: saved_state.Tx) {
-    State { names, votes, households } = after
+    State { names, votes, households, memberships: _ } = after
     is_office = tx.role >= Role.manager.rank()
 
     only_own_name = names.all_changes(before.names, (member_id, _, _) => member_id == tx.user_id)
@@ -65,5 +96,17 @@ pub State is saved_state.Stored {
       rules.terms_are_fixed(before, after),
     )
     proved require kept_terms
+
+    kept_door = tx.keeps_rule(
+      "only its residents let anyone into a household that has people",
+      rules.residents_keep_the_door(before, after, tx.user_id),
+    )
+    proved require kept_door
+
+    kept_homes = tx.keeps_rule(
+      "only the office or a housemate puts someone out",
+      is_office or rules.no_stranger_evicts(before, after, tx.user_id),
+    )
+    proved require kept_homes
   }
 }

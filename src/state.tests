@@ -14,9 +14,21 @@ fn open_vote() -> Vote {
   }
 }
 
+fn member_of(household_id: Str, is_let_in: Bool = true) -> Membership {
+  Membership { household_id, email: "someone@example.com", is_let_in }
+}
+
+// Ann lives in flat 1, where Bo is waiting. Cy lives in flat 2, and flat 3 is empty.
 fn sample_state() -> State {
   var db = State {}
   db.votes.put("alder", open_vote())
+  for flat in ["1", "2", "3"] {
+    db.households.put(("alder", flat), Household { name: flat, code: flat })
+  }
+
+  db.memberships.put(("ann", "alder"), member_of("1"))
+  db.memberships.put(("bo", "alder"), member_of("1", is_let_in: false))
+  db.memberships.put(("cy", "alder"), member_of("2"))
   db
 }
 
@@ -66,4 +78,17 @@ test "once voting opens, its terms stay" {
   }
 
   expect objection("office", db => db.votes.put("alder", vote)).starts_with("once voting opens")
+}
+
+test "only its residents let anyone into a household that has people" {
+  expect is_allowed("di", db => db.memberships.put(("di", "alder"), member_of("3")))
+  expect is_allowed("ann", db => db.memberships.put(("bo", "alder"), member_of("1")))
+  outsider = each("bo", "cy", "di", "office")
+  expect not is_allowed(outsider, db => db.memberships.put(("bo", "alder"), member_of("1")))
+  expect not is_allowed(outsider, db => db.memberships.put((outsider, "alder"), member_of("1")))
+}
+
+test "only the office or a housemate puts someone out" {
+  expect is_allowed(each("ann", "bo"), db => db.memberships.remove(("bo", "alder")))
+  expect not is_allowed(each("ann", "bo", "cy"), db => db.memberships.remove(("ann", "alder")))
 }

@@ -2,9 +2,10 @@
 // import that file here.
 import calls { CallError }
 import site
-import ./layout { Narrow }
 import ./account_screen
 import ./home_screen
+import ./join_screen
+import ./layout { Narrow }
 import ./people_screen
 import ./reset_screens
 import ./sign_in { SignInForm }

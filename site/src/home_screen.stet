@@ -1,12 +1,15 @@
 // The first screen, which lists the votes that this person may see.
 import ../../src/account
+import ../../src/homes { Request }
 import ../../src/votes
 import ./details_forms { NewVoteDialog }
+import ./join_screen { JoinForm }
 import ./layout { Shell }
 
 view HomeScreen() at "/" in Shell {
   live all_votes = await Server.votes.list()
   live is_office = await Server.account.is_staff()
+  live requests = await Server.homes.my_requests()
   var is_creating = false
 
   <header>
@@ -15,8 +18,20 @@ view HomeScreen() at "/" in Shell {
       <button class="primary" on.click={@is_creating = true}>"New vote"</button>
     }
   </header>
+  for request in @requests { <WaitingNotice request={request}/> }
   for vote in @all_votes {
     <h2><a href="/votes/{vote.id}">{vote.details.building}</a></h2>
   }
+  if not @is_office { <JoinForm/> }
   if @is_creating { <NewVoteDialog on.close={@is_creating = false}/> }
+}
+
+view WaitingNotice(request: Request) {
+  <div class="alert warning notice">
+    <p>
+      "Someone has already joined {request.household}, {request.building}. "
+      "Ask them to let you in. If it's nobody you live with, tell the housing office."
+    </p>
+    <button on.click={await Server.homes.withdraw_request(request.vote_id)}>"Stop waiting"</button>
+  </div>
 }

@@ -4,8 +4,9 @@ import ../../share/scheme { Scheme }
 import ../../src/vote { Poll }
 import ./facade { Chip }
 
-pub view NoticeBoard(schemes: List<Scheme>, poll: Poll) {
+pub view NoticeBoard(schemes: List<Scheme>, poll: Poll, children: view()) {
   <div class="columns">
+    children()
     <section class="stack">
       <h2>"Tie order"</h2>
       <p class="muted">

@@ -10,6 +10,7 @@ pub view RollTable(vote: Overview) {
   live columns = [
     data_table.column("name", "Household"),
     data_table.column("code", "Code", sortable: false),
+    data_table.column("residents", "Residents", cell_class: "wrap"),
     data_table.actions_column("Actions", width: 170),
   ]
   live table = data_table.table(@entries, entry => entry.id, @columns)

@@ -3,8 +3,10 @@ import locale
 import widgets/relative_time { RelativeTime }
 import widgets/tabs
 import ../../src/account
+import ../../src/homes
 import ../../src/votes { Overview }
 import ./facade { SchemeCard }
+import ./housemates { Doorbell, Housemates }
 import ./layout { Shell }
 import ./notice_board { NoticeBoard }
 import ./office_actions { OfficeActions }
@@ -18,6 +20,7 @@ table Section | label: Str {
 
 view VoteScreen(id: Text, edit section: Section = :schemes) at "/votes/{id}" in Shell {
   live vote = await Server.votes.get(id)
+  live home = await Server.homes.mine(id)
   live is_office = await Server.account.is_staff()
 
   <title>{@vote.details.building}</title>
@@ -25,10 +28,13 @@ view VoteScreen(id: Text, edit section: Section = :schemes) at "/votes/{id}" in 
     <hgroup><h1>{@vote.details.building}</h1><StatusLine vote={@vote}/></hgroup>
     if @is_office { <OfficeActions vote={@vote}/> }
   </header>
+  if @home is some(home) { <Doorbell vote_id={id} home={home}/> }
   if not @vote.details.message.is_blank() { <p class="message">{@vote.details.message}</p> }
   if @is_office { <OfficeSections vote={@vote} section={edit @section}/> }
   if @vote.poll is some(poll) and @section is :schemes {
-    <NoticeBoard schemes={@vote.schemes} poll={poll}/>
+    <NoticeBoard schemes={@vote.schemes} poll={poll}>
+      if @home is some(home) { <Housemates vote_id={id} home={home}/> }
+    </NoticeBoard>
   }
 }
 

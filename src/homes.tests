@@ -1,0 +1,79 @@
+import tasks
+import test_tabs { css, open_tab }
+import server/scenarios { becomes_true, wait }
+import ./account { join_by_form, joined }
+import ./main { play }
+import ./scenes { drafted, opened }
+import ./votes
+
+test "a letter's link leads a newcomer through signing up to their vote" with scenarios, test_tabs {
+  play(() => {
+    block = opened()
+    tab = open_tab("/join#{block.flat(2).code}")
+    join_by_form(tab, "ann")
+    tab.click("Join my household")
+    expect tab.address() == block.address() and tab.is_visible("Your household: Flat 2")
+  })
+}
+
+test "the second person with a code sees nothing until they're let in" with scenarios, test_tabs {
+  play(() => {
+    block = opened()
+    (ann, bo) = (block.resident("ann", 1).open_tab(block.address()), joined("bo"))
+    tab = bo.open_tab("/")
+    tab.type("The code on your letter", block.flat(1).code.lower_ascii().replace("-", " "))
+    tab.click("Join my household")
+    expect tab.has_text(css(".notice"), "Flat 1, Alder Court")
+    expect bo.send(Server.votes.get(block.id)) fails e and e.kind is :not_found
+    expect bo.send(Server.homes.mine(block.id)) is none
+
+    wait(3s)
+    ann.click("Let in bo@example.com")
+    expect becomes_true(5s, () => tab.is_visible("Alder Court") and tab.count(css(".notice")) == 0)
+    ann.click("Remove bo@example.com")
+    ann.click("Remove them")
+    expect bo.send(Server.votes.list()).is_empty()
+  })
+}
+
+test "only a household's residents let people in or show them out" with scenarios {
+  play(() => {
+    block = opened()
+    (ann, bo, cy) = (block.resident("ann", 1), block.resident("bo", 1), block.resident("cy", 2))
+    bo_id = block.housemate_id(ann)
+    for outsider in [copy bo, cy, copy block.office] {
+      expect outsider.send(Server.homes.let_in(block.id, bo_id)) fails e and e.kind is :not_found
+      expect outsider.send(Server.homes.show_out(block.id, bo_id)) fails e and e.kind is :not_found
+    }
+
+    expect ann.send(Server.homes.withdraw_request(block.id)) fails e
+      and e.message == "You've already been let in."
+    bo.send(Server.homes.withdraw_request(block.id))
+    expect ann.send(Server.homes.let_in(block.id, bo_id)) fails e and e.kind is :not_found
+  })
+}
+
+test "a code is refused if it's wrong, early, a second one or the office's" with scenarios {
+  play(() => {
+    (block, ann) = (drafted(), joined("ann"))
+    joining = Server.homes.join(block.flat(1).code)
+    expect ann.send(Server.homes.join("")) fails e and e.message.contains("don't know that code")
+    expect ann.send(joining) fails e and e.message.contains("Voting hasn't opened yet")
+    block.office.send(block.opening())
+    expect block.office.send(joining) fails e and e.kind is :forbidden
+    expect ann.send(joining) == block.id and ann.send(joining) == block.id
+    expect ann.send(Server.homes.join(block.flat(2).code)) fails e
+      and e.message.contains("another household's code")
+  })
+}
+
+test "of eleven people who use a code at once, one gets in and nine wait" with scenarios {
+  play(() => {
+    block = opened()
+    (people, code) = (List.filled_by(11, number => joined("person{number}")), block.flat(1).code)
+    replies = tasks.map_index(11, at => people[at].post_call(Server.homes.join(code)))
+    expect replies.count(reply => reply.contains("no room")) == 1
+    expect people.count(person => person.send(Server.homes.mine(block.id)) is not none) == 1
+    expect people.count(person => person.send(Server.homes.my_requests()).size == 1) == 9
+  })
+}
