@@ -2,7 +2,8 @@
 // test the user themselves.
 import calls
 import server/backend { Staff, User }
-import ./household { HouseholdKey, Membership }
+import server/private_rows
+import ./household { HouseholdKey, Membership, Ranking }
 import ./roles { Role }
 import ./state { State }
 import ./vote { Vote }
@@ -31,6 +32,16 @@ pub fn vote(db: State, user: User, id: Str) -> Vote {
 
 pub fn home(db: State, user_id: Str, vote_id: Str) -> HouseholdKey {
   db.home_of(user_id, vote_id) else fail no_such_vote()
+}
+
+pub fn own_ranking(db: State, user: User, vote_id: Str) -> Ranking? {
+  claim if result is not none {
+    db.home_of(user.id, vote_id) is some(own) and db.rankings.row(own)?.owner == own.1
+  }
+
+  key = try db.home_of(user.id, vote_id)
+  stored = try db.rankings.get(key)
+  copy try stored.read(private_rows.read_as(key.1))
 }
 
 // Someone else who is in the user's household, or is waiting to be.

@@ -1,3 +1,4 @@
+import calls { Seen }
 import server/access_test { Customer }
 import server/scenarios { TestClient, anonymous }
 import server/two_worlds
@@ -5,6 +6,7 @@ import ./account { joined, signed_in }
 import ./homes
 import ./main { play }
 import ./people { invited }
+import ./rankings
 import ./scenes { opened }
 
 // This fails if a user can see or change what's another's, or use what's only for staff. It finds
@@ -19,8 +21,7 @@ test "each route keeps users apart" with scenarios {
 }
 
 // The test above lets a `:shared` route send anything. This one plays a scene twice, changing only
-// a secret, and fails if any route then sends an outsider something different. Copy it for each
-// thing that your app hides, such as a private title or a bid.
+// a secret, and fails if any route then sends an outsider something different.
 test "only staff can tell what a member's email address is" with scenarios {
   set_time_limit(5m)
   two_worlds.run(play, worlds => {
@@ -31,6 +32,24 @@ test "only staff can tell what a member's email address is" with scenarios {
       () => admin.post_call(Server.people.invite("Ann", "ann@example.com", :resident)),
       () => admin.post_call(Server.people.invite("Ann", "amy@example.com", :resident)),
     )
+  })
+}
+
+test "while voting is open, nobody else can tell how a household ranked" with scenarios {
+  set_time_limit(5m)
+  two_worlds.run(play, worlds => {
+    block = opened()
+    ann = block.resident("ann", 1)
+    (waiting, neighbor) = (block.resident("bo", 1), block.resident("cy", 2))
+    unranked = Seen<rankings.OwnRanking?>.of(none)
+    _ = worlds.secretly_either(
+      owner: ann,
+      outsiders: [copy block.office, waiting, copy neighbor, anonymous()],
+      () => ann.post_call(Server.rankings.save(block.id, unranked, [0, 1, 2])),
+      () => ann.post_call(Server.rankings.save(block.id, unranked, [2, 0, 1])),
+    )
+
+    expect block.rank(neighbor, [0]) fails _
   })
 }
 
@@ -65,4 +84,9 @@ fn move_in(user: TestClient, name: Str) {
   user.send(Server.homes.show_out(block.id, block.housemate_id(user)))
   _ = block.resident("mate-{name}", 1)
   user.send(Server.homes.let_in(block.id, block.housemate_id(user)))
+  block.rank(user, [0, 1, 2])
+
+  annex = opened("{name} annex")
+  _ = annex.resident("host-{name}", 1)
+  _ = user.send(Server.homes.join(annex.flat(1).code))
 }

@@ -1,5 +1,6 @@
 // A household on one vote's list, as it's saved.
 import server/store
+import ../share/veto { Ballot }
 
 pub const max_households = 1_000
 
@@ -35,3 +36,7 @@ pub MembershipIndexes is store.Indexes<MembershipKey, Membership> {
     @household.add((key.1, membership.household_id))
   }
 }
+
+// `saved_by` is a resident's name.
+pub data Ranking { worst_first: Ballot, saved_by: Text, saved_at: Moment }
+  where veto.is_order(worst_first, worst_first.size)

@@ -8,7 +8,9 @@ import ./household { Household, HouseholdKey }
 import ./household_names
 import ./state { State }
 
-pub data Entry { key id: Text, name: Text, code: Text, residents: Text }
+pub type Progress = not_joined | joined | ranked
+
+pub data Entry { key id: Text, name: Text, code: Text, residents: Text, progress: Progress }
 
 pub Entry is fields.Fields
 
@@ -19,7 +21,15 @@ export query list(staff: Staff, db: State, id: Text) -> List<Entry> {
 
 fn entry(db: State, key: HouseholdKey, household: Household) -> Entry {
   residents = db.residents_of(key).map(person_id => account.name_of(db, person_id)).join(", ")
-  Entry { id: key.1, name: household.name, code: household.code, residents }
+  progress: Progress = if db.rankings.has(key) {
+    :ranked
+  } else if residents.is_empty() {
+    :not_joined
+  } else {
+    :joined
+  }
+
+  Entry { id: key.1, name: household.name, code: household.code, residents, progress }
 }
 
 // Drawing codes needs a port, which a transaction can't use, so Addition's `save` is the

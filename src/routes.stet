@@ -7,6 +7,7 @@ import ./drafts
 import ./homes
 import ./people
 import ./polls
+import ./rankings
 import ./reset
 import ./roll
 import ./state { database }
@@ -26,6 +27,7 @@ pub fn add(edit router: backend.Router) {
   homes.add_routes(edit router)
   people.add_routes(edit router)
   polls.add_routes(edit router)
+  rankings.add_routes(edit router)
   reset.add_routes(edit router)
   roll.add_routes(edit router)
   votes.add_routes(edit router)

@@ -36,3 +36,11 @@ pub fn no_stranger_evicts(before: State, after: State, user_id: Str) -> Bool {
     before.home_of(user_id, vote_id) is some(home) and home.1 == earlier.household_id
   })
 }
+
+pub fn residents_rank_in_time(before: State, after: State, user_id: Str, now: Moment) -> Bool {
+  after.rankings.all_changes(before.rankings, (key, _, new_ranking) => {
+    saved = new_ranking else return true
+    poll = before.votes.get(key.0)?.poll else return false
+    saved.owner == key.1 and before.home_of(user_id, key.0) == key and now < poll.closes_at
+  })
+}

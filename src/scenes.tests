@@ -6,6 +6,7 @@ import ./account { joined, signed_in }
 import ./drafts
 import ./homes
 import ./polls
+import ./rankings
 import ./roll { Entry }
 import ./vote { Details }
 import ./votes { Overview }
@@ -54,4 +55,16 @@ pub fn Block.resident(self, name: Str, flat: Int) -> TestClient {
 
 pub fn Block.housemate_id(self, resident: TestClient) -> Text {
   copy (resident.send(Server.homes.mine(@id)) else panic("not a resident")).housemates[0].id
+}
+
+// Ann and Bo, who both live in flat 1.
+pub fn Block.couple(self) -> (TestClient, TestClient) {
+  (ann, bo) = (@resident("ann", 1), @resident("bo", 1))
+  ann.send(Server.homes.let_in(@id, @housemate_id(ann)))
+  (ann, bo)
+}
+
+pub fn Block.rank(self, resident: TestClient, worst_first: List<Size>) {
+  seen = Seen.of(resident.send(Server.rankings.mine(@id)))
+  resident.send(Server.rankings.save(@id, seen, worst_first))
 }

@@ -1,10 +1,11 @@
 // What the server saves, and the rules that it follows. Rows are held in memory, and each change is
 // synced to a log on disk before the reply is sent.
 import server/members
+import server/private_rows { Private }
 import server/saved_state
 import server/store
 import ./household {
-  Household, HouseholdIndexes, HouseholdKey, Membership, MembershipIndexes, MembershipKey,
+  Household, HouseholdIndexes, HouseholdKey, Membership, MembershipIndexes, MembershipKey, Ranking,
 }
 import ./roles { Role }
 import ./rules
@@ -22,6 +23,9 @@ pub type State {
     store.Table(),
   pub memberships: store.Table<MembershipKey, Membership, store.InMemory, MembershipIndexes> =
     store.Table(),
+
+  // The key allows a household just one. Each is owned by its household's id.
+  pub rankings: store.Table<HouseholdKey, Private<Ranking>> = store.Table(),
 }
 
 pub State is store.Tables
@@ -74,7 +78,7 @@ pub State is saved_state.Stored {
   // This runs after every change, whichever mutation, job or sign-up made it. If a rule is broken,
   // nothing is saved. Each `proved require` has `stet prove` show that no change breaks it.
   fn rules(before: State, after: State, edit tx: saved_state.Tx) {
-    State { names, votes, households, memberships: _ } = after
+    State { names, votes, households, memberships: _, rankings: _ } = after
     is_office = tx.role >= Role.manager.rank()
 
     only_own_name = names.all_changes(before.names, (member_id, _, _) => member_id == tx.user_id)
@@ -108,5 +112,11 @@ pub State is saved_state.Stored {
       is_office or rules.no_stranger_evicts(before, after, tx.user_id),
     )
     proved require kept_homes
+
+    kept_rankings = tx.keeps_rule(
+      "only its own residents save a ranking, and only while voting is open",
+      rules.residents_rank_in_time(before, after, tx.user_id, tx.now),
+    )
+    proved require kept_rankings
   }
 }

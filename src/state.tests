@@ -92,3 +92,14 @@ test "only the office or a housemate puts someone out" {
   expect is_allowed(each("ann", "bo"), db => db.memberships.remove(("bo", "alder")))
   expect not is_allowed(each("ann", "bo", "cy"), db => db.memberships.remove(("ann", "alder")))
 }
+
+fn rank(edit db: State, household_id: Str) {
+  ranking = Ranking { worst_first: [0, 1], saved_by: "Someone", saved_at: Moment.epoch() }
+  db.rankings.put(("alder", household_id), Private(household_id, ranking))
+}
+
+test "only its own residents save a ranking, and only while voting is open" {
+  expect objection("ann", now: closing_time - 1ms, db => rank(edit db, "1")) == ""
+  expect objection("ann", now: closing_time, db => rank(edit db, "1")).contains("save a ranking")
+  expect not is_allowed(each("bo", "cy", "office", ""), db => rank(edit db, "1"))
+}

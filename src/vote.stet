@@ -26,3 +26,7 @@ pub type Stage = draft | open
 pub fn Vote.stage(self) -> Stage {
   if @poll is none { :draft } else { :open }
 }
+
+pub fn Vote.takes_rankings(self, now: Moment) -> Bool {
+  @poll is some(poll) and now < poll.closes_at
+}

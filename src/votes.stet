@@ -12,6 +12,7 @@ pub data Overview {
   stage: Stage,
   poll: Poll?,
   household_count: Int,
+  ranked_count: Int,
 }
 
 export query list(user: User, db: State) -> List<Overview> {
@@ -29,5 +30,6 @@ fn overview(db: State, user: User, id: Str) -> Overview {
     stage: vote.stage(),
     poll: vote.poll,
     household_count: db.households.count_under(id),
+    ranked_count: db.rankings.count_under(id),
   }
 }

@@ -11,6 +11,7 @@ pub view RollTable(vote: Overview) {
     data_table.column("name", "Household"),
     data_table.column("code", "Code", sortable: false),
     data_table.column("residents", "Residents", cell_class: "wrap"),
+    data_table.column("progress", "Progress", filter: true),
     data_table.actions_column("Actions", width: 170),
   ]
   live table = data_table.table(@entries, entry => entry.id, @columns)
@@ -23,6 +24,11 @@ pub view RollTable(vote: Overview) {
     view cell(entry, field) {
       match field {
         "code" => <code>{entry.code}</code>
+        "progress" => match entry.progress {
+          :not_joined => <span class="status">"Not joined"</span>
+          :joined => <span class="status warning">"Joined"</span>
+          :ranked => <span class="status success">"Ranked"</span>
+        }
         "actions" => <EntryActions vote={vote} entry={entry}/>
         else => "{@table.cell_text(entry, field)}"
       }
