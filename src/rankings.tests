@@ -1,4 +1,5 @@
 import tasks
+import test_tabs { css }
 import server/scenarios { anonymous, kill, start, wait }
 import ./account { joined }
 import ./main { play }
@@ -58,5 +59,62 @@ test "a ranking is refused if it skips or repeats a scheme, or comes too late" {
     wait(1h)
     expect block.rank(ann, [0, 1, 2]) fails e and e.message.contains("Voting has closed")
     expect block.overview().ranked_count == 0
+  })
+}
+
+// ## Through the page
+
+test "a resident picks the worst each time, adjusts the order, and saves it" with test_tabs {
+  play(() => {
+    block = opened()
+    ann = block.resident("ann", 1)
+    tab = ann.open_tab(block.address())
+    tab.click("This is the worst: Sky")
+    expect tab.is_disabled("Save ranking") and tab.is_visible("2 still to place")
+    tab.click("Next worst: Brick")
+    expect tab.texts(css(".placed")) == ["Sky", "Brick", "Moss"]
+    expect tab.texts(css(".place")) == ["2nd worst", "Best", "Worst"]
+
+    tab.press_in(css("aside li:first-child button"), "space")
+    tab.press("down")
+    tab.press("space")
+    expect tab.is_visible("Not saved yet")
+    tab.set_network(each(:ok, :lost_request(1), :lost_reply(1)))
+    tab.click("Save ranking")
+    wait(45s)
+    expect ann.send(Server.rankings.mine(block.id))?.worst_first == [0, 2, 1]
+    expect tab.is_visible("Saved. You can change it until closing.")
+    tab.reload()
+    expect tab.texts(css(".placed")) == ["Brick", "Sky", "Moss"]
+    expect tab.is_visible("1 of 4 households ranked")
+  })
+}
+
+test "a housemate's new ranking is shown before it can be replaced" with test_tabs {
+  play(() => {
+    block = opened()
+    (ann, bo) = block.couple()
+    tab = ann.open_tab(block.address())
+    tab.click("This is the worst: Sky")
+    tab.click("Next worst: Brick")
+    block.rank(bo, [1, 0, 2])
+    wait(3s)
+    tab.click("Save ranking")
+    expect tab.is_visible("That goes, from worst to best: Moss, Brick, Sky.")
+    expect bo.send(Server.rankings.mine(block.id))?.saved_by == "bo"
+    tab.click("Save ranking")
+    expect bo.send(Server.rankings.mine(block.id))?.worst_first == [2, 0, 1]
+  })
+}
+
+test "the office sees who has joined and who has ranked" with test_tabs {
+  play(() => {
+    block = opened()
+    block.rank(block.couple().0, [0, 1, 2])
+    _ = (block.resident("cy", 3), block.resident("waiting", 3))
+    tab = block.office.open_tab(block.address())
+    tab.click("Households")
+    expect tab.texts(css("tbody .status")) == ["Ranked", "Not joined", "Joined", "Not joined"]
+    expect tab.texts(css("tbody tr > :nth-child(3)")) == ["ann, bo", "", "cy", ""]
   })
 }

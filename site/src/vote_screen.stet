@@ -4,12 +4,14 @@ import widgets/relative_time { RelativeTime }
 import widgets/tabs
 import ../../src/account
 import ../../src/homes
+import ../../src/rankings
 import ../../src/votes { Overview }
 import ./facade { SchemeCard }
 import ./housemates { Doorbell, Housemates }
 import ./layout { Shell }
 import ./notice_board { NoticeBoard }
 import ./office_actions { OfficeActions }
+import ./ranking_panel { RankingPanel }
 import ./roll_table { RollTable }
 import ./scheme_editor { SchemeEditor }
 
@@ -21,6 +23,7 @@ table Section | label: Str {
 view VoteScreen(id: Text, edit section: Section = :schemes) at "/votes/{id}" in Shell {
   live vote = await Server.votes.get(id)
   live home = await Server.homes.mine(id)
+  live ranking = await Server.rankings.mine(id)
   live is_office = await Server.account.is_staff()
 
   <title>{@vote.details.building}</title>
@@ -30,7 +33,11 @@ view VoteScreen(id: Text, edit section: Section = :schemes) at "/votes/{id}" in 
   </header>
   if @home is some(home) { <Doorbell vote_id={id} home={home}/> }
   if not @vote.details.message.is_blank() { <p class="message">{@vote.details.message}</p> }
-  if @is_office { <OfficeSections vote={@vote} section={edit @section}/> }
+  if @is_office {
+    <OfficeSections vote={@vote} section={edit @section}/>
+  } else {
+    <RankingPanel vote={@vote} saved={@ranking}/>
+  }
   if @vote.poll is some(poll) and @section is :schemes {
     <NoticeBoard schemes={@vote.schemes} poll={poll}>
       if @home is some(home) { <Housemates vote_id={id} home={home}/> }
@@ -69,6 +76,9 @@ pub view StatusLine(vote: Overview) {
       <span class="badge success">"Open"</span>
       <span>
         "Closes {locale.date_time(poll.closes_at)} (" <RelativeTime at={poll.closes_at}/> ")"
+      </span>
+      <span>
+        "{vote.ranked_count} of {vote.household_count.with_noun("household", "households")} ranked"
       </span>
     } else {
       <span class="badge warning">"Draft"</span>

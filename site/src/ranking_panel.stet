@@ -1,0 +1,151 @@
+// Where a household ranks the schemes. They start with none placed and pick the worst each time,
+// so there's no default order to sway them, and no mistaking which end is which.
+import calls
+import icons { Icon }
+import locale
+import extra/sortable { Sortable }
+import widgets/toasts
+import ../../share/scheme { Design, Scheme }
+import ../../share/veto
+import ../../src/rankings { OwnRanking }
+import ../../src/votes { Overview }
+import ./facade { Facade, SchemeCard }
+
+pub view RankingPanel(vote: Overview, saved: OwnRanking?) {
+  live decision = calls.deciding_on(saved)
+  var edited: List<Size>? = none
+  live saved_order = saved?.worst_first else []
+  live order = @edited else @saved_order
+  live is_changed = @order != @saved_order
+  live unplaced = veto.positions(vote.schemes.size).filter(scheme => not @order.has(scheme))
+
+  // Once only one would be left, that's the best.
+  fn pick(scheme: Size) {
+    rest = @unplaced.filter(other => other != scheme)
+    @edited = if rest.size == 1 { @order + [scheme] + rest } else { @order + [scheme] }
+  }
+
+  action save() {
+    skip if running
+
+    sent = copy @order
+    await Server.rankings.save(vote.id, @decision.seen, sent)
+    if @edited == sent { @edited = none }
+    toasts.show("Your ranking is saved.", kind: :success)
+  }
+
+  <div class="ranking">
+    <div class="stack">
+      <h2>{question(@order.size, @unplaced.size)}</h2>
+      <ul class="gallery">
+        for position, scheme in vote.schemes key scheme.id {
+          <Choice
+            design={scheme.design}
+            place={@order.find(position)}
+            placed={@order.size}
+            total={vote.schemes.size}
+            on.pick={pick(position)}
+          />
+        }
+      </ul>
+    </div>
+    <aside class="card stack" aria-label="Your ranking">
+      <h2>"Your ranking"</h2>
+      <p class="end-label">"Worst: your veto starts here"</p>
+      <PlacedSchemes schemes={vote.schemes} order={@order} on.reorder={@edited = value}/>
+      if not @unplaced.is_empty() { <p class="gap">"{@unplaced.size} still to place"</p> }
+      <p class="end-label">"Best: your veto never touches it"</p>
+      <div class="row">
+        <button
+          class="primary"
+          disabled={not @is_changed or not @unplaced.is_empty()}
+          on.click={save()}
+        >
+          "Save ranking"
+        </button>
+        if not @order.is_empty() {
+          <button class="ghost" on.click={@edited = List<Size>()}>"Start over"</button>
+        }
+      </div>
+      <SaveStatus
+        schemes={vote.schemes}
+        saved={saved}
+        is_changed={@is_changed}
+        on.discard={@edited = none}
+      />
+      <small class="muted">
+        <Icon name={icons.lock}/>
+        " Neither the office nor your neighbors can see this. The result names nobody, "
+        "but if very few rank, or all agree, people could work out yours."
+      </small>
+    </aside>
+  </div>
+}
+
+table question(placed: Int, unplaced: Int) -> Str {
+  0 | _ => "Which could you least live with?"
+  _ | 0 => "All placed. Drag your ranking to adjust it."
+  _ | _ => "And the worst of the rest?"
+}
+
+view Choice(design: Design, place: Size?, placed: Int, total: Int, on.pick) {
+  <SchemeCard design={design} tabindex="-1">
+    if place is some(at) {
+      <p class="place">{place_name(at, total)}</p>
+    } else {
+      words = if placed == 0 { "This is the worst" } else { "Next worst" }
+      <button aria-label="{words}: {design.name}" on.click={on.pick()}>{words}</button>
+    }
+  </SchemeCard>
+}
+
+fn place_name(place: Size, total: Int) -> Text {
+  if place + 1 == total { return "Best" }
+  match place {
+    0 => "Worst"
+    1 => "2nd worst"
+    2 => "3rd worst"
+    else => "{place + 1}th worst"
+  }
+}
+
+view PlacedSchemes(schemes: List<Scheme>, order: List<Size>, on.reorder: List<Size>) {
+  fn reorder(move: sortable.Move<Size>) {
+    var moved = copy order
+    move.apply(edit moved, scheme => scheme)
+    on.reorder(moved)
+  }
+
+  if order.is_empty() { return }
+  <Sortable
+    items={order}
+    id={scheme => scheme}
+    name={scheme => schemes[scheme].design.name}
+    label="Schemes, from worst to best"
+    on.move={reorder(value)}
+  >
+    view row(scheme) {
+      <span class="placed">
+        <Facade paints={schemes[scheme].design.paints}/>{schemes[scheme].design.name}
+      </span>
+    }
+  </Sortable>
+}
+
+// While there are changes, this spells out what's saved, which a housemate may have just replaced.
+view SaveStatus(schemes: List<Scheme>, saved: OwnRanking?, is_changed: Bool, on.discard) {
+  <div class="save-status" role="status">
+    if is_changed { <p class="status warning">"Not saved yet"</p> }
+    if saved is some(ranking) {
+      if not is_changed {
+        <p class="status success">"Saved. You can change it until closing."</p>
+      }
+      <p class="muted">"Last saved by {ranking.saved_by}, {locale.date_time(ranking.saved_at)}."</p>
+      if is_changed {
+        names = ranking.worst_first.map(scheme => schemes[scheme].design.name).join(", ")
+        <p class="muted">"That goes, from worst to best: {names}."</p>
+        <button class="link" on.click={on.discard()}>"Go back to that"</button>
+      }
+    }
+  </div>
+}
