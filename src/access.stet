@@ -3,6 +3,7 @@
 import calls
 import server/backend { Staff, User }
 import server/private_rows
+import ../share/veto { Tally }
 import ./household { HouseholdKey, Membership, Ranking }
 import ./roles { Role }
 import ./state { State }
@@ -86,4 +87,24 @@ pub fn draft(db: State, staff: Staff, id: Str) -> Vote {
   }
 
   saved
+}
+
+pub fn open_vote(db: State, staff: Staff, id: Str) -> Vote {
+  saved = managed_vote(db, staff, id)
+  match saved.stage() {
+    :draft => fail calls.invalid("Voting hasn't opened yet.")
+    :open => saved
+    :closed => fail calls.invalid("Voting has already closed.")
+  }
+}
+
+// ## The count
+
+// This reads every household's ranking, so a claim in main.stet keeps it from any query.
+pub fn count_rankings(db: State, vote_id: Str, tie_order: [Size]) -> Tally {
+  ballots = db.rankings.all().under(vote_id).values().map(stored => {
+    stored.read(private_rows.read_as(stored.owner))?.worst_first else panic("its owner can read it")
+  })
+
+  veto.count(ballots, tie_order)
 }

@@ -39,4 +39,3 @@ pub MembershipIndexes is store.Indexes<MembershipKey, Membership> {
 
 // `saved_by` is a resident's name.
 pub data Ranking { worst_first: Ballot, saved_by: Text, saved_at: Moment }
-  where veto.is_order(worst_first, worst_first.size)

@@ -13,12 +13,20 @@ import server/http
 import server/private_rows
 import server/saved_state
 import ./access
+import ./closing
 import ./people
 import ./routes
 import ./state { database }
 
 // Nothing else can look inside a saved ranking.
-claim never uses private_rows.read_as except [access.own_ranking]
+claim never uses private_rows.read_as except [
+  access.own_ranking,
+  access.count_rankings,
+  state.State.rules,
+]
+
+// There's no running total for anyone to see. The rankings are only counted as a vote closes.
+claim never uses access.count_rankings except [closing.close, state.State.rules]
 
 fn main() {
   system.private_file_modes()  // so that this machine's other users can't read what it saves

@@ -1,7 +1,20 @@
 // What each of `State.rules` means. Each function compares the data before a change with the data
 // after it.
+import server/private_rows
+import ../share/veto
+import ./access
 import ./state { State }
 import ./vote { Vote }
+
+pub fn votes_only_close_on_time(before: State, after: State, now: Moment) -> Bool {
+  after.votes.all_changes(before.votes, (_, old_vote, new_vote) => {
+    (some(earlier), some(later)) = (old_vote, new_vote) else return false
+    earlier.poll is some(poll)
+      and poll.closes_at <= now
+      and (later.details, later.schemes, later.poll)
+        == (earlier.details, earlier.schemes, earlier.poll)
+  })
+}
 
 pub fn terms_are_fixed(before: State, after: State) -> Bool {
   after.votes.all_changes(before.votes, (_, old_vote, new_vote) => match (old_vote, new_vote) {
@@ -16,6 +29,22 @@ fn keeps_terms(earlier: Vote, later: Vote) -> Bool {
     and later.poll is some(poll)
     and poll.tie_order == promised.tie_order
     and poll.closes_at >= promised.closes_at
+}
+
+// That goes for its households and rankings too.
+pub fn closed_votes_stay(before: State, after: State) -> Bool {
+  after.votes.all_old_rows(before.votes, vote => vote.outcome is none)
+    and after.households.all_changes(before.households, (key, _, _) => not is_closed(before, key.0))
+    and after.rankings.all_changes(before.rankings, (key, _, _) => not is_closed(before, key.0))
+}
+
+fn is_closed(db: State, vote_id: Str) -> Bool { db.votes.get(vote_id)?.outcome is not none }
+
+pub fn results_are_counted(before: State, after: State) -> Bool {
+  after.votes.all_changes(before.votes, (id, _, vote) => {
+    outcome = vote?.outcome else return true
+    vote?.poll is some(poll) and outcome.tally == access.count_rankings(before, id, poll.tie_order)
+  })
 }
 
 pub fn residents_keep_the_door(before: State, after: State, user_id: Str) -> Bool {
@@ -42,5 +71,14 @@ pub fn residents_rank_in_time(before: State, after: State, user_id: Str, now: Mo
     saved = new_ranking else return true
     poll = before.votes.get(key.0)?.poll else return false
     saved.owner == key.1 and before.home_of(user_id, key.0) == key and now < poll.closes_at
+  })
+}
+
+pub fn rankings_are_complete(before: State, after: State) -> Bool {
+  after.rankings.all_changes(before.rankings, (key, _, new_ranking) => {
+    saved = new_ranking else return true
+    saved.read(private_rows.read_as(key.1)) is some(ranking)
+      and after.votes.get(key.0) is some(vote)
+      and veto.is_order(ranking.worst_first, vote.schemes.size)
   })
 }

@@ -8,7 +8,7 @@ import ./homes
 import ./polls
 import ./rankings
 import ./roll { Entry }
-import ./vote { Details }
+import ./vote { Details, Outcome }
 import ./votes { Overview }
 
 pub data Block { office: TestClient, id: Text }
@@ -33,6 +33,14 @@ pub fn opened(building: Str = "Alder Court") -> Block {
   block
 }
 
+// Each ballot is saved by the next flat. This also returns the first flat's resident.
+pub fn ranked(ballots: List<List<Size>>) -> (Block, TestClient) {
+  block = opened()
+  residents = List.filled_by(ballots.size, at => block.resident("resident{at + 1}", at + 1))
+  for at, ballot in ballots { block.rank(residents[at], ballot) }
+  (block, residents[0])
+}
+
 // Voting lasts an hour.
 pub fn Block.opening(self) -> ExportCall<()> {
   Server.polls.open(@id, Seen.of(@overview().schemes), Clock.now() + 1h)
@@ -45,6 +53,8 @@ pub fn Block.flat(self, number: Int) -> Entry {
 pub fn Block.address(self) -> Text { "/votes/{@id}" }
 
 pub fn Block.overview(self) -> Overview { @office.send(Server.votes.get(@id)) }
+
+pub fn Block.outcome(self) -> Outcome? { @office.send(Server.votes.outcome(@id)) }
 
 // Signs someone up, and has them use a flat's code.
 pub fn Block.resident(self, name: Str, flat: Int) -> TestClient {

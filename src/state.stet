@@ -9,7 +9,7 @@ import ./household {
 }
 import ./roles { Role }
 import ./rules
-import ./vote { Vote }
+import ./vote { Vote, VoteIndexes }
 
 // A form shows the message that follows each `where`.
 pub type UserName = Text
@@ -18,7 +18,7 @@ pub type UserName = Text
 pub type State {
   // By user id. Show these to others, and not email addresses.
   pub names: store.Table<Text, UserName> = store.Table(),
-  pub votes: store.Table<Text, Vote> = store.Table(),  // by id
+  pub votes: store.Table<Text, Vote, store.InMemory, VoteIndexes> = store.Table(),  // by id
   pub households: store.Table<HouseholdKey, Household, store.InMemory, HouseholdIndexes> =
     store.Table(),
   pub memberships: store.Table<MembershipKey, Membership, store.InMemory, MembershipIndexes> =
@@ -78,14 +78,16 @@ pub State is saved_state.Stored {
   // This runs after every change, whichever mutation, job or sign-up made it. If a rule is broken,
   // nothing is saved. Each `proved require` has `stet prove` show that no change breaks it.
   fn rules(before: State, after: State, edit tx: saved_state.Tx) {
-    State { names, votes, households, memberships: _, rankings: _ } = after
+    State { names, votes: _, households, memberships: _, rankings: _ } = after
     is_office = tx.role >= Role.manager.rank()
 
     only_own_name = names.all_changes(before.names, (member_id, _, _) => member_id == tx.user_id)
     tx.guard_rule("only the office can set someone else's name", only_own_name or is_office)
 
-    votes_are_untouched = votes.all_changes(before.votes, (_, _, _) => false)
-    kept_office = tx.keeps_rule("only the office changes a vote", is_office or votes_are_untouched)
+    kept_office = tx.keeps_rule(
+      "only the office changes a vote, except to close it on time",
+      is_office or rules.votes_only_close_on_time(before, after, tx.now),
+    )
     proved require kept_office
 
     list_is_untouched = households.all_changes(before.households, (_, _, _) => false)
@@ -100,6 +102,15 @@ pub State is saved_state.Stored {
       rules.terms_are_fixed(before, after),
     )
     proved require kept_terms
+
+    kept_results =
+      tx.keeps_rule("a closed vote never changes", rules.closed_votes_stay(before, after))
+    proved require kept_results
+
+    tx.guard_rule(
+      "a result is the count of its vote's rankings",
+      rules.results_are_counted(before, after),
+    )
 
     kept_door = tx.keeps_rule(
       "only its residents let anyone into a household that has people",
@@ -118,5 +129,10 @@ pub State is saved_state.Stored {
       rules.residents_rank_in_time(before, after, tx.user_id, tx.now),
     )
     proved require kept_rankings
+
+    tx.guard_rule(
+      "a ranking lists every scheme exactly once",
+      rules.rankings_are_complete(before, after),
+    )
   }
 }

@@ -1,8 +1,9 @@
 // These tests break each rule in `State.rules` on purpose. The mutations never do, so nothing else
 // would notice if a rule were weakened or removed.
 import ../share/scheme { Scheme }
+import ../share/veto
 import ./scenes { design }
-import ./vote { Details, Poll }
+import ./vote { Details, Outcome, Poll }
 
 const closing_time = Moment.epoch() + 1h
 
@@ -93,8 +94,8 @@ test "only the office or a housemate puts someone out" {
   expect not is_allowed(each("ann", "bo", "cy"), db => db.memberships.remove(("ann", "alder")))
 }
 
-fn rank(edit db: State, household_id: Str) {
-  ranking = Ranking { worst_first: [0, 1], saved_by: "Someone", saved_at: Moment.epoch() }
+fn rank(edit db: State, household_id: Str, worst_first: List<Size> = [0, 1]) {
+  ranking = Ranking { worst_first, saved_by: "Someone", saved_at: Moment.epoch() }
   db.rankings.put(("alder", household_id), Private(household_id, ranking))
 }
 
@@ -102,4 +103,32 @@ test "only its own residents save a ranking, and only while voting is open" {
   expect objection("ann", now: closing_time - 1ms, db => rank(edit db, "1")) == ""
   expect objection("ann", now: closing_time, db => rank(edit db, "1")).contains("save a ranking")
   expect not is_allowed(each("bo", "cy", "office", ""), db => rank(edit db, "1"))
+}
+
+test "a ranking lists every scheme exactly once" {
+  expect objection("ann", db => rank(edit db, "1", [0])).starts_with("a ranking lists")
+}
+
+fn close_with(edit db: State, ballots: List<List<Size>>) {
+  outcome = Outcome { closed_at: closing_time, tally: veto.count(ballots, [1, 0]) }
+  db.votes.put("alder", Vote { ..open_vote(), outcome })
+}
+
+test "a vote only closes by itself on time, and with the true count" {
+  expect objection("", now: closing_time, db => close_with(edit db, [])) == ""
+  expect not is_allowed(each("", "ann"), db => close_with(edit db, []))
+  expect objection("office", db => close_with(edit db, [[1, 0]])).starts_with("a result is")
+}
+
+test "a closed vote never changes" {
+  var closed = sample_state()
+  close_with(edit closed, [])
+  objections = [
+    objection("office", before: closed, db => db.votes.put("alder", open_vote())),
+    objection("office", before: closed, db => db.votes.remove("alder")),
+    objection("office", before: closed, db => db.households.remove(("alder", "3"))),
+    objection("ann", before: closed, db => rank(edit db, "1")),
+  ]
+
+  expect objections.all(rule => rule == "a closed vote never changes")
 }

@@ -1,6 +1,7 @@
 // A vote on one building's colors, as it's saved.
+import server/store
 import ../share/scheme { Scheme, max_schemes }
-import ../share/veto
+import ../share/veto { Tally }
 
 // A form shows the message that follows each `where`.
 pub type Building = Text
@@ -13,20 +14,34 @@ pub data Details { building: Building, message: Message }
 // What's settled as voting opens. From then on, a scheme is known by its position in the vote.
 pub data Poll { tie_order: List<Size>, opened_at: Moment, closes_at: Moment }
 
-pub data Vote { details: Details, schemes: List<Scheme> = [], poll: Poll? = none }
-  where schemes.size <= max_schemes and has_full_tie_order(poll, schemes.size)
+pub data Outcome { closed_at: Moment, tally: Tally }
+
+pub data Vote {
+  details: Details,
+  schemes: List<Scheme> = [],
+  poll: Poll? = none,
+  outcome: Outcome? = none,
+} where schemes.size <= max_schemes and has_full_tie_order(poll, schemes.size)
 
 fn has_full_tie_order(poll: Poll?, scheme_count: Size) -> Bool {
   opened = poll else return true
   veto.is_order(opened.tie_order, scheme_count)
 }
 
-pub type Stage = draft | open
+pub type Stage = draft | open | closed
 
 pub fn Vote.stage(self) -> Stage {
-  if @poll is none { :draft } else { :open }
+  if @poll is none { :draft } else if @outcome is none { :open } else { :closed }
 }
 
 pub fn Vote.takes_rankings(self, now: Moment) -> Bool {
-  @poll is some(poll) and now < poll.closes_at
+  @outcome is none and @poll is some(poll) and now < poll.closes_at
+}
+
+pub data VoteIndexes { closes: store.Due }
+
+pub VoteIndexes is store.Indexes<Text, Vote> {
+  fn add_keys(edit self, _id: Text, vote: Vote) {
+    if vote.outcome is none { @closes.add(vote.poll?.closes_at) }
+  }
 }

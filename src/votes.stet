@@ -3,7 +3,7 @@ import server/backend { User }
 import ../share/scheme { Scheme }
 import ./access
 import ./state { State }
-import ./vote { Details, Poll, Stage }
+import ./vote { Details, Outcome, Poll, Stage }
 
 pub data Overview {
   key id: Text,
@@ -13,6 +13,8 @@ pub data Overview {
   poll: Poll?,
   household_count: Int,
   ranked_count: Int,
+  closed_at: Moment?,
+  winner: Size?,
 }
 
 export query list(user: User, db: State) -> List<Overview> {
@@ -20,6 +22,10 @@ export query list(user: User, db: State) -> List<Overview> {
 }
 
 export query get(user: User, db: State, id: Text) -> Overview { overview(db, user, id) }
+
+export query outcome(user: User, db: State, id: Text) -> Outcome? {
+  access.vote(db, user, id).outcome
+}
 
 fn overview(db: State, user: User, id: Str) -> Overview {
   vote = access.vote(db, user, id)
@@ -31,5 +37,7 @@ fn overview(db: State, user: User, id: Str) -> Overview {
     poll: vote.poll,
     household_count: db.households.count_under(id),
     ranked_count: db.rankings.count_under(id),
+    closed_at: vote.outcome?.closed_at,
+    winner: vote.outcome?.tally.winner,
   }
 }

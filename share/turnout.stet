@@ -1,0 +1,5 @@
+// Without this, the office could close as soon as its friends had ranked.
+pub fn allows_closing_early(ranked: Int, households: Int) -> Bool { ranked >= households - ranked }
+
+expect allows_closing_early(2, 4) and allows_closing_early(3, 5)
+expect not allows_closing_early(2, 5) and not allows_closing_early(0, 1)

@@ -1,0 +1,38 @@
+// Closing a vote, on time or early, and counting it.
+import calls
+import server/backend { Staff, Tx }
+import server/jobs
+import ../share/turnout
+import ./access
+import ./state { database, State }
+import ./vote { Outcome }
+
+// This runs until the server stops. It may be late, as after a restart, but rankings are refused by
+// the clock and don't wait for it.
+pub fn close_on_time() {
+  jobs.when_due(database, db => db.votes.times(it => it.closes), close_if_due)
+}
+
+fn close_if_due(edit db: State, edit tx: Tx, id: Str) {
+  if db.votes.get(id)?.poll is some(poll) and poll.closes_at <= tx.now {
+    close(edit db, edit tx, id)
+  }
+}
+
+export mutation close_early(staff: Staff, edit db: State, edit tx: Tx, id: Text) {
+  _ = access.open_vote(db, staff, id)
+  if not turnout.allows_closing_early(db.rankings.count_under(id), db.households.count_under(id)) {
+    fail calls.invalid("Voting can only close early once half of the households have ranked.")
+  }
+
+  close(edit db, edit tx, id)
+}
+
+pub fn close(edit db: State, edit tx: Tx, id: Str) {
+  var vote = db.votes.get(id) else return
+  poll = copy (vote.poll else return)
+  if vote.outcome is not none { return }
+  tally = access.count_rankings(db, id, poll.tie_order)
+  vote.outcome = Outcome { closed_at: min(poll.closes_at, tx.now), tally }
+  db.votes.put(id, vote)
+}
