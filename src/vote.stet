@@ -21,7 +21,10 @@ pub data Vote {
   schemes: List<Scheme> = [],
   poll: Poll? = none,
   outcome: Outcome? = none,
-} where schemes.size <= max_schemes and has_full_tie_order(poll, schemes.size)
+}
+  where schemes.size <= max_schemes
+    and has_full_tie_order(poll, schemes.size)
+    and (outcome is none or poll is not none)
 
 fn has_full_tie_order(poll: Poll?, scheme_count: Size) -> Bool {
   opened = poll else return true

@@ -14,6 +14,7 @@ pub view JoinForm(code: Str = "") {
   <form
     class="card short-form"
     on.submit={
+      // allow(unchecked-edit): The code comes from the link, and replaces nothing that's saved.
       vote_id = await Server.homes.join(form)
       form.reset()
       if vote_id is some(id) { router.push("/votes/{id}") } else { router.push("/") }

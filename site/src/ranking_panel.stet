@@ -41,7 +41,7 @@ pub view RankingPanel(vote: Overview, saved: OwnRanking?) {
         for position, scheme in vote.schemes key scheme.id {
           <Choice
             design={scheme.design}
-            place={@order.find(position)}
+            place={@order.find(Size(position))}
             placed={@order.size}
             total={vote.schemes.size}
             on.pick={pick(position)}
