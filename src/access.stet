@@ -89,13 +89,11 @@ pub fn draft(db: State, staff: Staff, id: Str) -> Vote {
   saved
 }
 
-pub fn open_vote(db: State, staff: Staff, id: Str) -> Vote {
+pub fn open_vote(db: State, staff: Staff, id: Str, now: Moment) -> Vote {
   saved = managed_vote(db, staff, id)
-  match saved.stage() {
-    :draft => fail calls.invalid("Voting hasn't opened yet.")
-    :open => saved
-    :closed => fail calls.invalid("Voting has already closed.")
-  }
+  if saved.stage() is :draft { fail calls.invalid("Voting hasn't opened yet.") }
+  if not saved.takes_rankings(now) { fail calls.invalid("Voting has already closed.") }
+  saved
 }
 
 // ## The count

@@ -20,7 +20,7 @@ fn close_if_due(edit db: State, edit tx: Tx, id: Str) {
 }
 
 export mutation close_early(staff: Staff, edit db: State, edit tx: Tx, id: Text) {
-  _ = access.open_vote(db, staff, id)
+  _ = access.open_vote(db, staff, id, tx.now)
   if not turnout.allows_closing_early(db.rankings.count_under(id), db.households.count_under(id)) {
     fail calls.invalid("Voting can only close early once half of the households have ranked.")
   }

@@ -32,14 +32,11 @@ export mutation join(_: User, edit db: State, edit tx: Tx, code: Text) -> Text? 
     fail calls.invalid("That household has no room for more people.")
   }
 
+  is_first = people == 0 and not db.rankings.has(key)
   email = tx.members.get(tx.user_id)?.name else panic("someone who is signed in has an account")
-  db.memberships.put((tx.user_id, vote_id), Membership {
-    household_id,
-    email,
-    is_let_in: people == 0,
-  })
+  db.memberships.put((tx.user_id, vote_id), Membership { household_id, email, is_let_in: is_first })
 
-  if people == 0 { vote_id } else { none }
+  if is_first { vote_id } else { none }
 }
 
 export query mine(user: User, db: State, id: Text) -> Home? {

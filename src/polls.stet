@@ -43,6 +43,19 @@ Opening is backend.Change {
   }
 }
 
+export mutation postpone(staff: Staff, edit db: State, edit tx: Tx, id: Text, closes_at: Moment) {
+  var vote = access.open_vote(db, staff, id, tx.now)
+  poll = copy (vote.poll else panic("an open vote has a poll"))
+  if closes_at <= poll.closes_at {
+    fail calls.invalid("Choose a time after the current closing time.", field: "closes_at")
+  }
+
+  check_closing_time(closes_at, tx.now)
+  vote.poll = Poll { ..poll, closes_at }
+  db.votes.put(id, vote)
+  db.put_on_record(edit tx, id, :postponed(closes_at))
+}
+
 fn check_closing_time(closes_at: Moment, now: Moment) {
   if closes_at <= now {
     fail calls.invalid("That time has already passed.", field: "closes_at")

@@ -1,9 +1,9 @@
 import test_tabs { css }
-import server/scenarios
+import server/scenarios { wait }
 import ./drafts
 import ./main { play }
 import ./roll
-import ./scenes { design, drafted, opened }
+import ./scenes { design, drafted, opened, ranked }
 import ./vote { Details }
 
 test "opening takes a time in the future, and shows the drawn order" with scenarios, test_tabs {
@@ -66,5 +66,28 @@ test "once voting is open, nothing is redrawn, redescribed or struck off" with s
 
     for reply in replies { expect reply.contains("Voting has already opened") }
     expect block.overview() == before
+  })
+}
+
+test "closing can be postponed, but not brought forward" with scenarios, test_tabs {
+  play(() => {
+    (block, ann) = ranked([[0, 1, 2]])
+    tab = block.office.open_tab(block.address())
+    expect not tab.is_visible("Close now")
+    tab.click("Postpone closing")
+    tab.type("New closing time", "2027-03-01T09:30")
+    tab.click("Postpone")
+    expect tab.is_visible("Choose a time after the current closing time.")
+    tab.type("New closing time", "2027-03-01T12:00")
+    tab.click("Postpone")
+    expect tab.has_text(css(".record"), "The office postponed closing to Mar 1, 2027, 12:00")
+    tab.close()
+
+    wait(2h)
+    block.rank(ann, [2, 1, 0])
+    wait(1h)
+    expect block.outcome()?.tally.winner == 0
+    expect block.office.send(Server.polls.postpone(block.id, Clock.now() + 1h)) fails e
+      and e.message == "Voting has already closed."
   })
 }

@@ -1,4 +1,5 @@
 // The office's list of a vote's households.
+import calls { Seen }
 import fields
 import server/backend { After, Staff, Tx }
 import ./access
@@ -43,14 +44,43 @@ data Addition { vote_id: Text, households: List<Household> }
 
 Addition is backend.Change {
   fn save(self, staff: Staff, edit db: State, edit tx: Tx) {
-    _ = access.draft(db, staff, @vote_id)
+    is_draft = access.managed_vote(db, staff, @vote_id).stage() is :draft
+    if not is_draft { _ = access.open_vote(db, staff, @vote_id, tx.now) }
     listed = db.households.all().under(@vote_id).values()
     household_names.check_list((listed + @households).map(household => household.name))
-    for household in @households { db.households.insert((@vote_id, tx.new_id()), household) }
+    for household in @households {
+      db.households.insert((@vote_id, tx.new_id()), household)
+      if not is_draft { db.put_on_record(edit tx, @vote_id, :added(household.name)) }
+    }
   }
 }
 
 export mutation remove(staff: Staff, edit db: State, id: Text, household_id: Text) {
   _ = access.draft(db, staff, id)
   db.households.remove((id, household_id))
+}
+
+// This is for a letter that reached the wrong person, or for people who have moved out. The ranking
+// goes with them, or else the office could read it by using the new code.
+export mutation reset(_: Staff, id: Text, seen: Seen<Entry>) -> After<Reset, ()> {
+  After(Reset { vote_id: id, seen, new_code: codes.draw() })
+}
+
+data Reset { vote_id: Text, seen: Seen<Entry>, new_code: Text }
+
+Reset is backend.Change {
+  fn save(self, staff: Staff, edit db: State, edit tx: Tx) {
+    _ = access.open_vote(db, staff, @vote_id, tx.now)
+    key = (@vote_id, @seen.value.id)
+    household = db.households.get(key) else fail calls.not_found("That household isn't listed.")
+    @seen.check_unchanged(entry(db, key, household))
+
+    for member in db.memberships.all_with_key(it => it.household, key).keys() {
+      db.memberships.remove(member)
+    }
+
+    db.rankings.remove(key)
+    db.households.put(key, Household { ..household, code: @new_code })
+    db.put_on_record(edit tx, @vote_id, :reset(household.name))
+  }
 }

@@ -1,7 +1,10 @@
 import test_tabs { css }
-import server/scenarios
+import server/scenarios { wait }
+import ./homes
 import ./main { play }
-import ./scenes { drafted }
+import ./rankings
+import ./scenes { drafted, ranked }
+import ./votes
 
 test "the office lists households, and none twice" with scenarios, test_tabs {
   play(() => {
@@ -17,5 +20,47 @@ test "the office lists households, and none twice" with scenarios, test_tabs {
     tab.click("Remove Flat 2")
     expect tab.texts(css("tbody tr > :first-child")) == ["Flat 1", "Flat 3", "Flat 4", "Lodge"]
     expect Set.of(tab.texts(css("tbody code"))).size == 4
+  })
+}
+
+test "a reset removes a household's people, code and ranking, in plain sight"
+    with scenarios, test_tabs {
+  play(() => {
+    (block, squatter) = ranked([[0, 1, 2], [2, 1, 0]])
+    old_code = block.flat(1).code
+    office = block.office.open_tab("{block.address()}?section=households")
+    office.click("Reset Flat 1")
+    office.click("Reset it")
+    block.office.send(Server.roll.add(block.id, "Lodge"))
+    expect squatter.send(Server.votes.get(block.id)) fails e and e.kind is :not_found
+    expect squatter.send(Server.homes.join(old_code)) fails e and e.kind is :invalid
+
+    tenant = block.resident("tenant", 1)
+    expect tenant.send(Server.rankings.mine(block.id)) is none
+    tab = tenant.open_tab(block.address())
+    expect tab.is_visible("1 of 5 households ranked")
+    expect tab.texts(css(".record span")) == [
+      "Voting opened.",
+      "The office reset Flat 1, removing its people and any ranking.",
+      "The office added Lodge.",
+    ]
+  })
+}
+
+test "a household isn't reset if it has ranked since the office looked, or after closing"
+    with scenarios {
+  play(() => {
+    (block, _) = ranked([[0, 1, 2]])
+    bo = block.resident("bo", 2)
+    late_reset = Server.roll.reset(block.id, Seen.of(block.flat(2)))
+    block.rank(bo, [0, 1, 2])
+    expect block.office.send(late_reset) fails e and e.code == "changed_elsewhere"
+    wait(1h)
+    for change in [
+      Server.roll.reset(block.id, Seen.of(block.flat(2))),
+      Server.roll.add(block.id, "Lodge"),
+    ] {
+      expect block.office.send(change) fails e and e.message == "Voting has already closed."
+    }
   })
 }

@@ -47,12 +47,13 @@ pub fn results_are_counted(before: State, after: State) -> Bool {
   })
 }
 
+// The first to come needs nobody, and never finds a ranking that someone else left.
 pub fn residents_keep_the_door(before: State, after: State, user_id: Str) -> Bool {
   after.memberships.all_changes(before.memberships, (key, _, _) => {
     (person_id, vote_id) = key
     home = after.home_of(person_id, vote_id) else return true
     before.home_of(user_id, vote_id) == home
-      or (person_id == user_id and before.people_in(home) == 0)
+      or (person_id == user_id and before.people_in(home) == 0 and not before.rankings.has(home))
   })
 }
 
@@ -81,4 +82,39 @@ pub fn rankings_are_complete(before: State, after: State) -> Bool {
       and after.votes.get(key.0) is some(vote)
       and veto.is_order(ranking.worst_first, vote.schemes.size)
   })
+}
+
+pub fn only_resets_discard(before: State, after: State, is_office: Bool) -> Bool {
+  after.rankings.all_changes(before.rankings, (key, _, new_ranking) => {
+    new_ranking is not none
+      or (is_office and after.people_in(key) == 0 and has_new_entry(before, after, key.0))
+  })
+}
+
+pub fn deeds_are_recorded(before: State, after: State) -> Bool {
+  after.households.all_changes(
+    before.households,
+    (key, _, _) => is_accounted_for(before, after, key.0),
+  )
+    and after.votes.all_changes(before.votes, (id, old_vote, new_vote) => {
+      old_vote?.poll == new_vote?.poll or is_accounted_for(before, after, id)
+    })
+}
+
+// A draft needs no record, and a deleted vote has none.
+fn is_accounted_for(before: State, after: State, vote_id: Str) -> Bool {
+  before.votes.get(vote_id)?.poll is none
+    or not after.votes.has(vote_id)
+    or has_new_entry(before, after, vote_id)
+}
+
+fn has_new_entry(before: State, after: State, vote_id: Str) -> Bool {
+  after.record.count_under(vote_id) > before.record.count_under(vote_id)
+}
+
+pub fn record_stays(before: State, after: State) -> Bool {
+  after.record.all_changes(
+    before.record,
+    (key, old_entry, _) => old_entry is none or not after.votes.has(key.0),
+  )
 }

@@ -7,6 +7,7 @@ import server/store
 import ./household {
   Household, HouseholdIndexes, HouseholdKey, Membership, MembershipIndexes, MembershipKey, Ranking,
 }
+import ./record { Deed, RecordEntry }
 import ./roles { Role }
 import ./rules
 import ./vote { Vote, VoteIndexes }
@@ -26,6 +27,9 @@ pub type State {
 
   // The key allows a household just one. Each is owned by its household's id.
   pub rankings: store.Table<HouseholdKey, Private<Ranking>> = store.Table(),
+
+  // By the vote's id, and then in the order that they were made.
+  pub record: store.Table<(Text, Text), RecordEntry> = store.Table(),
 }
 
 pub State is store.Tables
@@ -57,6 +61,10 @@ pub fn State.residents_of(self, key: HouseholdKey) -> List<Text> {
   ids
 }
 
+pub fn State.put_on_record(edit self, edit tx: saved_state.Tx, vote_id: Str, take deed: Deed) {
+  @record.insert((vote_id, tx.new_id()), RecordEntry { at: tx.now, deed })
+}
+
 pub const database = saved_state.Database<State>.new()
 
 // Users sign in with an email address that they've shown is theirs. Their session is in a cookie.
@@ -78,7 +86,7 @@ pub State is saved_state.Stored {
   // This runs after every change, whichever mutation, job or sign-up made it. If a rule is broken,
   // nothing is saved. Each `proved require` has `stet prove` show that no change breaks it.
   fn rules(before: State, after: State, edit tx: saved_state.Tx) {
-    State { names, votes: _, households, memberships: _, rankings: _ } = after
+    State { names, votes: _, households, memberships: _, rankings: _, record: _ } = after
     is_office = tx.role >= Role.manager.rank()
 
     only_own_name = names.all_changes(before.names, (member_id, _, _) => member_id == tx.user_id)
@@ -134,5 +142,19 @@ pub State is saved_state.Stored {
       "a ranking lists every scheme exactly once",
       rules.rankings_are_complete(before, after),
     )
+
+    kept_ballots = tx.keeps_rule(
+      "a ranking is only discarded when the office resets its household",
+      rules.only_resets_discard(before, after, is_office),
+    )
+    proved require kept_ballots
+
+    tx.guard_rule(
+      "what the office does during voting goes on the record",
+      rules.deeds_are_recorded(before, after),
+    )
+
+    kept_record = tx.keeps_rule("the record is never rewritten", rules.record_stays(before, after))
+    proved require kept_record
   }
 }

@@ -132,3 +132,34 @@ test "a closed vote never changes" {
 
   expect objections.all(rule => rule == "a closed vote never changes")
 }
+
+const a_reset = RecordEntry { at: Moment.epoch(), deed: :reset("2") }
+
+fn reset_flat_2(edit db: State) {
+  db.memberships.remove(("cy", "alder"))
+  db.rankings.remove(("alder", "2"))
+  db.record.put(("alder", "first"), a_reset)
+}
+
+test "a ranking is only discarded by a reset, and no newcomer inherits one" {
+  var before = sample_state()
+  rank(edit before, "2")
+  expect objection("office", before: before, reset_flat_2) == ""
+  expect objection(each("cy", "office"), before: before, db => db.rankings.remove(("alder", "2")))
+    .contains("only discarded")
+  before.memberships.remove(("cy", "alder"))
+  expect objection("di", before: before, db => db.memberships.put(("di", "alder"), member_of("2")))
+    .contains("let anyone into")
+}
+
+test "what the office does during voting goes on the record, and stays there" {
+  expect objection("office", db => db.households.remove(("alder", "3"))).contains("on the record")
+  var later = open_vote()
+  if edit later.poll is some(poll) { poll.closes_at += 1h }
+  expect objection("office", db => db.votes.put("alder", later)).contains("on the record")
+
+  var before = sample_state()
+  reset_flat_2(edit before)
+  expect objection("office", before: before, db => db.record.remove(("alder", "first")))
+    == "the record is never rewritten"
+}

@@ -2,6 +2,7 @@
 import server/backend { User }
 import ../share/scheme { Scheme }
 import ./access
+import ./record { Deed }
 import ./state { State }
 import ./vote { Details, Outcome, Poll, Stage }
 
@@ -25,6 +26,11 @@ export query get(user: User, db: State, id: Text) -> Overview { overview(db, use
 
 export query outcome(user: User, db: State, id: Text) -> Outcome? {
   access.vote(db, user, id).outcome
+}
+
+export query deeds(user: User, db: State, id: Text) -> List<(Moment, Deed)> {
+  _ = access.vote(db, user, id)
+  db.record.all().under(id).values().map(entry => (entry.at, entry.deed))
 }
 
 fn overview(db: State, user: User, id: Str) -> Overview {

@@ -1,10 +1,11 @@
 // What lets residents check that a vote is run fairly.
 import locale
-import ../../share/scheme { Scheme }
+import ../../src/record { Deed }
 import ../../src/vote { Poll }
+import ../../src/votes { Overview }
 import ./facade { Chip }
 
-pub view NoticeBoard(schemes: List<Scheme>, poll: Poll, children: view()) {
+pub view NoticeBoard(vote: Overview, poll: Poll, children: view()) {
   <div class="columns">
     children()
     <section class="stack">
@@ -14,8 +15,45 @@ pub view NoticeBoard(schemes: List<Scheme>, poll: Poll, children: view()) {
         "If the last schemes run out together, the earliest of them here wins."
       </p>
       <ol class="tie-order">
-        for position in poll.tie_order { <li><Chip design={schemes[position].design}/></li> }
+        for position in poll.tie_order { <li><Chip design={vote.schemes[position].design}/></li> }
       </ol>
     </section>
+    <Record vote={vote} poll={poll}/>
   </div>
+}
+
+view Record(vote: Overview, poll: Poll) {
+  live deeds = Server.votes.deeds(vote.id)
+
+  <section class="stack">
+    <h2>"On the record"</h2>
+    <ul class="list record">
+      <Line at={poll.opened_at} text="Voting opened."/>
+      for index, (at, deed) in @deeds else [] key index { <Line at={at} text={describe(deed)}/> }
+      if vote.closed_at is some(at) {
+        <Line
+          at={at}
+          text={
+            if at < poll.closes_at {
+              "The office closed voting early."
+            } else {
+              "Voting closed on time."
+            }
+          }
+        />
+      }
+    </ul>
+  </section>
+}
+
+view Line(at: Moment, text: Str) {
+  <li><div><span>{text}</span> <small>{locale.date_time(at)}</small></div></li>
+}
+
+fn describe(deed: Deed) -> Text {
+  match deed {
+    :postponed(to) => "The office postponed closing to {locale.date_time(to)}."
+    :added(household) => "The office added {household}."
+    :reset(household) => "The office reset {household}, removing its people and any ranking."
+  }
 }

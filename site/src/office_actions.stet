@@ -1,6 +1,9 @@
 // The office's buttons for a vote, which depend on its stage.
 import calls
+import locale
 import widgets/dialog
+import ../../share/turnout
+import ../../src/closing
 import ../../src/polls
 import ../../src/votes { Overview }
 import ./details_forms { EditDetailsDialog }
@@ -9,6 +12,7 @@ import ./layout { Field }
 pub view OfficeActions(vote: Overview) {
   <div class="row">
     if vote.stage is :draft { <DraftActions vote={vote}/> }
+    if vote.stage is :open { <OpenActions vote={vote}/> }
   </div>
 }
 
@@ -35,6 +39,54 @@ view DraftActions(vote: Overview) {
         <footer>
           <button class="primary">"Draw and open"</button>
           <button type="button" on.click={@is_opening = false}>"Cancel"</button>
+        </footer>
+      </form>
+    </dialog.Dialog>
+  }
+}
+
+view OpenActions(vote: Overview) {
+  var is_postponing = false
+
+  action close() {
+    skip if running
+
+    missing = vote.household_count - vote.ranked_count
+    who = if missing == 0 {
+      "Every household has ranked."
+    } else {
+      "{missing.with_noun("household", "households")} will lose the chance to rank."
+    }
+
+    if await dialog.confirm(
+      "Close voting now?",
+      detail: "{who} This can't be undone.",
+      accept: "Close and count",
+    ) {
+      await Server.closing.close_early(vote.id)
+    }
+  }
+
+  <button on.click={@is_postponing = true}>"Postpone closing"</button>
+  if turnout.allows_closing_early(vote.ranked_count, vote.household_count) {
+    <button class="primary" on.click={close()}>"Close now"</button>
+  } else {
+    <small class="muted">"You can close early once half have ranked."</small>
+  }
+  if @is_postponing and vote.poll is some(poll) {
+    <dialog.Dialog aria-label="Postponing" on.close={@is_postponing = false}>
+      <form
+        on.submit={
+          await Server.polls.postpone(vote.id, form)
+          @is_postponing = false
+        }
+      >
+        <h2>"Give everyone longer"</h2>
+        <p>"Voting now closes {locale.date_time(poll.closes_at)}. This can't be taken back."</p>
+        <Field label="New closing time" name="closes_at" type="datetime-local" required/>
+        <footer>
+          <button class="primary">"Postpone"</button>
+          <button type="button" on.click={@is_postponing = false}>"Cancel"</button>
         </footer>
       </form>
     </dialog.Dialog>

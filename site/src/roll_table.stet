@@ -1,4 +1,5 @@
 // The office's list of a vote's households.
+import calls
 import icons { Icon }
 import extra/data_table { DataTable }
 import widgets/dialog
@@ -19,7 +20,9 @@ pub view RollTable(vote: Overview) {
 
   <DataTable table={@table} label="List of households" empty="There are no households yet.">
     view buttons() {
-      <button on.click={@is_adding = true}><Icon name={icons.plus}/>"Add households"</button>
+      if vote.stage is not :closed {
+        <button on.click={@is_adding = true}><Icon name={icons.plus}/>"Add households"</button>
+      }
     }
     view cell(entry, field) {
       match field {
@@ -38,6 +41,25 @@ pub view RollTable(vote: Overview) {
 }
 
 view EntryActions(vote: Overview, entry: Entry) {
+  live decision = calls.deciding_on(entry)
+
+  action reset() {
+    skip if running
+
+    detail = "Its people and its ranking will be removed, and it will need a new letter. Residents will see that you did this."
+    if await dialog.confirm(
+      "Reset {entry.name}?",
+      detail: detail,
+      accept: "Reset it",
+      is_destructive: true,
+    ) {
+      await Server.roll.reset(vote.id, @decision.seen)
+    }
+  }
+
+  if vote.stage is :open {
+    <button class="small ghost" aria-label="Reset {entry.name}" on.click={reset()}>"Reset"</button>
+  }
   if vote.stage is :draft {
     <button
       class="small ghost"

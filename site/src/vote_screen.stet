@@ -39,7 +39,7 @@ view VoteScreen(id: Text, edit section: Section = :schemes) at "/votes/{id}" in 
     <RankingPanel vote={@vote} saved={@ranking}/>
   }
   if @vote.poll is some(poll) and @section is :schemes {
-    <NoticeBoard schemes={@vote.schemes} poll={poll}>
+    <NoticeBoard vote={@vote} poll={poll}>
       if @home is some(home) { <Housemates vote_id={id} home={home}/> }
     </NoticeBoard>
   }
@@ -72,17 +72,22 @@ view Gallery(vote: Overview) {
 
 pub view StatusLine(vote: Overview) {
   <p class="status-line">
-    if vote.poll is some(poll) {
+    if vote.closed_at is some(at) {
+      <span class="badge">"Closed"</span>
+      <span>{locale.date_time(at)}</span>
+    } else if vote.poll is some(poll) {
       <span class="badge success">"Open"</span>
       <span>
         "Closes {locale.date_time(poll.closes_at)} (" <RelativeTime at={poll.closes_at}/> ")"
       </span>
-      <span>
-        "{vote.ranked_count} of {vote.household_count.with_noun("household", "households")} ranked"
-      </span>
     } else {
       <span class="badge warning">"Draft"</span>
       <span>"Only the office can see this."</span>
+    }
+    if vote.stage is not :draft {
+      <span class="turnout">
+        "{vote.ranked_count} of {vote.household_count.with_noun("household", "households")} ranked"
+      </span>
     }
   </p>
 }
