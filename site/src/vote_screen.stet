@@ -5,18 +5,20 @@ import widgets/tabs
 import ../../src/account
 import ../../src/homes
 import ../../src/rankings
+import ../../src/vote { Outcome }
 import ../../src/votes { Overview }
-import ./facade { SchemeCard }
+import ./facade { Chip, SchemeCard }
 import ./housemates { Doorbell, Housemates }
 import ./layout { Shell }
 import ./notice_board { NoticeBoard }
 import ./office_actions { OfficeActions }
 import ./ranking_panel { RankingPanel }
+import ./result_panel { ResultPanel }
 import ./roll_table { RollTable }
 import ./scheme_editor { SchemeEditor }
 
 table Section | label: Str {
-  schemes     | "Schemes"
+  schemes     | "Colors"
   households  | "Households"
 }
 
@@ -24,6 +26,7 @@ view VoteScreen(id: Text, edit section: Section = :schemes) at "/votes/{id}" in 
   live vote = await Server.votes.get(id)
   live home = await Server.homes.mine(id)
   live ranking = await Server.rankings.mine(id)
+  live outcome = await Server.votes.outcome(id)
   live is_office = await Server.account.is_staff()
 
   <title>{@vote.details.building}</title>
@@ -34,7 +37,12 @@ view VoteScreen(id: Text, edit section: Section = :schemes) at "/votes/{id}" in 
   if @home is some(home) { <Doorbell vote_id={id} home={home}/> }
   if not @vote.details.message.is_blank() { <p class="message">{@vote.details.message}</p> }
   if @is_office {
-    <OfficeSections vote={@vote} section={edit @section}/>
+    <OfficeSections vote={@vote} outcome={@outcome} section={edit @section}/>
+  } else if @outcome is some(outcome) {
+    <ResultPanel schemes={@vote.schemes} tally={outcome.tally}/>
+    if @ranking is some(ranking) {
+      <FinalRanking vote={@vote} worst_first={ranking.worst_first}/>
+    }
   } else {
     <RankingPanel vote={@vote} saved={@ranking}/>
   }
@@ -45,7 +53,7 @@ view VoteScreen(id: Text, edit section: Section = :schemes) at "/votes/{id}" in 
   }
 }
 
-view OfficeSections(vote: Overview, edit section: Section) {
+view OfficeSections(vote: Overview, outcome: Outcome?, edit section: Section) {
   <tabs.Tabs
     id="sections"
     aria-label="Sections"
@@ -59,9 +67,20 @@ view OfficeSections(vote: Overview, edit section: Section) {
     match (@section, vote.stage) {
       (:households, _) => <RollTable vote={vote}/>
       (:schemes, :draft) => <SchemeEditor vote={vote}/>
+      _ if outcome is some(closed) => <ResultPanel schemes={vote.schemes} tally={closed.tally}/>
       else => <Gallery vote={vote}/>
     }
   </tabs.Panel>
+}
+
+view FinalRanking(vote: Overview, worst_first: List<Size>) {
+  <section class="stack">
+    <h2>"How your household ranked"</h2>
+    <p class="muted">"This goes from worst to best, and only your household can see it."</p>
+    <ol class="own-ranking row">
+      for position in worst_first { <li><Chip design={vote.schemes[position].design}/></li> }
+    </ol>
+  </section>
 }
 
 view Gallery(vote: Overview) {

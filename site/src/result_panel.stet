@@ -1,0 +1,69 @@
+// A closed vote's winner, and the timeline of how the others left.
+import locale
+import ../../share/scheme { Scheme }
+import ../../share/veto { Tally, full_stock }
+import ./facade { Chip, Facade, Swatches }
+import ./replay { Replay }
+import ./timeline { Elimination }
+
+pub view ResultPanel(schemes: List<Scheme>, tally: Tally) {
+  live winner = schemes[tally.winner].design
+
+  <div class="winner">
+    <Facade paints={@winner.paints}/>
+    <div class="stack">
+      <p class="eyebrow">"The block will be painted in"</p>
+      <h2>{@winner.name}</h2>
+      <p class="muted">{@winner.description}</p>
+      <Swatches paints={@winner.paints}/>
+      <p class="verdict">{verdict(schemes, tally)}</p>
+    </div>
+  </div>
+  if not tally.rounds.is_empty() {
+    <section class="stack">
+      <h2>"How the others were worn away"</h2>
+      <p class="muted method">
+        "Each scheme began with {full_stock} points. "
+        "{tally.ballot_count.with_noun("household", "households")} wore away their worst survivor, all at the same rate."
+      </p>
+      <div class="count">
+        <Replay schemes={schemes} tally={tally}/>
+        <ol class="eliminations">
+          for index, elimination in timeline.eliminations(tally) key index {
+            <EliminationStep schemes={schemes} elimination={elimination}/>
+          }
+          <li class="last"><strong><Chip design={@winner}/> " wins"</strong></li>
+        </ol>
+      </div>
+    </section>
+  }
+}
+
+fn verdict(schemes: [Scheme], tally: Tally) -> Text {
+  last = tally.rounds.last()
+    else return "No household ranked, so every scheme tied, and the order drawn before voting decided."
+  if tally.finalists.size > 1 {
+    return "{names(schemes, tally.finalists)} ran out together at the very end, so the order drawn before voting decided."
+  }
+
+  "It outlasted the rest, with {timeline.left(last.end, tally.winner).exact()} of its {full_stock} points left."
+}
+
+view EliminationStep(schemes: List<Scheme>, elimination: Elimination) {
+  is_alone = elimination.schemes.size == 1
+
+  <li>
+    <strong>
+      {names(schemes, elimination.schemes)}
+      if is_alone { " ran out" } else { " ran out together" }
+    </strong>
+    <small>
+      "Vetoed by {elimination.households.with_noun("household", "households")}. "
+      "Everyone had spent {elimination.spent.exact()} points."
+    </small>
+  </li>
+}
+
+fn names(schemes: [Scheme], positions: [Size]) -> Text {
+  locale.list(positions.map(position => Text(schemes[position].design.name)))
+}

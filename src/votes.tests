@@ -1,0 +1,72 @@
+// What residents see of a result. Each figure here was worked out by hand.
+import test_tabs { BrowserTab, css }
+import server/scenarios { wait }
+import ./account { joined }
+import ./main { play }
+import ./scenes { opened, ranked }
+
+with scenarios
+
+fn result_of(ballots: List<List<Size>>) -> BrowserTab {
+  (block, resident) = ranked(ballots)
+  wait(61m)
+  resident.open_tab(block.address())
+}
+
+test "the office closes, and a resident's screen turns into the result" with test_tabs {
+  play(() => {
+    (block, resident) = ranked([[2, 0, 1], [2, 0, 1], [2, 1, 0], [0, 2, 1]])
+    (tab, office) = (resident.open_tab(block.address()), block.office.open_tab(block.address()))
+    office.click("Close now")
+    office.click("Close and count")
+    wait(3s)
+    expect tab.texts(css(".winner h2")) == ["Moss"] and office.texts(css(".winner h2")) == ["Moss"]
+    expect tab.is_visible("It outlasted the rest, with 77 7/9 of its 100 points left.")
+    expect tab.texts(css(".eliminations strong")) == ["Sky ran out", "Brick ran out", "Moss wins"]
+    expect tab.texts(css(".eliminations small")) == [
+      "Vetoed by 3 households. Everyone had spent 33 1/3 points.",
+      "Vetoed by 3 households. Everyone had spent 55 5/9 points.",
+    ]
+    expect tab.texts(css(".own-ranking li")) == ["Sky", "Brick", "Moss"]
+    expect not tab.is_visible("Save ranking") and tab.is_visible("The office closed voting early.")
+  })
+}
+
+test "the replay draws each scheme's stock at any moment" with test_tabs {
+  play(() => {
+    tab = result_of([[2, 0, 1], [2, 0, 1], [2, 1, 0], [0, 2, 1]])
+    expect tab.attribute(css(".strokes li:nth-child(2) polygon"), "points")
+      == "0.0,0.0 60.0,33.3 100.0,100.0 100,100 0,100"
+    tab.type("Moment in the count", "180")
+    expect tab.has_text(css(".spent"), "has spent 25 points")
+    expect tab.texts(css(".strokes small"))
+      == ["25 left · 3 vetoing", "75 left · 1 vetoing", "100 left"]
+    tab.click("Play the count")
+    wait(10s)
+    expect tab.texts(css(".strokes small")) == ["Worn away", "Worn away", "77.8 left"]
+    expect tab.is_visible("Play the count") and tab.is_visible("Voting closed on time.")
+  })
+}
+
+test "a tie for last survivor goes by the order that residents were shown" with test_tabs {
+  play(() => {
+    tab = result_of([[0, 1, 2], [0, 2, 1]])
+    drawn = tab.texts(css(".tie-order li")).filter(name => name != "Brick")
+    expect tab.texts(css(".eliminations strong"))
+      == ["Brick ran out", "Moss and Sky ran out together", "{drawn[0]} wins"]
+    expect tab.has_text(css(".verdict"), "Moss and Sky ran out together at the very end")
+  })
+}
+
+test "if nobody ranks, the result says so, and strangers still can't read it" with test_tabs {
+  play(() => {
+    block = opened()
+    wait(61m)
+    tab = block.resident("ann", 1).open_tab(block.address())
+    expect tab.has_text(css(".verdict"), "No household ranked")
+    expect tab.texts(css(".winner h2"))[0] == tab.texts(css(".tie-order li"))[0]
+    stranger = joined("stranger")
+    expect stranger.send(Server.votes.outcome(block.id)) fails e and e.kind is :not_found
+    expect stranger.send(Server.votes.deeds(block.id)) fails e and e.kind is :not_found
+  })
+}
