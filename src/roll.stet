@@ -79,6 +79,7 @@ Reset is backend.Change {
       db.memberships.remove(member)
     }
 
+    if db.people_in(key) != 0 { panic("everyone has just been removed") }
     db.rankings.remove(key)
     db.households.put(key, Household { ..household, code: @new_code })
     db.put_on_record(edit tx, @vote_id, :reset(household.name))

@@ -49,9 +49,11 @@ pub fn results_are_counted(before: State, after: State) -> Bool {
 
 // The first to come needs nobody, and never finds a ranking that someone else left.
 pub fn residents_keep_the_door(before: State, after: State, user_id: Str) -> Bool {
-  after.memberships.all_changes(before.memberships, (key, _, _) => {
+  after.memberships.all_changes(before.memberships, (key, _, new_membership) => {
     (person_id, vote_id) = key
-    home = after.home_of(person_id, vote_id) else return true
+    membership = new_membership else return true
+    if not membership.is_let_in { return true }
+    home = (vote_id, membership.household_id)
     before.home_of(user_id, vote_id) == home
       or (person_id == user_id and before.people_in(home) == 0 and not before.rankings.has(home))
   })
@@ -86,8 +88,7 @@ pub fn rankings_are_complete(before: State, after: State) -> Bool {
 
 pub fn only_resets_discard(before: State, after: State, is_office: Bool) -> Bool {
   after.rankings.all_changes(before.rankings, (key, _, new_ranking) => {
-    new_ranking is not none
-      or (is_office and after.people_in(key) == 0 and has_new_entry(before, after, key.0))
+    new_ranking is not none or (is_office and after.people_in(key) == 0)
   })
 }
 
@@ -96,6 +97,10 @@ pub fn deeds_are_recorded(before: State, after: State) -> Bool {
     before.households,
     (key, _, _) => is_accounted_for(before, after, key.0),
   )
+    and after.rankings.all_changes(
+      before.rankings,
+      (key, _, ranking) => ranking is not none or is_accounted_for(before, after, key.0),
+    )
     and after.votes.all_changes(before.votes, (id, old_vote, new_vote) => {
       old_vote?.poll == new_vote?.poll or is_accounted_for(before, after, id)
     })

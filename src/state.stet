@@ -120,11 +120,10 @@ pub State is saved_state.Stored {
       rules.results_are_counted(before, after),
     )
 
-    kept_door = tx.keeps_rule(
+    tx.guard_rule(
       "only its residents let anyone into a household that has people",
       rules.residents_keep_the_door(before, after, tx.user_id),
     )
-    proved require kept_door
 
     kept_homes = tx.keeps_rule(
       "only the office or a housemate puts someone out",
