@@ -36,11 +36,10 @@ Fair play:
 ## Other rules
 - A vote has 2 to 12 schemes and 1 to 1,000 households. Within a vote, no two schemes or households share a name, ignoring case.
 - Each scheme's stock is 100 points. Any other amount would give the same result.
-- Each household gets a letter with a code, which works once voting has opened, and still works after closing, to see the result. The first person to use it joins at once, and later ones wait to be let in. A household has room for 10 people, counting those who wait.
+- The office passes each household its code, which works once voting has opened, and still works after closing, to see the result. The first person to use it joins at once, and later ones wait to be let in. A household has room for 10 people, counting those who wait.
 - An office account can't use a code, since it can see them all. A manager who lives in the block uses a personal account.
 - A household can change its ranking until closing. If a housemate has changed it meanwhile, the save is refused once, and they're shown the change.
 - The closing time is in the future and at most a year away. It can be postponed, but not brought forward.
 - The office can close early once at least half of the households have ranked.
 - During voting the office can add a household that it forgot, or reset one whose letter reached the wrong person, but can't remove one. A reset removes its people and its ranking, and gives it a new code.
-- A vote can be deleted while it isn't closed and has no rankings.
-- Every resident is emailed the winner when the vote closes.
+- A vote can't be deleted.
