@@ -42,4 +42,5 @@ Fair play:
 - The closing time is in the future and at most a year away. It can be postponed, but not brought forward.
 - The office can close early once at least half of the households have ranked.
 - During voting the office can add a household that it forgot, or reset one whose letter reached the wrong person, but can't remove one. A reset removes its people and its ranking, and gives it a new code.
+- Disabling or restoring a resident's account during voting goes on the record of each vote that they could rank in, under their household's name. Their ranking still counts. Nothing is recorded for someone who is only waiting.
 - A vote can't be deleted.

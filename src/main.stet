@@ -10,6 +10,7 @@ import server/compression
 import server/config
 import server/earlier_pages
 import server/http
+import server/members
 import server/private_rows
 import server/saved_state
 import ./access
@@ -27,6 +28,10 @@ claim never uses private_rows.read_as except [
 
 // There's no running total for anyone to see. The rankings are only counted as a vote closes.
 claim never uses access.count_rankings except [closing.close, state.State.rules]
+
+// `State.rules` can't see an account being disabled, so it's only done where it's put on the record.
+claim never uses members.disable except [people.set_disabled]
+claim never uses members.enable except [people.set_disabled]
 
 fn main() {
   system.private_file_modes()  // so that this machine's other users can't read what it saves

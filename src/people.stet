@@ -79,17 +79,33 @@ export mutation set_role(staff: Staff, edit _db: State, edit tx: Tx, id: Text, r
   members.set_role(edit tx, id, role.rank(), members.as_staff(staff), database)
 }
 
-// For someone who has left. They're signed out and can't sign in, and their rows stay.
+// For someone who has left. They're signed out and can't sign in, and their rows stay. That can
+// keep a household from ranking, so it goes on the record.
 export mutation set_disabled(
   staff: Staff,
-  edit _db: State,
+  edit db: State,
   edit tx: Tx,
   id: Text,
   is_disabled: Bool,
 ) {
+  was_disabled = tx.members.get(id)?.disabled == true
   if is_disabled {
     members.disable(edit tx, id, members.as_staff(staff), database)
   } else {
     members.enable(edit tx, id, members.as_staff(staff), database)
   }
+
+  if is_disabled == was_disabled { return }
+  for (vote_id, name) in voting_households(db, id, tx.now) {
+    db.put_on_record(edit tx, vote_id, if is_disabled { :disabled(name) } else { :enabled(name) })
+  }
+}
+
+// Each vote that someone could rank in now, with the name of their household there.
+fn voting_households(db: State, person_id: Str, now: Moment) -> List<(Text, Text)> {
+  db.memberships.all().under(person_id).keys().filter_map(((_, vote_id)) => {
+    home = try db.home_of(person_id, vote_id)
+    if not (try db.votes.get(vote_id)).takes_rankings(now) { return none }
+    (vote_id, (try db.households.get(home)).name)
+  })
 }

@@ -1,10 +1,12 @@
-import test_tabs { open_tab }
-import server/scenarios { TestClient, anonymous, checkpoint }
+import test_tabs { css, open_tab }
+import server/scenarios { TestClient, anonymous, checkpoint, wait }
 import ./account { mailed_code, signed_in }
+import ./homes
 import ./main { play }
 import ./people
 import ./reset
 import ./roles { Role }
+import ./scenes { opened }
 
 // Returns someone whom the admin has invited, and their account's id.
 pub fn invited(name: Str, role: Role = :resident) -> (TestClient, Text) {
@@ -14,7 +16,7 @@ pub fn invited(name: Str, role: Role = :resident) -> (TestClient, Text) {
   (signed_in(name), id_of(admin, name))
 }
 
-fn id_of(staff: TestClient, name: Str) -> Text {
+pub fn id_of(staff: TestClient, name: Str) -> Text {
   everyone = staff.send(Server.people.list())
   copy (everyone.first_where(it => it.email == "{name}@example.com") else panic("not listed")).id
 }
@@ -56,5 +58,45 @@ test "an admin can disable another, even the first, but not themselves" with sce
     ann.send(Server.people.set_disabled(id_of(ann, "admin"), true))
     expect first.send(Server.people.list()) fails e and e.kind is :signed_out
     expect ann.send(Server.people.set_disabled(ann_id, true)) fails e and e.kind is :forbidden
+  })
+}
+
+// ## Residents' accounts
+
+test "disabling a resident during voting goes on the record, and so does enabling them"
+    with scenarios, test_tabs {
+  play(() => {
+    block = opened()
+    (_, neighbor) = (block.resident("ann", 1), block.resident("bo", 2))
+    ann_id = id_of(block.office, "ann")
+    for is_disabled in [false, true, true, false] {
+      block.office.send(Server.people.set_disabled(ann_id, is_disabled))
+    }
+
+    expect neighbor.open_tab(block.address()).texts(css(".record span")) == [
+      "Voting opened.",
+      "The office disabled the account of someone in Flat 1.",
+      "The office restored the account of someone in Flat 1.",
+    ]
+    block.rank(signed_in("ann"), [0, 1, 2])
+  })
+}
+
+test "a disabled account is recorded in each open vote where it's a resident's, and in no other"
+    with scenarios {
+  play(() => {
+    closed = opened("Closed House")
+    ann = closed.resident("ann", 1)
+    wait(61m)
+    (alder, birch, waiting_in, elsewhere) =
+      (opened(), opened("Birch Row"), opened("Cedar Hall"), opened("Dove Yard"))
+    _ = waiting_in.resident("bo", 1)
+    for code in [alder.flat(2).code, birch.flat(3).code, waiting_in.flat(1).code] {
+      _ = ann.send(Server.homes.join(code))
+    }
+
+    alder.office.send(Server.people.set_disabled(id_of(alder.office, "ann"), true))
+    expect alder.deeds() == [:disabled("Flat 2")] and birch.deeds() == [:disabled("Flat 3")]
+    for block in [closed, waiting_in, elsewhere] { expect block.deeds().is_empty() }
   })
 }

@@ -7,6 +7,7 @@ import ./drafts
 import ./homes
 import ./polls
 import ./rankings
+import ./record { Deed }
 import ./roll { Entry }
 import ./vote { Details, Outcome }
 import ./votes { Overview }
@@ -55,6 +56,10 @@ pub fn Block.address(self) -> Text { "/votes/{@id}" }
 pub fn Block.overview(self) -> Overview { @office.send(Server.votes.get(@id)) }
 
 pub fn Block.outcome(self) -> Outcome? { @office.send(Server.votes.outcome(@id)) }
+
+pub fn Block.deeds(self) -> List<Deed> {
+  @office.send(Server.votes.deeds(@id)).map(((_, deed)) => deed)
+}
 
 // Signs someone up, and has them use a flat's code.
 pub fn Block.resident(self, name: Str, flat: Int) -> TestClient {

@@ -55,5 +55,7 @@ fn describe(deed: Deed) -> Text {
     :postponed(to) => "The office postponed closing to {locale.date_time(to)}."
     :added(household) => "The office added {household}."
     :reset(household) => "The office reset {household}, removing its people and any ranking."
+    :disabled(household) => "The office disabled the account of someone in {household}."
+    :enabled(household) => "The office restored the account of someone in {household}."
   }
 }
