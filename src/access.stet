@@ -1,7 +1,7 @@
 // Who may see and do what. Queries and mutations get their rows from these functions, and don't
 // test the user themselves.
 import calls
-import server/backend { Staff, User }
+import server/backend { Staff, Tx, User }
 import server/private_rows
 import ../share/veto { Tally }
 import ./household { HouseholdKey, Membership, Ranking }
@@ -31,8 +31,13 @@ pub fn vote(db: State, user: User, id: Str) -> Vote {
 
 // ## Residents
 
-pub fn home(db: State, user_id: Str, vote_id: Str) -> HouseholdKey {
-  db.home_of(user_id, vote_id) else fail no_such_vote()
+// An office account has no household, even if it was once a resident's.
+pub fn own_home(db: State, user_id: Str, rank: Int, vote_id: Str) -> HouseholdKey? {
+  if is_office(rank) { none } else { db.home_of(user_id, vote_id) }
+}
+
+pub fn home(db: State, tx: Tx, vote_id: Str) -> HouseholdKey {
+  own_home(db, tx.user_id, tx.role, vote_id) else fail no_such_vote()
 }
 
 pub fn own_ranking(db: State, user: User, vote_id: Str) -> Ranking? {
@@ -40,15 +45,15 @@ pub fn own_ranking(db: State, user: User, vote_id: Str) -> Ranking? {
     db.home_of(user.id, vote_id) is some(own) and db.rankings.row(own)?.owner == own.1
   }
 
-  key = try db.home_of(user.id, vote_id)
+  key = try own_home(db, user.id, user.role, vote_id)
   stored = try db.rankings.get(key)
   copy try stored.read(private_rows.read_as(key.1))
 }
 
 // Someone else who is in the user's household, or is waiting to be.
-pub fn housemate(db: State, user_id: Str, vote_id: Str, person_id: Str) -> Membership {
-  (_, household_id) = home(db, user_id, vote_id)
-  if person_id != user_id
+pub fn housemate(db: State, tx: Tx, vote_id: Str, person_id: Str) -> Membership {
+  (_, household_id) = home(db, tx, vote_id)
+  if person_id != tx.user_id
       and db.memberships.get((person_id, vote_id)) is some(membership)
       and membership.household_id == household_id {
     return membership

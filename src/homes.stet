@@ -17,7 +17,10 @@ pub data Request { key vote_id: Text, building: Text, household: Text }
 
 // Returns the vote's id, or none if they have to wait to be let in.
 export mutation join(_: User, edit db: State, edit tx: Tx, code: Text) -> Text? {
-  key = access.household_with_code(db, tx.role, codes.tidy(code))
+  // They may have been given an office role since their request began, which `tx.role` doesn't
+  // show.
+  member = tx.members.get(tx.user_id) else panic("someone who is signed in has an account")
+  key = access.household_with_code(db, max(tx.role, member.role), codes.tidy(code))
   (vote_id, household_id) = key
   if db.memberships.get((tx.user_id, vote_id)) is some(earlier) {
     if earlier.household_id != household_id {
@@ -33,14 +36,14 @@ export mutation join(_: User, edit db: State, edit tx: Tx, code: Text) -> Text? 
   }
 
   is_first = people == 0 and not db.rankings.has(key)
-  email = tx.members.get(tx.user_id)?.name else panic("someone who is signed in has an account")
-  db.memberships.put((tx.user_id, vote_id), Membership { household_id, email, is_let_in: is_first })
+  membership = Membership { household_id, email: member.name, is_let_in: is_first }
+  db.memberships.put((tx.user_id, vote_id), membership)
 
   if is_first { vote_id } else { none }
 }
 
 export query mine(user: User, db: State, id: Text) -> Home? {
-  key = try db.home_of(user.id, id)
+  key = try access.own_home(db, user.id, user.role, id)
   everyone = db.memberships.all_with_key(it => it.household, key).map(row => {
     (person_id, Membership { email, is_let_in, .. }) = (row.key().0, row.value())
     Housemate { id: person_id, name: account.name_of(db, person_id), email, is_let_in }
@@ -75,13 +78,13 @@ export mutation withdraw_request(_: User, edit db: State, edit tx: Tx, id: Text)
 }
 
 export mutation let_in(_: User, edit db: State, edit tx: Tx, id: Text, person_id: Text) {
-  membership = access.housemate(db, tx.user_id, id, person_id)
+  membership = access.housemate(db, tx, id, person_id)
   db.memberships.put((person_id, id), Membership { ..membership, is_let_in: true })
 }
 
 // Turns away someone who is waiting, or removes a housemate. Nobody can remove themselves, so a
 // household with a ranking is never left for a stranger to walk into.
 export mutation show_out(_: User, edit db: State, edit tx: Tx, id: Text, person_id: Text) {
-  _ = access.housemate(db, tx.user_id, id, person_id)
+  _ = access.housemate(db, tx, id, person_id)
   db.memberships.remove((person_id, id))
 }

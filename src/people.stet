@@ -4,6 +4,7 @@
 //
 // Nothing here sets a password or an address, since whoever can do that can sign in as anyone, and
 // read what's private to them. People choose their own passwords, by a link that's mailed to them.
+import calls
 import server/backend { After, Staff, Tx }
 import server/members
 import server/password_reset
@@ -74,9 +75,20 @@ export mutation withdraw(staff: Staff, edit db: State, edit tx: Tx, id: Text) {
   db.names.remove(id)
 }
 
-export mutation set_role(staff: Staff, edit _db: State, edit tx: Tx, id: Text, role: Role) {
+export mutation set_role(staff: Staff, edit db: State, edit tx: Tx, id: Text, role: Role) {
   roles.check_at_least(staff.role, :admin)
+  if role is not :resident and has_vote_under_way(db, id) {
+    fail calls.invalid(
+      "They're in a household that's voting, which an office account can't be. Invite them at another address."
+    )
+  }
+
   members.set_role(edit tx, id, role.rank(), members.as_staff(staff), database)
+}
+
+// This counts a household that they're only waiting to be let into.
+fn has_vote_under_way(db: State, person_id: Str) -> Bool {
+  db.memberships.all().under(person_id).keys().any(key => db.votes.get(key.1)?.outcome is none)
 }
 
 // For someone who has left. They're signed out and can't sign in, and their rows stay. That can

@@ -1,9 +1,11 @@
+import tasks
 import test_tabs { css, open_tab }
 import server/scenarios { TestClient, anonymous, checkpoint, wait }
 import ./account { mailed_code, signed_in }
 import ./homes
 import ./main { play }
 import ./people
+import ./rankings
 import ./reset
 import ./roles { Role }
 import ./scenes { opened }
@@ -98,5 +100,58 @@ test "a disabled account is recorded in each open vote where it's a resident's, 
     alder.office.send(Server.people.set_disabled(id_of(alder.office, "ann"), true))
     expect alder.deeds() == [:disabled("Flat 2")] and birch.deeds() == [:disabled("Flat 3")]
     for block in [closed, waiting_in, elsewhere] { expect block.deeds().is_empty() }
+  })
+}
+
+test "nobody is given an office role while they're in a household that's voting" with scenarios {
+  play(() => {
+    block = opened()
+    (office, ann, _) = (block.office, block.resident("ann", 1), block.resident("waiting", 1))
+    for role in [Role.manager, :admin] {
+      for name in ["ann", "waiting"] {
+        expect office.send(Server.people.set_role(id_of(office, name), role)) fails e
+          and e.message.contains("in a household")
+      }
+
+      expect office.send(Server.people.invite("Ann", "ann@example.com", role)) fails e
+        and e.code == "taken"
+    }
+
+    office.send(Server.people.set_role(id_of(office, "ann"), :resident))
+    block.rank(ann, [0, 1, 2])
+  })
+}
+
+test "a resident who joins the office after closing no longer has a household" with scenarios {
+  play(() => {
+    block = opened()
+    (ann, bo) = block.couple()
+    block.rank(bo, [0, 1, 2])
+    wait(61m)
+    (ann_id, bo_id) = (block.housemate_id(bo), block.housemate_id(ann))
+    block.office.send(Server.people.set_role(ann_id, :manager))
+    expect ann.send(Server.rankings.mine(block.id)) is none
+    expect ann.send(Server.homes.mine(block.id)) is none
+    expect ann.send(Server.homes.show_out(block.id, bo_id)) fails e and e.kind is :not_found
+
+    block.office.send(Server.people.set_role(ann_id, :resident))
+    expect ann.send(Server.rankings.mine(block.id))?.worst_first == [0, 1, 2]
+  })
+}
+
+test "of joining a household and being made a manager at once, just one happens" with scenarios {
+  play(() => {
+    (block, (ann, ann_id)) = (opened(), invited("ann"))
+    joining = Server.homes.join(block.flat(1).code)
+    replies = simulate(only: [], () => tasks.map_index(2, at => {
+      if at == 0 {
+        ann.post_call(joining)
+      } else {
+        block.office.post_call(Server.people.set_role(ann_id, :manager))
+      }
+    }))
+
+    has_joined = block.flat(1).progress is :joined
+    expect replies.map(reply => reply.status()) == if has_joined { [200, 400] } else { [403, 200] }
   })
 }

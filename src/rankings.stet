@@ -26,7 +26,7 @@ export mutation save(
   seen: Seen<OwnRanking?>,
   worst_first: List<Size>,
 ) {
-  key = access.home(db, tx.user_id, id)
+  key = access.home(db, tx, id)
   vote = access.vote(db, user, id)
   if not vote.takes_rankings(tx.now) {
     fail calls.invalid("Voting has closed, so this ranking wasn't saved.")

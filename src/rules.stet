@@ -77,6 +77,15 @@ pub fn residents_rank_in_time(before: State, after: State, user_id: Str, now: Mo
   })
 }
 
+pub fn only_clears_households(before: State, after: State) -> Bool {
+  after.memberships.all_changes(before.memberships, (_, _, membership) => membership is none)
+    and after.rankings.all_changes(before.rankings, (_, _, ranking) => ranking is none)
+}
+
+pub fn has_finished_voting(db: State, person_id: Str) -> Bool {
+  db.memberships.all().under(person_id).keys().all(key => is_closed(db, key.1))
+}
+
 pub fn rankings_are_complete(before: State, after: State) -> Bool {
   after.rankings.all_changes(before.rankings, (key, _, new_ranking) => {
     saved = new_ranking else return true

@@ -137,6 +137,19 @@ pub State is saved_state.Stored {
     )
     proved require kept_rankings
 
+    kept_apart = tx.keeps_rule(
+      "an office account never joins a household, lets anyone in or ranks",
+      not is_office or rules.only_clears_households(before, after),
+    )
+    proved require kept_apart
+
+    tx.guard_rule(
+      "nobody in a household that's voting is given an office role",
+      tx.members.new_roles().all(given => {
+        given.role < Role.manager.rank() or rules.has_finished_voting(after, given.id)
+      }),
+    )
+
     tx.guard_rule(
       "a ranking lists every scheme exactly once",
       rules.rankings_are_complete(before, after),

@@ -105,6 +105,29 @@ test "only its own residents save a ranking, and only while voting is open" {
   expect not is_allowed(each("bo", "cy", "office", ""), db => rank(edit db, "1"))
 }
 
+test "an office account never joins a household, lets anyone in or ranks" {
+  var before = sample_state()
+  before.memberships.put(("office", "alder"), member_of("1"))
+  objections = [
+    objection("office", db => db.memberships.put(("office", "alder"), member_of("3"))),
+    objection("office", before: before, db => db.memberships.put(("bo", "alder"), member_of("1"))),
+    objection("office", before: before, db => rank(edit db, "1")),
+  ]
+
+  expect objections.all(rule => rule.starts_with("an office account never"))
+}
+
+test "nobody in a household that's voting is given an office role" {
+  var db = sample_state(), tx = saved_state.fake_tx("office", Moment.epoch(), Role.admin.rank())
+  id = members.add_account(edit tx, "di@example.com", members.no_password(), database).id
+  db.memberships.put((id, "alder"), member_of("1", is_let_in: each(false, true)))
+  (role, is_closed) = (each(Role.resident, :manager, :admin), each(false, true))
+  if is_closed { close_with(edit db, []) }
+  members.set_role(edit tx, id, role.rank(), members.allowed_by_app(), database)
+  saved_state.run_rules(db, db, edit tx)
+  expect (tx.broken_rule is none) == (role is :resident or is_closed)
+}
+
 test "a ranking lists every scheme exactly once" {
   expect objection("ann", db => rank(edit db, "1", [0])).starts_with("a ranking lists")
 }
