@@ -28,7 +28,7 @@ h2 { font-size: 1.35rem }
 .short-form { max-width: 28rem }
 dialog.roomy { width: 46rem }
 
-.sign-in { width: 100%; max-width: 24rem; margin-inline: auto }
+.sign-in, .how-it-works { width: 100%; max-width: 24rem; margin-inline: auto }
 .signed-out { visibility: hidden }
 .sign-in-again { width: 26rem; border: 0; background: none; box-shadow: none }
 .sign-in-again[open] { display: grid; gap: 1rem }

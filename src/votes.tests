@@ -1,5 +1,5 @@
 // What residents see of a result. Each figure here was worked out by hand.
-import test_tabs { BrowserTab, css }
+import test_tabs { BrowserTab, css, open_tab }
 import server/scenarios { wait }
 import ./account { joined }
 import ./main { play }
@@ -68,5 +68,16 @@ test "if nobody ranks, the result says so, and strangers still can't read it" wi
     stranger = joined("stranger")
     expect stranger.send(Server.votes.outcome(block.id)) fails e and e.kind is :not_found
     expect stranger.send(Server.votes.deeds(block.id)) fails e and e.kind is :not_found
+  })
+}
+
+test "a visitor sees how the method works, and nothing of a vote" with test_tabs {
+  play(() => {
+    block = opened()
+    for address in ["/", block.address(), "/join#{block.flat(1).code}"] {
+      tab = open_tab(address)
+      expect tab.is_visible("All households wear away their worst survivor, at the same rate.")
+      expect tab.is_visible("Sign in") and not tab.screen().contains("Alder Court")
+    }
   })
 }

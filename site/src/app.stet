@@ -6,6 +6,7 @@ import ./account_screen
 import ./home_screen
 import ./join_screen
 import ./layout { Narrow }
+import ./method { Method }
 import ./people_screen
 import ./reset_screens
 import ./sign_in { SignInForm }
@@ -20,6 +21,7 @@ view ErrorPage(error: CallError) at else in Narrow {
   // If a session has just ended, the layout is already offering a sign-in.
   if error.kind is :signed_out and not Server.session_ended {
     <SignInForm/>
+    <Method/>
   } else {
     <h1>{error.message}</h1>
     <a href="/">"Go to your votes"</a>
