@@ -59,6 +59,17 @@ pub fn residents_keep_the_door(before: State, after: State, user_id: Str) -> Boo
   })
 }
 
+// Nor can anyone change the address by which a household knows who is asking.
+pub fn people_ask_for_themselves(before: State, after: State, user_id: Str) -> Bool {
+  after.memberships.all_changes(before.memberships, (key, old_membership, new_membership) => {
+    (person_id, vote_id) = key
+    later = new_membership else return true
+    earlier = old_membership
+      else return person_id == user_id and before.votes.get(vote_id)?.poll is not none
+    later.household_id == earlier.household_id and later.email == earlier.email
+  })
+}
+
 // Someone who is only waiting may also give up.
 pub fn no_stranger_evicts(before: State, after: State, user_id: Str) -> Bool {
   after.memberships.all_changes(before.memberships, (key, old_membership, _) => {

@@ -120,10 +120,17 @@ pub State is saved_state.Stored {
       rules.results_are_counted(before, after),
     )
 
-    tx.guard_rule(
+    kept_door = tx.keeps_rule(
       "only its residents let anyone into a household that has people",
       rules.residents_keep_the_door(before, after, tx.user_id),
     )
+    proved require kept_door
+
+    kept_choice = tx.keeps_rule(
+      "people only come to a household by asking, once voting has opened",
+      rules.people_ask_for_themselves(before, after, tx.user_id),
+    )
+    proved require kept_choice
 
     kept_homes = tx.keeps_rule(
       "only the office or a housemate puts someone out",

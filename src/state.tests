@@ -85,8 +85,25 @@ test "only its residents let anyone into a household that has people" {
   expect is_allowed("di", db => db.memberships.put(("di", "alder"), member_of("3")))
   expect is_allowed("ann", db => db.memberships.put(("bo", "alder"), member_of("1")))
   outsider = each("bo", "cy", "di", "office")
-  expect not is_allowed(outsider, db => db.memberships.put(("bo", "alder"), member_of("1")))
-  expect not is_allowed(outsider, db => db.memberships.put((outsider, "alder"), member_of("1")))
+  newcomer = each("bo", outsider)
+  expect objection(outsider, db => db.memberships.put((newcomer, "alder"), member_of("1")))
+    .starts_with("only its residents let anyone")
+}
+
+test "people only come to a household by asking, once voting has opened" {
+  asking = member_of("1", is_let_in: false)
+  var drafting = sample_state()
+  drafting.votes.put("alder", Vote { ..open_vote(), poll: none })
+  expect is_allowed("di", db => db.memberships.put(("di", "alder"), asking))
+  objections = [
+    objection("di", before: drafting, db => db.memberships.put(("di", "alder"), asking)),
+    objection("ann", db => db.memberships.put(("di", "alder"), asking)),
+    objection("ann", db => db.memberships.put(("di", "alder"), member_of("1"))),
+    objection("cy", db => db.memberships.put(("bo", "alder"), member_of("2"))),
+    objection("bo", db => db.memberships.put(("bo", "alder"), Membership { ..asking, email: "" })),
+  ]
+
+  expect objections.all(rule => rule.starts_with("people only come"))
 }
 
 test "only the office or a housemate puts someone out" {
