@@ -29,6 +29,7 @@ h2 { font-size: 1.35rem }
 dialog.roomy { width: 46rem }
 
 .sign-in, .how-it-works { width: 100%; max-width: 24rem; margin-inline: auto }
+.welcome { --gap: 2rem; padding: 2rem 1rem }
 .signed-out { visibility: hidden }
 .sign-in-again { width: 26rem; border: 0; background: none; box-shadow: none }
 .sign-in-again[open] { display: grid; gap: 1rem }

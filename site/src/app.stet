@@ -20,8 +20,7 @@ const config = site.Config {}
 view ErrorPage(error: CallError) at else in Narrow {
   // If a session has just ended, the layout is already offering a sign-in.
   if error.kind is :signed_out and not Server.session_ended {
-    <SignInForm/>
-    <Method/>
+    <div class="stack welcome"><SignInForm/><Method/></div>
   } else {
     <h1>{error.message}</h1>
     <a href="/">"Go to your votes"</a>
