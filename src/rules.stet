@@ -25,10 +25,54 @@ pub fn terms_are_fixed(before: State, after: State) -> Bool {
 
 fn keeps_terms(earlier: Vote, later: Vote) -> Bool {
   promised = earlier.poll else return true
-  later.schemes == earlier.schemes
+  (later.details, later.schemes) == (earlier.details, earlier.schemes)
     and later.poll is some(poll)
-    and poll.tie_order == promised.tie_order
+    and (poll.tie_order, poll.opened_at) == (promised.tie_order, promised.opened_at)
     and poll.closes_at >= promised.closes_at
+}
+
+pub fn votes_open_ready(before: State, after: State, now: Moment) -> Bool {
+  after.votes.all_changes(before.votes, (id, old_vote, new_vote) => {
+    later = new_vote else return true
+    poll = later.poll else return true
+    earlier = old_vote else return false
+    earlier.poll is not none
+      or (later.schemes.size >= 2 and after.households.count_under(id) > 0 and poll.opened_at == now)
+  })
+}
+
+pub fn closing_times_lie_ahead(before: State, after: State, now: Moment) -> Bool {
+  after.votes.all_changes(before.votes, (id, old_vote, new_vote) => {
+    closes_at = new_vote?.poll?.closes_at else return true
+    old_vote?.poll?.closes_at == closes_at
+      or (now < closes_at <= now + 24h * 366 and not is_overdue(before, id, now))
+  })
+}
+
+// Whether its closing time has come. It may not have been counted yet.
+fn is_overdue(db: State, vote_id: Str, now: Moment) -> Bool {
+  db.votes.get(vote_id)?.poll is some(poll) and poll.closes_at <= now
+}
+
+// Residents are told that a vote closed early if `closed_at` is before `closes_at`.
+pub fn votes_close_fairly(before: State, after: State, now: Moment) -> Bool {
+  after.votes.all_changes(before.votes, (id, old_vote, new_vote) => {
+    outcome = new_vote?.outcome else return true
+    poll = old_vote?.poll else return false
+    if new_vote?.poll != poll { return false }
+    if poll.closes_at <= now { return outcome.closed_at == poll.closes_at }
+    outcome.closed_at == now
+      and 2 * after.rankings.count_under(id) >= after.households.count_under(id)
+  })
+}
+
+pub fn households_stay_listed(before: State, after: State, now: Moment) -> Bool {
+  after.households.all_changes(before.households, (key, old_household, new_household) => {
+    if before.votes.get(key.0)?.poll is none { return true }
+    later = new_household else return false
+    (old_household is none or old_household?.name == later.name)
+      and not is_overdue(before, key.0, now)
+  })
 }
 
 // That goes for its households and rankings too.
@@ -126,11 +170,9 @@ pub fn deeds_are_recorded(before: State, after: State) -> Bool {
     })
 }
 
-// A draft needs no record, and a deleted vote has none.
+// A draft needs no record.
 fn is_accounted_for(before: State, after: State, vote_id: Str) -> Bool {
-  before.votes.get(vote_id)?.poll is none
-    or not after.votes.has(vote_id)
-    or has_new_entry(before, after, vote_id)
+  before.votes.get(vote_id)?.poll is none or has_new_entry(before, after, vote_id)
 }
 
 fn has_new_entry(before: State, after: State, vote_id: Str) -> Bool {
@@ -138,8 +180,5 @@ fn has_new_entry(before: State, after: State, vote_id: Str) -> Bool {
 }
 
 pub fn record_stays(before: State, after: State) -> Bool {
-  after.record.all_changes(
-    before.record,
-    (key, old_entry, _) => old_entry is none or not after.votes.has(key.0),
-  )
+  after.record.all_old_rows(before.record, _ => false)
 }

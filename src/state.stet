@@ -86,7 +86,7 @@ pub State is saved_state.Stored {
   // This runs after every change, whichever mutation, job or sign-up made it. If a rule is broken,
   // nothing is saved. Each `proved require` has `stet prove` show that no change breaks it.
   fn rules(before: State, after: State, edit tx: saved_state.Tx) {
-    State { names, votes: _, households, memberships: _, rankings: _, record: _ } = after
+    State { names, votes, households, memberships: _, rankings: _, record: _ } = after
     is_office = tx.role >= Role.manager.rank()
 
     only_own_name = names.all_changes(before.names, (member_id, _, _) => member_id == tx.user_id)
@@ -114,6 +114,36 @@ pub State is saved_state.Stored {
     kept_results =
       tx.keeps_rule("a closed vote never changes", rules.closed_votes_stay(before, after))
     proved require kept_results
+
+    kept_votes = tx.keeps_rule(
+      "a vote is never deleted",
+      votes.all_changes(before.votes, (_, _, vote) => vote is not none),
+    )
+    proved require kept_votes
+
+    kept_opening = tx.keeps_rule(
+      "voting opens on a draft that has two schemes and a household",
+      rules.votes_open_ready(before, after, tx.now),
+    )
+    proved require kept_opening
+
+    kept_deadline = tx.keeps_rule(
+      "a closing time is set within the coming year, before the last one has passed",
+      rules.closing_times_lie_ahead(before, after, tx.now),
+    )
+    proved require kept_deadline
+
+    kept_turnout = tx.keeps_rule(
+      "a vote closes on time, or early once half have ranked, and says which",
+      rules.votes_close_fairly(before, after, tx.now),
+    )
+    proved require kept_turnout
+
+    kept_roll = tx.keeps_rule(
+      "once voting opens, no household is removed or renamed, and none changes after its time is up",
+      rules.households_stay_listed(before, after, tx.now),
+    )
+    proved require kept_roll
 
     tx.guard_rule(
       "a result is the count of its vote's rankings",

@@ -71,14 +71,78 @@ test "only the office changes the list of households" {
 test "once voting opens, its terms stay" {
   var vote = open_vote()
   poll = copy (vote.poll else never)
-  match each(0..4) {
+  match each(0..6) {
     0 => vote.schemes.reverse()
     1 => vote.poll = Poll { ..poll, tie_order: [0, 1] }
     2 => vote.poll = Poll { ..poll, closes_at: closing_time - 1ms }
+    3 => vote.poll = Poll { ..poll, opened_at: Moment.epoch() - 1ms }
+    4 => vote.details.message = "Vote for Moss."
     else => vote.poll = none
   }
 
   expect objection("office", db => db.votes.put("alder", vote)).starts_with("once voting opens")
+}
+
+test "a vote is never deleted" {
+  var before = sample_state()
+  before.votes.put("birch", Vote { ..open_vote(), poll: none })
+  expect objection("office", before: before, db => db.votes.remove(each("alder", "birch")))
+    == "a vote is never deleted"
+}
+
+test "voting opens on a draft that has two schemes and a household" {
+  var before = sample_state(), vote = open_vote(), now = Moment.epoch()
+  before.votes.put("alder", Vote { ..vote, poll: none })
+  expect objection("office", before: before, db => db.votes.put("alder", vote)) == ""
+
+  match each(0..4) {
+    0 => before.votes.remove("alder")
+    1 => for flat in ["1", "2", "3"] { before.households.remove(("alder", flat)) }
+    2 => now += 1ms
+    else => {
+      poll = Poll { tie_order: [0], opened_at: now, closes_at: closing_time }
+      vote = Vote { ..vote, schemes: vote.schemes[..1], poll }
+    }
+  }
+
+  expect objection("office", before: before, now: now, db => db.votes.put("alder", vote))
+    .starts_with("voting opens on")
+}
+
+fn closing_at(closes_at: Moment) -> Vote {
+  Vote { ..open_vote(), poll: Poll { tie_order: [1, 0], opened_at: Moment.epoch(), closes_at } }
+}
+
+fn postpone(edit db: State, closes_at: Moment) {
+  db.votes.put("alder", closing_at(closes_at))
+  db.record.put(("alder", "first"), RecordEntry { at: Moment.epoch(), deed: :postponed(closes_at) })
+}
+
+test "a closing time is set within the coming year, before the last one has passed" {
+  a_year_on = Moment.epoch() + 24h * 366
+  var drafting = sample_state()
+  drafting.votes.put("alder", Vote { ..open_vote(), poll: none })
+  expect is_allowed("office", db => postpone(edit db, a_year_on))
+  objections = [
+    objection("office", db => postpone(edit db, a_year_on + 1ms)),
+    objection("office", now: closing_time, db => postpone(edit db, closing_time + 1h)),
+    objection("office", before: drafting, db => db.votes.put("alder", closing_at(Moment.epoch()))),
+  ]
+
+  expect objections.all(rule => rule.starts_with("a closing time is set"))
+}
+
+test "once voting opens, no household is removed or renamed, and none changes after its time is up" {
+  flat_3: HouseholdKey = ("alder", "3")
+  objections = [
+    objection("office", db => db.households.remove(flat_3)),
+    objection("office", db => db.households.put(flat_3, Household { name: "Lodge", code: "3" })),
+    objection("office", now: closing_time, db => {
+      db.households.put(flat_3, Household { name: "3", code: "NEW" })
+    }),
+  ]
+
+  expect objections.all(rule => rule.starts_with("once voting opens, no household"))
 }
 
 test "only its residents let anyone into a household that has people" {
@@ -149,15 +213,32 @@ test "a ranking lists every scheme exactly once" {
   expect objection("ann", db => rank(edit db, "1", [0])).starts_with("a ranking lists")
 }
 
-fn close_with(edit db: State, ballots: List<List<Size>>) {
-  outcome = Outcome { closed_at: closing_time, tally: veto.count(ballots, [1, 0]) }
+fn close_with(edit db: State, ballots: List<List<Size>>, closed_at: Moment = closing_time) {
+  outcome = Outcome { closed_at, tally: veto.count(ballots, [1, 0]) }
   db.votes.put("alder", Vote { ..open_vote(), outcome })
 }
 
 test "a vote only closes by itself on time, and with the true count" {
   expect objection("", now: closing_time, db => close_with(edit db, [])) == ""
   expect not is_allowed(each("", "ann"), db => close_with(edit db, []))
-  expect objection("office", db => close_with(edit db, [[1, 0]])).starts_with("a result is")
+  expect objection("office", now: closing_time, db => close_with(edit db, [[1, 0]]))
+    .starts_with("a result is")
+}
+
+test "a vote closes on time, or early once half have ranked, and says which" {
+  now = Moment.epoch()
+  var one_of_three = sample_state()
+  rank(edit one_of_three, "1")
+  var one_of_two = copy one_of_three
+  one_of_two.households.remove(("alder", "3"))
+  expect objection("office", before: one_of_two, db => close_with(edit db, [[0, 1]], now)) == ""
+  objections = [
+    objection("office", before: one_of_three, db => close_with(edit db, [[0, 1]], now)),
+    objection("office", before: one_of_two, db => close_with(edit db, [[0, 1]], closing_time)),
+    objection("", now: closing_time, db => close_with(edit db, [], now)),
+  ]
+
+  expect objections.all(rule => rule.starts_with("a vote closes on time"))
 }
 
 test "a closed vote never changes" {
@@ -193,9 +274,10 @@ test "a ranking is only discarded by a reset, and no newcomer inherits one" {
 }
 
 test "what the office does during voting goes on the record, and stays there" {
-  expect objection("office", db => db.households.remove(("alder", "3"))).contains("on the record")
-  var later = open_vote()
-  if edit later.poll is some(poll) { poll.closes_at += 1h }
+  lodge = Household { name: "Lodge", code: "LODGE" }
+  expect objection("office", db => db.households.put(("alder", "4"), lodge))
+    .contains("on the record")
+  later = closing_at(closing_time + 1h)
   expect objection("office", db => db.votes.put("alder", later)).contains("on the record")
 
   var before = sample_state()
