@@ -29,7 +29,8 @@ claim never uses private_rows.read_as except [
 // There's no running total for anyone to see. The rankings are only counted as a vote closes.
 claim never uses access.count_rankings except [closing.close, state.State.rules]
 
-// `State.rules` can't see an account being disabled, so it's only done where it's put on the record.
+// `State.rules` can't see an account being disabled, so it's only done where it's put on the
+// record.
 claim never uses members.disable except [people.set_disabled]
 claim never uses members.enable except [people.set_disabled]
 

@@ -115,6 +115,15 @@ export mutation set_disabled(
 
 // Each vote that someone could rank in now, with the name of their household there.
 fn voting_households(db: State, person_id: Str, now: Moment) -> List<(Text, Text)> {
+  claim every vote_id: Text {
+    if db.home_of(person_id, vote_id) is some(home)
+        and db.households.row(home) is some(household)
+        and db.votes.row(vote_id) is some(vote)
+        and vote.takes_rankings(now) {
+      result.any(found => found.0 == vote_id and found.1 == household.name)
+    }
+  }
+
   db.memberships.all().under(person_id).keys().filter_map(((_, vote_id)) => {
     home = try db.home_of(person_id, vote_id)
     if not (try db.votes.get(vote_id)).takes_rankings(now) { return none }

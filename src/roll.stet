@@ -5,8 +5,9 @@ import server/backend { After, Staff, Tx }
 import ./access
 import ./account
 import ./codes
-import ./household { Household, HouseholdKey }
+import ./household { Household, HouseholdKey, MembershipKey }
 import ./household_names
+import ./record { RecordEntry }
 import ./state { State }
 
 pub type Progress = not_joined | joined | ranked
@@ -49,8 +50,14 @@ Addition is backend.Change {
     listed = db.households.all().under(@vote_id).values()
     household_names.check_list((listed + @households).map(household => household.name))
     for household in @households {
-      db.households.insert((@vote_id, tx.new_id()), household)
-      if not is_draft { db.put_on_record(edit tx, @vote_id, :added(household.name)) }
+      invariant has_only_gained(db, old db, @vote_id)
+      invariant is_draft or has_recorded_gains(db, old db, tx.now)
+
+      key = (@vote_id, tx.new_id())
+      db.households.insert(key, household)
+      if not is_draft {
+        db.record.insert(key, RecordEntry { at: tx.now, deed: :added(household.name) })
+      }
     }
   }
 }
@@ -75,7 +82,11 @@ Reset is backend.Change {
     household = db.households.get(key) else fail calls.not_found("That household isn't listed.")
     @seen.check_unchanged(entry(db, key, household))
 
+    if @new_code == household.code { panic("a code has 59 random bits") }
+
     for member in db.memberships.all_with_key(it => it.household, key).keys() {
+      invariant has_only_lost_people(db, old db, key)
+
       db.memberships.remove(member)
     }
 
@@ -83,5 +94,33 @@ Reset is backend.Change {
     db.rankings.remove(key)
     db.households.put(key, Household { ..household, code: @new_code })
     db.put_on_record(edit tx, @vote_id, :reset(household.name))
+  }
+}
+
+// ## What the loops above do, for the proofs of `State.rules`
+
+spec fn has_only_gained(db: State, was: State, vote_id: Str) -> Bool {
+  every key: HouseholdKey {
+    (was.record.row(key) is none or db.record.row(key) == was.record.row(key))
+      and (db.households.row(key) == was.households.row(key)
+        or (key.0 == vote_id and was.households.row(key) is none))
+  }
+}
+
+spec fn has_recorded_gains(db: State, was: State, now: Moment) -> Bool {
+  every key: HouseholdKey {
+    if was.households.row(key) is none and db.households.row(key) is some(added) {
+      was.record.row(key) is none
+        and db.record.row(key) == RecordEntry { at: now, deed: :added(added.name) }
+    }
+  }
+}
+
+spec fn has_only_lost_people(db: State, was: State, home: HouseholdKey) -> Bool {
+  every key: MembershipKey {
+    db.memberships.row(key) == was.memberships.row(key)
+      or (db.memberships.row(key) is none
+        and key.1 == home.0
+        and was.memberships.row(key)?.household_id == home.1)
   }
 }

@@ -3,6 +3,7 @@
 import server/private_rows
 import ../share/veto
 import ./access
+import ./household { HouseholdKey }
 import ./state { State }
 import ./vote { Vote }
 
@@ -37,7 +38,9 @@ pub fn votes_open_ready(before: State, after: State, now: Moment) -> Bool {
     poll = later.poll else return true
     earlier = old_vote else return false
     earlier.poll is not none
-      or (later.schemes.size >= 2 and after.households.count_under(id) > 0 and poll.opened_at == now)
+      or (later.schemes.size >= 2
+        and after.households.count_under(id) > 0
+        and poll.opened_at == now)
   })
 }
 
@@ -115,12 +118,14 @@ pub fn people_ask_for_themselves(before: State, after: State, user_id: Str) -> B
 }
 
 // Someone who is only waiting may also give up.
-pub fn no_stranger_evicts(before: State, after: State, user_id: Str) -> Bool {
+pub fn no_stranger_evicts(before: State, after: State, user_id: Str, is_office: Bool) -> Bool {
   after.memberships.all_changes(before.memberships, (key, old_membership, _) => {
     (person_id, vote_id) = key
     earlier = old_membership else return true
-    if person_id == user_id { return not earlier.is_let_in }
-    before.home_of(user_id, vote_id) is some(home) and home.1 == earlier.household_id
+    if person_id == user_id and not earlier.is_let_in { return true }
+    home = (vote_id, earlier.household_id)
+    if is_office { return is_reset(before, after, home) }
+    person_id != user_id and before.home_of(user_id, vote_id) == home
   })
 }
 
@@ -152,33 +157,22 @@ pub fn rankings_are_complete(before: State, after: State) -> Bool {
 
 pub fn only_resets_discard(before: State, after: State, is_office: Bool) -> Bool {
   after.rankings.all_changes(before.rankings, (key, _, new_ranking) => {
-    new_ranking is not none or (is_office and after.people_in(key) == 0)
+    new_ranking is not none or (is_office and is_reset(before, after, key))
   })
 }
 
-pub fn deeds_are_recorded(before: State, after: State) -> Bool {
-  after.households.all_changes(
-    before.households,
-    (key, _, _) => is_accounted_for(before, after, key.0),
-  )
-    and after.rankings.all_changes(
-      before.rankings,
-      (key, _, ranking) => ranking is not none or is_accounted_for(before, after, key.0),
-    )
-    and after.votes.all_changes(before.votes, (id, old_vote, new_vote) => {
-      old_vote?.poll == new_vote?.poll or is_accounted_for(before, after, id)
-    })
+// A new code alone would let the office in to a household, beside its ranking.
+pub fn new_codes_come_with_resets(before: State, after: State) -> Bool {
+  after.households.all_changes(before.households, (key, old_household, _) => {
+    old_household is none or before.votes.get(key.0)?.poll is none or is_reset(before, after, key)
+  })
 }
 
-// A draft needs no record.
-fn is_accounted_for(before: State, after: State, vote_id: Str) -> Bool {
-  before.votes.get(vote_id)?.poll is none or has_new_entry(before, after, vote_id)
-}
-
-fn has_new_entry(before: State, after: State, vote_id: Str) -> Bool {
-  after.record.count_under(vote_id) > before.record.count_under(vote_id)
-}
-
-pub fn record_stays(before: State, after: State) -> Bool {
-  after.record.all_old_rows(before.record, _ => false)
+// The household has a new code, no people and no ranking.
+pub fn is_reset(before: State, after: State, key: HouseholdKey) -> Bool {
+  before.households.get(key) is some(earlier)
+    and after.households.get(key) is some(later)
+    and later.code != earlier.code
+    and after.people_in(key) == 0
+    and not after.rankings.has(key)
 }

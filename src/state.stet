@@ -8,6 +8,7 @@ import ./household {
   Household, HouseholdIndexes, HouseholdKey, Membership, MembershipIndexes, MembershipKey, Ranking,
 }
 import ./record { Deed, RecordEntry }
+import ./record_rules
 import ./roles { Role }
 import ./rules
 import ./vote { Vote, VoteIndexes }
@@ -28,7 +29,8 @@ pub type State {
   // The key allows a household just one. Each is owned by its household's id.
   pub rankings: store.Table<HouseholdKey, Private<Ranking>> = store.Table(),
 
-  // By the vote's id, and then in the order that they were made.
+  // By the vote's id, and then in the order that they were made. An addition's entry has the same
+  // key as its household.
   pub record: store.Table<(Text, Text), RecordEntry> = store.Table(),
 }
 
@@ -162,18 +164,6 @@ pub State is saved_state.Stored {
     )
     proved require kept_choice
 
-    kept_homes = tx.keeps_rule(
-      "only the office or a housemate puts someone out",
-      is_office or rules.no_stranger_evicts(before, after, tx.user_id),
-    )
-    proved require kept_homes
-
-    kept_rankings = tx.keeps_rule(
-      "only its own residents save a ranking, and only while voting is open",
-      rules.residents_rank_in_time(before, after, tx.user_id, tx.now),
-    )
-    proved require kept_rankings
-
     kept_apart = tx.keeps_rule(
       "an office account never joins a household, lets anyone in or ranks",
       not is_office or rules.only_clears_households(before, after),
@@ -187,6 +177,18 @@ pub State is saved_state.Stored {
       }),
     )
 
+    kept_homes = tx.keeps_rule(
+      "only a reset or a housemate puts someone out",
+      rules.no_stranger_evicts(before, after, tx.user_id, is_office),
+    )
+    proved require kept_homes
+
+    kept_rankings = tx.keeps_rule(
+      "only its own residents save a ranking, and only while voting is open",
+      rules.residents_rank_in_time(before, after, tx.user_id, tx.now),
+    )
+    proved require kept_rankings
+
     tx.guard_rule(
       "a ranking lists every scheme exactly once",
       rules.rankings_are_complete(before, after),
@@ -198,12 +200,27 @@ pub State is saved_state.Stored {
     )
     proved require kept_ballots
 
-    tx.guard_rule(
-      "what the office does during voting goes on the record",
-      rules.deeds_are_recorded(before, after),
+    kept_codes = tx.keeps_rule(
+      "once voting opens, a code only changes in a reset",
+      rules.new_codes_come_with_resets(before, after),
     )
+    proved require kept_codes
 
-    kept_record = tx.keeps_rule("the record is never rewritten", rules.record_stays(before, after))
+    kept_deeds = tx.keeps_rule(
+      "each addition, reset and postponement during voting goes on the record",
+      record_rules.deeds_are_recorded(before, after, tx.now),
+    )
+    proved require kept_deeds
+
+    kept_record =
+      tx.keeps_rule("the record is never rewritten", record_rules.record_stays(before, after))
     proved require kept_record
+
+    is_unwritten = after.record.all_changes(before.record, (_, _, _) => false)
+    tx.guard_rule(
+      "an entry on the record says what the office did, and when",
+      is_unwritten
+        or (is_office and record_rules.entries_are_true(before, after, tx.now, tx.members)),
+    )
   }
 }

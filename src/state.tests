@@ -115,7 +115,7 @@ fn closing_at(closes_at: Moment) -> Vote {
 
 fn postpone(edit db: State, closes_at: Moment) {
   db.votes.put("alder", closing_at(closes_at))
-  db.record.put(("alder", "first"), RecordEntry { at: Moment.epoch(), deed: :postponed(closes_at) })
+  note(edit db, :postponed(closes_at))
 }
 
 test "a closing time is set within the coming year, before the last one has passed" {
@@ -170,9 +170,10 @@ test "people only come to a household by asking, once voting has opened" {
   expect objections.all(rule => rule.starts_with("people only come"))
 }
 
-test "only the office or a housemate puts someone out" {
+test "only a reset or a housemate puts someone out" {
   expect is_allowed(each("ann", "bo"), db => db.memberships.remove(("bo", "alder")))
-  expect not is_allowed(each("ann", "bo", "cy"), db => db.memberships.remove(("ann", "alder")))
+  outsider = each("ann", "bo", "cy", "office")
+  expect objection(outsider, db => db.memberships.remove(("ann", "alder"))).contains("someone out")
 }
 
 fn rank(edit db: State, household_id: Str, worst_first: List<Size> = [0, 1]) {
@@ -254,12 +255,25 @@ test "a closed vote never changes" {
   expect objections.all(rule => rule == "a closed vote never changes")
 }
 
-const a_reset = RecordEntry { at: Moment.epoch(), deed: :reset("2") }
+// ## Resets and the record
 
-fn reset_flat_2(edit db: State) {
+fn note(edit db: State, take deed: Deed, id: Str = "first", at: Moment = Moment.epoch()) {
+  db.record.put(("alder", id), RecordEntry { at, deed })
+}
+
+fn new_code(edit db: State, flat: Str) {
+  db.households.put(("alder", flat), Household { name: flat, code: "NEW {flat}" })
+}
+
+fn clear_flat_2(edit db: State) {
   db.memberships.remove(("cy", "alder"))
   db.rankings.remove(("alder", "2"))
-  db.record.put(("alder", "first"), a_reset)
+  new_code(edit db, "2")
+}
+
+fn reset_flat_2(edit db: State) {
+  clear_flat_2(edit db)
+  note(edit db, :reset("2"))
 }
 
 test "a ranking is only discarded by a reset, and no newcomer inherits one" {
@@ -273,15 +287,116 @@ test "a ranking is only discarded by a reset, and no newcomer inherits one" {
     .contains("let anyone into")
 }
 
-test "what the office does during voting goes on the record, and stays there" {
-  lodge = Household { name: "Lodge", code: "LODGE" }
-  expect objection("office", db => db.households.put(("alder", "4"), lodge))
-    .contains("on the record")
-  later = closing_at(closing_time + 1h)
-  expect objection("office", db => db.votes.put("alder", later)).contains("on the record")
+test "a reset takes all of a household's people, its ranking and its code" {
+  var before = sample_state()
+  rank(edit before, "2")
+  flat_2: HouseholdKey = ("alder", "2")
+  (removes_cy, discards, recodes) = (each(false, true), each(false, true), each(false, true))
+  rule = objection("office", before: before, db => {
+    if removes_cy { db.memberships.remove(("cy", "alder")) }
+    if discards { db.rankings.remove(flat_2) }
+    if recodes { new_code(edit db, "2") }
+    note(edit db, :reset("2"))
+  })
 
+  expect match (removes_cy, discards, recodes) {
+    (true, true, true) => rule == ""
+    (true, _, _) => rule.contains("puts someone out")
+    (_, true, _) => rule.contains("only discarded")
+    (_, _, true) => rule.contains("a code only changes")
+    else => rule.contains("says what the office did")
+  }
+}
+
+type Act = add | reset | postpone
+
+// Does this as the office would, apart from the record, and returns the deed.
+fn perform(edit db: State, act: Act) -> Deed {
+  match act {
+    :add => {
+      new_code(edit db, "4")
+      :added("4")
+    }
+    :reset => {
+      clear_flat_2(edit db)
+      :reset("2")
+    }
+    :postpone => {
+      db.votes.put("alder", closing_at(closing_time + 1h))
+      :postponed(closing_time + 1h)
+    }
+  }
+}
+
+test "a deed's entry has to name it, its household and its time" {
+  act = each(Act.add, :reset, :postpone)
+  expect is_allowed("office", db => note(edit db, perform(edit db, act), id: "4"))
+
+  rule = objection("office", db => {
+    deed = perform(edit db, act)
+    match each(0..6) {
+      0 => {}
+      1 => note(edit db, deed, id: "4", at: Moment.epoch() + 1ms)
+      2 => db.record.put(("birch", "4"), RecordEntry { at: Moment.epoch(), deed })
+      3 => note(edit db, if act is :add { :reset("4") } else { :added("2") }, id: "4")
+      4 => note(edit db, if act is :add { :added("3") } else { :reset("3") }, id: "4")
+      else => note(edit db, :postponed(closing_time + 2h), id: "4")
+    }
+  })
+
+  expect rule.starts_with("each addition, reset and postponement")
+}
+
+test "two deeds can't share one entry" {
+  act = each(Act.add, :reset, :postpone)
+  rule = objection("office", db => {
+    note(edit db, perform(edit db, act), id: "4")
+    new_code(edit db, each("3", "5"))
+  })
+
+  expect rule.starts_with("each addition, reset and postponement")
+}
+
+test "nothing goes on the record that wasn't done" {
+  deed = each(
+    Deed.added("3"),
+    :reset("3"),
+    :postponed(closing_time),
+    :postponed(closing_time + 1h),
+    :disabled("1"),
+    :enabled("3"),
+  )
+
+  expect objection(each("office", "ann"), db => note(edit db, deed, id: "3"))
+    == "an entry on the record says what the office did, and when"
+}
+
+test "an entry about an account has to be the office's, and match the account and the time" {
+  (role, is_late) = (each(Role.manager, :resident), each(false, true))
+  (is_disabled, says_disabled, flat) = (each(false, true), each(false, true), each("2", "3"))
+  (now, at) = (if is_late { closing_time } else { Moment.epoch() }, each(0ms, 1ms))
+  var before = sample_state(), tx = saved_state.fake_tx("someone", now, role.rank())
+  id = members.add_account(edit tx, "di@example.com", members.no_password(), database).id
+  if is_disabled {
+    members.disable(edit tx, id, members.allowed_by_app(), database)
+  }
+
+  before.memberships.put((id, "alder"), member_of("3"))
+
+  var after = copy before
+  note(edit after, if says_disabled { :disabled(flat) } else { :enabled(flat) }, at: now + at)
+  saved_state.run_rules(before, after, edit tx)
+  is_true = says_disabled == is_disabled and flat == "3" and at == 0ms
+  expect (tx.broken_rule is none) == (is_true and role is :manager and not is_late)
+}
+
+test "the record is never rewritten" {
   var before = sample_state()
   reset_flat_2(edit before)
-  expect objection("office", before: before, db => db.record.remove(("alder", "first")))
-    == "the record is never rewritten"
+  objections = [
+    objection("office", before: before, db => db.record.remove(("alder", "first"))),
+    objection("office", before: before, db => note(edit db, :reset("3"))),
+  ]
+
+  expect objections.all(rule => rule == "the record is never rewritten")
 }
