@@ -3,7 +3,7 @@
 import calls
 import server/backend { Staff, Tx, User }
 import server/private_rows
-import ../share/veto { Tally }
+import ../share/veto { Ballot }
 import ./household { HouseholdKey, Membership, Ranking }
 import ./roles { Role }
 import ./state { State }
@@ -104,10 +104,29 @@ pub fn open_vote(db: State, staff: Staff, id: Str, now: Moment) -> Vote {
 // ## The count
 
 // This reads every household's ranking, so a claim in main.stet keeps it from any query.
-pub fn count_rankings(db: State, vote_id: Str, tie_order: [Size]) -> Tally {
-  ballots = db.rankings.all().under(vote_id).values().map(stored => {
+pub fn ballots(db: State, vote_id: Str) -> List<Ballot> {
+  // There's one for each household that ranked, just as it was saved.
+  spec ranked = ranked_households(db, vote_id)
+  claim result.size == ranked.size
+  claim every at, key in ranked {
+    db.rankings.row(key) is some(stored)
+      and stored.read(private_rows.read_as(stored.owner))?.worst_first == result[at]
+  }
+
+  ranked_households(db, vote_id).map(key => {
+    stored = db.rankings.get(key) else panic("it has just been listed")
     stored.read(private_rows.read_as(stored.owner))?.worst_first else panic("its owner can read it")
   })
+}
 
-  veto.count(ballots, tie_order)
+fn ranked_households(db: State, vote_id: Str) -> List<HouseholdKey> {
+  claim every key: HouseholdKey {
+    result.has(key) == (key.0 == vote_id and db.rankings.has(key))
+  }
+
+  claim every later in 0..result.size {
+    every at in 0..later { result[at] != result[later] }
+  }
+
+  db.rankings.all().under(vote_id).keys()
 }

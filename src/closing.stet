@@ -3,6 +3,7 @@ import calls
 import server/backend { Staff, Tx }
 import server/jobs
 import ../share/turnout
+import ../share/veto
 import ./access
 import ./state { database, State }
 import ./vote { Outcome }
@@ -29,10 +30,18 @@ export mutation close_early(staff: Staff, edit db: State, edit tx: Tx, id: Text)
 }
 
 pub fn close(edit db: State, edit tx: Tx, id: Str) {
+  // What's saved is the count of the ballots, by the order that was drawn.
+  claim if (old db).votes.row(id) is some(earlier)
+      and earlier.outcome is none
+      and earlier.poll is some(drawn) {
+    db.votes.row(id)?.outcome is some(outcome)
+      and identical(outcome.tally, veto.count(access.ballots(old db, id), drawn.tie_order))
+  }
+
   var vote = db.votes.get(id) else return
   poll = copy (vote.poll else return)
   if vote.outcome is not none { return }
-  tally = access.count_rankings(db, id, poll.tie_order)
+  tally = veto.count(access.ballots(db, id), poll.tie_order)
   vote.outcome = Outcome { closed_at: min(poll.closes_at, tx.now), tally }
   db.votes.put(id, vote)
 }

@@ -20,14 +20,10 @@ import ./routes
 import ./state { database }
 
 // Nothing else can look inside a saved ranking.
-claim never uses private_rows.read_as except [
-  access.own_ranking,
-  access.count_rankings,
-  state.State.rules,
-]
+claim never uses private_rows.read_as except [access.own_ranking, access.ballots, state.State.rules]
 
 // There's no running total for anyone to see. The rankings are only counted as a vote closes.
-claim never uses access.count_rankings except [closing.close, state.State.rules]
+claim never uses access.ballots except [closing.close]
 
 // `State.rules` can't see an account being disabled, so it's only done where it's put on the
 // record.

@@ -26,6 +26,13 @@ export mutation save(
   seen: Seen<OwnRanking?>,
   worst_first: List<Size>,
 ) {
+  // What's saved for the count is the order that was sent.
+  claim if succeeds {
+    db.home_of(tx.user_id, id) is some(home)
+      and db.rankings.row(home) is some(stored)
+      and stored.read(private_rows.read_as(home.1))?.worst_first == worst_first
+  }
+
   key = access.home(db, tx, id)
   vote = access.vote(db, user, id)
   if not vote.takes_rankings(tx.now) {

@@ -5,8 +5,8 @@ import ./record { RecordEntry }
 import ./rules
 import ./state { State }
 
-// `rules.households_stay_listed` and `rules.new_codes_come_with_resets` leave an addition and a reset
-// as the only ways to change a household during voting.
+// `rules.households_stay_listed` and `rules.new_codes_come_with_resets` leave an addition and a
+// reset as the only ways to change a household during voting.
 pub fn deeds_are_recorded(before: State, after: State, now: Moment) -> Bool {
   after.households.all_changes(before.households, (key, old_household, new_household) => {
     if before.votes.get(key.0)?.poll is none { return true }
@@ -43,7 +43,8 @@ pub fn entries_are_true(before: State, after: State, now: Moment, accounts: Memb
     entry.at == now and vote.takes_rankings(now) and match entry.deed {
       :postponed(to) => vote.poll?.closes_at != to and after.votes.get(key.0)?.poll?.closes_at == to
       :added(name) => not before.households.has(key) and after.households.get(key)?.name == name
-      :reset(name) => named(after, key.0, name) is some(home) and rules.is_reset(before, after, home)
+      :reset(name) =>
+        named(after, key.0, name) is some(home) and rules.is_reset(before, after, home)
       :disabled(name) => residents(after, key.0, name, accounts).any(person => person.disabled)
       :enabled(name) => residents(after, key.0, name, accounts).any(person => not person.disabled)
     }

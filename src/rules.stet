@@ -1,8 +1,7 @@
 // What each of `State.rules` means. Each function compares the data before a change with the data
 // after it.
 import server/private_rows
-import ../share/veto
-import ./access
+import ../share/veto { Ballot }
 import ./household { HouseholdKey }
 import ./state { State }
 import ./vote { Vote }
@@ -90,7 +89,17 @@ fn is_closed(db: State, vote_id: Str) -> Bool { db.votes.get(vote_id)?.outcome i
 pub fn results_are_counted(before: State, after: State) -> Bool {
   after.votes.all_changes(before.votes, (id, _, vote) => {
     outcome = vote?.outcome else return true
-    vote?.poll is some(poll) and outcome.tally == access.count_rankings(before, id, poll.tie_order)
+    vote?.poll is some(poll)
+      and outcome.tally == veto.count(ballots_by_door(after, id), poll.tie_order)
+  })
+}
+
+// This goes from household to household, where closing walks the rankings. Don't merge the two, or
+// one slip would change both.
+fn ballots_by_door(db: State, vote_id: Str) -> List<Ballot> {
+  db.households.all().under(vote_id).keys().filter_map(key => {
+    stored = try db.rankings.get(key)
+    copy (try stored.read(private_rows.read_as(key.1))).worst_first
   })
 }
 

@@ -189,10 +189,11 @@ pub State is saved_state.Stored {
     )
     proved require kept_rankings
 
-    tx.guard_rule(
+    kept_orders = tx.keeps_rule(
       "a ranking lists every scheme exactly once",
       rules.rankings_are_complete(before, after),
     )
+    proved require kept_orders
 
     kept_ballots = tx.keeps_rule(
       "a ranking is only discarded when the office resets its household",

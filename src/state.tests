@@ -226,6 +226,27 @@ test "a vote only closes by itself on time, and with the true count" {
     .starts_with("a result is")
 }
 
+test "a result counts each of its own vote's rankings, once" {
+  var before = sample_state()
+  rank(edit before, "1", [0, 1])
+  rank(edit before, "3", [1, 0])
+  elsewhere = Ranking { worst_first: [0, 1], saved_by: "Someone", saved_at: Moment.epoch() }
+  before.households.put(("alder2", "1"), Household { name: "1", code: "OTHER" })
+  before.rankings.put(("alder2", "1"), Private("1", elsewhere))
+
+  counts: List<List<List<Size>>> = [
+    [[0, 1], [1, 0]],
+    [[0, 1]],
+    [[1, 0]],
+    [[0, 1], [0, 1]],
+    [[0, 1], [1, 0], [0, 1]],
+  ]
+  for at, ballots in counts {
+    expect objection("", before: before, now: closing_time, db => close_with(edit db, ballots))
+      == if at == 0 { "" } else { "a result is the count of its vote's rankings" }
+  }
+}
+
 test "a vote closes on time, or early once half have ranked, and says which" {
   now = Moment.epoch()
   var one_of_three = sample_state()
