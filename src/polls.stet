@@ -31,6 +31,12 @@ data Opening { vote_id: Text, seen: Seen<List<Scheme>>, closes_at: Moment, drawn
 
 Opening is backend.Change {
   fn save(self, staff: Staff, edit db: State, edit tx: Tx) {
+    // The tie order is the draw, less the positions that have no scheme.
+    claim if succeeds {
+      db.votes.row(@vote_id) is some(opened)
+        and opened.poll?.tie_order == @drawn.filter(position => position < opened.schemes.size)
+    }
+
     var vote = access.draft(db, staff, @vote_id)
     @seen.check_unchanged(vote.schemes)
     if vote.schemes.size < min_schemes { fail calls.invalid("Add at least two schemes first.") }
@@ -38,6 +44,8 @@ Opening is backend.Change {
     check_closing_time(@closes_at, tx.now)
 
     tie_order = @drawn.filter(position => position < vote.schemes.size)
+
+    // allow(slow-guard): This tests an order of at most 12 schemes, once for each vote.
     vote.poll = Poll { tie_order, opened_at: tx.now, closes_at: @closes_at }
     db.votes.put(@vote_id, vote)
   }

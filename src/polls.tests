@@ -1,9 +1,10 @@
 import test_tabs { css }
 import server/scenarios { wait }
+import ./account { signed_in }
 import ./drafts
 import ./main { play }
 import ./roll
-import ./scenes { design, drafted, opened, ranked }
+import ./scenes { design, drafted, drafted_by, opened, ranked }
 import ./vote { Details }
 
 test "opening takes a time in the future, and shows the drawn order" with scenarios, test_tabs {
@@ -31,6 +32,32 @@ test "opening takes a time in the future, and shows the drawn order" with scenar
 test "any scheme may be drawn first" {
   firsts = List.filled_by(600, _ => draw_order()[0])
   for position in 0..12 { expect 15 <= firsts.count(first => first == position) <= 100 }
+}
+
+test "each order of a vote's schemes is as likely as any other" {
+  first = each(0, 9)
+  var times = Map<List<Size>, Int>()
+  for _ in 0..6_000 {
+    times.get_or_insert(draw_order().filter(position => first <= position < first + 3), 0) += 1
+  }
+
+  // That allows four standard deviations.
+  expect times.size == 6 and times.all((_, count) => 885 <= count <= 1_115)
+}
+
+test "votes that are alike open with every possible tie order" with scenarios {
+  set_time_limit(2m)
+  play(() => {
+    office = signed_in("admin")
+    var orders = Set<List<Size>>()
+    for _ in 0..60 {
+      block = drafted_by(office, "Alder Court")
+      block.office.send(block.opening())
+      orders.add((block.overview().poll else never).tie_order)
+    }
+
+    expect orders.size == 6
+  })
 }
 
 test "a vote can't open without two schemes and a household, or with unseen schemes"
