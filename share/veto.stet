@@ -5,8 +5,8 @@
 // A scheme is known here by its position in the vote's list.
 import big { Integer }
 import ./veto_spec {
-  haters, is_worn_by, is_equal_start, is_fair_round, is_sound, is_worst_survivor, loses_nothing,
-  stock,
+  has_survivor, haters, is_worn_by, is_equal_start, is_fair_round, is_sound, is_worst_survivor,
+  loses_nothing, stock,
 }
 
 // The points of support that each scheme starts with.
@@ -28,6 +28,12 @@ pub data Tally { ballot_count: Size, rounds: List<Round>, finalists: List<Size>,
 
 // Whether `order` lists each of the schemes exactly once.
 pub fn is_order(order: [Size], scheme_count: Size) -> Bool {
+  // The rules and the code both call this. A list of that size that has them all has none twice.
+  claim result
+    == (order.size == scheme_count
+      and every scheme in order { scheme < scheme_count }
+      and every scheme: Size { scheme >= scheme_count or order.has(scheme) })
+
   order.size == scheme_count
     and order.all(scheme => scheme < scheme_count)
     and positions(scheme_count).all(scheme => order.has(scheme))
@@ -85,6 +91,10 @@ pub fn count(ballots: [Ballot], tie_order: [Size]) -> Tally {
   require every ballot in ballots { is_order(ballot, tie_order.size) }
   spec scheme_count = tie_order.size
 
+  // Otherwise a vote could be left open for good.
+  claim terminates
+  claim never panics
+
   // The rounds follow the method from an equal start, and lose no fraction.
   claim every at, round in result.rounds {
     is_fair_round(standing_after(result.rounds, at, scheme_count), round, ballots)
@@ -110,16 +120,20 @@ pub fn count(ballots: [Ballot], tie_order: [Size]) -> Tally {
   var standing = Standing.at_start(tie_order.size), rounds = List<Round>()
   var finalists = standing.survivors()
   while finalists.size > 1 and not ballots.is_empty() {
+    decreases veto_spec.surviving(standing, scheme_count)
     invariant identical(standing, standing_after(rounds, rounds.size, scheme_count))
     invariant is_sound(standing, scheme_count) and loses_nothing(standing, ballots.size)
     invariant every scheme: Size { finalists.has(scheme) == (stock(standing, scheme) > 0) }
+    invariant finalists.size > 0
     invariant every scheme in finalists { is_worn_by(standing, scheme, haters(ballots, scheme)) }
     invariant every at, round in rounds {
       is_fair_round(standing_after(rounds, at, scheme_count), round, ballots)
         and loses_nothing(round.end, ballots.size)
     }
 
+    prove every ballot in ballots { ballot.has(finalists[0]) }
     round = play_round(standing, ballots)
+    proof veto_spec.fewer_survive(standing, round.end, scheme_count)
     standing = round.end
     rounds.push(round)
 
@@ -129,6 +143,7 @@ pub fn count(ballots: [Ballot], tie_order: [Size]) -> Tally {
     finalists = survivors
   }
 
+  prove finalists.size > 0 and tie_order.has(finalists[0])
   winner = tie_order.first_where(scheme => finalists.has(scheme))
     else panic("there's always a finalist, and the tie order has every scheme")
   prove if ballots.size > 0 { haters(ballots, winner) * scheme_count <= ballots.size } by {
@@ -149,7 +164,12 @@ pub fn count(ballots: [Ballot], tie_order: [Size]) -> Tally {
 // Lets the households eat until a scheme runs out.
 fn play_round(start: Standing, ballots: [Ballot]) -> Round {
   proved require is_sound(start, start.stocks.size) and ballots.size > 0
+  proved require every ballot in ballots { has_survivor(start, ballot) }
   claim is_fair_round(start, result, ballots)
+  claim every scheme in 0..start.stocks.size {
+    stock(start, scheme) > 0 or stock(result.end, scheme) == 0
+  }
+
   claim if loses_nothing(start, ballots.size) { loses_nothing(result.end, ballots.size) }
   claim every scheme in 0..start.stocks.size {
     if stock(start, scheme) > 0 and is_worn_by(start, scheme, haters(ballots, scheme)) {
@@ -168,6 +188,7 @@ fn play_round(start: Standing, ballots: [Ballot]) -> Round {
 // Counts the households that are on each scheme.
 fn count_vetoes(standing: Standing, ballots: [Ballot]) -> List<Size> {
   proved require is_sound(standing, standing.stocks.size)
+  proved require every ballot in ballots { has_survivor(standing, ballot) }
   claim result.size == standing.stocks.size and result.sum() == ballots.size
   claim every scheme, households in result {
     households == ballots.count(ballot => is_worst_survivor(standing, ballot, scheme))
@@ -186,7 +207,7 @@ fn count_vetoes(standing: Standing, ballots: [Ballot]) -> List<Size> {
 
 // Finds a scheme with the least stock for each household that's on it.
 fn first_to_run_out(standing: Standing, vetoes: [Size]) -> Size {
-  proved require is_sound(standing, vetoes.size)
+  proved require is_sound(standing, vetoes.size) and vetoes.sum() > 0
   claim runs_out_first(standing, vetoes, result)
 
   stocks = standing.stocks

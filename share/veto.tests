@@ -44,6 +44,13 @@ test "an order has each scheme exactly once" {
   expect not is_order([0, 1, 1], 3) and not is_order([0, 1, 3], 3)
 }
 
+test "a list is an order just when sorting it gives each position" (order: List<u8>) {
+  schemes = order.map(drawn => Size(drawn % 4))
+  for scheme_count in 0..=4 {
+    expect is_order(schemes, scheme_count) == (schemes.sorted() == positions(scheme_count))
+  }
+}
+
 fn shuffled_orders(seed: u64, order_count: Int, scheme_count: Size) -> List<Ballot> {
   var rng = random.new(seed), orders = List.filled(order_count, positions(scheme_count))
   for edit order in orders { rng.shuffle(edit order) }

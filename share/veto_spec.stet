@@ -64,7 +64,30 @@ pub spec fn is_worn_by(standing: Standing, scheme: Int, households: Int) -> Bool
   stock(standing, scheme) + households * standing.spent.value() <= 100 * standing.scale.value()
 }
 
+pub spec fn has_survivor(standing: Standing, ballot: [Size]) -> Bool {
+  any scheme in ballot { stock(standing, scheme) > 0 }
+}
+
+// How many of the first `scheme_count` schemes survive.
+pub spec fn surviving(standing: Standing, scheme_count: Int) -> Int {
+  claim result >= 0
+
+  if scheme_count <= 0 { return 0 }
+  surviving(standing, scheme_count - 1) + Int(stock(standing, scheme_count - 1) > 0)
+}
+
 // ## Lemmas
+
+// If no scheme comes back and one runs out, fewer survive. That's why the count ends.
+pub proof fn fewer_survive(start: Standing, end: Standing, scheme_count: Int) {
+  require every scheme in 0..scheme_count { stock(start, scheme) > 0 or stock(end, scheme) == 0 }
+  claim surviving(end, scheme_count) <= surviving(start, scheme_count)
+  claim if any scheme in 0..scheme_count { stock(start, scheme) > 0 and stock(end, scheme) == 0 } {
+    surviving(end, scheme_count) < surviving(start, scheme_count)
+  }
+
+  if scheme_count > 0 { fewer_survive(start, end, scheme_count - 1) }
+}
 
 // Those who like a scheme least stay on it for as long as it survives.
 pub proof fn haters_keep_eating(start: Standing, round: Round, ballots: [Ballot], scheme: Int) {
