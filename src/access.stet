@@ -15,16 +15,30 @@ fn may_see(db: State, user: User, vote_id: Str) -> Bool {
   is_office(user.role) or db.home_of(user.id, vote_id) is not none
 }
 
+// The same in the terms of NOTES.md, for the claims below.
+spec fn is_entitled(db: State, user: User, vote_id: Str) -> Bool {
+  user.role >= Role.manager.rank() or db.memberships.row((user.id, vote_id))?.is_let_in == true
+}
+
 fn no_such_vote() -> calls.CallError {
   calls.not_found("That vote doesn't exist, or you aren't in one of its households.")
 }
 
 // The ids of the votes that the user may see, newest first.
 pub fn vote_ids(db: State, user: User) -> List<Text> {
-  db.votes.all().reversed().keys().filter(id => may_see(db, user, id))
+  claim every id: Text {
+    result.has(id) == (db.votes.has(id) and is_entitled(db, user, id))
+  }
+
+  // The proofs in privacy.stet can't follow a `filter` that reads `db`.
+  marked = db.votes.all().reversed().keys().map(id => (id, may_see(db, user, id)))
+  marked.filter(((_, is_visible)) => is_visible).map(((id, _)) => id)
 }
 
 pub fn vote(db: State, user: User, id: Str) -> Vote {
+  claim succeeds == (db.votes.has(id) and is_entitled(db, user, id))
+  claim if succeeds { db.votes.row(id) == result }
+
   if not may_see(db, user, id) { fail no_such_vote() }
   db.votes.get(id) else fail no_such_vote()
 }
@@ -43,6 +57,15 @@ pub fn home(db: State, tx: Tx, vote_id: Str) -> HouseholdKey {
 pub fn own_ranking(db: State, user: User, vote_id: Str) -> Ranking? {
   claim if result is not none {
     db.home_of(user.id, vote_id) is some(own) and db.rankings.row(own)?.owner == own.1
+  }
+
+  // It's their own household's, just as it was saved, and the office never gets one.
+  claim if user.role < Role.manager.rank()
+      and db.home_of(user.id, vote_id) is some(own)
+      and db.rankings.row(own) is some(stored) {
+    result == stored.read(private_rows.read_as(own.1))
+  } else {
+    result is none
   }
 
   key = try own_home(db, user.id, user.role, vote_id)

@@ -44,8 +44,8 @@ export mutation join(_: User, edit db: State, edit tx: Tx, code: Text) -> Text? 
 
 export query mine(user: User, db: State, id: Text) -> Home? {
   key = try access.own_home(db, user.id, user.role, id)
-  everyone = db.memberships.all_with_key(it => it.household, key).map(row => {
-    (person_id, Membership { email, is_let_in, .. }) = (row.key().0, row.value())
+  everyone = db.memberships.all_with_key(it => it.household, key).to_list().map(row => {
+    ((person_id, _), Membership { email, is_let_in, .. }) = row
     Housemate { id: person_id, name: account.name_of(db, person_id), email, is_let_in }
   })
 
@@ -53,19 +53,12 @@ export query mine(user: User, db: State, id: Text) -> Home? {
 }
 
 export query my_requests(user: User, db: State) -> List<Request> {
-  var requests = List<Request>()
-  for row in db.memberships.all().under(user.id) {
-    (vote_id, membership) = (row.key().1, row.value())
-    if membership.is_let_in { continue }
+  waiting = db.memberships.all().under(user.id).to_list().filter(row => not row.1.is_let_in)
+  waiting.map(row => {
+    ((_, vote_id), membership) = row
     building = db.votes.get(vote_id)?.details.building else panic("a household's vote exists")
-    requests.push(Request {
-      vote_id,
-      building,
-      household: name_of(db, (vote_id, membership.household_id)),
-    })
-  }
-
-  requests
+    Request { vote_id, building, household: name_of(db, (vote_id, membership.household_id)) }
+  })
 }
 
 fn name_of(db: State, key: HouseholdKey) -> Text {

@@ -18,7 +18,7 @@ pub Entry is fields.Fields
 
 export query list(staff: Staff, db: State, id: Text) -> List<Entry> {
   _ = access.managed_vote(db, staff, id)
-  db.households.all().under(id).map(row => entry(db, row.key(), row.value()))
+  db.households.all().under(id).to_list().map(((key, household)) => entry(db, key, household))
 }
 
 fn entry(db: State, key: HouseholdKey, household: Household) -> Entry {

@@ -55,12 +55,8 @@ pub fn State.people_in(self, key: HouseholdKey) -> Int {
 }
 
 pub fn State.residents_of(self, key: HouseholdKey) -> List<Text> {
-  var ids = List<Text>()
-  for row in @memberships.all_with_key(it => it.household, key) {
-    if row.value().is_let_in { ids.push(row.key().0) }
-  }
-
-  ids
+  everyone = @memberships.all_with_key(it => it.household, key).to_list()
+  everyone.filter(((_, membership)) => membership.is_let_in).map(((member, _)) => member.0)
 }
 
 pub fn State.put_on_record(edit self, edit tx: saved_state.Tx, vote_id: Str, take deed: Deed) {

@@ -4,7 +4,7 @@ import ../share/scheme { Scheme }
 import ./access
 import ./record { Deed }
 import ./state { State }
-import ./vote { Details, Outcome, Poll, Stage }
+import ./vote { Details, Outcome, Poll, Stage, Vote }
 
 pub data Overview {
   key id: Text,
@@ -19,10 +19,14 @@ pub data Overview {
 }
 
 export query list(user: User, db: State) -> List<Overview> {
-  access.vote_ids(db, user).map(id => overview(db, user, id))
+  access.vote_ids(db, user).map(id => {
+    overview(db, id, db.votes.get(id) else panic("it has just been listed"))
+  })
 }
 
-export query get(user: User, db: State, id: Text) -> Overview { overview(db, user, id) }
+export query get(user: User, db: State, id: Text) -> Overview {
+  overview(db, id, access.vote(db, user, id))
+}
 
 export query outcome(user: User, db: State, id: Text) -> Outcome? {
   access.vote(db, user, id).outcome
@@ -33,8 +37,7 @@ export query deeds(user: User, db: State, id: Text) -> List<(Moment, Deed)> {
   db.record.all().under(id).values().map(entry => (entry.at, entry.deed))
 }
 
-fn overview(db: State, user: User, id: Str) -> Overview {
-  vote = access.vote(db, user, id)
+fn overview(db: State, id: Str, vote: Vote) -> Overview {
   Overview {
     id,
     details: vote.details,

@@ -1,0 +1,109 @@
+// Proves that a query gives away neither a ranking nor a household's code. Nothing calls this code.
+// Each function asks, changes the secret, asks again, and compares the replies and the refusals.
+import calls { CallError }
+import error
+import server/backend { Staff, User }
+import server/private_rows { Private }
+import ./homes { Home, Request }
+import ./household { Household, HouseholdKey, Ranking }
+import ./rankings { OwnRanking }
+import ./record { Deed }
+import ./roles { Role }
+import ./roll
+import ./state { State }
+import ./vote { Outcome }
+import ./votes { Overview }
+
+type Answer<T> = replied(T) | refused(CallError) | failed(error.Error)
+
+fn answer<T>(ask: fn() -> T fails CallError | error.Error) -> Answer<T> {
+  reply = ask() catch failure {
+    return match failure {
+      CallError(refusal) => :refused(refusal)
+      error.Error(fault) => :failed(fault)
+    }
+  }
+
+  :replied(reply)
+}
+
+// What a user is told by each query about votes and households. Add a field for each new one.
+data Answers {
+  list: Answer<List<Overview>>,
+  requests: Answer<List<Request>>,
+  overview: Answer<Overview>,
+  outcome: Answer<Outcome?>,
+  deeds: Answer<List<(Moment, Deed)>>,
+  home: Answer<Home?>,
+  ranking: Answer<OwnRanking?>,
+}
+
+fn answers(user: User, db: State, id: Text) -> Answers {
+  Answers {
+    list: answer(() => votes.list(user, db)),
+    requests: answer(() => homes.my_requests(user, db)),
+    overview: answer(() => votes.get(user, db, id)),
+    outcome: answer(() => votes.outcome(user, db, id)),
+    deeds: answer(() => votes.deeds(user, db, id)),
+    home: answer(() => homes.mine(user, db, id)),
+    ranking: answer(() => rankings.mine(user, db, id)),
+  }
+}
+
+// How a household ranked makes no difference to anyone but its residents. That it ranked isn't
+// secret.
+pub fn ranking_changes_no_reply(
+  edit db: State,
+  user: User,
+  asked_id: Text,
+  home: HouseholdKey,
+  other: Ranking,
+) -> ProofOnly<Bool> fails nothing {
+  claim result
+
+  // This doesn't ask access.stet, or a mistake there would change the rule along with the code.
+  is_resident = user.role < Role.manager.rank()
+    and db.memberships.get((user.id, home.0)) is some(membership)
+    and membership.is_let_in
+    and membership.household_id == home.1
+  if is_resident or not db.rankings.has(home) { return proof_only(true) }
+
+  before = answers(user, db, asked_id)
+  db.rankings.put(home, Private(home.1, other))
+  after = answers(user, db, asked_id)
+  proof_only(identical(before, after))
+}
+
+// Nor does it to the office's list of households.
+pub fn ranking_changes_no_roll(
+  edit db: State,
+  staff: Staff,
+  asked_id: Text,
+  home: HouseholdKey,
+  other: Ranking,
+) -> ProofOnly<Bool> fails nothing {
+  claim result
+
+  if not db.rankings.has(home) { return proof_only(true) }
+  before = answer(() => roll.list(staff, db, asked_id))
+  db.rankings.put(home, Private(home.1, other))
+  after = answer(() => roll.list(staff, db, asked_id))
+  proof_only(identical(before, after))
+}
+
+// Codes are only on the office's list of households.
+pub fn code_changes_no_reply(
+  edit db: State,
+  user: User,
+  asked_id: Text,
+  home: HouseholdKey,
+  other_code: Text,
+) -> ProofOnly<Bool> fails nothing {
+  claim result
+
+  household = db.households.get(home) else return proof_only(true)
+  before = answers(user, db, asked_id)
+  db.households.put(home, Household { ..household, code: other_code })
+  after = answers(user, db, asked_id)
+  proof_only(identical(before, after))
+}
