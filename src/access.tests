@@ -1,13 +1,18 @@
-import calls { Seen }
+import calls { Edit, Seen }
 import server/access_test { Customer }
-import server/scenarios { TestClient, anonymous }
+import server/scenarios { Reply, TestClient, anonymous, checkpoint }
 import server/two_worlds
-import ./account { joined, signed_in }
+import ./account { joined, mailed_code, signed_in }
+import ./closing
+import ./drafts
 import ./homes
 import ./main { play }
 import ./people { invited }
 import ./rankings
-import ./scenes { opened }
+import ./reset
+import ./roles { Role }
+import ./roll
+import ./scenes { Block, design, drafted, opened }
 
 // This fails if a user can see or change what's another's, or use what's only for staff. It finds
 // each export by itself. What the app is meant to share is listed here.
@@ -32,6 +37,8 @@ test "only staff can tell what a member's email address is" with scenarios {
       () => admin.post_call(Server.people.invite("Ann", "ann@example.com", :resident)),
       () => admin.post_call(Server.people.invite("Ann", "amy@example.com", :resident)),
     )
+
+    try_writes([copy bo, anonymous()])
   })
 }
 
@@ -42,15 +49,68 @@ test "while voting is open, nobody else can tell how a household ranked" with sc
     ann = block.resident("ann", 1)
     (waiting, neighbor) = (block.resident("bo", 1), block.resident("cy", 2))
     unranked = Seen<rankings.OwnRanking?>.of(none)
+    outsiders = [copy block.office, waiting, copy neighbor, anonymous()]
     _ = worlds.secretly_either(
       owner: ann,
-      outsiders: [copy block.office, waiting, copy neighbor, anonymous()],
+      outsiders: outsiders,
       () => ann.post_call(Server.rankings.save(block.id, unranked, [0, 1, 2])),
       () => ann.post_call(Server.rankings.save(block.id, unranked, [2, 0, 1])),
     )
 
     expect block.rank(neighbor, [0]) fails _
+    try_writes(outsiders)
   })
+}
+
+test "the result doesn't tell which household gave which ranking" with scenarios {
+  set_time_limit(5m)
+  two_worlds.run(play, worlds => {
+    block = opened()
+    (ann, bo, cy) = (block.resident("ann", 1), block.resident("bo", 2), block.resident("cy", 3))
+    outsiders = [copy block.office, cy]
+    _ = worlds.secretly_either(
+      owner: ann,
+      outsiders: outsiders,
+      () => rank_both(block, ann, bo),
+      () => rank_both(block, bo, ann),
+    )
+
+    block.office.send(Server.closing.close_early(block.id))
+    try_writes(outsiders)
+  })
+}
+
+fn rank_both(block: Block, first: TestClient, second: TestClient) -> Reply {
+  unranked = Seen<rankings.OwnRanking?>.of(none)
+  first.send(Server.rankings.save(block.id, unranked, [0, 1, 2]))
+  second.post_call(Server.rankings.save(block.id, unranked, [2, 0, 1]))
+}
+
+// Has each outsider send the writes whose arguments two_worlds can't make up, in other buildings.
+fn try_writes(outsiders: [TestClient]) {
+  (draft, block) = (drafted("Birch Row"), opened("Cedar Hall"))
+  for flat in 1..=2 { block.rank(block.resident("cedar{flat}", flat), [0, 1, 2]) }
+  (schemes, code) = (draft.overview().schemes, block.flat(3).code)
+  unranked = Seen<rankings.OwnRanking?>.of(none)
+  since = checkpoint()
+  anonymous().send(Server.reset.send_link("cedar1@example.com"))
+  link = mailed_code("cedar1", since)
+
+  for outsider in outsiders {
+    _ = outsider.post_call(Server.homes.join(code))
+    _ = outsider.post_call(Server.rankings.save(block.id, unranked, [0, 1, 2]))
+    _ = outsider.post_call(Server.reset.set_password(link, "another-password"))
+  }
+
+  for outsider in outsiders {
+    renaming = Edit.of(schemes[1].design, design("Fern"))
+    _ = outsider.post_call(Server.drafts.add_scheme(draft.id, design("Plum")))
+    _ = outsider.post_call(Server.drafts.change_scheme(draft.id, schemes[1].id, renaming))
+    _ = outsider.post_call(Server.drafts.remove_scheme(draft.id, Seen.of(schemes[0])))
+    _ = outsider.post_call(draft.opening())
+    _ = outsider.post_call(Server.roll.reset(block.id, Seen.of(block.flat(4))))
+    _ = outsider.post_call(Server.closing.close_early(block.id))
+  }
 }
 
 // List what a lower role may use after `except`, so that a route that's added later is refused too.
@@ -66,6 +126,8 @@ fn set_up_users(name: Str) -> Customer {
   expect signed_out.post("/_calls/sign_out", "").status() == 204
   ((clerk, _), (leaver, leaver_id)) =
     (invited("clerk-{name}", :manager), invited("left-{name}", :manager))
+  (_, spare_id) = invited("spare-{name}")
+  for role in [Role.admin, :manager] { admin.send(Server.people.set_role(spare_id, role)) }
   move_in(user, name)
   Customer {
     people: [user],
@@ -79,7 +141,8 @@ fn set_up_users(name: Str) -> Customer {
   }
 }
 
-// Gives the user a household in a building of their own, with people at the door.
+// Gives the user a household in a building of their own, with people at the door, and one in a vote
+// that has closed.
 fn move_in(user: TestClient, name: Str) {
   block = opened("{name} house")
   _ = user.send(Server.homes.join(block.flat(1).code))
@@ -88,6 +151,15 @@ fn move_in(user: TestClient, name: Str) {
   _ = block.resident("mate-{name}", 1)
   user.send(Server.homes.let_in(block.id, block.housemate_id(user)))
   block.rank(user, [0, 1, 2])
+  block.office.send(Server.roll.add(block.id, "{name} lodge"))
+
+  old_block = opened("{name} yard")
+  _ = user.send(Server.homes.join(old_block.flat(1).code))
+  old_block.rank(user, [2, 1, 0])
+  old_block.rank(old_block.resident("neighbor-{name}", 2), [2, 0, 1])
+  old_block.office.send(Server.roll.add(old_block.id, "{name} shed"))
+  old_block.rank(old_block.resident("friend-{name}", 3), [2, 0, 1])
+  old_block.office.send(Server.closing.close_early(old_block.id))
 
   annex = opened("{name} annex")
   _ = annex.resident("host-{name}", 1)
