@@ -1,4 +1,5 @@
 // A household on one vote's list, as it's saved.
+import unicode
 import server/store
 import ../share/veto { Ballot }
 
@@ -15,11 +16,13 @@ pub type HouseholdKey = (Text, Text)
 // `code` is the one on its letter.
 pub data Household { name: HouseholdName, code: Text }
 
-pub data HouseholdIndexes { code: store.Index<Text> }
+// The record knows a household by its name, so `name` keeps those of a vote apart.
+pub data HouseholdIndexes { code: store.Index<Text>, name: store.Index<(Text, Text)> }
 
 pub HouseholdIndexes is store.Indexes<HouseholdKey, Household> {
-  fn add_keys(edit self, _key: HouseholdKey, household: Household) {
+  fn add_keys(edit self, key: HouseholdKey, household: Household) {
     @code.add_unique(household.code)
+    @name.add_unique((key.0, unicode.name_key(household.name)))
   }
 }
 

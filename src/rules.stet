@@ -1,8 +1,9 @@
 // What each of `State.rules` means. Each function compares the data before a change with the data
 // after it.
+import unicode
 import server/private_rows
 import ../share/veto { Ballot }
-import ./household { HouseholdKey }
+import ./household { HouseholdKey, max_households, max_people }
 import ./state { State }
 import ./vote { Vote }
 
@@ -184,4 +185,38 @@ pub fn is_reset(before: State, after: State, key: HouseholdKey) -> Bool {
     and later.code != earlier.code
     and after.people_in(key) == 0
     and not after.rankings.has(key)
+}
+
+pub fn limits_hold(before: State, after: State) -> Bool {
+  after.households.all_changes(before.households, (key, _, _) => {
+    after.households.count_under(key.0) <= max_households
+  })
+    and after.memberships.all_changes(before.memberships, (key, _, new_membership) => {
+      membership = new_membership else return true
+      after.people_in((key.1, membership.household_id)) <= max_people
+    })
+}
+
+// Turnout counts rankings, so one that had no household would count as a neighbor's.
+pub fn rows_belong(before: State, after: State) -> Bool {
+  after.households.all_changes(before.households, (key, _, household) => {
+    if household is none {
+      after.people_in(key) == 0 and not after.rankings.has(key)
+    } else {
+      after.votes.has(key.0)
+    }
+  })
+    and after.memberships.all_changes(before.memberships, (key, _, new_membership) => {
+      membership = new_membership else return true
+      after.households.has((key.1, membership.household_id))
+    })
+    and after.rankings.all_changes(before.rankings, (key, _, ranking) => {
+      ranking is none or after.households.has(key)
+    })
+}
+
+pub fn schemes_differ(before: State, after: State) -> Bool {
+  after.votes.all_new_values(before.votes, vote => vote.schemes, schemes => {
+    Set.of(schemes.map(scheme => unicode.name_key(scheme.design.name))).size == schemes.size
+  })
 }

@@ -219,5 +219,20 @@ pub State is saved_state.Stored {
       is_unwritten
         or (is_office and record_rules.entries_are_true(before, after, tx.now, tx.members)),
     )
+
+    tx.guard_rule(
+      "a vote has room for 1,000 households, and a household for 10 people",
+      rules.limits_hold(before, after),
+    )
+  }
+
+  // These are true of the rows themselves, so they're also tested when a new build starts.
+  fn invariants(before: State, after: State, edit checks: saved_state.Checks) {
+    checks.guard_rule(
+      "each household has its vote, and each person and ranking its household",
+      rules.rows_belong(before, after),
+    )
+
+    checks.guard_rule("no two schemes of a vote share a name", rules.schemes_differ(before, after))
   }
 }

@@ -64,8 +64,15 @@ test "only the office changes a vote" {
 
 test "only the office changes the list of households" {
   lodge = Household { name: "Lodge", code: "LODGE" }
-  expect is_allowed("office", db => db.households.put(("birch", "lodge"), lodge))
-  expect not is_allowed("ann", db => db.households.put(("birch", "lodge"), lodge))
+  var before = sample_state()
+  before.votes.put("birch", Vote { ..open_vote(), poll: none })
+  for (user_id, rule) in [
+    ("office", ""),
+    ("ann", "only the office changes the list of households"),
+  ] {
+    expect objection(user_id, before: before, db => db.households.put(("birch", "lodge"), lodge))
+      == rule
+  }
 }
 
 test "once voting opens, its terms stay" {
@@ -420,4 +427,62 @@ test "the record is never rewritten" {
   ]
 
   expect objections.all(rule => rule == "the record is never rewritten")
+}
+
+// ## Limits, and rows that refer to others
+
+test "a household has room for 10 people" {
+  var before = sample_state()
+  waiting = each(7, 8)
+  for number in 0..waiting {
+    before.memberships.put(("p{number}", "alder"), member_of("1"))
+  }
+
+  asking = member_of("1", is_let_in: false)
+  rule = objection("di", before: before, db => db.memberships.put(("di", "alder"), asking))
+  expect if waiting == 7 { rule == "" } else { rule.starts_with("a vote has room") }
+}
+
+test "a vote has room for 1,000 households" {
+  last = each(1_000, 1_001)
+  rule = objection("office", db => {
+    for number in 4..=last {
+      new_code(edit db, "{number}")
+      note(edit db, :added("{number}"), id: "{number}")
+    }
+  })
+
+  expect if last == 1_000 { rule == "" } else { rule.starts_with("a vote has room") }
+}
+
+test "each household has its vote, and each person and ranking its household" {
+  var homeless = sample_state(), drafting = sample_state()
+  homeless.memberships.put(("di", "alder"), member_of("9"))
+  drafting.votes.put("alder", Vote { ..open_vote(), poll: none })
+  lodge = Household { name: "Lodge", code: "LODGE" }
+  objections = [
+    objection("office", db => db.households.put(("nowhere", "lodge"), lodge)),
+    objection("office", before: drafting, db => db.households.remove(("alder", "1"))),
+    objection("di", db => db.memberships.put(("di", "alder"), member_of("9"))),
+    objection("di", before: homeless, db => rank(edit db, "9")),
+  ]
+
+  expect objections.all(rule => rule.starts_with("each household has its vote"))
+}
+
+test "no two schemes of a vote share a name" {
+  schemes = ["Moss", "MOSS"].map(name => Scheme { id: name, design: design(name) })
+  expect objection("office", db => db.votes.put("birch", Vote {
+    ..open_vote(),
+    schemes,
+    poll: none,
+  })) == "no two schemes of a vote share a name"
+}
+
+test "the store won't save two households of a vote that share a name" {
+  var db = sample_state()
+  db.households.put(("alder", "4"), Household { name: "Lodge", code: "4" })
+  shouted = Household { name: "LODGE", code: "5" }
+  expect db.households.has_conflict(("alder", "5"), shouted)
+  expect not db.households.has_conflict(("birch", "5"), shouted)
 }
