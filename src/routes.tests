@@ -1,0 +1,212 @@
+// Runs generated steps on the server and on a plain model of NOTES.md, and compares what everyone
+// is shown after each. The rules can't notice a fair request being refused, and this can.
+import calls { Seen }
+import random
+import server/scenarios { TestClient, kill, start, wait }
+import ../share/veto { Ballot }
+import ./account { joined, signed_in }
+import ./main { play }
+import ./people { id_of }
+import ./record { Deed }
+import ./scenes { Block, opened }
+
+type Person = ann | bo | cy | di
+
+// People only come to the first three flats, so that they often meet.
+type Step =
+  | join(Person, flat: Int)
+  | withdraw(Person)
+  | let_in(Person, guest: Person)
+  | show_out(Person, guest: Person)
+  | rank(Person, Ballot)
+  | reset(flat: Int)
+  | add_household
+  | lock_out_briefly(Person)
+  | promote_briefly(Person)
+  | postpone
+  | close_early
+  | run_out_of_time
+  | restart
+
+data Place { flat: Int, is_let_in: Bool }
+
+data Model {
+  places: Map<Person, Place> = Map(),
+  ballots: Map<Int, Ballot> = Map(),  // by flat
+  household_count: Int = 4,
+  deeds: List<Deed> = [],
+  closes_at: Moment,
+  is_closed: Bool = false,
+}
+
+fn Model.home(self, person: Person) -> Int? {
+  place = try @places.get(person)
+  if place.is_let_in { place.flat } else { none }
+}
+
+fn Model.hosts(self, host: Person, guest: Person) -> Bool {
+  host != guest and @home(host) is some(flat) and @places.get(guest)?.flat == flat
+}
+
+// Returns whether the server should accept the step.
+fn Model.apply(edit self, step: Step) -> Bool {
+  match step {
+    :join(person, flat) => {
+      if @places.get(person) is some(place) { return place.flat == flat }
+      @places[person] = Place { flat, is_let_in: not @places.any((_, it) => it.flat == flat) }
+    }
+    :withdraw(person) => {
+      if @home(person) is not none { return false }
+      _ = @places.swap_remove(person)
+    }
+    :let_in(host, guest) => {
+      if not @hosts(host, guest) { return false }
+      @places[guest] = Place { flat: @home(host) else never, is_let_in: true }
+    }
+    :show_out(host, guest) => {
+      if not @hosts(host, guest) { return false }
+      _ = @places.swap_remove(guest)
+    }
+    :lock_out_briefly(person) => if @home(person) is some(flat) and not @is_closed {
+      @deeds += [:disabled("Flat {flat}"), :enabled("Flat {flat}")]
+    }
+    :promote_briefly(person) => return @is_closed or not @places.has(person)
+    :run_out_of_time => @is_closed = true
+    :restart => {}
+
+    // The rest are only for while voting is open.
+    _ if @is_closed => return false
+    :rank(person, ballot) => @ballots[@home(person) else return false] = ballot
+    :reset(flat) => {
+      @places.retain((_, place) => place.flat != flat)
+      _ = @ballots.swap_remove(flat)
+      @deeds.push(:reset("Flat {flat}"))
+    }
+    :add_household => {
+      @household_count += 1
+      @deeds.push(:added("Flat {@household_count}"))
+    }
+    :postpone => {
+      @closes_at += 10m
+      @deeds.push(:postponed(@closes_at))
+    }
+    :close_early => {
+      if @ballots.size * 2 < @household_count { return false }
+      @is_closed = true
+    }
+  }
+
+  true
+}
+
+data Cast { block: Block, clients: List<TestClient>, ids: List<Text> }
+
+// Returns whether the server accepted the step. `model` has yet to take it.
+fn Cast.send(edit self, step: Step, model: Model) -> Bool {
+  (office, id) = (copy @block.office, copy @block.id)
+  reply = match step {
+    :join(person, flat) =>
+      @clients[Int(person)].post_call(Server.homes.join(@block.flat(flat).code))
+    :withdraw(person) => @clients[Int(person)].post_call(Server.homes.withdraw_request(id))
+    :let_in(host, guest) => @clients[Int(host)].post_call(Server.homes.let_in(id, @ids[Int(guest)]))
+    :show_out(host, guest) =>
+      @clients[Int(host)].post_call(Server.homes.show_out(id, @ids[Int(guest)]))
+    :rank(person, ballot) => {
+      seen = Seen.of(@clients[Int(person)].send(Server.rankings.mine(id)))
+      @clients[Int(person)].post_call(Server.rankings.save(id, seen, ballot))
+    }
+    :reset(flat) => office.post_call(Server.roll.reset(id, Seen.of(@block.flat(flat))))
+    :add_household => office.post_call(Server.roll.add(id, "Flat {model.household_count + 1}"))
+    :postpone => office.post_call(Server.polls.postpone(id, model.closes_at + 10m))
+    :close_early => office.post_call(Server.closing.close_early(id))
+    :promote_briefly(person) => {
+      promotion = office.post_call(Server.people.set_role(@ids[Int(person)], :manager))
+      office.send(Server.people.set_role(@ids[Int(person)], :resident))
+      promotion
+    }
+    :lock_out_briefly(person) => {
+      office.send(Server.people.set_disabled(@ids[Int(person)], true))
+      office.send(Server.people.set_disabled(@ids[Int(person)], false))
+      @clients[Int(person)] = signed_in(person.name)
+      return true
+    }
+    :run_out_of_time => {
+      if not model.is_closed { wait(model.closes_at - Clock.now() + 5s) }
+      return true
+    }
+    :restart => {
+      kill()
+      start([])
+      return true
+    }
+  }
+
+  // A 500 would mean that a route had left it to `State.rules` to refuse.
+  expect reply.status() is 200 | 400 | 404
+  reply.status() == 200
+}
+
+fn Cast.compare(self, model: Model) {
+  overview = @block.overview()
+  expect overview.household_count == model.household_count
+  expect overview.ranked_count == model.ballots.size
+  expect @block.deeds() == model.deeds
+  poll = overview.poll else never
+  expect poll.closes_at == model.closes_at
+  expect @block.outcome()?.tally
+    == if model.is_closed { veto.count(model.ballots.values(), poll.tie_order) } else { none }
+
+  for person in Person.all {
+    (client, flat) = (@clients[Int(person)], model.home(person))
+    expect client.send(Server.votes.list()) == if flat is none { [] } else { [copy overview] }
+    expect client.send(Server.rankings.mine(@block.id))?.worst_first
+      == model.ballots.get(flat else 0)
+    is_waiting = flat is none and model.places.has(person)
+    expect client.send(Server.homes.my_requests()).size == Int(is_waiting)
+
+    home = client.send(Server.homes.mine(@block.id))
+    expect home?.name == flat.map(number => "Flat {number}")
+    expect (home?.housemates else []).map(it => (it.name, it.is_let_in)).sorted()
+      == Person.all
+        .filter(other => model.hosts(person, other))
+        .map(other => (Text(other.name), model.home(other) is not none))
+  }
+}
+
+// Most steps are residents', so that there's something to count by the time that voting closes.
+fn draw_step(edit rng: random.Rng) -> Step {
+  (person, other, flat) = (Person.all[rng.below(4)], Person.all[rng.below(4)], 1 + rng.below(3))
+  var ballot = veto.positions(3)
+  rng.shuffle(edit ballot)
+  match rng.below(40) {
+    0..=8 => :join(person, flat)
+    9..=17 => :rank(person, ballot)
+    18..=23 => :let_in(person, other)
+    24..=26 => :show_out(person, other)
+    27 | 28 => :withdraw(person)
+    29 | 30 => :reset(flat)
+    31 | 32 => :close_early
+    33 | 34 => :lock_out_briefly(person)
+    35 | 36 => :promote_briefly(person)
+    37 => :add_household
+    38 => :postpone
+    else => :restart
+  }
+}
+
+test "the server agrees with a plain model of a vote" (seed: u64) with scenarios {
+  set_time_limit(2m)
+  var rng = random.new(seed)
+  steps = List.filled_by(50, at => if at == 40 { :run_out_of_time } else { draw_step(edit rng) })
+  play(() => {
+    block = opened()
+    clients = Person.all.map(person => joined(person.name))
+    var cast = Cast { block, clients, ids: Person.all.map(it => id_of(block.office, it.name)) }
+    var model = Model { closes_at: (block.overview().poll else never).closes_at }
+    for step in steps {
+      is_accepted = cast.send(step, model)
+      expect (step, is_accepted) == (step, model.apply(step))
+      cast.compare(model)
+    }
+  })
+}
