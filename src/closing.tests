@@ -3,6 +3,7 @@ import server/scenarios { kill, start, wait }
 import ./main { play }
 import ./rankings
 import ./scenes { opened, ranked }
+import ./votes
 
 with scenarios
 
@@ -45,6 +46,19 @@ test "only a vote's own rankings count, and only the latest of each" {
     wait(61m)
     expect block.outcome()?.tally.winner == 0 and block.outcome()?.tally.ballot_count == 1
     expect other.outcome()?.tally.winner == 1
+  })
+}
+
+test "only a vote's own households and rankings make up its turnout" {
+  play(() => {
+    (busy, _) = ranked([[0, 1, 2], [0, 1, 2]])
+    quiet = opened("Birch Row")
+    expect busy.office.send(Server.votes.list())
+        .map(it => (it.id, it.ranked_count, it.household_count))
+      == [(quiet.id, 0, 4), (busy.id, 2, 4)]
+    expect quiet.office.send(Server.closing.close_early(quiet.id)) fails e
+      and e.message.contains("half of the households")
+    busy.office.send(Server.closing.close_early(busy.id))
   })
 }
 

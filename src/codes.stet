@@ -16,3 +16,11 @@ fn grouped(symbols: [u8]) -> Text { symbols.chunks(4).map(group => group.utf8_lo
 
 expect tidy(" 7kqm 2x9d–ht4b\n") == "7KQM-2X9D-HT4B"
 expect tidy("") == ""
+
+test "each of a code's twelve places can hold any of 31 symbols" {
+  drawn = List.filled_by(1_000, _ => draw())
+  expect drawn.all(code => code.size == 14 and tidy(code) == code)
+  for at in 0..14 {
+    expect Set.of(drawn.map(code => code[at])).size == if at % 5 == 4 { 1 } else { 31 }
+  }
+}

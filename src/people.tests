@@ -1,7 +1,7 @@
 import tasks
 import test_tabs { css, open_tab }
 import server/scenarios { TestClient, anonymous, checkpoint, wait }
-import ./account { mailed_code, signed_in }
+import ./account { joined, mailed_code, signed_in }
 import ./homes
 import ./main { play }
 import ./people
@@ -9,6 +9,7 @@ import ./rankings
 import ./reset
 import ./roles { Role }
 import ./scenes { opened }
+import ./polls
 
 // Returns someone whom the admin has invited, and their account's id.
 pub fn invited(name: Str, role: Role = :resident) -> (TestClient, Text) {
@@ -119,6 +120,18 @@ test "nobody is given an office role while they're in a household that's voting"
 
     office.send(Server.people.set_role(id_of(office, "ann"), :resident))
     block.rank(ann, [0, 1, 2])
+  })
+}
+
+test "one open vote among closed ones is enough to hold up a promotion" with scenarios {
+  play(() => {
+    (blocks, ann) = ([opened(), opened("Birch Row")], joined("ann"))
+    for block in blocks { _ = ann.send(Server.homes.join(block.flat(1).code)) }
+    longer = blocks[each(0, 1)]
+    longer.office.send(Server.polls.postpone(longer.id, Clock.now() + 3h))
+    wait(61m)
+    expect longer.office.send(Server.people.set_role(id_of(longer.office, "ann"), :manager)) fails e
+      and e.message.contains("in a household")
   })
 }
 

@@ -29,6 +29,15 @@ test "opening takes a time in the future, and shows the drawn order" with scenar
   })
 }
 
+test "voting may last a year, and no longer" with scenarios {
+  play(() => {
+    block = opened()
+    expect block.office.send(Server.polls.postpone(block.id, Clock.now() + 24h * 367)) fails e
+      and e.message == "Choose a time within a year from now."
+    block.office.send(Server.polls.postpone(block.id, Clock.now() + 24h * 365))
+  })
+}
+
 test "any scheme may be drawn first" {
   firsts = List.filled_by(600, _ => draw_order()[0])
   for position in 0..12 { expect 15 <= firsts.count(first => first == position) <= 100 }

@@ -12,11 +12,14 @@ test "a household has one ranking, which its residents share and can replace" {
     block = opened()
     (ann, bo) = block.couple()
     block.rank(ann, [0, 1, 2])
+    wait(10m)
+    sent_at = Clock.now()
     block.rank(bo, [2, 0, 1])
     kill()
     start([])
     saved = ann.send(Server.rankings.mine(block.id)) else never
     expect saved.worst_first == [2, 0, 1] and saved.saved_by == "bo"
+    expect sent_at - 1s <= saved.saved_at <= sent_at + 1s
     expect block.overview().ranked_count == 1
   })
 }

@@ -3,7 +3,8 @@ import server/scenarios { wait }
 import ./homes
 import ./main { play }
 import ./rankings
-import ./scenes { drafted, ranked }
+import ./record { Deed }
+import ./scenes { drafted, opened, ranked }
 import ./votes
 
 test "the office lists households, and none twice" with scenarios, test_tabs {
@@ -44,6 +45,20 @@ test "a reset removes a household's people, code and ranking, in plain sight"
       "The office reset Flat 1, removing its people and any ranking.",
       "The office added Lodge.",
     ]
+  })
+}
+
+test "the list can be filled during voting, and each addition is recorded" with scenarios {
+  set_time_limit(2m)
+  play(() => {
+    block = opened()
+    block.office.send(Server.roll.add(block.id, "Flat 5..999"))
+    expect block.office.send(Server.roll.add(block.id, "flat 999")) fails e
+      and e.message == "flat 999 would be on the list twice."
+    block.office.send(Server.roll.add(block.id, "Flat 1000"))
+    expect block.office.send(Server.roll.add(block.id, "Lodge")) fails e
+      and e.message == "A vote can have at most 1,000 households."
+    expect block.deeds() == List.filled_by(996, at => Deed.added("Flat {at + 5}"))
   })
 }
 

@@ -156,6 +156,8 @@ fn Cast.compare(self, model: Model) {
   expect @block.outcome()?.tally
     == if model.is_closed { veto.count(model.ballots.values(), poll.tie_order) } else { none }
 
+  expect overview.winner == @block.outcome()?.tally.winner
+
   for person in Person.all {
     (client, flat) = (@clients[Int(person)], model.home(person))
     expect client.send(Server.votes.list()) == if flat is none { [] } else { [copy overview] }

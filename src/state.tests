@@ -2,6 +2,7 @@
 // would notice if a rule were weakened or removed.
 import ../share/scheme { Scheme }
 import ../share/veto
+import ./closing
 import ./scenes { design }
 import ./vote { Details, Outcome, Poll }
 
@@ -252,6 +253,20 @@ test "a result counts each of its own vote's rankings, once" {
     expect objection("", before: before, now: closing_time, db => close_with(edit db, ballots))
       == if at == 0 { "" } else { "a result is the count of its vote's rankings" }
   }
+}
+
+test "closing a vote of 1,000 households counts them all" {
+  var before = sample_state(), tx = saved_state.fake_tx("", closing_time)
+  for number in 1..=1_000 {
+    new_code(edit before, "{number}")
+    rank(edit before, "{number}", if number <= 501 { [1, 0] } else { [0, 1] })
+  }
+
+  var after = copy before
+  closing.close(edit after, edit tx, "alder")
+  saved_state.run_rules(before, after, edit tx)
+  tally = after.votes.get("alder")?.outcome?.tally else never
+  expect tx.broken_rule is none and tally.rounds[0].vetoes == [499, 501] and tally.winner == 0
 }
 
 test "a vote closes on time, or early once half have ranked, and says which" {
