@@ -4,6 +4,8 @@
 - **What if nobody ranks?** Then nothing is worn away, so every scheme ties and the drawn order picks the winner. The result says so. The owner may prefer no winner.
 - **What if very few households rank?** The timeline is still shown, as the brief asks. It names nobody, but with one ranking it is that ranking, and if everyone agrees it shows that. The ranking screen warns of this. The owner may prefer a minimum turnout.
 - **Does a household that doesn't rank spend any veto?** No. "All spend the same" is taken to mean all that saved a ranking.
+- **May the office disable a resident during voting?** Yes, since an account can be stolen, but it goes on the record. The household can't rank until the account is restored or the household is reset. The owner may prefer to forbid it.
+- **What if someone in the office uses a code from a personal account?** Nothing can tell. If they're first, the real residents wait to be let in, and see that person's address as a housemate's once they are. The owner may prefer codes that the office never sees.
 - **Is the tie order secret?** No. Residents see it from the moment that voting opens, so they can check that it wasn't chosen afterward.
 
 ## Rules that always hold
@@ -11,6 +13,7 @@ Who sees and does what:
 - A visitor sees only how the method works. Someone with an account sees no vote until they're in one of its households.
 - A resident sees their vote's schemes, tie order, turnout, record and result, and their own household's people and ranking.
 - The office (managers and admins) sets up, opens and closes votes. It sees each household's code, who has joined it and whether it has ranked, but never a ranking.
+- An office account never joins a household, ranks or lets anyone in.
 - Only the office changes a vote or its list of households, except that a vote closes by itself on time.
 
 Rankings:
@@ -18,7 +21,8 @@ Rankings:
 - Only a household's own residents can read or save its ranking.
 - No ranking is saved before voting opens, or at or after the closing time.
 - Nobody is in two households of one vote.
-- Nobody gets into a household that has residents unless one of them lets them in.
+- Nobody is put in a household without asking, or gets into one that has residents unless one of them lets them in.
+- Only a housemate or a reset puts a resident out.
 - A ranking is only discarded when the office resets its household, and whoever joins next never sees it.
 
 The count:
@@ -30,8 +34,10 @@ The count:
 
 Fair play:
 - The tie order is drawn before any ranking can be saved. From then on, neither it nor the schemes change.
-- A closed vote and its result never change.
-- Whatever the office does to the households or the closing time during voting goes on a record that residents see, and that's never rewritten.
+- A result is the count of its vote's rankings, each taken once.
+- The office can only close early once at least half of the households have ranked.
+- A closed vote and its result never change, and no vote is ever deleted.
+- Whatever the office does to the households, their residents' accounts or the closing time during voting goes on a record that residents see. Each entry says what was done, to which household and when, and is never rewritten.
 
 ## Other rules
 - A vote has 2 to 12 schemes and 1 to 1,000 households. Within a vote, no two schemes or households share a name, ignoring case.
@@ -41,7 +47,5 @@ Fair play:
 - Nobody is made a manager or an admin while they're in a household that's voting, or waiting to be. After closing they can be, and they then see that vote as the office does, without the ranking.
 - A household can change its ranking until closing. If a housemate has changed it meanwhile, the save is refused once, and they're shown the change.
 - The closing time is in the future and at most a year away. It can be postponed, but not brought forward.
-- The office can close early once at least half of the households have ranked.
 - During voting the office can add a household that it forgot, or reset one whose letter reached the wrong person, but can't remove one. A reset removes its people and its ranking, and gives it a new code.
 - Disabling or restoring a resident's account during voting goes on the record of each vote that they could rank in, under their household's name. Their ranking still counts. Nothing is recorded for someone who is only waiting.
-- A vote can't be deleted.

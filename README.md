@@ -8,13 +8,28 @@ Residents choose their building's colors by wearing away the schemes that they d
 Sign in as that admin to start a vote, and to invite managers at /people. Admins can demote or disable each other. `stet run` prints mail in place of sending it. Start reading at share/veto.stet (the count), src/state.stet (the rules) and src/access.stet.
 
 ## What's proved, and what's tested
-**Proved of the count,** whenever it returns: schemes start equal, each household that ranked wears away its worst survivor at the same rate, no fraction is lost, and the winner is the last survivor, or the earliest drawn of those that tie. Of n schemes, one that over 1/n of those households like least never wins.
+**Proved of the count** (share/veto.stet): it always ends without a panic, schemes start equal, each household that ranked wears away its worst survivor at the same rate, no fraction is lost, and the winner is the last survivor, or the earliest drawn of those that tie. Of n schemes, one that over 1/n of those households like least never wins. A ranking is saved as it was sent, and closing counts each of the vote's rankings once, by its tie order.
 
-**Proved of every change:** only a household's residents save its ranking, and only during voting. The schemes and the tie order are fixed once voting opens. A closed vote never changes. A ranking is only discarded by the office, along with its household's people. Only a resident's own lookup, the closing count and the rules can look inside a ranking.
+**Proved of every change** (src/state.stet), and checked as each is saved too:
+- Only a household's residents save its ranking, only during voting, and it lists every scheme once. An office account never joins, ranks or lets anyone in.
+- People only come to a household by asking. The first gets in if it has no people and no ranking, and anyone else needs a resident to let them in. Only a housemate or a reset puts a resident out.
+- A ranking is only discarded by a reset, which also removes all of the household's people and changes its code.
+- Only the office changes a vote or its households, except that a vote closes by itself on time. Once voting opens, the schemes and the tie order are fixed, no household is removed or renamed, and the closing time only moves later.
+- A vote only closes early once half have ranked. A closed vote never changes, and no vote is deleted.
+- During voting, each addition, reset and postponement adds an entry to the record, with the household's name or the new closing time, and when it was done. No entry is changed or removed.
 
-**Checked on every change:** who lets people in, that a ranking is complete, that a result is the count of the saved rankings, and that the office's changes go on the record.
+**Proved of what people see** (src/access.stet and src/privacy.stet): looking up a vote succeeds for the office and its residents, and for nobody else. Only a resident's own lookup, the closing count and the rules can look inside a ranking. Changing a saved ranking changes no answer or refusal that anyone else gets from the queries about votes, households and rankings, and a code changes only the office's list. That covers the queries that privacy.stet lists, so add a new one there. It doesn't cover timing, or the result, which can give a ranking away if very few rank.
 
-**Only tested:** gathering the rankings for the count, that the count ends, the draw's randomness, closing on time, who sees a vote, and all of the page. Rankings aren't hidden from whoever can read the server's disk.
+The proofs trust Stet's store and sign-in, and say nothing of rows that an earlier build saved. Rankings aren't hidden from whoever can read the server's disk.
+
+**Only checked as each change is saved:** that a result equals a second count, whose rankings are gathered another way. That each new entry on the record is true. That nobody in a household that's voting is given an office role. The limits on households and people, unique names, and that each row's vote or household exists.
+
+**Only tested:**
+- That fair requests are accepted, and that each query looks its vote up as above. src/routes.tests compares the server with a plain model, and src/access.tests tries every route as a stranger.
+- That the reply to a write gives no ranking away, and that a result doesn't tell who gave which.
+- That disabling or restoring a resident goes on the record. The rules can't see an account change, so a claim keeps that to one mutation. It's proved to find each vote that they could rank in.
+- That the draw is even, and that each opening makes one. The tie order is proved to be the draw that it's given.
+- That codes are random, that a vote closes on time, and all of the page.
 
 The page uses Stet's data table, sortable list, dialogs, tabs and toasts. It leaves out menus, since no vote has more than a few buttons. The People screen is still the starter's list.
 

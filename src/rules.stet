@@ -216,7 +216,11 @@ pub fn rows_belong(before: State, after: State) -> Bool {
 }
 
 pub fn schemes_differ(before: State, after: State) -> Bool {
-  after.votes.all_new_values(before.votes, vote => vote.schemes, schemes => {
-    Set.of(schemes.map(scheme => unicode.name_key(scheme.design.name))).size == schemes.size
-  })
+  after.votes.all_new_values(
+    before.votes,
+    vote => vote.schemes,
+    schemes => {
+      Set.of(schemes.map(scheme => unicode.name_key(scheme.design.name))).size == schemes.size
+    },
+  )
 }
