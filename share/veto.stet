@@ -126,6 +126,8 @@ pub fn count(ballots: [Ballot], tie_order: [Size]) -> Tally {
     invariant every scheme: Size { finalists.has(scheme) == (stock(standing, scheme) > 0) }
     invariant finalists.size > 0
     invariant every scheme in finalists { is_worn_by(standing, scheme, haters(ballots, scheme)) }
+
+    // The first claim, for the rounds so far.
     invariant every at, round in rounds {
       is_fair_round(standing_after(rounds, at, scheme_count), round, ballots)
         and loses_nothing(round.end, ballots.size)
@@ -181,7 +183,6 @@ fn play_round(start: Standing, ballots: [Ballot]) -> Round {
 
   vetoes = count_vetoes(start, ballots)
   round = Round { vetoes, end: use_up(start, vetoes, first_to_run_out(start, vetoes)) }
-  prove is_fair_round(start, round, ballots)
   round
 }
 

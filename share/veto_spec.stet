@@ -130,6 +130,8 @@ pub proof fn few_ate_the_last(
   claim eaters * schemes <= households
 
   mul_monotonic(left + eaters * spent, full, households)
+
+  // Scale the total by the eaters too, compare the two, and divide by `full`.
   multiply_both_sides(left + households * spent, schemes * full, eaters)
   mul_monotonic(eaters, households, left)
   scaling_keeps_order(eaters * schemes, households, full)
