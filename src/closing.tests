@@ -1,7 +1,9 @@
 import tasks
+import test_tabs { css }
 import server/scenarios { kill, start, wait }
 import ./main { play }
 import ./rankings
+import ./roll
 import ./scenes { opened, ranked }
 import ./votes
 
@@ -76,5 +78,24 @@ test "a ranking that races the closing is counted if, and only if, it's accepted
     }))
 
     expect block.outcome()?.tally.ballot_count == if replies[0].status() == 200 { 3 } else { 2 }
+  })
+}
+
+test "a manager who is told that everyone has ranked doesn't shut out a household that was just reset"
+    with test_tabs {
+  play(() => {
+    (block, _) = ranked([[0, 1, 2], [0, 1, 2], [0, 1, 2], [0, 1, 2]])
+    tab = block.office.open_tab(block.address())
+    tab.click("Close now")
+    expect tab.has_text(css("dialog"), "Every household has ranked.")
+    block.office.send(Server.roll.reset(block.id, calls.Seen.of(block.flat(1))))
+    wait(5s)
+    tab.click("Close and count")
+    expect block.overview().stage is :open
+
+    tab.click("Close now")
+    expect tab.has_text(css("dialog"), "1 household will lose the chance to rank.")
+    tab.click("Close and count")
+    expect block.overview().stage is :closed
   })
 }

@@ -84,6 +84,19 @@ test "a vote can't open without two schemes and a household, or with unseen sche
   })
 }
 
+test "voting doesn't open on households that were added while the manager chose a time"
+    with scenarios, test_tabs {
+  play(() => {
+    block = drafted()
+    tab = block.office.open_tab(block.address())
+    tab.click("Open voting")
+    tab.type("Voting closes", "2027-03-08T18:00")
+    block.office.send(Server.roll.add(block.id, "Flta 1..400"))
+    tab.click("Draw and open")
+    expect block.overview().stage is :draft
+  })
+}
+
 test "once voting is open, nothing is redrawn, redescribed or struck off" with scenarios {
   play(() => {
     block = opened()
