@@ -46,6 +46,7 @@ Fair play:
 - An office account can't use a code, since it can see them all. A manager who lives in the block uses a personal account.
 - Nobody is made a manager or an admin while they're in a household that's voting, or waiting to be. After closing they can be, and they then see that vote as the office does, without the ranking.
 - A household can change its ranking until closing. If a housemate has changed it meanwhile, the save is refused once, and they're shown the change.
+- Opening is refused once if a colleague has changed the draft's details, schemes or households since the manager was shown them. So is closing early, if anything new has gone on the record.
 - The closing time is in the future and at most a year away. It can be postponed, but not brought forward.
 - During voting the office can add a household that it forgot, or reset one whose letter reached the wrong person, but can't remove one. A reset removes its people and its ranking, and gives it a new code.
 - Disabling or restoring a resident's account during voting goes on the record of each vote that they could rank in, under their household's name. Their ranking still counts. Nothing is recorded for someone who is only waiting.

@@ -3,7 +3,6 @@ import server/access_test { Customer }
 import server/scenarios { Reply, TestClient, anonymous, checkpoint }
 import server/two_worlds
 import ./account { joined, mailed_code, signed_in }
-import ./closing
 import ./drafts
 import ./homes
 import ./main { play }
@@ -75,7 +74,7 @@ test "the result doesn't tell which household gave which ranking" with scenarios
       () => rank_both(block, bo, ann),
     )
 
-    block.office.send(Server.closing.close_early(block.id))
+    block.office.send(block.closing())
     try_writes(outsiders)
   })
 }
@@ -109,7 +108,7 @@ fn try_writes(outsiders: [TestClient]) {
     _ = outsider.post_call(Server.drafts.remove_scheme(draft.id, Seen.of(schemes[0])))
     _ = outsider.post_call(draft.opening())
     _ = outsider.post_call(Server.roll.reset(block.id, Seen.of(block.flat(4))))
-    _ = outsider.post_call(Server.closing.close_early(block.id))
+    _ = outsider.post_call(block.closing())
   }
 }
 
@@ -159,7 +158,7 @@ fn move_in(user: TestClient, name: Str) {
   old_block.rank(old_block.resident("neighbor-{name}", 2), [2, 0, 1])
   old_block.office.send(Server.roll.add(old_block.id, "{name} shed"))
   old_block.rank(old_block.resident("friend-{name}", 3), [2, 0, 1])
-  old_block.office.send(Server.closing.close_early(old_block.id))
+  old_block.office.send(old_block.closing())
 
   annex = opened("{name} annex")
   _ = annex.resident("host-{name}", 1)

@@ -1,5 +1,5 @@
 // Closing a vote, on time or early, and counting it.
-import calls
+import calls { Seen }
 import server/backend { Staff, Tx }
 import server/jobs
 import ../share/turnout
@@ -20,8 +20,11 @@ fn close_if_due(edit db: State, edit tx: Tx, id: Str) {
   }
 }
 
-export mutation close_early(staff: Staff, edit db: State, edit tx: Tx, id: Text) {
+// `seen` is the overview's `deed_count`. Whatever could leave more households without a ranking, or
+// promise them longer, goes on the record. Rankings that are still coming in don't hold this up.
+export mutation close_early(staff: Staff, edit db: State, edit tx: Tx, id: Text, seen: Seen<Int>) {
   _ = access.open_vote(db, staff, id, tx.now)
+  seen.check_unchanged(db.record.count_under(id))
   if not turnout.allows_closing_early(db.rankings.count_under(id), db.households.count_under(id)) {
     fail calls.invalid("Voting can only close early once half of the households have ranked.")
   }

@@ -28,7 +28,7 @@ test "a vote closes by itself on time, even if the server was down then" {
 test "the office can close early once half have ranked, and that's final" {
   play(() => {
     (block, ann) = ranked([[0, 1, 2]])
-    closing = Server.closing.close_early(block.id)
+    closing = block.closing()
     expect block.office.send(closing) fails e and e.message.contains("half of the households")
     block.rank(block.resident("bo", 2), [1, 0, 2])
     expect ann.send(closing) fails e and e.kind is :forbidden
@@ -58,9 +58,9 @@ test "only a vote's own households and rankings make up its turnout" {
     expect busy.office.send(Server.votes.list())
         .map(it => (it.id, it.ranked_count, it.household_count))
       == [(quiet.id, 0, 4), (busy.id, 2, 4)]
-    expect quiet.office.send(Server.closing.close_early(quiet.id)) fails e
+    expect quiet.office.send(quiet.closing()) fails e
       and e.message.contains("half of the households")
-    busy.office.send(Server.closing.close_early(busy.id))
+    busy.office.send(busy.closing())
   })
 }
 
@@ -69,12 +69,9 @@ test "a ranking that races the closing is counted if, and only if, it's accepted
     (block, _) = ranked([[0, 1, 2], [0, 1, 2]])
     latecomer = block.resident("late", 3)
     saving = Server.rankings.save(block.id, calls.Seen<rankings.OwnRanking?>.of(none), [2, 1, 0])
+    closing = block.closing()
     replies = simulate(only: [], () => tasks.map_index(2, at => {
-      if at == 0 {
-        latecomer.post_call(saving)
-      } else {
-        block.office.post_call(Server.closing.close_early(block.id))
-      }
+      if at == 0 { latecomer.post_call(saving) } else { block.office.post_call(closing) }
     }))
 
     expect block.outcome()?.tally.ballot_count == if replies[0].status() == 200 { 3 } else { 2 }

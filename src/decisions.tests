@@ -4,7 +4,6 @@ import calls { Edit, Seen }
 import test_tabs { BrowserTab }
 import server/scenarios { wait }
 import ./drafts
-import ./homes
 import ./main { play }
 import ./people { id_of }
 import ./polls
@@ -107,5 +106,26 @@ test "voting only closes early if the office has done nothing to it since the ma
     }
 
     expect block.overview().stage is :closed
+  })
+}
+
+test "the manager's own changes hold up neither opening nor closing" {
+  play(() => {
+    block = drafted()
+    tab = block.office.open_tab("{block.address()}?section=households")
+    tab.click("Remove Flat 4")
+    tab.click("Open voting")
+    tab.type("Voting closes", "2027-03-08T18:00")
+    tab.click("Draw and open")
+    for flat in 1..=2 {
+      block.rank(block.resident("resident{flat}", flat), [0, 1, 2])
+    }
+
+    wait(5s)
+    tab.click("Reset Flat 3")
+    tab.click("Reset it")
+    tab.click("Close now")
+    tab.click("Close and count")
+    expect block.overview().stage is :closed and block.deeds() == [:reset("Flat 3")]
   })
 }

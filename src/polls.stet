@@ -5,15 +5,18 @@ import ../share/scheme { Scheme, max_schemes, min_schemes }
 import ../share/veto
 import ./access
 import ./state { State }
-import ./vote { Poll }
+import ./vote { Details, Poll }
 
 const longest_vote = 24h * 366
 
-// Draws the tie order, and then opens voting. `seen` has the schemes that the manager checked.
+// All that opening makes final. `households` has their names, as `roll.list` orders them.
+pub data Terms { details: Details, schemes: List<Scheme>, households: List<Text> }
+
+// Draws the tie order, and then opens voting.
 export mutation open(
   _: Staff,
   id: Text,
-  seen: Seen<List<Scheme>>,
+  seen: Seen<Terms>,
   closes_at: Moment,
 ) -> After<Opening, ()> {
   After(Opening { vote_id: id, seen, closes_at, drawn: draw_order() })
@@ -27,7 +30,7 @@ fn draw_order() -> List<Size> {
   drawn
 }
 
-data Opening { vote_id: Text, seen: Seen<List<Scheme>>, closes_at: Moment, drawn: List<Size> }
+data Opening { vote_id: Text, seen: Seen<Terms>, closes_at: Moment, drawn: List<Size> }
 
 Opening is backend.Change {
   fn save(self, staff: Staff, edit db: State, edit tx: Tx) {
@@ -38,7 +41,8 @@ Opening is backend.Change {
     }
 
     var vote = access.draft(db, staff, @vote_id)
-    @seen.check_unchanged(vote.schemes)
+    households = db.households.all().under(@vote_id).values().map(listed => Text(listed.name))
+    @seen.check_unchanged(Terms { details: vote.details, schemes: vote.schemes, households })
     if vote.schemes.size < min_schemes { fail calls.invalid("Add at least two schemes first.") }
     if db.households.count_under(@vote_id) == 0 { fail calls.invalid("Add the households first.") }
     check_closing_time(@closes_at, tx.now)

@@ -118,7 +118,7 @@ fn Cast.send(edit self, step: Step, model: Model) -> Bool {
     :reset(flat) => office.post_call(Server.roll.reset(id, Seen.of(@block.flat(flat))))
     :add_household => office.post_call(Server.roll.add(id, "Flat {model.household_count + 1}"))
     :postpone => office.post_call(Server.polls.postpone(id, model.closes_at + 10m))
-    :close_early => office.post_call(Server.closing.close_early(id))
+    :close_early => office.post_call(@block.closing())
     :promote_briefly(person) => {
       promotion = office.post_call(Server.people.set_role(@ids[Int(person)], :manager))
       office.send(Server.people.set_role(@ids[Int(person)], :resident))

@@ -3,9 +3,10 @@ import calls { ExportCall, Seen }
 import server/scenarios { TestClient }
 import ../share/scheme { Design, Paints }
 import ./account { joined, signed_in }
+import ./closing
 import ./drafts
 import ./homes
-import ./polls
+import ./polls { Terms }
 import ./rankings
 import ./record { Deed }
 import ./roll { Entry }
@@ -45,7 +46,13 @@ pub fn ranked(ballots: List<List<Size>>) -> (Block, TestClient) {
 
 // Voting lasts an hour.
 pub fn Block.opening(self) -> ExportCall<()> {
-  Server.polls.open(@id, Seen.of(@overview().schemes), Clock.now() + 1h)
+  Overview { details, schemes, .. } = @overview()
+  households = @office.send(Server.roll.list(@id)).map(entry => entry.name)
+  Server.polls.open(@id, Seen.of(Terms { details, schemes, households }), Clock.now() + 1h)
+}
+
+pub fn Block.closing(self) -> ExportCall<()> {
+  Server.closing.close_early(@id, Seen.of(@overview().deed_count))
 }
 
 pub fn Block.flat(self, number: Int) -> Entry {

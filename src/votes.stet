@@ -14,6 +14,7 @@ pub data Overview {
   poll: Poll?,
   household_count: Int,
   ranked_count: Int,
+  deed_count: Int,
   closed_at: Moment?,
   winner: Size?,
 }
@@ -46,6 +47,7 @@ fn overview(db: State, id: Str, vote: Vote) -> Overview {
     poll: vote.poll,
     household_count: db.households.count_under(id),
     ranked_count: db.rankings.count_under(id),
+    deed_count: db.record.count_under(id),
     closed_at: vote.outcome?.closed_at,
     winner: vote.outcome?.tally.winner,
   }

@@ -4,7 +4,8 @@ import locale
 import widgets/dialog
 import ../../share/turnout
 import ../../src/closing
-import ../../src/polls
+import ../../src/polls { Terms }
+import ../../src/roll { Entry }
 import ../../src/votes { Overview }
 import ./details_forms { EditDetailsDialog }
 import ./layout { Field }
@@ -17,21 +18,33 @@ pub view OfficeActions(vote: Overview) {
 }
 
 view DraftActions(vote: Overview) {
-  live decision = calls.deciding_on(vote.schemes)
+  live entries = Server.roll.list(vote.id)
   var is_editing = false
-  var is_opening = false
 
   <button on.click={@is_editing = true}>"Edit details"</button>
-  <button class="primary" on.click={@is_opening = true}>"Open voting"</button>
+  if @entries is some(entries) { <OpenButton vote={vote} entries={entries}/> }
   if @is_editing {
     <EditDetailsDialog key={vote.id} vote={vote} on.close={@is_editing = false}/>
   }
+}
+
+view OpenButton(vote: Overview, entries: List<Entry>) {
+  live households = entries.map(entry => entry.name)
+  live decision = calls.deciding_on(Terms {
+    details: vote.details,
+    schemes: vote.schemes,
+    households: @households,
+  })
+
+  var is_opening = false
+
+  <button class="primary" on.click={@is_opening = true}>"Open voting"</button>
   if @is_opening {
     <dialog.Dialog aria-label="Opening" on.close={@is_opening = false}>
       <form on.submit={await Server.polls.open(vote.id, @decision.seen, form)}>
         <h2>"Ready to open?"</h2>
         <p>
-          "{vote.household_count.with_noun("household", "households")} will rank "
+          "{entries.size.with_noun("household", "households")} will rank "
           "{vote.schemes.size.with_noun("scheme", "schemes")}. "
           "The tie order is drawn first, and after that the schemes can't be changed."
         </p>
@@ -46,6 +59,7 @@ view DraftActions(vote: Overview) {
 }
 
 view OpenActions(vote: Overview) {
+  live decision = calls.deciding_on(vote.deed_count)
   var is_postponing = false
 
   action close() {
@@ -63,7 +77,7 @@ view OpenActions(vote: Overview) {
       detail: "{who} This can't be undone.",
       accept: "Close and count",
     ) {
-      await Server.closing.close_early(vote.id)
+      await Server.closing.close_early(vote.id, @decision.seen)
     }
   }
 
