@@ -104,6 +104,21 @@ test "a disabled account is recorded in each open vote where it's a resident's, 
   })
 }
 
+test "someone who was disabled while they waited isn't let in until they're restored"
+    with scenarios {
+  play(() => {
+    block = opened()
+    (ann, _) = (block.resident("ann", 1), block.resident("bo", 1))
+    bo_id = block.housemate_id(ann)
+    block.office.send(Server.people.set_disabled(bo_id, true))
+    expect ann.send(Server.homes.let_in(block.id, bo_id)) fails e
+      and e.message == "The office has disabled their account, so they can't be let in."
+    block.office.send(Server.people.set_disabled(bo_id, false))
+    ann.send(Server.homes.let_in(block.id, bo_id))
+    expect block.deeds().is_empty()
+  })
+}
+
 test "nobody is given an office role while they're in a household that's voting" with scenarios {
   play(() => {
     block = opened()
