@@ -173,6 +173,11 @@ pub State is saved_state.Stored {
       }),
     )
 
+    tx.guard_rule(
+      "nobody becomes a resident while their account is disabled",
+      record_rules.newcomers_can_sign_in(before, after, tx.members),
+    )
+
     kept_homes = tx.keeps_rule(
       "only a reset or a housemate puts someone out",
       rules.no_stranger_evicts(before, after, tx.user_id, is_office),

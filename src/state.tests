@@ -218,6 +218,22 @@ test "nobody in a household that's voting is given an office role" {
   expect (tx.broken_rule is none) == (role is :resident or is_closed)
 }
 
+test "nobody becomes a resident while their account is disabled" {
+  var before = sample_state(), tx = saved_state.fake_tx("ann", Moment.epoch())
+  id = members.add_account(edit tx, "di@example.com", members.no_password(), database).id
+  is_disabled = each(false, true)
+  if is_disabled {
+    members.disable(edit tx, id, members.allowed_by_app(), database)
+  }
+
+  before.memberships.put((id, "alder"), member_of("1", is_let_in: false))
+
+  var after = copy before
+  after.memberships.put((id, "alder"), member_of("1"))
+  saved_state.run_rules(before, after, edit tx)
+  expect (tx.broken_rule is none) == not is_disabled
+}
+
 test "a ranking lists every scheme exactly once" {
   expect objection("ann", db => rank(edit db, "1", [0])).starts_with("a ranking lists")
 }
