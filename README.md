@@ -22,7 +22,7 @@ Sign in as that admin to start a vote, and to invite managers at /people. Admins
 
 The proofs trust Stet's store and sign-in, and say nothing of rows that an earlier build saved. Rankings aren't hidden from whoever can read the server's disk.
 
-**Only checked as each change is saved:** that a result equals a second count, whose rankings are gathered another way. That each new entry on the record is true. That nobody in a household that's voting is given an office role. The limits on households and people, unique names, and that each row's vote or household exists.
+**Only checked as each change is saved:** that a result equals a second count, whose rankings are gathered another way. That each new entry on the record is true. That nobody in a household that's voting is given an office role, and nobody becomes a resident while they're disabled. The limits on households and people, unique names, and that each row's vote or household exists.
 
 **Only tested:**
 - That fair requests are accepted, and that each query looks its vote up as above. src/routes.tests compares the server with a plain model, and src/access.tests tries every route as a stranger.

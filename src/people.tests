@@ -183,3 +183,28 @@ test "of joining a household and being made a manager at once, just one happens"
     expect replies.map(reply => reply.status()) == if has_joined { [200, 400] } else { [403, 200] }
   })
 }
+
+test "someone who is disabled as they become a resident is either kept out or on the record"
+    with scenarios {
+  play(() => {
+    (block, (bo, bo_id)) = (opened(), invited("bo"))
+    joining = Server.homes.join(block.flat(1).code)
+    is_first = each(false, true)
+    sender = if is_first { copy bo } else { block.resident("ann", 1) }
+    if not is_first { _ = bo.send(joining) }
+    replies = simulate(only: [], () => tasks.map_index(2, at => {
+      if at == 1 {
+        block.office.post_call(Server.people.set_disabled(bo_id, true))
+      } else if is_first {
+        sender.post_call(joining)
+      } else {
+        sender.post_call(Server.homes.let_in(block.id, bo_id))
+      }
+    }))
+
+    is_resident = block.flat(1).residents.contains("bo")
+    refusal = if is_first { 401 } else { 400 }
+    expect replies.map(reply => reply.status()) == [if is_resident { 200 } else { refusal }, 200]
+    expect block.deeds() == if is_resident { [:disabled("Flat 1")] } else { [] }
+  })
+}
