@@ -81,3 +81,12 @@ test "a visitor sees how the method works, and nothing of a vote" with test_tabs
     }
   })
 }
+
+test "a resident who follows a link from the office's list of households still sees the record"
+    with test_tabs {
+  play(() => {
+    block = opened()
+    tab = block.resident("ann", 1).open_tab("{block.address()}?section=households")
+    expect tab.texts(css(".record span")) == ["Voting opened."]
+  })
+}
