@@ -90,3 +90,22 @@ test "a resident who follows a link from the office's list of households still s
     expect tab.texts(css(".record span")) == ["Voting opened."]
   })
 }
+
+test "whichever of the office's tabs a link was copied from, a resident sees the same"
+    with test_tabs {
+  play(() => {
+    (block, ann) = ranked([[0, 1, 2]])
+    if each(false, true) { wait(61m) }
+    office = block.office.open_tab(block.address())
+    links = office.texts(css("[role=tab]")).map(label => {
+      office.click(label)
+      office.address()
+    })
+
+    expect Set.of(links).size > 1
+    for link in links {
+      expect ann.open_tab(link).texts(css("main"))
+        == ann.open_tab(block.address()).texts(css("main"))
+    }
+  })
+}
