@@ -46,7 +46,7 @@ view VoteScreen(id: Text, edit section: Section = :schemes) at "/votes/{id}" in 
   } else {
     <RankingPanel vote={@vote} saved={@ranking}/>
   }
-  if @vote.poll is some(poll) and @section is :schemes {
+  if @vote.poll is some(poll) and (not @is_office or @section is :schemes) {
     <NoticeBoard vote={@vote} poll={poll}>
       if @home is some(home) { <Housemates vote_id={id} home={home}/> }
     </NoticeBoard>
