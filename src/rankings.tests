@@ -110,6 +110,17 @@ test "a housemate's new ranking is shown before it can be replaced" with test_ta
   })
 }
 
+test "a resident is asked before they leave a ranking that they haven't saved" with test_tabs {
+  play(() => {
+    block = opened()
+    tab = block.resident("ann", 1).open_tab(block.address())
+    tab.click("This is the worst: Sky")
+    tab.click("Next worst: Brick")
+    tab.click("Votes")  // A test's tab says no when it's asked.
+    expect tab.texts(css(".placed")) == ["Sky", "Brick", "Moss"]
+  })
+}
+
 test "the office sees who has joined and who has ranked" with test_tabs {
   play(() => {
     block = opened()
