@@ -121,6 +121,37 @@ test "a resident is asked before they leave a ranking that they haven't saved" w
   })
 }
 
+test "every way out of the screen asks just when there's a ranking to lose" with test_tabs {
+  set_time_limit(2m)
+  play(() => {
+    block = opened()
+    ann = block.resident("ann", 1)
+    if each(false, true) { block.rank(ann, [0, 1, 2]) }
+    tab = ann.open_tab("/")
+    tab.click("Alder Court")
+
+    // They place none, one or both, and then save, or are too late.
+    steps = each(0..=4)
+    if steps >= 1 {
+      if tab.is_visible("Start over") { tab.click("Start over") }
+      tab.click("This is the worst: Sky")
+    }
+
+    if steps >= 2 { tab.click("Next worst: Brick") }
+    if steps == 3 { tab.click("Save ranking") }
+    if steps == 4 { wait(61m) }
+
+    placed = tab.texts(css(".placed"))
+    way_out = each("Votes", "Your account", "Sign out", "back")
+    if way_out == "back" { tab.back() } else { tab.click(way_out) }
+    if steps is 1 | 2 {
+      expect tab.address() == block.address() and tab.texts(css(".placed")) == placed
+    } else {
+      expect tab.address() != block.address()
+    }
+  })
+}
+
 test "the office sees who has joined and who has ranked" with test_tabs {
   play(() => {
     block = opened()
