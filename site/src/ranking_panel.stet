@@ -3,6 +3,7 @@
 import calls
 import icons { Icon }
 import locale
+import router
 import extra/sortable { Sortable }
 import widgets/toasts
 import ../../share/scheme { Design, Scheme }
@@ -18,6 +19,12 @@ pub view RankingPanel(vote: Overview, saved: OwnRanking?) {
   live order = @edited else @saved_order
   live is_changed = @order != @saved_order
   live unplaced = veto.positions(vote.schemes.size).filter(scheme => not @order.has(scheme))
+
+  task keep_unsaved {
+    run while @is_changed
+
+    await router.ask_before_leaving("Your ranking isn't saved. Leave without it?")
+  }
 
   // Once only one would be left, that's the best.
   fn pick(scheme: Size) {
