@@ -109,3 +109,10 @@ test "whichever of the office's tabs a link was copied from, a resident sees the
     }
   })
 }
+
+test "the winner's paints can be read without a mouse" with test_tabs {
+  play(() => {
+    expect result_of([[0, 1, 2]]).texts(css(".winner .swatches span"))
+      == ["Walls #a3b18a", "Base #588157", "Trim #ffffff", "Doors #344e41"]
+  })
+}
