@@ -3,7 +3,7 @@ import test_tabs { BrowserTab, css, open_tab }
 import server/scenarios { wait }
 import ./account { joined }
 import ./main { play }
-import ./scenes { opened, ranked }
+import ./scenes { drafted, opened, ranked }
 
 with scenarios
 
@@ -114,5 +114,21 @@ test "the winner's paints can be read without a mouse" with test_tabs {
   play(() => {
     expect result_of([[0, 1, 2]]).texts(css(".winner .swatches span"))
       == ["Walls #a3b18a", "Base #588157", "Trim #ffffff", "Doors #344e41"]
+  })
+}
+
+// A `title` needs a mouse. A time's only repeats the date that's beside it.
+test "no screen of a vote keeps anything in a tooltip" with test_tabs {
+  play(() => {
+    draft = drafted("Birch Row")
+    (block, ann) = ranked([[0, 1, 2]])
+    if each(false, true) { wait(61m) }
+    for tab in [
+      draft.office.open_tab(draft.address()),
+      block.office.open_tab(block.address()),
+      ann.open_tab(block.address()),
+    ] {
+      expect tab.texts(css("main [title]:not(time)")) == []
+    }
   })
 }
