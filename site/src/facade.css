@@ -20,6 +20,7 @@
   color: var(--muted-foreground);
   font-size: 0.75rem;
 }
+.swatches small { display: block; font-size: 0.7rem }
 .swatches i {
   display: block;
   height: 1.25rem;

@@ -69,7 +69,7 @@ pub view Swatches(paints: Paints) {
 }
 
 view Swatch(label: Str, paint: Paint) {
-  <span title={paint}><i style.background-color="{color_of(paint)}"></i>{label}</span>
+  <span><i style.background-color="{color_of(paint)}"></i>"{label} " <small>{paint}</small></span>
 }
 
 // A scheme's name, after a dab of its colors.
