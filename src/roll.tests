@@ -24,6 +24,15 @@ test "the office lists households, and none twice" with scenarios, test_tabs {
   })
 }
 
+test "a household isn't listed again because a spreadsheet gave it another kind of space"
+    with scenarios {
+  play(() => {
+    block = drafted()
+    expect block.office.send(Server.roll.add(block.id, "Flat\u{a0}1")) fails e
+      and e.message.ends_with("would be on the list twice.")
+  })
+}
+
 test "a reset removes a household's people, code and ranking, in plain sight"
     with scenarios, test_tabs {
   play(() => {
