@@ -40,7 +40,7 @@ Fair play:
 - Whatever the office does to the households, their residents' accounts or the closing time during voting goes on a record that residents see. Each entry says what was done, to which household and when, and is never rewritten.
 
 ## Other rules
-- A vote has 2 to 12 schemes and 1 to 1,000 households. Within a vote, no two schemes or households share a name, ignoring case.
+- A vote has 2 to 12 schemes and 1 to 1,000 households. Within a vote, no two schemes or households share a name, ignoring case, kinds of space and characters that aren't drawn.
 - Each scheme's stock is 100 points. Any other amount would give the same result.
 - The office passes each household its code, which works once voting has opened, and still works after closing, to see the result. The first person to use it joins at once, and later ones wait to be let in. A household has room for 10 people, counting those who wait.
 - An office account can't use a code, since it can see them all. A manager who lives in the block uses a personal account.

@@ -1,9 +1,9 @@
 // How the office prepares a vote.
 import calls { Edit, Seen }
-import unicode
 import server/backend { Staff, Tx }
 import ../share/scheme { Design, Scheme, max_schemes }
 import ./access
+import ./names
 import ./state { State }
 import ./vote { Details, Vote }
 
@@ -61,10 +61,8 @@ fn position_of(draft: Vote, scheme_id: Str) -> Size {
 }
 
 fn check_name_is_free(draft: Vote, wanted: Scheme) {
-  key = unicode.name_key(wanted.design.name)
-  if draft.schemes.any(
-    other => other.id != wanted.id and unicode.name_key(other.design.name) == key
-  ) {
+  key = names.key(wanted.design.name)
+  if draft.schemes.any(other => other.id != wanted.id and names.key(other.design.name) == key) {
     fail calls.invalid("Another scheme already has that name.")
   }
 }

@@ -2,28 +2,29 @@
 import calls
 import unicode
 import ./household { HouseholdName, max_households }
+import ./names
 
 // There's one to a line, and a line such as "Flat 1..24" stands for each of those numbers.
 pub fn read(typed: Str) -> List<HouseholdName> {
-  var names = List<HouseholdName>()
+  var found = List<HouseholdName>()
   for line in typed.lines() {
     for name in expand(unicode.trim(line)) {
-      names.push(HouseholdName.of(name) else fail refusal("Keep each name to 40 characters."))
+      found.push(HouseholdName.of(name) else fail refusal("Keep each name to 40 characters."))
     }
 
-    check_count(names.size)
+    check_count(found.size)
   }
 
-  if names.is_empty() { fail refusal("Enter at least one household.") }
-  names
+  if found.is_empty() { fail refusal("Enter at least one household.") }
+  found
 }
 
-// Refuses a list that's too long, or has a name twice.
-pub fn check_list(names: [HouseholdName]) {
-  check_count(names.size)
-  var seen = Set<Text>()
-  for name in names {
-    key = unicode.name_key(name)
+// Refuses additions that would make the list too long, or put a name on it twice.
+pub fn check_additions(listed: [HouseholdName], added: [HouseholdName]) {
+  check_count(listed.size + added.size)
+  var seen = Set.of(listed.map(name => names.key(name)))
+  for name in added {
+    key = names.key(name)
     if seen.has(key) { fail refusal("{name} would be on the list twice.") }
     seen.add(key)
   }

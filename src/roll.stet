@@ -48,7 +48,7 @@ Addition is backend.Change {
     is_draft = access.managed_vote(db, staff, @vote_id).stage() is :draft
     if not is_draft { _ = access.open_vote(db, staff, @vote_id, tx.now) }
     listed = db.households.all().under(@vote_id).values()
-    household_names.check_list((listed + @households).map(household => household.name))
+    household_names.check_additions(listed.map(it => it.name), @households.map(it => it.name))
     for household in @households {
       invariant has_only_gained(db, old db, @vote_id)
       invariant is_draft or has_recorded_gains(db, old db, tx.now)
