@@ -33,6 +33,14 @@ test "a household isn't listed again because a spreadsheet gave it another kind 
   })
 }
 
+test "a huge name before a range is refused like any other long one" with scenarios {
+  play(() => {
+    block = drafted()
+    expect block.office.send(Server.roll.add(block.id, "x".repeat(500_000) + "1..1000")) fails e
+      and e.message == "Keep each name to 40 characters."
+  })
+}
+
 test "a reset removes a household's people, code and ranking, in plain sight"
     with scenarios, test_tabs {
   play(() => {
