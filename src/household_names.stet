@@ -8,10 +8,7 @@ import ./names
 pub fn read(typed: Str) -> List<HouseholdName> {
   var found = List<HouseholdName>()
   for line in typed.lines() {
-    for name in expand(unicode.trim(line)) {
-      found.push(HouseholdName.of(name) else fail refusal("Keep each name to 40 characters."))
-    }
-
+    found += expand(unicode.trim(line))
     check_count(found.size)
   }
 
@@ -30,16 +27,23 @@ pub fn check_additions(listed: [HouseholdName], added: [HouseholdName]) {
   }
 }
 
-fn expand(line: Str) -> List<Text> {
+// Each name is checked as it's made, so a long line isn't copied for every number.
+fn expand(line: Str) -> List<HouseholdName> {
   if line.is_empty() { return [] }
-  (start, some(end)) = line.cut_text("..") else return [Text(line)]
+  (start, some(end)) = line.cut_text("..") else return [checked(line)]
   prefix = start.first_bytes((start.bytes.find_last_where(byte => not byte.is_digit()) else -1) + 1)
   digits = start.strip_prefix(prefix) else ""
   (some(first), some(last)) = (digits.parse_digits(10), end.parse_digits(10))
     else fail refusal("Write a range with two numbers at the end, as in Flat 1..24.")
   if last < first { fail refusal("A range has to count upward.") }
   check_count(last - first)
-  List.filled_by(last - first + 1, step => "{prefix}{"{first + step}".pad_start(digits.size, '0')}")
+  List.filled_by(last - first + 1, step => {
+    checked("{prefix}{"{first + step}".pad_start(digits.size, '0')}")
+  })
+}
+
+fn checked(name: Str) -> HouseholdName {
+  HouseholdName.of(name) else fail refusal("Keep each name to 40 characters.")
 }
 
 fn check_count(count: Int) {
