@@ -4,6 +4,9 @@
 const alphabet = "23456789ABCDEFGHJKMNPQRSTUVWXYZ"
 
 pub fn draw() -> Text {
+  // Those numbers are drawn ahead of time, so each copy of a process would make the same codes.
+  claim never uses Random.below
+
   grouped(List.filled_by(12, _ => alphabet[Random.below(alphabet.size)]))
 }
 
