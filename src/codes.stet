@@ -1,4 +1,5 @@
 // The codes on households' letters, such as 7KQM-2X9D-HT4B.
+import clock
 
 // This leaves out what's easily misread on paper: 0, 1, I, L and O. Twelve of these hold 59 bits.
 const alphabet = "23456789ABCDEFGHJKMNPQRSTUVWXYZ"
@@ -7,7 +8,7 @@ pub fn draw() -> Text {
   // Those numbers are drawn ahead of time, so each copy of a process would make the same codes.
   claim never uses Random.below
 
-  grouped(List.filled_by(12, _ => alphabet[Random.below(alphabet.size)]))
+  grouped(List.filled_by(12, _ => alphabet[clock.random_id(alphabet.size)]))
 }
 
 // Spells a typed code as it's saved, whatever its case, spaces and hyphens.
