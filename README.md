@@ -18,7 +18,7 @@ Sign in as that admin to start a vote, and to invite managers at /people. Admins
 - A vote only closes early once half have ranked. A closed vote never changes, and no vote is deleted.
 - During voting, each addition, reset and postponement adds an entry to the record, with the household's name or the new closing time, and when it was done. No entry is changed or removed.
 
-**Proved of what people see** (src/access.stet and src/privacy.stet): looking up a vote succeeds for the office and its residents, and for nobody else. Only a resident's own lookup, the closing count and the rules can look inside a ranking. Changing a saved ranking changes no answer or refusal that anyone else gets from the queries about votes, households and rankings, and a code changes only the office's list. That covers the queries that privacy.stet lists, so add a new one there. It doesn't cover timing, or the result, which can give a ranking away if very few rank.
+**Proved of what people see** (src/access.stet and src/privacy.stet): looking up a vote succeeds for the office and its residents, and for nobody else. Only a resident's own lookup, the closing count and the rules can read a ranking, though other code could still compare one with a guess. No route of this app's sets someone else's password or address, removes an account that's in use or signs it out, apart from disabling it. Changing a saved ranking changes no answer or refusal that anyone else gets from the queries about votes, households and rankings, and a code changes only the office's list. That covers the queries that privacy.stet lists, so add a new one there. It doesn't cover timing, or the result, which can give a ranking away if very few rank.
 
 The proofs trust Stet's store and sign-in, and say nothing of rows that an earlier build saved. Rankings aren't hidden from whoever can read the server's disk.
 

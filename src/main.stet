@@ -11,6 +11,7 @@ import server/config
 import server/earlier_pages
 import server/http
 import server/members
+import server/password_reset
 import server/private_rows
 import server/saved_state
 import ./access
@@ -22,6 +23,7 @@ import ./state { database }
 
 // Nothing else can look inside a saved ranking.
 claim never uses private_rows.read_as except [access.own_ranking, access.ballots, state.State.rules]
+claim never uses private_rows.Private.read_for_index
 
 // There's no running total for anyone to see. The rankings are only counted as a vote closes.
 claim never uses access.ballots except [closing.close]
@@ -30,6 +32,15 @@ claim never uses access.ballots except [closing.close]
 // record.
 claim never uses members.disable except [people.set_disabled]
 claim never uses members.enable except [people.set_disabled]
+
+// Nor is there any other way to shut someone out.
+claim never uses members.remove_account
+claim never uses members.end_sessions
+
+// Whoever could set someone's password or address could sign in as them, and read their ranking.
+claim never uses members.set_password
+claim never uses members.set_name
+claim never uses password_reset.invite_by_hand
 
 fn main() {
   system.private_file_modes()  // so that this machine's other users can't read what it saves
