@@ -8,7 +8,7 @@ Residents choose their building's colors by wearing away the schemes that they d
 Sign in as that admin to start a vote, and to invite managers at /people. Admins can demote or disable each other. `stet run` prints mail in place of sending it. Start reading at share/veto.stet (the count), src/state.stet (the rules) and src/access.stet.
 
 ## What's proved, and what's tested
-**Proved of the count** (share/veto.stet): it always ends without a panic, schemes start equal, each household that ranked wears away its worst survivor at the same rate, no fraction is lost, and the winner is the last survivor, or the earliest drawn of those that tie. Of n schemes, one that over 1/n of those households like least never wins. A ranking is saved as it was sent, and closing counts each of the vote's rankings once, by its tie order.
+**Proved of the count** (share/veto.stet): it always ends without a panic, schemes start equal, each household that ranked wears away its worst survivor at the same rate, no fraction is lost, and the winner is the last survivor, or the earliest drawn of those that tie. Of n schemes, one that over 1/n of those households like least never wins. A ranking is saved as it was sent, and closing counts each of the vote's rankings once, by its tie order, and says how many there were.
 
 **Proved of every change** (src/state.stet), and checked as each is saved too:
 - Only a household's residents save its ranking, only during voting, and it lists every scheme once. An office account never joins, ranks or lets anyone in.
@@ -17,6 +17,8 @@ Sign in as that admin to start a vote, and to invite managers at /people. Admins
 - Only the office changes a vote or its households, except that a vote closes by itself on time. Once voting opens, the schemes and the tie order are fixed, no household is removed or renamed, and the closing time only moves later.
 - A vote only closes early once half have ranked. A closed vote never changes, and no vote is deleted.
 - During voting, each addition, reset and postponement adds an entry to the record, with the household's name or the new closing time, and when it was done. No entry is changed or removed.
+
+**Proved of single routes** (src/homes.stet and src/people.stet): asking to join only works with that household's code. Disabling or restoring a resident adds an entry to the record of each vote that they could rank in, and no other route does either.
 
 **Proved of what people see** (src/access.stet and src/privacy.stet): looking up a vote succeeds for the office and its residents, and for nobody else. Only a resident's own lookup, the closing count and the rules can read a ranking, though other code could still compare one with a guess. No route of this app's sets someone else's password or address, removes an account that's in use or signs it out, apart from disabling it. Changing a saved ranking changes no answer or refusal that anyone else gets from the queries about votes, households and rankings, and a code changes only the office's list. That covers the queries that privacy.stet lists, so add a new one there. It doesn't cover timing, or the result, which can give a ranking away if very few rank.
 
@@ -27,7 +29,6 @@ The proofs trust Stet's store and sign-in, and say nothing of rows that an earli
 **Only tested:**
 - That fair requests are accepted, and that each query looks its vote up as above. src/routes.tests compares the server with a plain model, and src/access.tests tries every route as a stranger.
 - That the reply to a write gives no ranking away, and that a result doesn't tell who gave which.
-- That disabling or restoring a resident goes on the record. The rules can't see an account change, so a claim keeps that to one mutation. It's proved to find each vote that they could rank in.
 - That someone who is promoted just as they use a code doesn't join. The proofs go by the role that they had when their request began.
 - That the draw is even, and that each opening makes one. The tie order is proved to be the draw that it's given.
 - That codes are random, that a vote closes on time, and all of the page.

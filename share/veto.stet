@@ -111,6 +111,9 @@ pub fn count(ballots: [Ballot], tie_order: [Size]) -> Tally {
 
   claim are_finalists(result.finalists, result.rounds, scheme_count)
 
+  // Residents are told how many households took part.
+  claim result.ballot_count == ballots.size
+
   // The winner is the finalist that was drawn earliest.
   claim tie_order.first_where(scheme => result.finalists.has(scheme)) == result.winner
 

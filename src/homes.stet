@@ -17,6 +17,14 @@ pub data Request { key vote_id: Text, building: Text, household: Text }
 
 // Returns the vote's id, or none if they have to wait to be let in.
 export mutation join(_: User, edit db: State, edit tx: Tx, code: Text) -> Text? {
+  // Nobody comes to a household without its code.
+  claim every vote_id: Text {
+    if (old db).memberships.row((tx.user_id, vote_id)) is none
+        and db.memberships.row((tx.user_id, vote_id)) is some(newcomer) {
+      db.households.row((vote_id, newcomer.household_id))?.code == codes.tidy(code)
+    }
+  }
+
   // They may have been given an office role since their request began, which `tx.role` doesn't
   // show.
   member = tx.members.get(tx.user_id) else panic("someone who is signed in has an account")

@@ -100,6 +100,18 @@ export mutation set_disabled(
   id: Text,
   is_disabled: Bool,
 ) {
+  // Each vote that they could rank in gets an entry, with their household's name and the time.
+  claim if succeeds and ((old tx).members.get(id)?.disabled == true) != is_disabled {
+    every vote_id: Text {
+      if db.home_of(id, vote_id) is some(home)
+          and db.households.row(home) is some(household)
+          and db.votes.row(vote_id) is some(vote)
+          and vote.takes_rankings(tx.now) {
+        has_new_entry(db, old db, vote_id, household.name, is_disabled, tx.now)
+      }
+    }
+  }
+
   was_disabled = tx.members.get(id)?.disabled == true
   if is_disabled {
     members.disable(edit tx, id, members.as_staff(staff), database)
@@ -108,8 +120,37 @@ export mutation set_disabled(
   }
 
   if is_disabled == was_disabled { return }
-  for (vote_id, name) in voting_households(db, id, tx.now) {
+  homes = voting_households(db, id, tx.now)
+  for done, (vote_id, name) in homes {
+    invariant every key: (Text, Text) {
+      (old db).record.row(key) is none or db.record.row(key) == (old db).record.row(key)
+    }
+
+    invariant every at in 0..done {
+      has_new_entry(db, old db, homes[at].0, homes[at].1, is_disabled, tx.now)
+    }
+
     db.put_on_record(edit tx, vote_id, if is_disabled { :disabled(name) } else { :enabled(name) })
+  }
+}
+
+spec fn has_new_entry(
+  db: State,
+  was: State,
+  vote_id: Str,
+  name: Str,
+  is_disabled: Bool,
+  now: Moment,
+) -> Bool {
+  any entry_id: Text {
+    was.record.row((vote_id, entry_id)) is none
+      and db.record.row((vote_id, entry_id)) is some(entry)
+      and entry.at == now
+      and match entry.deed {
+        :disabled(named) => is_disabled and named == name
+        :enabled(named) => not is_disabled and named == name
+        else => false
+      }
   }
 }
 
