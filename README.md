@@ -28,7 +28,7 @@ The proofs trust Stet's store and sign-in, and say nothing of rows that an earli
 
 **Only tested:**
 - That fair requests are accepted, and that each query looks its vote up as above. src/routes.tests compares the server with a plain model, and src/access.tests tries every route as a stranger.
-- That the reply to a write gives no ranking away, and that a result doesn't tell who gave which.
+- That no other query, and no reply to a write, gives a ranking or a code away, and that a result doesn't tell who gave which.
 - That someone who is promoted just as they use a code doesn't join. The proofs go by the role that they had when their request began.
 - That the draw is even, and that each opening makes one. The tie order is proved to be the draw that it's given.
 - That codes are random, that a vote closes on time, and all of the page.

@@ -79,6 +79,30 @@ test "the result doesn't tell which household gave which ranking" with scenarios
   })
 }
 
+// Unlike the proof in privacy.stet, this finds a new query by itself. It leaves out joining, since
+// it would send the right code, which is meant to work.
+test "only the office can tell what a household's code is" with scenarios {
+  set_time_limit(5m)
+  two_worlds.run(play, except: ["POST /_calls/homes/join"], worlds => {
+    (block, ann, waiting) = (drafted(), joined("ann"), joined("waiting"))
+    outsiders = [copy ann, copy waiting, anonymous()]
+
+    // Both worlds draw the same two codes, so the lodge gets a different one in each.
+    _ = worlds.secretly_either(
+      owner: block.office,
+      outsiders: outsiders,
+      () => block.office.post_call(Server.roll.add(block.id, "Lodge\nShed")),
+      () => block.office.post_call(Server.roll.add(block.id, "Shed\nLodge")),
+    )
+
+    shed = block.flat(if block.flat(5).name == "Shed" { 5 } else { 6 })
+    block.office.send(Server.roll.remove(block.id, shed.id))
+    block.office.send(block.opening())
+    for person in [ann, waiting] { _ = person.send(Server.homes.join(block.flat(1).code)) }
+    try_writes(outsiders)
+  })
+}
+
 fn rank_both(block: Block, first: TestClient, second: TestClient) -> Reply {
   unranked = Seen<rankings.OwnRanking?>.of(none)
   first.send(Server.rankings.save(block.id, unranked, [0, 1, 2]))
