@@ -36,6 +36,7 @@ claim never uses members.enable except [people.set_disabled]
 // Nor is there any other way to shut someone out.
 claim never uses members.remove_account
 claim never uses members.end_sessions
+claim never uses members.end_session
 
 // Whoever could set someone's password or address could sign in as them, and read their ranking.
 claim never uses members.set_password
