@@ -18,18 +18,19 @@ Sign in as that admin to start a vote, and to invite managers at /people. Admins
 - A vote only closes early once half have ranked. A closed vote never changes, and no vote is deleted.
 - During voting, each addition, reset and postponement adds an entry to the record, with the household's name or the new closing time, and when it was done. No entry is changed or removed.
 
-**Proved of single routes** (src/homes.stet and src/people.stet): asking to join only works with that household's code. Disabling or restoring a resident adds an entry to the record of each vote that they could rank in, and no other route does either.
+**Proved of single routes** (src/homes.stet and src/people.stet): asking to join only works with that household's code. Disabling or restoring a resident adds an entry to the record of each vote that they could rank in, and no other route disables or restores anyone.
 
-**Proved of what people see** (src/access.stet and src/privacy.stet): looking up a vote succeeds for the office and its residents, and for nobody else. Only a resident's own lookup, the closing count and the rules can read a ranking, though other code could still compare one with a guess. No route of this app's sets someone else's password or address, removes an account that's in use or signs it out, apart from disabling it. Changing a saved ranking changes no answer or refusal that anyone else gets from the queries about votes, households and rankings, and a code changes only the office's list. That covers the queries that privacy.stet lists, so add a new one there. It doesn't cover timing, or the result, which can give a ranking away if very few rank.
+**Proved of what people see** (src/access.stet and src/privacy.stet): looking up a vote succeeds for the office and its residents, and for nobody else. Only a resident's own lookup, the closing count and the rules can read a ranking, though other code could still compare one with a guess. The app calls none of Stet's functions by which staff could set someone's password or address, remove their account or end their sessions, apart from disabling it or withdrawing an invitation. Changing a saved ranking changes no answer or refusal that anyone else gets from the queries about votes, households and rankings, and a code changes only the office's list. That covers the queries that privacy.stet lists, so add a new one there. It doesn't cover timing, or the result, which can give a ranking away if very few rank.
 
-The proofs trust Stet's store and sign-in, and say nothing of rows that an earlier build saved. Rankings aren't hidden from whoever can read the server's disk.
+The proofs trust Stet's store and sign-in, and say nothing of rows that an earlier build saved. Rankings aren't hidden from whoever can read the server's disk. They're also about accounts and not people, so they don't stop someone in the office who uses a personal one. NOTES.md begins with what the office can still do.
 
-**Only checked as each change is saved:** that a result equals a second count, whose rankings are gathered another way. That each new entry on the record is true. That nobody in a household that's voting is given an office role, and nobody becomes a resident while they're disabled. The limits on households and people, unique names, and that each row's vote or household exists.
+**Only checked as each change is saved:** that a result equals a second count, whose rankings are gathered another way. That each new entry on the record is true. That nobody in a household that's voting is given an office role, and nobody becomes a resident while they're disabled. The limits on households and people, names that differ in more than case, and that each row's vote or household exists.
 
 **Only tested:**
 - That fair requests are accepted, and that each query looks its vote up as above. src/routes.tests compares the server with a plain model, and src/access.tests tries every route as a stranger.
 - That no other query, and no reply to a write, gives a ranking or a code away, and that a result doesn't tell who gave which.
 - That someone who is promoted just as they use a code doesn't join. The proofs go by the role that they had when their request began.
+- That voting is only opened, or closed early, on what the manager was shown, and that no two names differ only in what can't be seen.
 - That the draw is even, and that each opening makes one. The tie order is proved to be the draw that it's given.
 - That codes are random, that a vote closes on time, and all of the page.
 
