@@ -1,15 +1,9 @@
 # Notes
 
 ## Open questions
-The first five are harms that every rule below permits, and each has been tried. Unless the office is trusted not to do these things, hold the release until the owner has answered.
-- **May the office hold the codes?** It does today. Someone there can use a household's code first, from a personal account, and nothing goes on the record. They can then rank for it, or let its real residents in and read their ranking. All that those residents see is a housemate's address that they don't know. The alternative is codes that are printed and delivered by someone else.
 - **May a reset come just before closing?** It may today. The office can reset the households that it expects to disagree, and close at once if half remain, or do it in the last seconds. That can decide the winner. If it resets all but one, the timeline is that household's ranking. Each reset is on the record, but nobody has time to rank again. The alternative is that voting stays open for a set time, such as a week, after any reset, addition or disabling.
 - **What if very few households rank?** The timeline is still shown, as the brief asks. It names nobody, but the office knows who ranked. With one ranking it is that ranking, and if everyone agrees it shows that. The ranking screen warns of this. The alternative is to show only the winner below a minimum turnout.
-- **May the office disable someone during voting?** Yes, since an account can be stolen. For a resident it goes on the record, and the household can't rank until the account is restored or the household is reset. For someone who hasn't used their code yet, or is waiting, nothing is recorded, and they need another email address to take part. The alternative is to forbid it while any vote is open.
-- **May the office run a vote more than once, or keep postponing it?** It may today. It can open several copies of a vote and send out the codes of the one whose tie order it likes, and residents never see the others. It can also add households of its own, and postpone for ever, both on the record. The alternative is a public list of every vote, and a limit on postponing.
 - **What if nobody ranks?** Then nothing is worn away, so every scheme ties and the drawn order picks the winner. The result says so. The owner may prefer no winner.
-- **Does a household that doesn't rank spend any veto?** No. "All spend the same" is taken to mean all that saved a ranking.
-- **Is the tie order secret?** No. Residents see it from the moment that voting opens, so they can check that it wasn't chosen afterward.
 
 ## Rules that always hold
 Who sees and does what:
@@ -45,6 +39,8 @@ Fair play:
 ## Other rules
 - A vote has 2 to 12 schemes and 1 to 1,000 households. Within a vote, no two schemes or households share a name, ignoring case, kinds of space and characters that aren't drawn.
 - Each scheme's stock is 100 points. Any other amount would give the same result.
+- A household that doesn't rank spends no veto.
+- The tie order is public. Residents see it from the moment that voting opens, so they can check that it wasn't chosen afterward.
 - The office passes each household its code, which works once voting has opened, and still works after closing, to see the result. The first person to use it joins at once, and later ones wait to be let in. A household has room for 10 people, counting those who wait.
 - An office account can't use a code, since it can see them all. A manager who lives in the block uses a personal account.
 - Nobody is made a manager or an admin while they're in a household that's voting, or waiting to be. After closing they can be, and they then see that vote as the office does, without the ranking.

@@ -7,6 +7,13 @@ Residents choose their building's colors by wearing away the schemes that they d
 
 Sign in as that admin to start a vote, and to invite managers at /people. Admins can demote or disable each other. `stet run` prints mail in place of sending it. Start reading at share/veto.stet (the count), src/state.stet (the rules) and src/access.stet.
 
+## The office is trusted
+No rule stops the office from doing these things, and the owner has chosen to trust it with them.
+- It holds the households' codes, and is trusted not to use them. Someone there could use one first from a personal account, with nothing on the record, and then rank for that household, or let its residents in and read their ranking.
+- It may run another vote on the same building, which has a new tie order.
+- It may add households, and postpone closing without limit. Both go on the record.
+- It may disable someone who isn't a resident, such as someone who is waiting to be let in or hasn't used their code, and nothing is recorded.
+
 ## What's proved, and what's tested
 **Proved of the count** (share/veto.stet): it always ends without a panic, schemes start equal, each household that ranked wears away its worst survivor at the same rate, no fraction is lost, and the winner is the last survivor, or the earliest drawn of those that tie. Of n schemes, one that over 1/n of those households like least never wins. A ranking is saved as it was sent, and closing counts each of the vote's rankings once, by its tie order, and says how many there were.
 
@@ -22,7 +29,7 @@ Sign in as that admin to start a vote, and to invite managers at /people. Admins
 
 **Proved of what people see** (src/access.stet and src/privacy.stet): looking up a vote succeeds for the office and its residents, and for nobody else. Only a resident's own lookup, the closing count and the rules can read a ranking, though other code could still compare one with a guess. The app calls none of Stet's functions by which staff could set someone's password or address, remove their account or end their sessions, apart from disabling it or withdrawing an invitation. Changing a saved ranking changes no answer or refusal that anyone else gets from the queries about votes, households and rankings, and a code changes only the office's list. That covers the queries that privacy.stet lists, so add a new one there. It doesn't cover timing, or the result, which can give a ranking away if very few rank.
 
-The proofs trust Stet's store and sign-in, and say nothing of rows that an earlier build saved. Rankings aren't hidden from whoever can read the server's disk. They're also about accounts and not people, so they don't stop someone in the office who uses a personal one. NOTES.md begins with what the office can still do.
+The proofs trust Stet's store and sign-in, and say nothing of rows that an earlier build saved. Rankings aren't hidden from whoever can read the server's disk. They're also about accounts and not people, so they don't stop someone in the office who uses a personal one.
 
 **Only checked as each change is saved:** that a result equals a second count, whose rankings are gathered another way. That each new entry on the record is true. That nobody in a household that's voting is given an office role, and nobody becomes a resident while they're disabled. The limits on households and people, names that differ in more than case, and that each row's vote or household exists.
 
