@@ -18,12 +18,16 @@ import ./access
 import ./closing
 import ./people
 import ./privacy
+import ./rankings
 import ./routes
 import ./state { database }
 
 // Nothing else can look inside a saved ranking.
 claim never uses private_rows.read_as except [access.own_ranking, access.ballots, state.State.rules]
 claim never uses private_rows.Private.read_for_index
+
+// Any code can compare two rows, so no other can make one to test a guess with.
+claim never uses private_rows.Private.new except [rankings.save]
 
 // There's no running total for anyone to see. The rankings are only counted as a vote closes.
 claim never uses access.ballots except [closing.close]

@@ -21,7 +21,7 @@ expect_refusal() {
 }
 
 # With this, a neighbor could try each order until they found a household's.
-expect_refusal 'never uses private_rows.Private.new' check <<'END'
+expect_refusal 'never uses Private.new' check <<'END'
 
 export query guess(
   _: User,
