@@ -27,7 +27,7 @@ No rule stops the office from doing these things, and the owner has chosen to tr
 
 **Proved of single routes** (src/homes.stet and src/people.stet): asking to join only works with that household's code. Disabling or restoring a resident adds an entry to the record of each vote that they could rank in, and no other route disables or restores anyone.
 
-**Proved of what people see** (src/access.stet and src/privacy.stet): looking up a vote succeeds for the office and its residents, and for nobody else. Only a resident's own lookup, the closing count and the rules can read a ranking, though other code could still compare one with a guess. The app calls none of Stet's functions by which staff could set someone's password or address, remove their account or end their sessions, apart from disabling it or withdrawing an invitation. Changing a saved ranking changes no answer or refusal that anyone else gets from the queries about votes, households and rankings, and a code changes only the office's list. That covers the queries that privacy.stet lists, so add a new one there. It doesn't cover timing, or the result, which can give a ranking away if very few rank.
+**Proved of what people see** (src/access.stet and src/privacy.stet): looking up a vote succeeds for the office and its residents, and for nobody else. Only a resident's own lookup, the closing count and the rules can read a ranking, and no route can make one up to compare with another household's. The app calls none of Stet's functions by which staff could set someone's password or address, remove their account or end their sessions, apart from disabling it or withdrawing an invitation. Changing a saved ranking changes no answer or refusal that anyone else gets from a query, and a code changes only the office's list. That covers every query but the office's list of people, and a test fails if a new one is left out of privacy.stet. It doesn't cover timing, or the result, which can give a ranking away if very few rank.
 
 The proofs trust Stet's store and sign-in, and say nothing of rows that an earlier build saved. Rankings aren't hidden from whoever can read the server's disk. They're also about accounts and not people, so they don't stop someone in the office who uses a personal one.
 
@@ -35,7 +35,7 @@ The proofs trust Stet's store and sign-in, and say nothing of rows that an earli
 
 **Only tested:**
 - That fair requests are accepted, and that each query looks its vote up as above. src/routes.tests compares the server with a plain model, and src/access.tests tries every route as a stranger.
-- That no other query, and no reply to a write, gives a ranking or a code away, and that a result doesn't tell who gave which.
+- That neither the list of people nor a reply to a write gives a ranking or a code away, and that a result doesn't tell who gave which.
 - That someone who is promoted just as they use a code doesn't join. The proofs go by the role that they had when their request began.
 - That voting is only opened, or closed early, on what the manager was shown, and that no two names differ only in what can't be seen.
 - That the draw is even, and that each opening makes one. The tie order is proved to be the draw that it's given.

@@ -4,6 +4,7 @@ import calls { CallError }
 import error
 import server/backend { Staff, User }
 import server/private_rows { Private }
+import ./account
 import ./homes { Home, Request }
 import ./household { Household, HouseholdKey, Ranking }
 import ./rankings { OwnRanking }
@@ -27,8 +28,11 @@ fn answer<T>(ask: fn() -> T fails CallError | error.Error) -> Answer<T> {
   :replied(reply)
 }
 
-// What a user is told by each query about votes and households. Add a field for each new one.
+// What a user is told by each query. privacy.tests fails until a new one is asked in this file.
 data Answers {
+  name: Answer<Text>,
+  is_staff: Answer<Bool>,
+  is_admin: Answer<Bool>,
   list: Answer<List<Overview>>,
   requests: Answer<List<Request>>,
   overview: Answer<Overview>,
@@ -40,6 +44,9 @@ data Answers {
 
 fn answers(user: User, db: State, id: Text) -> Answers {
   Answers {
+    name: answer(() => account.my_name(user, db)),
+    is_staff: answer(() => account.is_staff(user)),
+    is_admin: answer(() => account.is_admin(user)),
     list: answer(() => votes.list(user, db)),
     requests: answer(() => homes.my_requests(user, db)),
     overview: answer(() => votes.get(user, db, id)),
