@@ -45,10 +45,12 @@ pub fn ranked(ballots: List<List<Size>>) -> (Block, TestClient) {
 }
 
 // Voting lasts an hour.
-pub fn Block.opening(self) -> ExportCall<()> {
+pub fn Block.opening(self) -> ExportCall<()> { @opening_until(Clock.now() + 1h) }
+
+pub fn Block.opening_until(self, closes_at: Moment) -> ExportCall<()> {
   Overview { details, schemes, .. } = @overview()
   households = @office.send(Server.roll.list(@id)).map(entry => entry.name)
-  Server.polls.open(@id, Seen.of(Terms { details, schemes, households }), Clock.now() + 1h)
+  Server.polls.open(@id, Seen.of(Terms { details, schemes, households }), closes_at)
 }
 
 pub fn Block.closing(self) -> ExportCall<()> {
@@ -62,6 +64,8 @@ pub fn Block.flat(self, number: Int) -> Entry {
 pub fn Block.address(self) -> Text { "/votes/{@id}" }
 
 pub fn Block.overview(self) -> Overview { @office.send(Server.votes.get(@id)) }
+
+pub fn Block.closes_at(self) -> Moment { (@overview().poll else panic("a draft")).closes_at }
 
 pub fn Block.outcome(self) -> Outcome? { @office.send(Server.votes.outcome(@id)) }
 

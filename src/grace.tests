@@ -1,0 +1,171 @@
+import calls { Seen }
+import time
+import server/scenarios { kill, start, wait }
+import ./account { joined }
+import ./closing
+import ./homes
+import ./main { play }
+import ./people { id_of }
+import ./polls
+import ./roll
+import ./scenes { Block, drafted, opened, ranked }
+import ./votes
+
+with scenarios
+
+fn april(day: Int, time_of_day: Str) -> Moment {
+  time.parse("2027-04-{day.zero_pad(2)}T{time_of_day}:00Z") else panic("not a time")
+}
+
+fn wait_until(moment: Moment) { wait(moment - Clock.now()) }
+
+fn open_until(closes_at: Moment, building: Str = "Alder Court") -> Block {
+  block = drafted(building)
+  block.office.send(block.opening_until(closes_at))
+  block
+}
+
+// A call takes a moment to arrive, so this gives the time that went on the record.
+fn time_of_last_deed(block: Block, sent_at: Moment) -> Moment {
+  (at, _) = block.office.send(Server.votes.deeds(block.id)).last() else panic("nothing was done")
+  expect sent_at <= at < sent_at + 1s
+  at
+}
+
+test "the office can't reset two of five households and close at once" {
+  play(() => {
+    block = drafted()
+    block.office.send(Server.roll.add(block.id, "Flat 5"))
+    block.office.send(block.opening())
+    for flat in 1..=5 {
+      block.rank(block.resident("resident{flat}", flat), [0, 1, 2])
+    }
+
+    for flat in 1..=2 {
+      block.office.send(Server.roll.reset(block.id, Seen.of(block.flat(flat))))
+    }
+
+    expect block.office.send(block.closing()) fails e and e.kind is :invalid
+    wait(71h)
+    expect block.overview().stage is :open
+  })
+}
+
+test "a reset in the last hour gives the household 72 hours, which outlast a restart" {
+  play(() => {
+    wait_until(april(1, "09:00"))
+    block = open_until(april(9, "18:00"))
+    block.rank(block.resident("squatter", 1), [2, 1, 0])
+    resetting = Server.roll.reset(block.id, Seen.of(block.flat(1)))
+    wait_until(april(9, "17:00"))
+    block.office.send(resetting)
+    closes_at = time_of_last_deed(block, april(9, "17:00")) + 72h
+    expect block.closes_at() == closes_at
+    expect block.deeds() == [:reset("Flat 1"), :postponed(closes_at)]
+
+    kill()
+    start([])
+    wait_until(april(9, "18:01"))
+    expect block.overview().stage is :open
+    wait_until(april(11, "12:00"))
+    block.rank(block.resident("ann", 1), [0, 1, 2])
+    wait_until(april(12, "16:59"))
+    expect block.overview().stage is :open
+    wait_until(april(12, "17:01"))
+    vote = block.overview()
+    expect vote.closed_at == closes_at and vote.ranked_count == 1 and vote.winner == 2
+  })
+}
+
+test "an addition long before closing moves nothing, but holds up closing early" {
+  play(() => {
+    wait_until(april(1, "09:00"))
+    block = open_until(april(30, "18:00"))
+    for flat in 1..=3 {
+      block.rank(block.resident("resident{flat}", flat), [0, 1, 2])
+    }
+
+    wait_until(april(1, "10:00"))
+    block.office.send(Server.roll.add(block.id, "Flat 5"))
+    added_at = time_of_last_deed(block, april(1, "10:00"))
+    expect block.closes_at() == april(30, "18:00") and block.deeds() == [:added("Flat 5")]
+
+    closing = block.closing()
+    wait_until(april(4, "09:59"))
+    expect block.office.send(closing) fails e
+      and e.message.ends_with("Voting can't close early until 4 April 2027 at 10:00:00 UTC.")
+    wait_until(added_at + 72h)
+    block.office.send(closing)
+  })
+}
+
+test "disabling a resident and restoring them each start the 72 hours, in each of their votes" {
+  play(() => {
+    wait_until(april(1, "09:00"))
+    (soon, late) = (open_until(april(9, "18:00")), open_until(april(30, "18:00"), "Birch Row"))
+    for at, name in ["ann", "bo", "cy", "di"] {
+      person = joined(name)
+      for block in [soon, late] {
+        _ = person.send(Server.homes.join(block.flat(at + 1).code))
+        block.rank(person, [0, 1, 2])
+      }
+    }
+
+    (office, ann_id) = (soon.office, id_of(soon.office, "ann"))
+    wait_until(april(8, "12:00"))
+    office.send(Server.people.set_disabled(ann_id, true))
+    first_move = time_of_last_deed(soon, april(8, "12:00")) + 72h
+    expect soon.closes_at() == first_move
+    wait_until(april(9, "12:00"))
+    office.send(Server.people.set_disabled(ann_id, false))
+    second_move = time_of_last_deed(soon, april(9, "12:00")) + 72h
+    expect soon.deeds()
+      == [:disabled("Flat 1"), :postponed(first_move), :enabled("Flat 1"), :postponed(second_move)]
+    expect late.deeds() == [:disabled("Flat 1"), :enabled("Flat 1")]
+    expect soon.closes_at() == second_move and late.closes_at() == april(30, "18:00")
+
+    wait_until(april(12, "11:59"))
+    for block in [soon, late] {
+      expect office.send(block.closing()) fails e
+        and e.message.contains("12 April 2027 at 12:00:00 UTC")
+    }
+
+    wait_until(second_move)
+    office.send(late.closing())
+  })
+}
+
+type HarmlessAct =
+  | disable_someone_waiting
+  | restore_someone_who_isnt_disabled
+  | refused_reset
+  | refused_addition
+  | postpone
+
+test "nothing else that the office does starts a wait" {
+  act = HarmlessAct.all[each(0..HarmlessAct.all.size)]
+  play(() => {
+    (block, _) = ranked([[0, 1, 2]])
+    (office, stale_entry) = (block.office, block.flat(2))
+    block.rank(block.resident("bo", 2), [0, 1, 2])
+    _ = block.resident("waiting", 1)
+    closes_at = block.closes_at() + if act is :postpone { 1h } else { 0h }
+    match act {
+      :disable_someone_waiting =>
+        office.send(Server.people.set_disabled(id_of(office, "waiting"), true))
+      :restore_someone_who_isnt_disabled =>
+        office.send(Server.people.set_disabled(id_of(office, "bo"), false))
+      :refused_reset => {
+        expect office.send(Server.roll.reset(block.id, Seen.of(stale_entry))) fails e
+          and e.code == "changed_elsewhere"
+      }
+      :refused_addition => {
+        expect office.send(Server.roll.add(block.id, "Flat 1")) fails e and e.kind is :invalid
+      }
+      :postpone => office.send(Server.polls.postpone(block.id, closes_at))
+    }
+
+    expect block.closes_at() == closes_at
+    office.send(block.closing())
+  })
+}
