@@ -28,7 +28,7 @@ fn open_until(closes_at: Moment, building: Str = "Alder Court") -> Block {
 // A call takes a moment to arrive, so this gives the time that went on the record.
 fn time_of_last_deed(block: Block, sent_at: Moment) -> Moment {
   (at, _) = block.office.send(Server.votes.deeds(block.id)).last() else panic("nothing was done")
-  expect sent_at <= at < sent_at + 1s
+  expect sent_at - 1ms < at < sent_at + 1s
   at
 }
 

@@ -34,6 +34,25 @@ fn has_new_entry(before: State, after: State, vote_id: Str, wanted: RecordEntry)
   )
 }
 
+// Every entry but a postponement is an act on a household. The closing time never gets earlier, so
+// this and the next rule cover both ways that a vote can close.
+pub fn acts_leave_time(before: State, after: State) -> Bool {
+  after.record.all_changes(before.record, (key, _, new_entry) => {
+    entry = new_entry else return true
+    entry.deed is :postponed(_)
+      or (after.votes.get(key.0)?.poll is some(poll) and entry.at + 72h <= poll.closes_at)
+  })
+}
+
+pub fn early_closings_wait(before: State, after: State) -> Bool {
+  after.votes.all_changes(before.votes, (id, _, vote) => {
+    (some(poll), some(closed_at)) = (vote?.poll, vote?.outcome?.closed_at) else return true
+    closed_at >= poll.closes_at or after.record.all().under(id).values().all(entry => {
+      entry.deed is :postponed(_) or entry.at + 72h <= closed_at
+    })
+  })
+}
+
 // Returns whether each new entry describes something that this change did. `accounts` is as the
 // change left it.
 pub fn entries_are_true(before: State, after: State, now: Moment, accounts: Members) -> Bool {

@@ -8,7 +8,7 @@ import ./account { joined, signed_in }
 import ./main { play }
 import ./people { id_of }
 import ./record { Deed }
-import ./scenes { Block, opened }
+import ./scenes { Block, drafted }
 
 type Person = ann | bo | cy | di
 
@@ -25,6 +25,7 @@ type Step =
   | promote_briefly(Person)
   | postpone
   | close_early
+  | pass_time
   | run_out_of_time
   | restart
 
@@ -37,6 +38,21 @@ data Model {
   deeds: List<Deed> = [],
   closes_at: Moment,
   is_closed: Bool = false,
+  act_times: List<Moment> = [],  // of the office's acts on households
+}
+
+// Two of these outlast a wait, and one doesn't.
+const pause = 37h
+
+// `times` has the time of every such act so far, by the server's clock.
+fn Model.act(edit self, take deed: Deed, times: [Moment]) {
+  at = times[@act_times.size]
+  @act_times.push(at)
+  @deeds.push(deed)
+  if @closes_at < at + 72h {
+    @closes_at = at + 72h
+    @deeds.push(:postponed(@closes_at))
+  }
 }
 
 fn Model.home(self, person: Person) -> Int? {
@@ -49,7 +65,7 @@ fn Model.hosts(self, host: Person, guest: Person) -> Bool {
 }
 
 // Returns whether the server should accept the step.
-fn Model.apply(edit self, step: Step) -> Bool {
+fn Model.apply(edit self, step: Step, now: Moment, times: [Moment]) -> Bool {
   match step {
     :join(person, flat) => {
       if @places.get(person) is some(place) { return place.flat == flat }
@@ -68,9 +84,11 @@ fn Model.apply(edit self, step: Step) -> Bool {
       _ = @places.swap_remove(guest)
     }
     :lock_out_briefly(person) => if @home(person) is some(flat) and not @is_closed {
-      @deeds += [:disabled("Flat {flat}"), :enabled("Flat {flat}")]
+      @act(:disabled("Flat {flat}"), times)
+      @act(:enabled("Flat {flat}"), times)
     }
     :promote_briefly(person) => return @is_closed or not @places.has(person)
+    :pass_time => if now >= @closes_at { @is_closed = true }
     :run_out_of_time => @is_closed = true
     :restart => {}
 
@@ -80,11 +98,11 @@ fn Model.apply(edit self, step: Step) -> Bool {
     :reset(flat) => {
       @places.retain((_, place) => place.flat != flat)
       _ = @ballots.swap_remove(flat)
-      @deeds.push(:reset("Flat {flat}"))
+      @act(:reset("Flat {flat}"), times)
     }
     :add_household => {
       @household_count += 1
-      @deeds.push(:added("Flat {@household_count}"))
+      @act(:added("Flat {@household_count}"), times)
     }
     :postpone => {
       @closes_at += 10m
@@ -92,6 +110,7 @@ fn Model.apply(edit self, step: Step) -> Bool {
     }
     :close_early => {
       if @ballots.size * 2 < @household_count { return false }
+      if @act_times.any(at => now - at < 72h) { return false }
       @is_closed = true
     }
   }
@@ -130,6 +149,10 @@ fn Cast.send(edit self, step: Step, model: Model) -> Bool {
       @clients[Int(person)] = signed_in(person.name)
       return true
     }
+    :pass_time => {
+      if not model.is_closed { wait(pause) }
+      return true
+    }
     :run_out_of_time => {
       if not model.is_closed { wait(model.closes_at - Clock.now() + 5s) }
       return true
@@ -144,6 +167,11 @@ fn Cast.send(edit self, step: Step, model: Model) -> Bool {
   // A 500 would mean that a route had left it to `State.rules` to refuse.
   expect reply.status() is 200 | 400 | 404
   reply.status() == 200
+}
+
+fn Cast.act_times(self) -> List<Moment> {
+  deeds = @block.office.send(Server.votes.deeds(@block.id))
+  deeds.filter(((_, deed)) => deed is not :postponed(_)).map(((at, _)) => at)
 }
 
 fn Cast.compare(self, model: Model) {
@@ -180,7 +208,7 @@ fn draw_step(edit rng: random.Rng) -> Step {
   (person, other, flat) = (Person.all[rng.below(4)], Person.all[rng.below(4)], 1 + rng.below(3))
   var ballot = veto.positions(3)
   rng.shuffle(edit ballot)
-  match rng.below(40) {
+  match rng.below(44) {
     0..=8 => :join(person, flat)
     9..=17 => :rank(person, ballot)
     18..=23 => :let_in(person, other)
@@ -192,6 +220,7 @@ fn draw_step(edit rng: random.Rng) -> Step {
     35 | 36 => :promote_briefly(person)
     37 => :add_household
     38 => :postpone
+    39..=42 => :pass_time
     else => :restart
   }
 }
@@ -201,13 +230,19 @@ test "the server agrees with a plain model of a vote" (seed: u64) with scenarios
   var rng = random.new(seed)
   steps = List.filled_by(50, at => if at == 40 { :run_out_of_time } else { draw_step(edit rng) })
   play(() => {
-    block = opened()
+    block = drafted()
+    block.office.send(block.opening_until(Clock.now() + 130h))
     clients = Person.all.map(person => joined(person.name))
     var cast = Cast { block, clients, ids: Person.all.map(it => id_of(block.office, it.name)) }
-    var model = Model { closes_at: (block.overview().poll else never).closes_at }
+    var model = Model { closes_at: block.closes_at() }
     for step in steps {
+      sent_at = Clock.now()
       is_accepted = cast.send(step, model)
-      expect (step, is_accepted) == (step, model.apply(step))
+      (now, times) = (Clock.now(), cast.act_times())
+
+      // A change's time is cut to whole milliseconds.
+      for at in times[model.act_times.size..] { expect sent_at - 1ms < at <= now }
+      expect (step, is_accepted) == (step, model.apply(step, now, times))
       cast.compare(model)
     }
   })

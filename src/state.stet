@@ -214,6 +214,18 @@ pub State is saved_state.Stored {
     )
     proved require kept_deeds
 
+    kept_time = tx.keeps_rule(
+      "an act on a household leaves at least 72 hours until the closing time",
+      record_rules.acts_leave_time(before, after),
+    )
+    proved require kept_time
+
+    kept_wait = tx.keeps_rule(
+      "no vote closes early within 72 hours of an act on one of its households",
+      record_rules.early_closings_wait(before, after),
+    )
+    proved require kept_wait
+
     kept_record =
       tx.keeps_rule("the record is never rewritten", record_rules.record_stays(before, after))
     proved require kept_record

@@ -6,7 +6,7 @@ import ./closing
 import ./scenes { design }
 import ./vote { Details, Outcome, Poll }
 
-const closing_time = Moment.epoch() + 1h
+const closing_time = Moment.epoch() + 100h
 
 fn open_vote() -> Vote {
   Vote {
@@ -447,6 +447,36 @@ test "an entry about an account has to be the office's, and match the account an
   saved_state.run_rules(before, after, edit tx)
   is_true = says_disabled == is_disabled and flat == "3" and at == 0ms
   expect (tx.broken_rule is none) == (is_true and role is :manager and not is_late)
+}
+
+test "an act on a household leaves at least 72 hours until the closing time" {
+  (act, is_late) = (each(Act.add, :reset), each(false, true))
+  now = closing_time - 72h + if is_late { 1ms } else { 0ms }
+  rule = objection("office", now: now, db => note(edit db, perform(edit db, act), id: "4", at: now))
+  expect if is_late { rule.starts_with("an act on a household leaves") } else { rule == "" }
+}
+
+test "no vote closes early within 72 hours of an act on one of its households" {
+  deed = each(Deed.added("3"), :reset("3"), :disabled("1"), :enabled("1"), :postponed(closing_time))
+  (acted_at, is_soon) = (Moment.epoch() + 2h, each(false, true))
+  var before = sample_state()
+  for flat in ["1", "2", "3"] { rank(edit before, flat) }
+  note(edit before, deed, at: acted_at)
+  note(edit before, :reset("2"), id: "second")  // The clock had been put back.
+
+  now = acted_at + 72h - if is_soon { 1ms } else { 0ms }
+  rule = objection("office", before: before, now: now, db => {
+    close_with(edit db, [[0, 1], [0, 1], [0, 1]], now)
+  })
+
+  is_refused = is_soon and deed is not :postponed(_)
+  expect if is_refused { rule.starts_with("no vote closes early") } else { rule == "" }
+}
+
+test "a vote still closes on time after an act that an earlier build left no time for" {
+  var before = sample_state()
+  note(edit before, :reset("3"), at: closing_time - 1h)
+  expect objection("", before: before, now: closing_time, db => close_with(edit db, [])) == ""
 }
 
 test "the record is never rewritten" {
