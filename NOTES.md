@@ -1,7 +1,7 @@
 # Notes
 
 ## Open questions
-- **May a reset come just before closing?** It may today. The office can reset the households that it expects to disagree, and close at once if half remain, or do it in the last seconds. That can decide the winner. If it resets all but one, the timeline is that household's ranking. Each reset is on the record, but nobody has time to rank again. The alternative is that voting stays open for a set time, such as a week, after any reset, addition or disabling.
+- **Should an act from before this release move a closing time?** It doesn't, since the ticket says "from now on", and only the office changes a vote. Such an act does hold up closing early. So a vote that's open during the deploy could close on time within 72 hours of one, unless the office postpones it by hand. The alternative is to let the server postpone those votes as it starts.
 - **What if very few households rank?** The timeline is still shown, as the brief asks. It names nobody, but the office knows who ranked. With one ranking it is that ranking, and if everyone agrees it shows that. The ranking screen warns of this. The alternative is to show only the winner below a minimum turnout.
 - **What if nobody ranks?** Then nothing is worn away, so every scheme ties and the drawn order picks the winner. The result says so. The owner may prefer no winner.
 
@@ -33,6 +33,7 @@ Fair play:
 - The tie order is drawn before any ranking can be saved. From then on, neither it nor the schemes change.
 - A result is the count of its vote's rankings, each taken once.
 - The office can only close early once at least half of the households have ranked.
+- No vote closes within 72 hours of an addition, a reset, or the disabling or restoring of one of its residents, made while it was open.
 - A closed vote and its result never change, and no vote is ever deleted.
 - Whatever the office does to the households, their residents' accounts or the closing time during voting goes on a record that residents see. Each entry says what was done, to which household and when, and is never rewritten.
 
@@ -48,4 +49,5 @@ Fair play:
 - Opening is refused once if a colleague has changed the draft's details, schemes or households since the manager was shown them. So is closing early, if anything new has gone on the record.
 - The closing time is in the future and at most a year away. It can be postponed, but not brought forward.
 - During voting the office can add a household that it forgot, or reset one whose letter reached the wrong person, but can't remove one. A reset removes its people and its ranking, and gives it a new code.
+- If an addition, a reset, or disabling or restoring a resident leaves less than 72 hours, the closing time moves to exactly 72 hours after it. That goes on the record as a postponement, after the act, and once for households that are added together. Until the 72 hours are over, closing early is refused, and the manager is told from when it's allowed. Postponing by hand starts no wait, and nor does an act that's refused or isn't recorded.
 - Disabling or restoring a resident's account during voting goes on the record of each vote that they could rank in, under their household's name. Their ranking still counts. Nothing is recorded for someone who is only waiting, and they can't be let in while they're disabled.

@@ -23,6 +23,7 @@ No rule stops the office from doing these things, and the owner has chosen to tr
 - A ranking is only discarded by a reset, which also removes all of the household's people and changes its code.
 - Only the office changes a vote or its households, except that a vote closes by itself on time. Once voting opens, the schemes and the tie order are fixed, no household is removed or renamed, and the closing time only moves later.
 - A vote only closes early once half have ranked. A closed vote never changes, and no vote is deleted.
+- No vote closes within 72 hours of an addition, a reset, or the disabling or restoring of a resident, that's on its record.
 - During voting, each addition, reset and postponement adds an entry to the record, with the household's name or the new closing time, and when it was done. No entry is changed or removed.
 
 **Proved of single routes** (src/homes.stet and src/people.stet): asking to join only works with that household's code. Disabling or restoring a resident adds an entry to the record of each vote that they could rank in, and no other route disables or restores anyone.
@@ -45,6 +46,8 @@ The page uses Stet's data table, sortable list, dialogs, tabs and toasts. It lea
 
 ## Putting it online
 Stet's pages are experimental, and `stet doc KNOWN.pages` lists their known bugs.
+
+When you upgrade from a build that had no 72-hour wait, look at the record of each vote that closes in the next three days, and postpone it by hand if it's owed more time (NOTES.md).
 
 For a hosting service, run `stet release --verify --target x86_64-linux-gnu` and then `stet deploy docker`, which adds a Dockerfile and out/backup. Ship everything in out/, and give it these settings. `stet doc DEPLOY BACKUPS` has the rest.
 - HOST=0.0.0.0 serves other machines, and PORT is 8080 by default. HOSTS lists the names that people call it by, separated by commas, such as notes.example.com or a router's nas.lan or nas.fritz.box. The server refuses any other, apart from an address or a local name such as localhost.

@@ -1,6 +1,6 @@
 import calls { Edit, Seen }
 import server/access_test { Customer }
-import server/scenarios { Reply, TestClient, anonymous, checkpoint }
+import server/scenarios { Reply, TestClient, anonymous, checkpoint, wait }
 import server/two_worlds
 import ./account { joined, mailed_code, signed_in }
 import ./drafts
@@ -11,7 +11,7 @@ import ./rankings
 import ./reset
 import ./roles { Role }
 import ./roll
-import ./scenes { Block, design, drafted, opened }
+import ./scenes { Block, a_week, design, drafted, opened }
 
 // This fails if a user can see or change what's another's, or use what's only for staff. It finds
 // each export by itself. What the app is meant to share is listed here.
@@ -111,7 +111,7 @@ fn rank_both(block: Block, first: TestClient, second: TestClient) -> Reply {
 
 // Has each outsider send the writes whose arguments two_worlds can't make up, in other buildings.
 fn try_writes(outsiders: [TestClient]) {
-  (draft, block) = (drafted("Birch Row"), opened("Cedar Hall"))
+  (draft, block, other) = (drafted("Birch Row"), opened("Cedar Hall"), opened("Dove Yard"))
   for flat in 1..=2 { block.rank(block.resident("cedar{flat}", flat), [0, 1, 2]) }
   (schemes, code) = (draft.overview().schemes, block.flat(3).code)
   unranked = Seen<rankings.OwnRanking?>.of(none)
@@ -131,7 +131,7 @@ fn try_writes(outsiders: [TestClient]) {
     _ = outsider.post_call(Server.drafts.change_scheme(draft.id, schemes[1].id, renaming))
     _ = outsider.post_call(Server.drafts.remove_scheme(draft.id, Seen.of(schemes[0])))
     _ = outsider.post_call(draft.opening())
-    _ = outsider.post_call(Server.roll.reset(block.id, Seen.of(block.flat(4))))
+    _ = outsider.post_call(Server.roll.reset(other.id, Seen.of(other.flat(4))))
     _ = outsider.post_call(block.closing())
   }
 }
@@ -167,7 +167,7 @@ fn set_up_users(name: Str) -> Customer {
 // Gives the user a household in a building of their own, with people at the door, and one in a vote
 // that has closed.
 fn move_in(user: TestClient, name: Str) {
-  block = opened("{name} house")
+  block = opened("{name} house", lasting: a_week * 4)
   _ = user.send(Server.homes.join(block.flat(1).code))
   _ = block.resident("caller-{name}", 1)
   user.send(Server.homes.show_out(block.id, block.housemate_id(user)))
@@ -176,15 +176,16 @@ fn move_in(user: TestClient, name: Str) {
   block.rank(user, [0, 1, 2])
   block.office.send(Server.roll.add(block.id, "{name} lodge"))
 
-  old_block = opened("{name} yard")
+  old_block = opened("{name} yard", lasting: a_week)
   _ = user.send(Server.homes.join(old_block.flat(1).code))
   old_block.rank(user, [2, 1, 0])
   old_block.rank(old_block.resident("neighbor-{name}", 2), [2, 0, 1])
   old_block.office.send(Server.roll.add(old_block.id, "{name} shed"))
   old_block.rank(old_block.resident("friend-{name}", 3), [2, 0, 1])
+  wait(73h)
   old_block.office.send(old_block.closing())
 
-  annex = opened("{name} annex")
+  annex = opened("{name} annex", lasting: a_week * 4)
   _ = annex.resident("host-{name}", 1)
   _ = user.send(Server.homes.join(annex.flat(1).code))
 }

@@ -5,6 +5,7 @@ import server/jobs
 import ../share/turnout
 import ../share/veto
 import ./access
+import ./grace
 import ./state { database, State }
 import ./vote { Outcome }
 
@@ -24,6 +25,7 @@ fn close_if_due(edit db: State, edit tx: Tx, id: Str) {
 // promise them longer, goes on the record. Rankings that are still coming in don't hold this up.
 export mutation close_early(staff: Staff, edit db: State, edit tx: Tx, id: Text, seen: Seen<Int>) {
   _ = access.open_vote(db, staff, id, tx.now)
+  grace.check_is_over(db, id, tx.now)
   seen.check_unchanged(db.record.count_under(id))
   if not turnout.allows_closing_early(db.rankings.count_under(id), db.households.count_under(id)) {
     fail calls.invalid("Voting can only close early once half of the households have ranked.")

@@ -4,7 +4,7 @@ import server/scenarios { kill, start, wait }
 import ./main { play }
 import ./rankings
 import ./roll
-import ./scenes { opened, ranked }
+import ./scenes { a_week, look_away, opened, ranked }
 import ./votes
 
 with scenarios
@@ -81,12 +81,12 @@ test "a ranking that races the closing is counted if, and only if, it's accepted
 test "a manager who is told that everyone has ranked doesn't shut out a household that was just reset"
     with test_tabs {
   play(() => {
-    (block, _) = ranked([[0, 1, 2], [0, 1, 2], [0, 1, 2], [0, 1, 2]])
+    (block, _) = ranked([[0, 1, 2], [0, 1, 2], [0, 1, 2], [0, 1, 2]], lasting: a_week)
     tab = block.office.open_tab(block.address())
     tab.click("Close now")
     expect tab.has_text(css("dialog"), "Every household has ranked.")
     block.office.send(Server.roll.reset(block.id, calls.Seen.of(block.flat(1))))
-    wait(5s)
+    look_away(tab, 73h)
     tab.click("Close and count")
     expect block.overview().stage is :open
 

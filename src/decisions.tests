@@ -8,7 +8,7 @@ import ./main { play }
 import ./people { id_of }
 import ./polls
 import ./roll
-import ./scenes { Block, design, drafted, ranked }
+import ./scenes { Block, a_week, design, drafted, look_away, ranked }
 import ./vote { Details }
 
 with scenarios, test_tabs
@@ -52,7 +52,7 @@ type VotingChange = postpone | add | reset | disable | rank | join | work_elsewh
 fn change_voting(block: Block, change: VotingChange) {
   (office, id) = (block.office, block.id)
   match change {
-    :postpone => office.send(Server.polls.postpone(id, Clock.now() + 48h))
+    :postpone => office.send(Server.polls.postpone(id, block.closes_at() + 48h))
     :add => office.send(Server.roll.add(id, "Lodge"))
     :reset => office.send(Server.roll.reset(id, Seen.of(block.flat(2))))
     :disable => office.send(Server.people.set_disabled(id_of(office, "resident2"), true))
@@ -95,10 +95,16 @@ test "voting only closes early if the office has done nothing to it since the ma
   set_time_limit(2m)
   change = VotingChange.all[each(0..VotingChange.all.size)]
   play(() => {
-    (block, _) = ranked([[0, 1, 2], [0, 1, 2], [0, 1, 2]])
+    (block, _) = ranked([[0, 1, 2], [0, 1, 2], [0, 1, 2]], lasting: a_week)
     tab = block.office.open_tab(block.address())
     tab.click("Close now")
-    press_after(tab, "Close and count", () => change_voting(block, change))
+    press_after(tab, "Close and count", () => {
+      change_voting(block, change)
+
+      // Otherwise the 72 hours alone would stop the closing.
+      if change is :add | :reset | :disable { look_away(tab, 73h) }
+    })
+
     if change is :postpone | :add | :reset | :disable {
       expect block.overview().stage is :open
       tab.click("Close now")
@@ -109,7 +115,7 @@ test "voting only closes early if the office has done nothing to it since the ma
   })
 }
 
-test "the manager's own changes hold up neither opening nor closing" {
+test "the manager's own changes don't count as unseen when they open or close" {
   play(() => {
     block = drafted()
     tab = block.office.open_tab("{block.address()}?section=households")
@@ -124,6 +130,7 @@ test "the manager's own changes hold up neither opening nor closing" {
     wait(5s)
     tab.click("Reset Flat 3")
     tab.click("Reset it")
+    look_away(tab, 73h)
     tab.click("Close now")
     tab.click("Close and count")
     expect block.overview().stage is :closed and block.deeds() == [:reset("Flat 3")]

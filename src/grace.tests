@@ -1,8 +1,8 @@
 import calls { Seen }
+import tasks
 import time
 import server/scenarios { kill, start, wait }
 import ./account { joined }
-import ./closing
 import ./homes
 import ./main { play }
 import ./people { id_of }
@@ -167,5 +167,28 @@ test "nothing else that the office does starts a wait" {
 
     expect block.closes_at() == closes_at
     office.send(block.closing())
+  })
+}
+
+test "of a reset and an early closing at once, just one happens" {
+  play(() => {
+    (block, _) = ranked([[0, 1, 2], [0, 1, 2], [0, 1, 2]])
+    sent = [Server.roll.reset(block.id, Seen.of(block.flat(1))), block.closing()]
+    replies = simulate(only: [], () => tasks.map_index(2, at => block.office.post_call(sent[at])))
+    vote = block.overview()
+    expect (replies.map(reply => reply.status()), vote.ranked_count)
+      == if vote.stage is :open { ([200, 400], 2) } else { ([400, 200], 3) }
+  })
+}
+
+test "a reset in the last moment either keeps voting open or is refused" {
+  play(() => {
+    (block, _) = ranked([[0, 1, 2]])
+    resetting = Server.roll.reset(block.id, Seen.of(block.flat(1)))
+    wait_until(block.closes_at() - each(1s, 5ms, 1ms, 0ms))
+    status = block.office.post_call(resetting).status()
+    wait(1m)
+    vote = block.overview()
+    expect (status, vote.ranked_count) == if vote.stage is :open { (200, 0) } else { (400, 1) }
   })
 }

@@ -11,6 +11,7 @@ import server/password_reset
 import ./account
 import ./account { UserName }
 import ./account_mail
+import ./grace
 import ./roles
 import ./roles { Role }
 import ./state { database, State }
@@ -92,7 +93,7 @@ fn has_vote_under_way(db: State, person_id: Str) -> Bool {
 }
 
 // For someone who has left. They're signed out and can't sign in, and their rows stay. That can
-// keep a household from ranking, so it goes on the record.
+// keep a household from ranking, so it goes on the record, and they're given time.
 export mutation set_disabled(
   staff: Staff,
   edit db: State,
@@ -126,11 +127,13 @@ export mutation set_disabled(
       (old db).record.row(key) is none or db.record.row(key) == (old db).record.row(key)
     }
 
+    invariant grace.has_given_time(db, old db, tx.now)
     invariant every at in 0..done {
       has_new_entry(db, old db, homes[at].0, homes[at].1, is_disabled, tx.now)
     }
 
     db.put_on_record(edit tx, vote_id, if is_disabled { :disabled(name) } else { :enabled(name) })
+    grace.begin(edit db, edit tx, vote_id)
   }
 }
 
@@ -163,6 +166,10 @@ fn voting_households(db: State, person_id: Str, now: Moment) -> List<(Text, Text
         and vote.takes_rankings(now) {
       result.any(found => found.0 == vote_id and found.1 == household.name)
     }
+  }
+
+  claim every found in result {
+    db.votes.row(found.0) is some(vote) and vote.takes_rankings(now)
   }
 
   db.memberships.all().under(person_id).keys().filter_map(((_, vote_id)) => {

@@ -8,7 +8,7 @@ import ./people
 import ./rankings
 import ./reset
 import ./roles { Role }
-import ./scenes { opened }
+import ./scenes { a_week, opened }
 import ./polls
 
 // Returns someone whom the admin has invited, and their account's id.
@@ -69,7 +69,7 @@ test "an admin can disable another, even the first, but not themselves" with sce
 test "disabling a resident during voting goes on the record, and so does enabling them"
     with scenarios, test_tabs {
   play(() => {
-    block = opened()
+    block = opened(lasting: a_week)
     (_, neighbor) = (block.resident("ann", 1), block.resident("bo", 2))
     ann_id = id_of(block.office, "ann")
     for is_disabled in [false, true, true, false] {
@@ -91,8 +91,8 @@ test "a disabled account is recorded in each open vote where it's a resident's, 
     closed = opened("Closed House")
     ann = closed.resident("ann", 1)
     wait(61m)
-    (alder, birch, waiting_in, elsewhere) =
-      (opened(), opened("Birch Row"), opened("Cedar Hall"), opened("Dove Yard"))
+    (alder, birch) = (opened(lasting: a_week), opened("Birch Row", lasting: a_week))
+    (waiting_in, elsewhere) = (opened("Cedar Hall"), opened("Dove Yard"))
     _ = waiting_in.resident("bo", 1)
     for code in [alder.flat(2).code, birch.flat(3).code, waiting_in.flat(1).code] {
       _ = ann.send(Server.homes.join(code))
@@ -187,7 +187,7 @@ test "of joining a household and being made a manager at once, just one happens"
 test "someone who is disabled as they become a resident is either kept out or on the record"
     with scenarios {
   play(() => {
-    (block, (bo, bo_id)) = (opened(), invited("bo"))
+    (block, (bo, bo_id)) = (opened(lasting: a_week), invited("bo"))
     joining = Server.homes.join(block.flat(1).code)
     is_first = each(false, true)
     sender = if is_first { copy bo } else { block.resident("ann", 1) }

@@ -56,13 +56,18 @@ Opening is backend.Change {
 }
 
 export mutation postpone(staff: Staff, edit db: State, edit tx: Tx, id: Text, closes_at: Moment) {
-  var vote = access.open_vote(db, staff, id, tx.now)
-  poll = copy (vote.poll else panic("an open vote has a poll"))
+  poll = access.open_vote(db, staff, id, tx.now).poll else panic("an open vote has a poll")
   if closes_at <= poll.closes_at {
     fail calls.invalid("Choose a time after the current closing time.", field: "closes_at")
   }
 
   check_closing_time(closes_at, tx.now)
+  move_closing(edit db, edit tx, id, closes_at)
+}
+
+pub fn move_closing(edit db: State, edit tx: Tx, id: Str, closes_at: Moment) {
+  var vote = db.votes.get(id) else panic("its caller has just found it")
+  poll = copy (vote.poll else panic("an open vote has a poll"))
   vote.poll = Poll { ..poll, closes_at }
   db.votes.put(id, vote)
   db.put_on_record(edit tx, id, :postponed(closes_at))

@@ -28,10 +28,13 @@ pub fn deeds_are_recorded(before: State, after: State, now: Moment) -> Bool {
 }
 
 fn has_new_entry(before: State, after: State, vote_id: Str, wanted: RecordEntry) -> Bool {
-  not after.record.all_changes(
-    before.record,
-    (key, _, entry) => key.0 != vote_id or entry != wanted,
-  )
+  claim result == any entry_id: Text {
+    not before.record.has((vote_id, entry_id)) and after.record.row((vote_id, entry_id)) == wanted
+  }
+
+  after.record.all().under(vote_id).keys().any(key => {
+    not before.record.has(key) and after.record.get(key) == wanted
+  })
 }
 
 // Every entry but a postponement is an act on a household. The closing time never gets earlier, so
@@ -47,9 +50,10 @@ pub fn acts_leave_time(before: State, after: State) -> Bool {
 pub fn early_closings_wait(before: State, after: State) -> Bool {
   after.votes.all_changes(before.votes, (id, _, vote) => {
     (some(poll), some(closed_at)) = (vote?.poll, vote?.outcome?.closed_at) else return true
-    closed_at >= poll.closes_at or after.record.all().under(id).values().all(entry => {
-      entry.deed is :postponed(_) or entry.at + 72h <= closed_at
-    })
+    closed_at >= poll.closes_at or after.record.all()
+      .under(id)
+      .values()
+      .all(entry => { entry.deed is :postponed(_) or entry.at + 72h <= closed_at })
   })
 }
 

@@ -5,6 +5,7 @@ import server/backend { After, Staff, Tx }
 import ./access
 import ./account
 import ./codes
+import ./grace
 import ./household { Household, HouseholdKey, MembershipKey }
 import ./household_names
 import ./record { RecordEntry }
@@ -52,6 +53,10 @@ Addition is backend.Change {
     for household in @households {
       invariant has_only_gained(db, old db, @vote_id)
       invariant is_draft or has_recorded_gains(db, old db, tx.now)
+      invariant every key: (Text, Text) {
+        db.record.row(key) == (old db).record.row(key)
+          or (not is_draft and key.0 == @vote_id and db.record.row(key)?.at == tx.now)
+      }
 
       key = (@vote_id, tx.new_id())
       db.households.insert(key, household)
@@ -59,6 +64,8 @@ Addition is backend.Change {
         db.record.insert(key, RecordEntry { at: tx.now, deed: :added(household.name) })
       }
     }
+
+    if not is_draft { grace.begin(edit db, edit tx, @vote_id) }
   }
 }
 
@@ -94,6 +101,7 @@ Reset is backend.Change {
     db.rankings.remove(key)
     db.households.put(key, Household { ..household, code: @new_code })
     db.put_on_record(edit tx, @vote_id, :reset(household.name))
+    grace.begin(edit db, edit tx, @vote_id)
   }
 }
 

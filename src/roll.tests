@@ -4,7 +4,7 @@ import ./homes
 import ./main { play }
 import ./rankings
 import ./record { Deed }
-import ./scenes { drafted, opened, ranked }
+import ./scenes { a_week, drafted, opened, ranked }
 import ./votes
 
 test "the office lists households, and none twice" with scenarios, test_tabs {
@@ -44,7 +44,7 @@ test "a huge name before a range is refused like any other long one" with scenar
 test "a reset removes a household's people, code and ranking, in plain sight"
     with scenarios, test_tabs {
   play(() => {
-    (block, squatter) = ranked([[0, 1, 2], [2, 1, 0]])
+    (block, squatter) = ranked([[0, 1, 2], [2, 1, 0]], lasting: a_week)
     old_code = block.flat(1).code
     office = block.office.open_tab("{block.address()}?section=households")
     office.click("Reset Flat 1")
@@ -68,7 +68,7 @@ test "a reset removes a household's people, code and ranking, in plain sight"
 test "the list can be filled during voting, and each addition is recorded" with scenarios {
   set_time_limit(2m)
   play(() => {
-    block = opened()
+    block = opened(lasting: a_week)
     block.office.send(Server.roll.add(block.id, "Flat 5..999"))
     expect block.office.send(Server.roll.add(block.id, "flat 999")) fails e
       and e.message == "flat 999 would be on the list twice."

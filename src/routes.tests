@@ -8,7 +8,7 @@ import ./account { joined, signed_in }
 import ./main { play }
 import ./people { id_of }
 import ./record { Deed }
-import ./scenes { Block, drafted }
+import ./scenes { Block, opened }
 
 type Person = ann | bo | cy | di
 
@@ -230,8 +230,7 @@ test "the server agrees with a plain model of a vote" (seed: u64) with scenarios
   var rng = random.new(seed)
   steps = List.filled_by(50, at => if at == 40 { :run_out_of_time } else { draw_step(edit rng) })
   play(() => {
-    block = drafted()
-    block.office.send(block.opening_until(Clock.now() + 130h))
+    block = opened(lasting: 130h)
     clients = Person.all.map(person => joined(person.name))
     var cast = Cast { block, clients, ids: Person.all.map(it => id_of(block.office, it.name)) }
     var model = Model { closes_at: block.closes_at() }

@@ -1,6 +1,7 @@
 // What the scenes share: a vote at Alder Court, at each stage of its life.
 import calls { ExportCall, Seen }
-import server/scenarios { TestClient }
+import test_tabs { BrowserTab }
+import server/scenarios { TestClient, wait }
 import ../share/scheme { Design, Paints }
 import ./account { joined, signed_in }
 import ./closing
@@ -30,15 +31,18 @@ pub fn drafted_by(office: TestClient, building: Str) -> Block {
   Block { office, id }
 }
 
-pub fn opened(building: Str = "Alder Court") -> Block {
+// Early in a vote that lasts this long, nothing that the office does moves the closing time.
+pub const a_week = 24h * 7
+
+pub fn opened(building: Str = "Alder Court", lasting: Duration = 1h) -> Block {
   block = drafted(building)
-  block.office.send(block.opening())
+  block.office.send(block.opening_until(Clock.now() + lasting))
   block
 }
 
 // Each ballot is saved by the next flat. This also returns the first flat's resident.
-pub fn ranked(ballots: List<List<Size>>) -> (Block, TestClient) {
-  block = opened()
+pub fn ranked(ballots: List<List<Size>>, lasting: Duration = 1h) -> (Block, TestClient) {
+  block = opened(lasting: lasting)
   residents = List.filled_by(ballots.size, at => block.resident("resident{at + 1}", at + 1))
   for at, ballot in ballots { block.rank(residents[at], ballot) }
   (block, residents[0])
@@ -55,6 +59,14 @@ pub fn Block.opening_until(self, closes_at: Moment) -> ExportCall<()> {
 
 pub fn Block.closing(self) -> ExportCall<()> {
   Server.closing.close_early(@id, Seen.of(@overview().deed_count))
+}
+
+// A tab that's in view keeps asking for changes, and days of that are too much for a scene.
+pub fn look_away(tab: BrowserTab, time: Duration) {
+  tab.hide()
+  wait(time)
+  tab.show()
+  wait(5s)
 }
 
 pub fn Block.flat(self, number: Int) -> Entry {
