@@ -49,5 +49,5 @@ Fair play:
 - Opening is refused once if a colleague has changed the draft's details, schemes or households since the manager was shown them. So is closing early, if anything new has gone on the record.
 - The closing time is in the future and at most a year away. It can be postponed, but not brought forward.
 - During voting the office can add a household that it forgot, or reset one whose letter reached the wrong person, but can't remove one. A reset removes its people and its ranking, and gives it a new code.
-- If an addition, a reset, or disabling or restoring a resident leaves less than 72 hours, the closing time moves to exactly 72 hours after it. That goes on the record as a postponement, after the act, and once for households that are added together. Until the 72 hours are over, closing early is refused, and the manager is told from when it's allowed. Postponing by hand starts no wait, and nor does an act that's refused or isn't recorded.
+- If an addition, a reset, or disabling or restoring a resident leaves less than 72 hours, the closing time moves to exactly 72 hours after it. That goes on the record as a postponement, after the act, and once for households that are added together. Until the 72 hours are over, closing early is refused, and the manager is told from when it's allowed. The office is told of the delay before it acts. Postponing by hand starts no wait, and nor does an act that's refused or isn't recorded.
 - Disabling or restoring a resident's account during voting goes on the record of each vote that they could rank in, under their household's name. Their ranking still counts. Nothing is recorded for someone who is only waiting, and they can't be let in while they're disabled.

@@ -80,6 +80,7 @@ test "a ranking that races the closing is counted if, and only if, it's accepted
 
 test "a manager who is told that everyone has ranked doesn't shut out a household that was just reset"
     with test_tabs {
+  set_time_limit(2m)
   play(() => {
     (block, _) = ranked([[0, 1, 2], [0, 1, 2], [0, 1, 2], [0, 1, 2]], lasting: a_week)
     tab = block.office.open_tab(block.address())

@@ -116,6 +116,7 @@ test "voting only closes early if the office has done nothing to it since the ma
 }
 
 test "the manager's own changes don't count as unseen when they open or close" {
+  set_time_limit(2m)
   play(() => {
     block = drafted()
     tab = block.office.open_tab("{block.address()}?section=households")

@@ -1,5 +1,6 @@
 import calls { Seen }
 import tasks
+import test_tabs { css }
 import time
 import server/scenarios { kill, start, wait }
 import ./account { joined }
@@ -8,7 +9,7 @@ import ./main { play }
 import ./people { id_of }
 import ./polls
 import ./roll
-import ./scenes { Block, drafted, opened, ranked }
+import ./scenes { Block, a_week, drafted, look_away, opened, ranked }
 import ./votes
 
 with scenarios
@@ -190,5 +191,70 @@ test "a reset in the last moment either keeps voting open or is refused" {
     wait(1m)
     vote = block.overview()
     expect (status, vote.ranked_count) == if vote.stage is :open { (200, 0) } else { (400, 1) }
+  })
+}
+
+// ## Through the page
+
+const warning = "Voting then stays open for at least 72 hours"
+
+test "the office is told of the delay before it adds or resets a household" with test_tabs {
+  play(() => {
+    block = drafted()
+    tab = block.office.open_tab("{block.address()}?section=households")
+    tab.click("Add households")
+    expect not tab.has_text(css("dialog"), warning)
+    block.office.send(block.opening())
+    wait(5s)
+    expect tab.has_text(css("dialog"), warning)
+    tab.click("Cancel")
+    tab.click("Reset Flat 1")
+    expect tab.has_text(css("dialog"), warning) and block.deeds().is_empty()
+    tab.click("Reset it")
+    expect tab.has_text(css(".status-line"), "Closes Mar 4, 2027, 9:00")
+  })
+}
+
+test "the office is told before it disables or restores a resident, and not for anyone else"
+    with test_tabs {
+  play(() => {
+    (block, ann) = (opened(lasting: a_week), joined("ann"))
+    tab = block.office.open_tab("/people")
+    _ = ann.send(Server.homes.join(block.flat(1).code))
+    _ = block.resident("waiting", 1)
+    wait(5s)
+    tab.click("Disable waiting@example.com")
+    expect tab.is_visible("Enable waiting@example.com")
+
+    tab.click("Disable ann@example.com")
+    tab.click("Cancel")
+    expect block.deeds().is_empty()
+    for verb in ["Disable", "Enable"] {
+      tab.click("{verb} ann@example.com")
+      expect tab.has_text(css("dialog"), "Alder Court. {warning}")
+      tab.click("{verb} them")
+    }
+
+    expect block.deeds() == [:disabled("Flat 1"), :enabled("Flat 1")]
+  })
+}
+
+test "the manager sees from when they can close early, and then gets the button" with test_tabs {
+  set_time_limit(2m)
+  play(() => {
+    (block, _) = ranked([[0, 1, 2], [0, 1, 2], [0, 1, 2]], lasting: a_week)
+    wait(1h)
+    tab = block.office.open_tab("{block.address()}?section=households")
+    expect tab.is_visible("Close now")
+    tab.click("Add households")
+    tab.type("One to a line", "Flat 5")
+    tab.click("Add to the list")
+    look_away(tab, 72h - 1m)
+    expect tab.has_text(css("main > header"), "you can't close early until Mar 4, 2027, 10:00:0")
+    expect not tab.is_visible("Close now")
+    wait(1m)
+    tab.click("Close now")
+    tab.click("Close and count")
+    expect block.overview().stage is :closed
   })
 }

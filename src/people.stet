@@ -5,7 +5,7 @@
 // Nothing here sets a password or an address, since whoever can do that can sign in as anyone, and
 // read what's private to them. People choose their own passwords, by a link that's mailed to them.
 import calls
-import server/backend { After, Staff, Tx }
+import server/backend { After, Now, Staff, Tx }
 import server/members
 import server/password_reset
 import ./account
@@ -90,6 +90,13 @@ export mutation set_role(staff: Staff, edit db: State, edit tx: Tx, id: Text, ro
 // This counts a household that they're only waiting to be let into.
 fn has_vote_under_way(db: State, person_id: Str) -> Bool {
   db.memberships.all().under(person_id).keys().any(key => db.votes.get(key.1)?.outcome is none)
+}
+
+// The buildings whose votes would wait if this person were disabled or restored now.
+export query voting_in(_: Staff, now: Now, db: State, id: Text) -> List<Text> {
+  voting_households(db, id, now).map(((vote_id, _)) => {
+    Text(db.votes.get(vote_id)?.details.building else panic("it has just been listed"))
+  })
 }
 
 // For someone who has left. They're signed out and can't sign in, and their rows stay. That can

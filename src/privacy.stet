@@ -2,15 +2,16 @@
 // Each function asks, changes the secret, asks again, and compares the replies and the refusals.
 import calls { CallError }
 import error
-import server/backend { Staff, User }
+import server/backend { Now, Staff, User }
 import server/private_rows { Private }
 import ./account
 import ./homes { Home, Request }
 import ./household { Household, HouseholdKey, Ranking }
+import ./people
 import ./rankings { OwnRanking }
 import ./record { Deed }
 import ./roles { Role }
-import ./roll
+import ./roll { Entry }
 import ./state { State }
 import ./vote { Outcome }
 import ./votes { Overview }
@@ -57,6 +58,16 @@ fn answers(user: User, db: State, id: Text) -> Answers {
   }
 }
 
+// The same for the queries that are only for the office.
+data OfficeAnswers { roll: Answer<List<Entry>>, voting_in: Answer<List<Text>> }
+
+fn office_answers(staff: Staff, now: Now, db: State, id: Text) -> OfficeAnswers {
+  OfficeAnswers {
+    roll: answer(() => roll.list(staff, db, id)),
+    voting_in: answer(() => people.voting_in(staff, now, db, id)),
+  }
+}
+
 // How a household ranked makes no difference to anyone but its residents. That it ranked isn't
 // secret.
 pub fn ranking_changes_no_reply(
@@ -81,10 +92,11 @@ pub fn ranking_changes_no_reply(
   proof_only(identical(before, after))
 }
 
-// Nor does it to the office's list of households.
-pub fn ranking_changes_no_roll(
+// Nor does it to the office's own queries.
+pub fn ranking_changes_no_office_reply(
   edit db: State,
   staff: Staff,
+  now: Now,
   asked_id: Text,
   home: HouseholdKey,
   other: Ranking,
@@ -92,9 +104,9 @@ pub fn ranking_changes_no_roll(
   claim result
 
   if not db.rankings.has(home) { return proof_only(true) }
-  before = answer(() => roll.list(staff, db, asked_id))
+  before = office_answers(staff, now, db, asked_id)
   db.rankings.put(home, Private(home.1, other))
-  after = answer(() => roll.list(staff, db, asked_id))
+  after = office_answers(staff, now, db, asked_id)
   proof_only(identical(before, after))
 }
 

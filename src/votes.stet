@@ -2,6 +2,7 @@
 import server/backend { User }
 import ../share/scheme { Scheme }
 import ./access
+import ./grace
 import ./record { Deed }
 import ./state { State }
 import ./vote { Details, Outcome, Poll, Stage, Vote }
@@ -15,6 +16,7 @@ pub data Overview {
   household_count: Int,
   ranked_count: Int,
   deed_count: Int,
+  grace_ends_at: Moment?,  // while it's open
   closed_at: Moment?,
   winner: Size?,
 }
@@ -48,6 +50,7 @@ fn overview(db: State, id: Str, vote: Vote) -> Overview {
     household_count: db.households.count_under(id),
     ranked_count: db.rankings.count_under(id),
     deed_count: db.record.count_under(id),
+    grace_ends_at: if vote.stage() is :open { grace.ends_at(db, id) } else { none },
     closed_at: vote.outcome?.closed_at,
     winner: vote.outcome?.tally.winner,
   }

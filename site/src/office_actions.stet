@@ -61,6 +61,17 @@ view OpenButton(vote: Overview, entries: List<Entry>) {
 view OpenActions(vote: Overview) {
   live decision = calls.deciding_on(vote.deed_count)
   var is_postponing = false
+  var now = Clock.now()
+
+  task follow_grace {
+    restart on vote.grace_ends_at
+
+    @now = Clock.now()
+    while vote.grace_ends_at is some(end) and @now < end {
+      await sleep(min(end - @now, 10m))  // A long timer falls behind while the device sleeps.
+      @now = Clock.now()
+    }
+  }
 
   action close() {
     skip if running
@@ -82,7 +93,11 @@ view OpenActions(vote: Overview) {
   }
 
   <button on.click={@is_postponing = true}>"Postpone closing"</button>
-  if turnout.allows_closing_early(vote.ranked_count, vote.household_count) {
+  if vote.grace_ends_at is some(end) and @now < end {
+    <small class="muted">
+      "Households have time to rank, so you can't close early until {locale.date_time(end, time_style: :medium)}."
+    </small>
+  } else if turnout.allows_closing_early(vote.ranked_count, vote.household_count) {
     <button class="primary" on.click={close()}>"Close now"</button>
   } else {
     <small class="muted">"You can close early once half have ranked."</small>

@@ -1,7 +1,10 @@
 // The staff's list of accounts. For anyone else the query is refused, and they get the error page.
+import locale
+import widgets/dialog
 import ../../src/account
 import ../../src/people { Person }
 import ../../src/roles { Role }
+import ./grace_notice
 import ./layout { Field, Shell }
 
 view PeopleScreen() at "/people" in Shell {
@@ -39,6 +42,18 @@ view PeopleScreen() at "/people" in Shell {
 }
 
 view PersonRow(person: Person, is_admin: Bool) {
+  fn switch_account(verb: Str) {
+    (id, is_disabled) = (copy person.id, not person.is_disabled)
+    buildings = await Server.people.voting_in(id)
+    if buildings.is_empty() or await dialog.confirm(
+      "{verb} {person.name}?",
+      detail: "They're a resident in the vote at {locale.list(buildings)}. {grace_notice.text()}",
+      accept: "{verb} them",
+    ) {
+      await Server.people.set_disabled(id, is_disabled)
+    }
+  }
+
   <li tabindex="-1">
     <div>
       "{person.name} ({person.email})"
@@ -59,7 +74,7 @@ view PersonRow(person: Person, is_admin: Bool) {
       verb = if person.is_disabled { "Enable" } else { "Disable" }
       <button
         aria-label="{verb} {person.email}"
-        on.click={await Server.people.set_disabled(person.id, not person.is_disabled)}
+        on.click={await switch_account(verb)}
       >
         {verb}
       </button>
