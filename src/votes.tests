@@ -58,6 +58,16 @@ test "a tie for last survivor goes by the order that residents were shown" with 
   })
 }
 
+test "with one ranking, the office isn't shown or sent that household's order" with test_tabs {
+  play(() => {
+    (block, _) = ranked([[1, 0, 2]])
+    wait(61m)
+    tab = block.office.open_tab(block.address())
+    expect tab.texts(css(".eliminations li, .strokes li")) == []
+    expect tab.texts(css(".winner h2")) == ["Sky"] and not tab.received_text().contains("rounds")
+  })
+}
+
 test "if nobody ranks, the result says so, and strangers still can't read it" with test_tabs {
   play(() => {
     block = opened()
