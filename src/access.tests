@@ -79,6 +79,29 @@ test "the result doesn't tell which household gave which ranking" with scenarios
   })
 }
 
+// Sky wins in both worlds.
+test "with one or two rankings, nobody else can tell more than the winner" with scenarios {
+  set_time_limit(5m)
+  has_second = each(false, true)
+  two_worlds.run(play, worlds => {
+    block = opened()
+    (ann, bo, cy) = (block.resident("ann", 1), block.resident("bo", 2), block.resident("cy", 3))
+    if has_second { block.rank(bo, [0, 1, 2]) }
+    unranked = Seen<rankings.OwnRanking?>.of(none)
+    outsiders = [copy block.office, bo, cy]
+    _ = worlds.secretly_either(
+      owner: ann,
+      outsiders: outsiders,
+      () => ann.post_call(Server.rankings.save(block.id, unranked, [0, 1, 2])),
+      () => ann.post_call(Server.rankings.save(block.id, unranked, [1, 0, 2])),
+    )
+
+    wait(61m)
+    expect block.overview().winner == 2
+    try_writes(outsiders)
+  })
+}
+
 // Unlike the proof in privacy.stet, this finds a new query by itself. It leaves out joining, since
 // it would send the right code, which is meant to work.
 test "only the office can tell what a household's code is" with scenarios {

@@ -1,9 +1,10 @@
-// Proves that a query gives away neither a ranking nor a household's code. Nothing calls this code.
+// Proves that a query gives away no ranking, small count or household's code. Nothing calls this code.
 // Each function asks, changes the secret, asks again, and compares the replies and the refusals.
 import calls { CallError }
 import error
 import server/backend { Now, Staff, User }
 import server/private_rows { Private }
+import ../share/veto { Tally }
 import ./account
 import ./homes { Home, Request }
 import ./household { Household, HouseholdKey, Ranking }
@@ -13,7 +14,7 @@ import ./record { Deed }
 import ./roles { Role }
 import ./roll { Entry }
 import ./state { State }
-import ./vote { Outcome }
+import ./vote { Outcome, Vote }
 import ./votes { Overview }
 
 type Answer<T> = replied(T) | refused(CallError) | failed(error.Error)
@@ -107,6 +108,32 @@ pub fn ranking_changes_no_office_reply(
   before = office_answers(staff, now, db, asked_id)
   db.rankings.put(home, Private(home.1, other))
   after = office_answers(staff, now, db, asked_id)
+  proof_only(identical(before, after))
+}
+
+// With fewer than three rankings, any other count that has the same winner and turnout gives
+// everyone the same replies.
+pub fn small_count_changes_no_reply(
+  edit db: State,
+  user: User,
+  staff: Staff,
+  now: Now,
+  asked_id: Text,
+  vote_id: Text,
+  other: Tally,
+) -> ProofOnly<Bool> fails nothing {
+  claim result
+
+  vote = db.votes.get(vote_id) else return proof_only(true)
+  outcome = vote.outcome else return proof_only(true)
+  Tally { ballot_count, winner, .. } = outcome.tally
+  if ballot_count >= 3 or other.ballot_count != ballot_count or other.winner != winner {
+    return proof_only(true)
+  }
+
+  before = (answers(user, db, asked_id), office_answers(staff, now, db, asked_id))
+  db.votes.put(vote_id, Vote { ..vote, outcome: Outcome { ..outcome, tally: other } })
+  after = (answers(user, db, asked_id), office_answers(staff, now, db, asked_id))
   proof_only(identical(before, after))
 }
 
