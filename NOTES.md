@@ -2,7 +2,6 @@
 
 ## Open questions
 - **Should an act from before this release move a closing time?** It doesn't, since the ticket says "from now on", and only the office changes a vote. Such an act does hold up closing early. So a vote that's open during the deploy could close on time within 72 hours of one, unless the office postpones it by hand. The alternative is to let the server postpone those votes as it starts.
-- **What if very few households rank?** The timeline is still shown, as the brief asks. It names nobody, but the office knows who ranked. With one ranking it is that ranking, and if everyone agrees it shows that. The ranking screen warns of this. The alternative is to show only the winner below a minimum turnout.
 - **What if nobody ranks?** Then nothing is worn away, so every scheme ties and the drawn order picks the winner. The result says so. The owner may prefer no winner.
 
 ## Rules that always hold
@@ -16,6 +15,7 @@ Who sees and does what:
 Rankings:
 - Each household has at most one ranking, which lists every scheme exactly once.
 - Only a household's own residents can read or save its ranking.
+- With fewer than three rankings, nobody outside a household learns more of its ranking than the winner tells them.
 - No ranking is saved before voting opens, or at or after the closing time.
 - Nobody is in two households of one vote.
 - Nobody is put in a household without asking with its code, or gets into one that has residents unless one of them lets them in.
@@ -42,6 +42,7 @@ Fair play:
 - Each scheme's stock is 100 points. Any other amount would give the same result.
 - A household that doesn't rank spends no veto.
 - The tie order is public. Residents see it from the moment that voting opens, so they can check that it wasn't chosen afterward.
+- With one or two rankings, everyone gets only the winner, the turnout and a sentence on why, whenever the vote closed. No timeline, replay, points left or word of a tie is shown or sent, even to the office. The ranking screen explains this, and warns that a result can still give something away.
 - The office passes each household its code, which works once voting has opened, and still works after closing, to see the result. The first person to use it joins at once, and later ones wait to be let in. A household has room for 10 people, counting those who wait.
 - An office account can't use a code, since it can see them all. A manager who lives in the block uses a personal account.
 - Nobody is made a manager or an admin while they're in a household that's voting, or waiting to be. After closing they can be, and they then see that vote as the office does, without the ranking.

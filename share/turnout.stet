@@ -3,3 +3,6 @@ pub fn allows_closing_early(ranked: Int, households: Int) -> Bool { ranked >= ho
 
 expect allows_closing_early(2, 4) and allows_closing_early(3, 5)
 expect not allows_closing_early(2, 5) and not allows_closing_early(0, 1)
+
+// With fewer rankings than this, a count gives them away, so only its winner is told.
+pub const fewest_for_timeline = 3

@@ -31,7 +31,7 @@ pub fn vote_ids(db: State, user: User) -> List<Text> {
   }
 
   // The proofs in privacy.stet can't follow a `filter` that reads `db`.
-  marked = db.votes.all().reversed().keys().map(id => (id, may_see(db, user, id)))
+  marked = db.votes.all().keys().reversed().map(id => (id, may_see(db, user, id)))
   marked.filter(((_, is_visible)) => is_visible).map(((id, _)) => id)
 }
 

@@ -66,6 +66,7 @@ test "the result doesn't tell which household gave which ranking" with scenarios
   two_worlds.run(play, worlds => {
     block = opened()
     (ann, bo, cy) = (block.resident("ann", 1), block.resident("bo", 2), block.resident("cy", 3))
+    block.rank(cy, [0, 1, 2])  // With fewer than three, there would be no timeline to tell from.
     outsiders = [copy block.office, cy]
     _ = worlds.secretly_either(
       owner: ann,

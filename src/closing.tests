@@ -13,15 +13,15 @@ test "a vote closes by itself on time, even if the server was down then" {
   play(() => {
     (block, _) = ranked([[0, 1, 2], [0, 2, 1], [2, 0, 1]])
     wait(55m)
-    expect block.outcome() is none
+    expect block.tally() is none and block.overview().stage is :open
     was_down = each(false, true)
     if was_down { kill() }
     wait(10m)
     if was_down { start([]) }
     wait(5s)
-    outcome = block.outcome() else never
-    expect outcome.tally.winner == 1 and outcome.tally.ballot_count == 3
-    expect outcome.closed_at == block.overview().poll?.closes_at
+    tally = block.tally() else never
+    expect tally.winner == 1 and tally.ballot_count == 3
+    expect block.overview().closed_at == block.closes_at()
   })
 }
 
@@ -35,19 +35,19 @@ test "the office can close early once half have ranked, and that's final" {
     block.office.send(closing)
     expect block.rank(ann, [2, 1, 0]) fails e and e.message.contains("Voting has closed")
     expect block.office.send(closing) fails e and e.message == "Voting has already closed."
-    expect block.outcome()?.tally.winner == 2
+    expect block.overview().winner == 2
   })
 }
 
 test "only a vote's own rankings count, and only the latest of each" {
   play(() => {
-    (block, ann) = ranked([[0, 1, 2]])
+    (block, ann) = ranked([[0, 1, 2], [0, 1, 2], [2, 1, 0]])
     other = opened("Birch Row")
     other.rank(other.resident("bo", 1), [0, 2, 1])
     block.rank(ann, [2, 1, 0])
     wait(61m)
-    expect block.outcome()?.tally.winner == 0 and block.outcome()?.tally.ballot_count == 1
-    expect other.outcome()?.tally.winner == 1
+    expect block.tally()?.rounds.first()?.vetoes == [1, 0, 2] and block.tally()?.ballot_count == 3
+    expect other.overview().winner == 1
   })
 }
 
@@ -66,15 +66,15 @@ test "only a vote's own households and rankings make up its turnout" {
 
 test "a ranking that races the closing is counted if, and only if, it's accepted" {
   play(() => {
-    (block, _) = ranked([[0, 1, 2], [0, 1, 2]])
-    latecomer = block.resident("late", 3)
+    (block, _) = ranked([[0, 1, 2], [0, 1, 2], [0, 1, 2]])
+    latecomer = block.resident("late", 4)
     saving = Server.rankings.save(block.id, calls.Seen<rankings.OwnRanking?>.of(none), [2, 1, 0])
     closing = block.closing()
     replies = simulate(only: [], () => tasks.map_index(2, at => {
       if at == 0 { latecomer.post_call(saving) } else { block.office.post_call(closing) }
     }))
 
-    expect block.outcome()?.tally.ballot_count == if replies[0].status() == 200 { 3 } else { 2 }
+    expect block.tally()?.ballot_count == if replies[0].status() == 200 { 4 } else { 3 }
   })
 }
 

@@ -94,9 +94,13 @@ fn has_vote_under_way(db: State, person_id: Str) -> Bool {
 
 // The buildings whose votes would wait if this person were disabled or restored now.
 export query voting_in(_: Staff, now: Now, db: State, id: Text) -> List<Text> {
-  voting_households(db, id, now).map(((vote_id, _)) => {
-    Text(db.votes.get(vote_id)?.details.building else panic("it has just been listed"))
+  // The proofs in privacy.stet can't follow a `filter` that reads `db`.
+  marked = db.memberships.all().under(id).keys().map(((_, vote_id)) => {
+    vote = db.votes.get(vote_id) else panic("a household's vote exists")
+    (Text(vote.details.building), vote.takes_rankings(now) and db.home_of(id, vote_id) is not none)
   })
+
+  marked.filter(((_, is_voting)) => is_voting).map(((building, _)) => building)
 }
 
 // For someone who has left. They're signed out and can't sign in, and their rows stay. That can

@@ -135,7 +135,7 @@ test "closing can be postponed, but not brought forward" with scenarios, test_ta
     wait(2h)
     block.rank(ann, [2, 1, 0])
     wait(1h)
-    expect block.outcome()?.tally.winner == 0
+    expect block.overview().winner == 0
     expect block.office.send(Server.polls.postpone(block.id, Clock.now() + 1h)) fails e
       and e.message == "Voting has already closed."
   })

@@ -1,5 +1,6 @@
-// Proves that a query gives away no ranking, small count or household's code. Nothing calls this code.
-// Each function asks, changes the secret, asks again, and compares the replies and the refusals.
+// Proves that a query gives away no ranking, small count or household's code. Nothing calls this
+// code. Each function asks, changes the secret, asks again, and compares the replies and the
+// refusals.
 import calls { CallError }
 import error
 import server/backend { Now, Staff, User }
@@ -38,7 +39,7 @@ data Answers {
   list: Answer<List<Overview>>,
   requests: Answer<List<Request>>,
   overview: Answer<Overview>,
-  outcome: Answer<Outcome?>,
+  tally: Answer<Tally?>,
   deeds: Answer<List<(Moment, Deed)>>,
   home: Answer<Home?>,
   ranking: Answer<OwnRanking?>,
@@ -52,7 +53,7 @@ fn answers(user: User, db: State, id: Text) -> Answers {
     list: answer(() => votes.list(user, db)),
     requests: answer(() => homes.my_requests(user, db)),
     overview: answer(() => votes.get(user, db, id)),
-    outcome: answer(() => votes.outcome(user, db, id)),
+    tally: answer(() => votes.tally(user, db, id)),
     deeds: answer(() => votes.deeds(user, db, id)),
     home: answer(() => homes.mine(user, db, id)),
     ranking: answer(() => rankings.mine(user, db, id)),
@@ -133,8 +134,20 @@ pub fn small_count_changes_no_reply(
 
   before = (answers(user, db, asked_id), office_answers(staff, now, db, asked_id))
   db.votes.put(vote_id, Vote { ..vote, outcome: Outcome { ..outcome, tally: other } })
+  proof lists_same_votes(old db, db)
   after = (answers(user, db, asked_id), office_answers(staff, now, db, asked_id))
   proof_only(identical(before, after))
+}
+
+// A proof doesn't see by itself that a walk finds the same keys in a table that has changed.
+proof fn lists_same_votes(was: State, db: State) {
+  require every id: Text { was.votes.has(id) == db.votes.has(id) }
+  claim identical(was.votes.all().keys(), db.votes.all().keys())
+
+  (old_ids, new_ids) = (was.votes.all().keys(), db.votes.all().keys())
+  prove every id in old_ids { db.votes.has(id) and new_ids.has(id) }
+  prove every id in new_ids { was.votes.has(id) and old_ids.has(id) }
+  same_members_sorted(old_ids, new_ids, (a, b) => a < b)
 }
 
 // Codes are only on the office's list of households.

@@ -181,10 +181,9 @@ fn Cast.compare(self, model: Model) {
   expect @block.deeds() == model.deeds
   poll = overview.poll else never
   expect poll.closes_at == model.closes_at
-  expect @block.outcome()?.tally
-    == if model.is_closed { veto.count(model.ballots.values(), poll.tie_order) } else { none }
-
-  expect overview.winner == @block.outcome()?.tally.winner
+  tally = veto.count(model.ballots.values(), poll.tie_order)
+  expect @block.tally() == if model.is_closed and model.ballots.size >= 3 { tally } else { none }
+  expect overview.winner == if model.is_closed { tally.winner } else { none }
 
   for person in Person.all {
     (client, flat) = (@clients[Int(person)], model.home(person))

@@ -3,6 +3,7 @@ import calls { ExportCall, Seen }
 import test_tabs { BrowserTab }
 import server/scenarios { TestClient, wait }
 import ../share/scheme { Design, Paints }
+import ../share/veto { Tally }
 import ./account { joined, signed_in }
 import ./closing
 import ./drafts
@@ -11,7 +12,7 @@ import ./polls { Terms }
 import ./rankings
 import ./record { Deed }
 import ./roll { Entry }
-import ./vote { Details, Outcome }
+import ./vote { Details }
 import ./votes { Overview }
 
 pub data Block { office: TestClient, id: Text }
@@ -79,7 +80,7 @@ pub fn Block.overview(self) -> Overview { @office.send(Server.votes.get(@id)) }
 
 pub fn Block.closes_at(self) -> Moment { (@overview().poll else panic("a draft")).closes_at }
 
-pub fn Block.outcome(self) -> Outcome? { @office.send(Server.votes.outcome(@id)) }
+pub fn Block.tally(self) -> Tally? { @office.send(Server.votes.tally(@id)) }
 
 pub fn Block.deeds(self) -> List<Deed> {
   @office.send(Server.votes.deeds(@id)).map(((_, deed)) => deed)

@@ -1,11 +1,13 @@
 // What the office and a vote's residents can all read about it.
 import server/backend { User }
 import ../share/scheme { Scheme }
+import ../share/turnout
+import ../share/veto { Tally }
 import ./access
 import ./grace
 import ./record { Deed }
 import ./state { State }
-import ./vote { Details, Outcome, Poll, Stage, Vote }
+import ./vote { Details, Poll, Stage, Vote }
 
 pub data Overview {
   key id: Text,
@@ -31,8 +33,10 @@ export query get(user: User, db: State, id: Text) -> Overview {
   overview(db, id, access.vote(db, user, id))
 }
 
-export query outcome(user: User, db: State, id: Text) -> Outcome? {
-  access.vote(db, user, id).outcome
+// This is none until the vote has closed, and for good if very few ranked.
+export query tally(user: User, db: State, id: Text) -> Tally? {
+  counted = try access.vote(db, user, id).outcome?.tally
+  if counted.ballot_count >= turnout.fewest_for_timeline { counted } else { none }
 }
 
 export query deeds(user: User, db: State, id: Text) -> List<(Moment, Deed)> {

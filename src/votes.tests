@@ -50,7 +50,7 @@ test "the replay draws each scheme's stock at any moment" with test_tabs {
 
 test "a tie for last survivor goes by the order that residents were shown" with test_tabs {
   play(() => {
-    tab = result_of([[0, 1, 2], [0, 2, 1]])
+    tab = result_of([[0, 1, 2], [0, 2, 1], [0, 1, 2], [0, 2, 1]])
     drawn = tab.texts(css(".tie-order li")).filter(name => name != "Brick")
     expect tab.texts(css(".eliminations strong"))
       == ["Brick ran out", "Moss and Sky ran out together", "{drawn[0]} wins"]
@@ -68,6 +68,36 @@ test "with one ranking, the office isn't shown or sent that household's order" w
   })
 }
 
+const too_few = "Fewer than 3 households ranked, so only the winner is shown, since anything more could give a ranking away."
+
+test "with two rankings, everyone gets the winner, the turnout and why, even in a tie"
+    with test_tabs {
+  play(() => {
+    is_tie = each(false, true)
+    (block, ann) = ranked([[0, 1, 2], if is_tie { [0, 2, 1] } else { [0, 1, 2] }])
+    idle = block.resident("cy", 3)
+    wait(61m)
+    for person in [copy block.office, ann, idle] {
+      tab = person.open_tab(block.address())
+      drawn = tab.texts(css(".tie-order li")).filter(name => name != "Brick")
+      expect tab.texts(css(".winner h2")) == [if is_tie { drawn[0] } else { "Sky" }]
+      expect tab.texts(css(".verdict")) == [too_few] and tab.is_visible("2 of 4 households ranked")
+      expect not tab.screen().contains("points") and not tab.screen().contains("ran out")
+      expect not tab.received_text().contains("finalists")
+    }
+  })
+}
+
+test "the ranking screen says what a result shows, and that it can give something away"
+    with test_tabs {
+  play(() => {
+    block = opened()
+    screen = block.resident("ann", 1).open_tab(block.address()).screen()
+    expect screen.contains("If fewer than 3 households rank, the result shows only the winner.")
+    expect screen.contains("it can still give something away")
+  })
+}
+
 test "if nobody ranks, the result says so, and strangers still can't read it" with test_tabs {
   play(() => {
     block = opened()
@@ -76,7 +106,7 @@ test "if nobody ranks, the result says so, and strangers still can't read it" wi
     expect tab.has_text(css(".verdict"), "No household ranked")
     expect tab.texts(css(".winner h2"))[0] == tab.texts(css(".tie-order li"))[0]
     stranger = joined("stranger")
-    expect stranger.send(Server.votes.outcome(block.id)) fails e and e.kind is :not_found
+    expect stranger.send(Server.votes.tally(block.id)) fails e and e.kind is :not_found
     expect stranger.send(Server.votes.deeds(block.id)) fails e and e.kind is :not_found
   })
 }

@@ -7,6 +7,7 @@ import router
 import extra/sortable { Sortable }
 import widgets/toasts
 import ../../share/scheme { Design, Scheme }
+import ../../share/turnout
 import ../../share/veto
 import ../../src/rankings { OwnRanking }
 import ../../src/votes { Overview }
@@ -82,8 +83,9 @@ pub view RankingPanel(vote: Overview, saved: OwnRanking?) {
       />
       <small class="muted">
         <Icon name={icons.lock}/>
-        " Neither the office nor your neighbors can see this. The result names nobody, "
-        "but if very few rank, or all agree, people could work out yours."
+        " Neither the office nor your neighbors can see this. "
+        "If fewer than {turnout.fewest_for_timeline} households rank, the result shows only the winner. "
+        "A result names nobody, but it can still give something away, as when few rank or all agree."
       </small>
     </aside>
   </div>

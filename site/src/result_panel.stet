@@ -1,47 +1,59 @@
 // A closed vote's winner, and the timeline of how the others left.
 import locale
 import ../../share/scheme { Scheme }
+import ../../share/turnout
 import ../../share/veto { Tally, full_stock }
+import ../../src/votes { Overview }
 import ./facade { Chip, Facade, Swatches }
 import ./replay { Replay }
 import ./timeline { Elimination }
 
-pub view ResultPanel(schemes: List<Scheme>, tally: Tally) {
-  live winner = schemes[tally.winner].design
+// `tally` is none if too few ranked for it to be shown.
+pub view ResultPanel(vote: Overview, tally: Tally?) {
+  winner = vote.schemes[vote.winner else return].design
 
   <div class="winner">
-    <Facade paints={@winner.paints}/>
+    <Facade paints={winner.paints}/>
     <div class="stack">
       <p class="eyebrow">"The block will be painted in"</p>
-      <h2>{@winner.name}</h2>
-      <p class="muted">{@winner.description}</p>
-      <Swatches paints={@winner.paints}/>
-      <p class="verdict">{verdict(schemes, tally)}</p>
+      <h2>{winner.name}</h2>
+      <p class="muted">{winner.description}</p>
+      <Swatches paints={winner.paints}/>
+      <p class="verdict">
+        if tally is some(counted) {
+          {verdict(vote.schemes, counted)}
+        } else if vote.ranked_count == 0 {
+          "No household ranked, so every scheme tied, and the order drawn before voting decided."
+        } else {
+          "Fewer than {turnout.fewest_for_timeline} households ranked, so only the winner is shown, since anything more could give a ranking away."
+        }
+      </p>
     </div>
   </div>
-  if not tally.rounds.is_empty() {
-    <section class="stack">
-      <h2>"How the others were worn away"</h2>
-      <p class="muted method">
-        "Each scheme began with {full_stock} points. "
-        "{tally.ballot_count.with_noun("household", "households")} wore away their worst survivor, all at the same rate."
-      </p>
-      <div class="count">
-        <Replay schemes={schemes} tally={tally}/>
-        <ol class="eliminations">
-          for index, elimination in timeline.eliminations(tally) key index {
-            <EliminationStep schemes={schemes} elimination={elimination}/>
-          }
-          <li class="last"><strong><Chip design={@winner}/> " wins"</strong></li>
-        </ol>
-      </div>
-    </section>
-  }
+  if tally is some(counted) { <Timeline schemes={vote.schemes} tally={counted}/> }
+}
+
+view Timeline(schemes: List<Scheme>, tally: Tally) {
+  <section class="stack">
+    <h2>"How the others were worn away"</h2>
+    <p class="muted method">
+      "Each scheme began with {full_stock} points. "
+      "{tally.ballot_count.with_noun("household", "households")} wore away their worst survivor, all at the same rate."
+    </p>
+    <div class="count">
+      <Replay schemes={schemes} tally={tally}/>
+      <ol class="eliminations">
+        for index, elimination in timeline.eliminations(tally) key index {
+          <EliminationStep schemes={schemes} elimination={elimination}/>
+        }
+        <li class="last"><strong><Chip design={schemes[tally.winner].design}/> " wins"</strong></li>
+      </ol>
+    </div>
+  </section>
 }
 
 fn verdict(schemes: [Scheme], tally: Tally) -> Text {
-  last = tally.rounds.last()
-    else return "No household ranked, so every scheme tied, and the order drawn before voting decided."
+  last = tally.rounds.last() else panic("a count of any rankings has a round")
   if tally.finalists.size > 1 {
     return "{names(schemes, tally.finalists)} ran out together at the very end, so the order drawn before voting decided."
   }

@@ -2,10 +2,10 @@
 import locale
 import widgets/relative_time { RelativeTime }
 import widgets/tabs
+import ../../share/veto { Tally }
 import ../../src/account
 import ../../src/homes
 import ../../src/rankings
-import ../../src/vote { Outcome }
 import ../../src/votes { Overview }
 import ./facade { Chip, SchemeCard }
 import ./housemates { Doorbell, Housemates }
@@ -26,7 +26,7 @@ view VoteScreen(id: Text, edit section: Section = :schemes) at "/votes/{id}" in 
   live vote = await Server.votes.get(id)
   live home = await Server.homes.mine(id)
   live ranking = await Server.rankings.mine(id)
-  live outcome = await Server.votes.outcome(id)
+  live tally = await Server.votes.tally(id)
   live is_office = await Server.account.is_staff()
 
   <title>{@vote.details.building}</title>
@@ -37,9 +37,9 @@ view VoteScreen(id: Text, edit section: Section = :schemes) at "/votes/{id}" in 
   if @home is some(home) { <Doorbell vote_id={id} home={home}/> }
   if not @vote.details.message.is_blank() { <p class="message">{@vote.details.message}</p> }
   if @is_office {
-    <OfficeSections vote={@vote} outcome={@outcome} section={edit @section}/>
-  } else if @outcome is some(outcome) {
-    <ResultPanel schemes={@vote.schemes} tally={outcome.tally}/>
+    <OfficeSections vote={@vote} tally={@tally} section={edit @section}/>
+  } else if @vote.stage is :closed {
+    <ResultPanel vote={@vote} tally={@tally}/>
     if @ranking is some(ranking) {
       <FinalRanking vote={@vote} worst_first={ranking.worst_first}/>
     }
@@ -53,7 +53,7 @@ view VoteScreen(id: Text, edit section: Section = :schemes) at "/votes/{id}" in 
   }
 }
 
-view OfficeSections(vote: Overview, outcome: Outcome?, edit section: Section) {
+view OfficeSections(vote: Overview, tally: Tally?, edit section: Section) {
   <tabs.Tabs
     id="sections"
     aria-label="Sections"
@@ -67,8 +67,8 @@ view OfficeSections(vote: Overview, outcome: Outcome?, edit section: Section) {
     match (@section, vote.stage) {
       (:households, _) => <RollTable vote={vote}/>
       (:schemes, :draft) => <SchemeEditor vote={vote}/>
-      _ if outcome is some(closed) => <ResultPanel schemes={vote.schemes} tally={closed.tally}/>
-      else => <Gallery vote={vote}/>
+      (:schemes, :closed) => <ResultPanel vote={vote} tally={tally}/>
+      (:schemes, :open) => <Gallery vote={vote}/>
     }
   </tabs.Panel>
 }
