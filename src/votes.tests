@@ -98,6 +98,21 @@ test "the ranking screen says what a result shows, and that it can give somethin
   })
 }
 
+test "a vote that nobody ranked in names no winner" with test_tabs {
+  play(() => {
+    block = opened()
+    ann = block.resident("ann", 1)
+    wait(61m)
+    for person in [copy block.office, ann] {
+      tab = person.open_tab(block.address())
+      expect tab.count(css(".winner")) == 0 and not tab.screen().contains("will be painted")
+      expect tab.is_visible("Nobody ranked, so no scheme was chosen.")
+      expect tab.is_visible("0 of 4 households ranked")
+      expect person.send(Server.votes.list()).map(vote => vote.winner) == [none]
+    }
+  })
+}
+
 test "if nobody ranks, the result says so, and strangers still can't read it" with test_tabs {
   play(() => {
     block = opened()
