@@ -45,11 +45,12 @@ view PersonRow(person: Person, is_admin: Bool) {
   fn switch_account(verb: Str) {
     (id, is_disabled) = (copy person.id, not person.is_disabled)
     buildings = await Server.people.voting_in(id)
-    if buildings.is_empty() or await dialog.confirm(
-      "{verb} {person.name}?",
-      detail: "They're a resident in the vote at {locale.list(buildings)}. {grace_notice.text()}",
-      accept: "{verb} them",
-    ) {
+    if buildings.is_empty()
+        or await dialog.confirm(
+          "{verb} {person.name}?",
+          detail: "They're a resident in the vote at {locale.list(buildings)}. {grace_notice.text()}",
+          accept: "{verb} them",
+        ) {
       await Server.people.set_disabled(id, is_disabled)
     }
   }
@@ -72,10 +73,7 @@ view PersonRow(person: Person, is_admin: Bool) {
         </button>
       }
       verb = if person.is_disabled { "Enable" } else { "Disable" }
-      <button
-        aria-label="{verb} {person.email}"
-        on.click={await switch_account(verb)}
-      >
+      <button aria-label="{verb} {person.email}" on.click={await switch_account(verb)}>
         {verb}
       </button>
       if person.is_invited {
