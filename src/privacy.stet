@@ -113,7 +113,7 @@ pub fn ranking_changes_no_office_reply(
 }
 
 // With fewer than three rankings, any other count that has the same winner and turnout gives
-// everyone the same replies.
+// everyone the same replies. With none, so does any other winner, so no query can name one.
 pub fn small_count_changes_no_reply(
   edit db: State,
   user: User,
@@ -128,9 +128,8 @@ pub fn small_count_changes_no_reply(
   vote = db.votes.get(vote_id) else return proof_only(true)
   outcome = vote.outcome else return proof_only(true)
   Tally { ballot_count, winner, .. } = outcome.tally
-  if ballot_count >= 3 or other.ballot_count != ballot_count or other.winner != winner {
-    return proof_only(true)
-  }
+  if ballot_count >= 3 or other.ballot_count != ballot_count { return proof_only(true) }
+  if ballot_count > 0 and other.winner != winner { return proof_only(true) }
 
   before = (answers(user, db, asked_id), office_answers(staff, now, db, asked_id))
   db.votes.put(vote_id, Vote { ..vote, outcome: Outcome { ..outcome, tally: other } })

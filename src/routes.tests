@@ -183,7 +183,8 @@ fn Cast.compare(self, model: Model) {
   expect poll.closes_at == model.closes_at
   tally = veto.count(model.ballots.values(), poll.tie_order)
   expect @block.tally() == if model.is_closed and model.ballots.size >= 3 { tally } else { none }
-  expect overview.winner == if model.is_closed { tally.winner } else { none }
+  expect overview.winner
+    == if model.is_closed and model.ballots.size >= 1 { tally.winner } else { none }
 
   for person in Person.all {
     (client, flat) = (@clients[Int(person)], model.home(person))

@@ -45,6 +45,13 @@ export query deeds(user: User, db: State, id: Text) -> List<(Moment, Deed)> {
 }
 
 fn overview(db: State, id: Str, vote: Vote) -> Overview {
+  // A closed vote has the count's winner if anyone ranked, and otherwise there's none.
+  claim if vote.outcome?.tally is some(counted) and counted.ballot_count > 0 {
+    result.winner == counted.winner
+  } else {
+    result.winner is none
+  }
+
   Overview {
     id,
     details: vote.details,
