@@ -2,7 +2,6 @@
 
 ## Open questions
 - **Should an act from before this release move a closing time?** It doesn't, since the ticket says "from now on", and only the office changes a vote. Such an act does hold up closing early. So a vote that's open during the deploy could close on time within 72 hours of one, unless the office postpones it by hand. The alternative is to let the server postpone those votes as it starts.
-- **What if nobody ranks?** Then nothing is worn away, so every scheme ties and the drawn order picks the winner. The result says so. The owner may prefer no winner.
 
 ## Rules that always hold
 Who sees and does what:
@@ -28,6 +27,7 @@ The count:
 - All households that ranked spend exactly the same amount of veto, and no fraction is lost.
 - Schemes that run out together leave together.
 - The last survivor wins. If the last ones run out together, the earliest of them in the tie order wins.
+- A vote that nobody ranked in has no winner.
 
 Fair play:
 - The tie order is drawn before any ranking can be saved. From then on, neither it nor the schemes change.
@@ -43,6 +43,7 @@ Fair play:
 - A household that doesn't rank spends no veto.
 - The tie order is public. Residents see it from the moment that voting opens, so they can check that it wasn't chosen afterward.
 - With one or two rankings, everyone gets only the winner, the turnout and a sentence on why, whenever the vote closed. No timeline, replay, points left or word of a tie is shown or sent, even to the office. The ranking screen explains this, and warns that a result can still give something away.
+- With no rankings, a closed vote says "Nobody ranked, so no scheme was chosen.", whenever it closed.
 - The office passes each household its code, which works once voting has opened, and still works after closing, to see the result. The first person to use it joins at once, and later ones wait to be let in. A household has room for 10 people, counting those who wait.
 - An office account can't use a code, since it can see them all. A manager who lives in the block uses a personal account.
 - Nobody is made a manager or an admin while they're in a household that's voting, or waiting to be. After closing they can be, and they then see that vote as the office does, without the ranking.

@@ -16,6 +16,11 @@ pub data Poll { tie_order: List<Size>, opened_at: Moment, closes_at: Moment }
 
 pub data Outcome { closed_at: Moment, tally: Tally }
 
+// A count of no rankings is saved as a tie of every scheme, but it chooses nothing.
+pub fn Outcome.winner(self) -> Size? {
+  if @tally.ballot_count > 0 { @tally.winner } else { none }
+}
+
 pub data Vote {
   details: Details,
   schemes: List<Scheme> = [],

@@ -45,13 +45,6 @@ export query deeds(user: User, db: State, id: Text) -> List<(Moment, Deed)> {
 }
 
 fn overview(db: State, id: Str, vote: Vote) -> Overview {
-  // A closed vote has the count's winner if anyone ranked, and otherwise there's none.
-  claim if vote.outcome?.tally is some(counted) and counted.ballot_count > 0 {
-    result.winner == counted.winner
-  } else {
-    result.winner is none
-  }
-
   Overview {
     id,
     details: vote.details,
@@ -63,6 +56,15 @@ fn overview(db: State, id: Str, vote: Vote) -> Overview {
     deed_count: db.record.count_under(id),
     grace_ends_at: if vote.stage() is :open { grace.ends_at(db, id) } else { none },
     closed_at: vote.outcome?.closed_at,
-    winner: vote.outcome?.tally.winner,
+    winner: vote.outcome?.winner(),
+  }
+}
+
+// As a claim of `overview`, this would keep the proofs in privacy.stet from looking inside it.
+pub proof fn overview_has_the_winner(db: State, id: Text, vote: Vote) {
+  claim if vote.outcome?.tally is some(counted) and counted.ballot_count > 0 {
+    overview(db, id, vote).winner == counted.winner
+  } else {
+    overview(db, id, vote).winner is none
   }
 }

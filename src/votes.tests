@@ -118,8 +118,7 @@ test "if nobody ranks, the result says so, and strangers still can't read it" wi
     block = opened()
     wait(61m)
     tab = block.resident("ann", 1).open_tab(block.address())
-    expect tab.has_text(css(".verdict"), "No household ranked")
-    expect tab.texts(css(".winner h2"))[0] == tab.texts(css(".tie-order li"))[0]
+    expect tab.has_text(css(".verdict"), "Nobody ranked")
     stranger = joined("stranger")
     expect stranger.send(Server.votes.tally(block.id)) fails e and e.kind is :not_found
     expect stranger.send(Server.votes.deeds(block.id)) fails e and e.kind is :not_found

@@ -1,6 +1,6 @@
 // A closed vote's winner, and the timeline of how the others left.
 import locale
-import ../../share/scheme { Scheme }
+import ../../share/scheme { Design, Scheme }
 import ../../share/turnout
 import ../../share/veto { Tally, full_stock }
 import ../../src/votes { Overview }
@@ -10,8 +10,15 @@ import ./timeline { Elimination }
 
 // `tally` is none if too few ranked for it to be shown.
 pub view ResultPanel(vote: Overview, tally: Tally?) {
-  winner = vote.schemes[vote.winner else return].design
+  if vote.winner is some(position) {
+    <Winner schemes={vote.schemes} winner={vote.schemes[position].design} tally={tally}/>
+  } else {
+    <p class="card verdict">"Nobody ranked, so no scheme was chosen."</p>
+  }
+  if tally is some(counted) { <Timeline schemes={vote.schemes} tally={counted}/> }
+}
 
+view Winner(schemes: List<Scheme>, winner: Design, tally: Tally?) {
   <div class="winner">
     <Facade paints={winner.paints}/>
     <div class="stack">
@@ -21,16 +28,13 @@ pub view ResultPanel(vote: Overview, tally: Tally?) {
       <Swatches paints={winner.paints}/>
       <p class="verdict">
         if tally is some(counted) {
-          {verdict(vote.schemes, counted)}
-        } else if vote.ranked_count == 0 {
-          "No household ranked, so every scheme tied, and the order drawn before voting decided."
+          {verdict(schemes, counted)}
         } else {
           "Fewer than {turnout.fewest_for_timeline} households ranked, so only the winner is shown, since anything more could give a ranking away."
         }
       </p>
     </div>
   </div>
-  if tally is some(counted) { <Timeline schemes={vote.schemes} tally={counted}/> }
 }
 
 view Timeline(schemes: List<Scheme>, tally: Tally) {
