@@ -39,7 +39,7 @@ data Answers {
   list: Answer<List<Overview>>,
   requests: Answer<List<Request>>,
   overview: Answer<Overview>,
-  tally: Answer<Tally?>,
+  outcome: Answer<Outcome?>,
   deeds: Answer<List<(Moment, Deed)>>,
   home: Answer<Home?>,
   ranking: Answer<OwnRanking?>,
@@ -53,7 +53,7 @@ fn answers(user: User, db: State, id: Text) -> Answers {
     list: answer(() => votes.list(user, db)),
     requests: answer(() => homes.my_requests(user, db)),
     overview: answer(() => votes.get(user, db, id)),
-    tally: answer(() => votes.tally(user, db, id)),
+    outcome: answer(() => votes.full_outcome(user, db, id)),
     deeds: answer(() => votes.deeds(user, db, id)),
     home: answer(() => homes.mine(user, db, id)),
     ranking: answer(() => rankings.mine(user, db, id)),

@@ -80,7 +80,7 @@ pub fn Block.overview(self) -> Overview { @office.send(Server.votes.get(@id)) }
 
 pub fn Block.closes_at(self) -> Moment { (@overview().poll else panic("a draft")).closes_at }
 
-pub fn Block.tally(self) -> Tally? { @office.send(Server.votes.tally(@id)) }
+pub fn Block.tally(self) -> Tally? { @office.send(Server.votes.full_outcome(@id))?.tally }
 
 pub fn Block.deeds(self) -> List<Deed> {
   @office.send(Server.votes.deeds(@id)).map(((_, deed)) => deed)

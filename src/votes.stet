@@ -2,12 +2,11 @@
 import server/backend { User }
 import ../share/scheme { Scheme }
 import ../share/turnout
-import ../share/veto { Tally }
 import ./access
 import ./grace
 import ./record { Deed }
 import ./state { State }
-import ./vote { Details, Poll, Stage, Vote }
+import ./vote { Details, Outcome, Poll, Stage, Vote }
 
 pub data Overview {
   key id: Text,
@@ -34,9 +33,9 @@ export query get(user: User, db: State, id: Text) -> Overview {
 }
 
 // This is none until the vote has closed, and for good if very few ranked.
-export query tally(user: User, db: State, id: Text) -> Tally? {
-  counted = try access.vote(db, user, id).outcome?.tally
-  if counted.ballot_count >= turnout.fewest_for_timeline { counted } else { none }
+export query full_outcome(user: User, db: State, id: Text) -> Outcome? {
+  outcome = try access.vote(db, user, id).outcome
+  if outcome.tally.ballot_count >= turnout.fewest_for_timeline { outcome } else { none }
 }
 
 export query deeds(user: User, db: State, id: Text) -> List<(Moment, Deed)> {

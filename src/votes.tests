@@ -120,7 +120,7 @@ test "if nobody ranks, the result says so, and strangers still can't read it" wi
     tab = block.resident("ann", 1).open_tab(block.address())
     expect tab.has_text(css(".verdict"), "Nobody ranked")
     stranger = joined("stranger")
-    expect stranger.send(Server.votes.tally(block.id)) fails e and e.kind is :not_found
+    expect stranger.send(Server.votes.full_outcome(block.id)) fails e and e.kind is :not_found
     expect stranger.send(Server.votes.deeds(block.id)) fails e and e.kind is :not_found
   })
 }

@@ -26,7 +26,7 @@ view VoteScreen(id: Text, edit section: Section = :schemes) at "/votes/{id}" in 
   live vote = await Server.votes.get(id)
   live home = await Server.homes.mine(id)
   live ranking = await Server.rankings.mine(id)
-  live tally = await Server.votes.tally(id)
+  live outcome = await Server.votes.full_outcome(id)
   live is_office = await Server.account.is_staff()
 
   <title>{@vote.details.building}</title>
@@ -37,9 +37,9 @@ view VoteScreen(id: Text, edit section: Section = :schemes) at "/votes/{id}" in 
   if @home is some(home) { <Doorbell vote_id={id} home={home}/> }
   if not @vote.details.message.is_blank() { <p class="message">{@vote.details.message}</p> }
   if @is_office {
-    <OfficeSections vote={@vote} tally={@tally} section={edit @section}/>
+    <OfficeSections vote={@vote} tally={@outcome?.tally} section={edit @section}/>
   } else if @vote.stage is :closed {
-    <ResultPanel vote={@vote} tally={@tally}/>
+    <ResultPanel vote={@vote} tally={@outcome?.tally}/>
     if @ranking is some(ranking) {
       <FinalRanking vote={@vote} worst_first={ranking.worst_first}/>
     }
