@@ -40,6 +40,7 @@ Fair play:
 ## Other rules
 - A vote has 2 to 12 schemes and 1 to 1,000 households. Within a vote, no two schemes or households share a name, ignoring case, kinds of space and characters that aren't drawn.
 - Each scheme's stock is 100 points. Any other amount would give the same result.
+- Points are shown to one decimal place, with halves rounded up, and the result says so. An amount that's above zero and would round to 0.0 reads "less than 0.1". One switch shows the exact figures, in the replay too.
 - A household that doesn't rank spends no veto.
 - The tie order is public. Residents see it from the moment that voting opens, so they can check that it wasn't chosen afterward.
 - With one or two rankings, everyone gets only the winner, the turnout and a sentence on why, whenever the vote closed. No timeline, replay, points left or word of a tie is shown or sent, even to the office. The ranking screen explains this, and warns that a result can still give something away.

@@ -21,6 +21,8 @@ test "the office closes, and a resident's screen turns into the result" with tes
     office.click("Close and count")
     wait(3s)
     expect tab.texts(css(".winner h2")) == ["Moss"] and office.texts(css(".winner h2")) == ["Moss"]
+    expect tab.is_visible("It outlasted the rest, with 77.8 of its 100 points left.")
+    tab.click("Show exact figures")
     expect tab.is_visible("It outlasted the rest, with 77 7/9 of its 100 points left.")
     expect tab.texts(css(".eliminations strong")) == ["Sky ran out", "Brick ran out", "Moss wins"]
     expect tab.texts(css(".eliminations small")) == [
@@ -38,13 +40,44 @@ test "the replay draws each scheme's stock at any moment" with test_tabs {
     expect tab.attribute(css(".strokes li:nth-child(2) polygon"), "points")
       == "0.0,0.0 60.0,33.3 100.0,100.0 100,100 0,100"
     tab.type("Moment in the count", "180")
-    expect tab.has_text(css(".spent"), "has spent 25 points")
+    expect tab.has_text(css(".spent"), "has spent 25.0 points")
     expect tab.texts(css(".strokes small"))
-      == ["25 left · 3 vetoing", "75 left · 1 vetoing", "100 left"]
+      == ["25.0 left · 3 vetoing", "75.0 left · 1 vetoing", "100.0 left"]
     tab.click("Play the count")
     wait(10s)
     expect tab.texts(css(".strokes small")) == ["Worn away", "Worn away", "77.8 left"]
     expect tab.is_visible("Play the count") and tab.is_visible("Voting closed on time.")
+  })
+}
+
+test "points are rounded, until a key or a finger asks for the exact figures" with test_tabs {
+  play(() => {
+    tab = result_of([[0, 1, 2], [0, 1, 2], [1, 0, 2]])
+    figures = css(".verdict, .eliminations small, .strokes li:last-child small, .spent")
+    expect tab.texts(css(".eliminations strong")) == ["Brick ran out", "Moss ran out", "Sky wins"]
+    expect tab.has_text(css(".rounding"), "Points are rounded to one decimal place.")
+    expect tab.texts(figures) == [
+      "It outlasted the rest, with 100.0 of its 100 points left.",
+      "100.0 left",
+      "Each household has spent 66.7 points of veto.",
+      "Vetoed by 2 households. Everyone had spent 50.0 points.",
+      "Vetoed by 3 households. Everyone had spent 66.7 points.",
+    ]
+
+    if each(false, true) {
+      tab.tap("Show exact figures")
+    } else {
+      tab.press_in("Show exact figures", "space")
+    }
+
+    expect not tab.screen().contains("rounded")
+    expect tab.texts(figures) == [
+      "It outlasted the rest, with 100 of its 100 points left.",
+      "100 left",
+      "Each household has spent 66 2/3 points of veto.",
+      "Vetoed by 2 households. Everyone had spent 50 points.",
+      "Vetoed by 3 households. Everyone had spent 66 2/3 points.",
+    ]
   })
 }
 

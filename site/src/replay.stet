@@ -1,6 +1,6 @@
 // The count as a picture. Each scheme is a stroke of its paint, which thins as it's worn away.
 import icons { Icon }
-import locale
+import ../../share/fraction { Fraction }
 import ../../share/scheme { Design, Scheme }
 import ../../share/veto { Tally }
 import ./facade { Chip, color_of }
@@ -8,11 +8,15 @@ import ./timeline { Glimpse }
 
 const last_frame = 400
 
-// The tally has to have at least one round.
-pub view Replay(schemes: List<Scheme>, tally: Tally) {
+pub view Replay(schemes: List<Scheme>, tally: Tally, is_exact: Bool) {
   var frame = last_frame
   var is_playing = false
-  live total = tally.rounds.last().map(round => timeline.spent(round.end).approximate()) else 0.0
+  live total = timeline.spent(timeline.last_standing(tally))
+  live each_spent = Fraction {
+    parts: @total.parts.mul_int(@frame),
+    scale: @total.scale.mul_int(last_frame),
+  }
+
   live progress = F64(@frame) / F64(last_frame)
   live order = timeline.finishing_order(tally)
 
@@ -31,12 +35,13 @@ pub view Replay(schemes: List<Scheme>, tally: Tally) {
   <div class="card stack">
     <ul class="strokes">
       for scheme in @order {
-        Glimpse { points, households } = timeline.glimpse(tally, scheme, @total * @progress)
-        <li class.gone={points == 0.0}>
+        Glimpse { points, households } = timeline.glimpse(tally, scheme, @each_spent)
+        is_gone = points.parts.is_zero()
+        <li class.gone={is_gone}>
           <div>
             <Chip design={schemes[scheme].design}/>
             <small>
-              if points == 0.0 { "Worn away" } else { "{rounded(points)} left" }
+              if is_gone { "Worn away" } else { "{points.written(is_exact)} left" }
               if households > 0 { " · {households} vetoing" }
             </small>
           </div>
@@ -46,7 +51,7 @@ pub view Replay(schemes: List<Scheme>, tally: Tally) {
               tally={tally}
               scheme={scheme}
               scheme_count={schemes.size}
-              total={@total}
+              total={@total.approximate()}
             />
             <div class="to-come" style.width="{100.0 - 100.0 * @progress}%"></div>
           </div>
@@ -71,12 +76,10 @@ pub view Replay(schemes: List<Scheme>, tally: Tally) {
       />
     </div>
     <p class="muted spent">
-      "Each household has spent {rounded(@total * @progress)} points of veto. The picture's figures are rounded."
+      "Each household has spent {@each_spent.written(is_exact)} points of veto."
     </p>
   </div>
 }
-
-fn rounded(points: F64) -> Text { locale.number(points, max_decimals: 1) }
 
 // Across is the veto that each household has spent, and up is the scheme's stock.
 view Stroke(design: Design, tally: Tally, scheme: Size, scheme_count: Size, total: F64) {

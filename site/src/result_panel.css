@@ -9,6 +9,7 @@
 }
 .winner > .stack { --gap: 0.75rem; padding: clamp(1rem, 4vw, 2.5rem) }
 .winner h2 { font-size: clamp(2rem, 5vw, 3rem); line-height: 1.1; overflow-wrap: anywhere }
+.verdict, .count { overflow-wrap: anywhere }
 .eyebrow { color: var(--primary-text); font-weight: 600 }
 
 .count { display: grid; gap: 2rem; align-items: start }
@@ -20,7 +21,6 @@
   margin: 0;
   padding: 0 1.25rem 1.25rem;
   border-inline-start: 2px solid var(--border);
-  overflow-wrap: anywhere;
 }
 .eliminations li::before {
   content: "";

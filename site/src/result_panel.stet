@@ -10,15 +10,24 @@ import ./timeline { Elimination }
 
 // `tally` is none if too few ranked for it to be shown.
 pub view ResultPanel(vote: Overview, tally: Tally?) {
+  var is_exact = false
+
   if vote.winner is some(position) {
-    <Winner schemes={vote.schemes} winner={vote.schemes[position].design} tally={tally}/>
+    <Winner
+      schemes={vote.schemes}
+      winner={vote.schemes[position].design}
+      tally={tally}
+      is_exact={@is_exact}
+    />
   } else {
     <p class="card verdict">"Nobody ranked, so no scheme was chosen."</p>
   }
-  if tally is some(counted) { <Timeline schemes={vote.schemes} tally={counted}/> }
+  if tally is some(counted) {
+    <Timeline schemes={vote.schemes} tally={counted} is_exact={edit @is_exact}/>
+  }
 }
 
-view Winner(schemes: List<Scheme>, winner: Design, tally: Tally?) {
+view Winner(schemes: List<Scheme>, winner: Design, tally: Tally?, is_exact: Bool) {
   <div class="winner">
     <Facade paints={winner.paints}/>
     <div class="stack">
@@ -28,7 +37,7 @@ view Winner(schemes: List<Scheme>, winner: Design, tally: Tally?) {
       <Swatches paints={winner.paints}/>
       <p class="verdict">
         if tally is some(counted) {
-          {verdict(schemes, counted)}
+          {verdict(schemes, counted, is_exact)}
         } else {
           "Fewer than {turnout.fewest_for_timeline} households ranked, so only the winner is shown, since anything more could give a ranking away."
         }
@@ -37,18 +46,30 @@ view Winner(schemes: List<Scheme>, winner: Design, tally: Tally?) {
   </div>
 }
 
-view Timeline(schemes: List<Scheme>, tally: Tally) {
+view Timeline(schemes: List<Scheme>, tally: Tally, edit is_exact: Bool) {
   <section class="stack">
     <h2>"How the others were worn away"</h2>
     <p class="muted method">
       "Each scheme began with {full_stock} points. "
       "{tally.ballot_count.with_noun("household", "households")} wore away their worst survivor, all at the same rate."
     </p>
+    <div class="row">
+      <label>
+        <input type="checkbox" role="switch" checked={edit @is_exact}/> "Show exact figures"
+      </label>
+      <small class="muted rounding">
+        if @is_exact {
+          "Points are shown exactly."
+        } else {
+          "Points are rounded to one decimal place. The count itself is exact."
+        }
+      </small>
+    </div>
     <div class="count">
-      <Replay schemes={schemes} tally={tally}/>
+      <Replay schemes={schemes} tally={tally} is_exact={@is_exact}/>
       <ol class="eliminations">
         for index, elimination in timeline.eliminations(tally) key index {
-          <EliminationStep schemes={schemes} elimination={elimination}/>
+          <EliminationStep schemes={schemes} elimination={elimination} is_exact={@is_exact}/>
         }
         <li class="last"><strong><Chip design={schemes[tally.winner].design}/> " wins"</strong></li>
       </ol>
@@ -56,16 +77,16 @@ view Timeline(schemes: List<Scheme>, tally: Tally) {
   </section>
 }
 
-fn verdict(schemes: [Scheme], tally: Tally) -> Text {
-  last = tally.rounds.last() else panic("a count of any rankings has a round")
+fn verdict(schemes: [Scheme], tally: Tally, is_exact: Bool) -> Text {
   if tally.finalists.size > 1 {
     return "{names(schemes, tally.finalists)} ran out together at the very end, so the order drawn before voting decided."
   }
 
-  "It outlasted the rest, with {timeline.left(last.end, tally.winner).exact()} of its {full_stock} points left."
+  left = timeline.left(timeline.last_standing(tally), tally.winner)
+  "It outlasted the rest, with {left.written(is_exact)} of its {full_stock} points left."
 }
 
-view EliminationStep(schemes: List<Scheme>, elimination: Elimination) {
+view EliminationStep(schemes: List<Scheme>, elimination: Elimination, is_exact: Bool) {
   is_alone = elimination.schemes.size == 1
 
   <li>
@@ -75,7 +96,7 @@ view EliminationStep(schemes: List<Scheme>, elimination: Elimination) {
     </strong>
     <small>
       "Vetoed by {elimination.households.with_noun("household", "households")}. "
-      "Everyone had spent {elimination.spent.exact()} points."
+      "Everyone had spent {elimination.spent.written(is_exact)} points."
     </small>
   </li>
 }

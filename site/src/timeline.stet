@@ -1,6 +1,6 @@
 // Turns a tally into what the result's screen shows.
 import ../../share/fraction { Fraction }
-import ../../share/veto { Standing, Tally }
+import ../../share/veto { Round, Standing, Tally }
 
 // The schemes that ran out at one moment, and what each household had spent by then.
 pub data Elimination { schemes: List<Size>, spent: Fraction, households: Int }
@@ -8,6 +8,10 @@ pub data Elimination { schemes: List<Size>, spent: Fraction, households: Int }
 // How things stood at the start, and after each round.
 pub fn standings(tally: Tally, scheme_count: Size) -> List<Standing> {
   [Standing.at_start(scheme_count)] + tally.rounds.map(round => round.end)
+}
+
+pub fn last_standing(tally: Tally) -> Standing {
+  tally.rounds.last()?.end else panic("a count of any rankings has a round")
 }
 
 pub fn spent(standing: Standing) -> Fraction {
@@ -34,17 +38,18 @@ pub fn finishing_order(tally: Tally) -> List<Size> {
 }
 
 // A scheme's points partway through the count, and how many households are wearing it away.
-pub data Glimpse { points: F64, households: Int }
+pub data Glimpse { points: Fraction, households: Int }
 
-pub fn glimpse(tally: Tally, scheme: Size, each_spent: F64) -> Glimpse {
-  var points = F64(veto.full_stock)
-  for round in tally.rounds {
-    (households, to_go) = (round.vetoes[scheme], spent(round.end).approximate() - each_spent)
-    points = left(round.end, scheme).approximate()
-    if to_go > 0.0 {
-      return Glimpse { points: points + F64(households) * to_go, households }
+pub fn glimpse(tally: Tally, scheme: Size, each_spent: Fraction) -> Glimpse {
+  for Round { vetoes, end } in tally.rounds {
+    // Both amounts are put over the product of their scales.
+    to_go = end.spent.mul(each_spent.scale).sub(each_spent.parts.mul(end.scale))
+    if to_go.sign() > 0 {
+      parts = end.stocks[scheme].mul(each_spent.scale).add(to_go.mul_int(vetoes[scheme]))
+      points = Fraction { parts, scale: end.scale.mul(each_spent.scale) }
+      return Glimpse { points, households: vetoes[scheme] }
     }
   }
 
-  Glimpse { points, households: 0 }
+  Glimpse { points: left(last_standing(tally), scheme), households: 0 }
 }
