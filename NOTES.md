@@ -45,6 +45,7 @@ Fair play:
 - The tie order is public. Residents see it from the moment that voting opens, so they can check that it wasn't chosen afterward.
 - With one or two rankings, everyone gets only the winner, the turnout and a sentence on why, whenever the vote closed. No timeline, replay, points left or word of a tie is shown or sent, even to the office. The ranking screen explains this, and warns that a result can still give something away.
 - With no rankings, a closed vote says "Nobody ranked, so no scheme was chosen.", whenever it closed.
+- The home screen gives each vote its stage, its closing time and turnout once it has opened, and its winner once it has one.
 - The office passes each household its code, which works once voting has opened, and still works after closing, to see the result. The first person to use it joins at once, and later ones wait to be let in. A household has room for 10 people, counting those who wait.
 - An office account can't use a code, since it can see them all. A manager who lives in the block uses a personal account.
 - Nobody is made a manager or an admin while they're in a household that's voting, or waiting to be. After closing they can be, and they then see that vote as the office does, without the ranking.

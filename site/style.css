@@ -19,6 +19,7 @@ h2 { font-size: 1.35rem }
   list-style: none;
 }
 .status-line { display: flex; flex-wrap: wrap; align-items: center; gap: 0.25rem 0.6rem }
+.votes .stack { --gap: 0.4rem; overflow-wrap: anywhere }
 .message { max-width: 46rem; white-space: pre-line; overflow-wrap: anywhere }
 .notice { display: flex; flex-wrap: wrap; align-items: center; gap: 0.5rem }
 .notice p { flex: 1 1 20rem; overflow-wrap: anywhere }

@@ -4,6 +4,7 @@ import server/scenarios { wait }
 import ./account { joined }
 import ./main { play }
 import ./scenes { drafted, opened, ranked }
+import ./homes
 
 with scenarios
 
@@ -155,6 +156,25 @@ test "if nobody ranks, the result says so, and strangers still can't read it" wi
     stranger = joined("stranger")
     expect stranger.send(Server.votes.full_outcome(block.id)) fails e and e.kind is :not_found
     expect stranger.send(Server.votes.deeds(block.id)) fails e and e.kind is :not_found
+  })
+}
+
+test "the home screen gives each vote's stage, closing time, turnout and winner" with test_tabs {
+  play(() => {
+    (decided, ann) = ranked([[0, 1, 2], [1, 0, 2]])
+    (empty, running) = (opened("Birch Row"), opened("Cedar Hall", lasting: 51h))
+    _ = drafted("Dove Yard")
+    for block in [empty, running] { _ = ann.send(Server.homes.join(block.flat(1).code)) }
+    running.rank(ann, [2, 1, 0])
+    wait(61m)
+    rows: List<Text> = [
+      "Cedar Hall Open Closes Mar 3, 2027, 12:00 PM (in 2 days) 1 of 4 households ranked",
+      "Birch Row Closed Mar 1, 2027, 10:00 AM 0 of 4 households ranked",
+      "Alder Court Closed Mar 1, 2027, 10:00 AM 2 of 4 households ranked Winner: Sky",
+    ]
+    expect ann.open_tab("/").texts(css(".votes li")) == rows
+    expect decided.office.open_tab("/").texts(css(".votes li"))
+      == [Text("Dove Yard Draft Only the office can see this.")] + rows
   })
 }
 

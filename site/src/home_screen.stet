@@ -1,10 +1,12 @@
 // The first screen, which lists the votes that this person may see.
 import ../../src/account
 import ../../src/homes { Request }
-import ../../src/votes
+import ../../src/votes { Overview }
 import ./details_forms { NewVoteDialog }
+import ./facade { Chip }
 import ./join_screen { JoinForm }
 import ./layout { Shell }
+import ./vote_screen { StatusLine }
 
 view HomeScreen() at "/" in Shell {
   live all_votes = await Server.votes.list()
@@ -19,11 +21,27 @@ view HomeScreen() at "/" in Shell {
     }
   </header>
   for request in @requests { <WaitingNotice request={request}/> }
-  for vote in @all_votes {
-    <h2><a href="/votes/{vote.id}">{vote.details.building}</a></h2>
+  if not @all_votes.is_empty() {
+    <ul class="list votes">
+      for vote in @all_votes { <VoteRow vote={vote}/> }
+    </ul>
   }
   if not @is_office { <JoinForm/> }
   if @is_creating { <NewVoteDialog on.close={@is_creating = false}/> }
+}
+
+view VoteRow(vote: Overview) {
+  <li>
+    <div class="stack">
+      <h2><a href="/votes/{vote.id}">{vote.details.building}</a></h2>
+      <StatusLine vote={vote}/>
+      if vote.winner is some(position) {
+        <p>
+          "Winner: " <strong><Chip design={vote.schemes[position].design}/></strong>
+        </p>
+      }
+    </div>
+  </li>
 }
 
 view WaitingNotice(request: Request) {
