@@ -1,9 +1,10 @@
 import tasks
-import test_tabs { css }
+import test_tabs { BrowserTab, css }
 import server/scenarios { anonymous, kill, start, wait }
 import ./account { joined }
+import ./drafts
 import ./main { play }
-import ./scenes { opened }
+import ./scenes { design, drafted, opened }
 
 with scenarios
 
@@ -93,17 +94,63 @@ test "a resident picks the worst each time, adjusts the order, and saves it" wit
   })
 }
 
+// It's between the bars at the top and the bottom of a phone's screen.
+fn is_in_view(tab: BrowserTab, target: Str) -> Bool {
+  (box, top, bottom) = (
+    tab.bounding_box(target),
+    tab.bounding_box(css(".shell > header")),
+    tab.bounding_box(css(".shell nav")),
+  )
+  max(0.0, top.y + top.height) <= box.y and box.y + box.height <= bottom.y
+}
+
+test "on a phone, the question, how many are left and Save stay in view" with test_tabs {
+  play(() => {
+    block = drafted()
+    for name in ["Chalk", "Plum", "Sand"] {
+      block.office.send(Server.drafts.add_scheme(block.id, design(name)))
+    }
+
+    block.office.send(block.opening())
+    ann = block.resident("ann", 1)
+    tab = ann.open_tab(block.address())
+    tab.resize(390, 800)
+    prompt = [css(".prompt h2"), css(".prompt p"), "Save ranking"]
+
+    tab.click("This is the worst: Chalk")
+    expect tab.bounding_box(css("h1")).y < -800.0 and is_in_view(tab, css(".place"))
+    expect tab.texts(css(".prompt h2, .prompt p"))
+      == ["And the worst of the rest?", "5 left to place"]
+    expect prompt.all(target => is_in_view(tab, target))
+
+    for name in ["Sand", "Brick", "Plum", "Moss"] {
+      tab.focus("Next worst: {name}")
+      expect not tab.bounding_box("Next worst: {name}").overlaps(tab.bounding_box(css(".prompt")))
+      tab.press("enter")
+      expect prompt.all(target => is_in_view(tab, target))
+    }
+
+    tab.focus("Start over")
+    expect prompt.all(target => is_in_view(tab, target))
+      and not tab.overflows_horizontally(css("html"))
+    tab.click("Save ranking")
+    expect ann.send(Server.rankings.mine(block.id))?.worst_first == [3, 5, 0, 4, 1, 2]
+  })
+}
+
 test "a housemate's new ranking is shown before it can be replaced" with test_tabs {
   play(() => {
     block = opened()
     (ann, bo) = block.couple()
     tab = ann.open_tab(block.address())
+    tab.resize(390, 800)
     tab.click("This is the worst: Sky")
     tab.click("Next worst: Brick")
     block.rank(bo, [1, 0, 2])
     wait(3s)
     tab.click("Save ranking")
     expect tab.is_visible("That goes, from worst to best: Moss, Brick, Sky.")
+    expect is_in_view(tab, css(".save-status"))
     expect bo.send(Server.rankings.mine(block.id))?.saved_by == "bo"
     tab.click("Save ranking")
     expect bo.send(Server.rankings.mine(block.id))?.worst_first == [2, 0, 1]

@@ -37,14 +37,43 @@ pub view RankingPanel(vote: Overview, saved: OwnRanking?) {
     skip if running
 
     sent = copy @order
-    await Server.rankings.save(vote.id, @decision.seen, sent)
+    await Server.rankings.save(vote.id, @decision.seen, sent) catch refusal {
+      // On a phone, what a housemate has saved may be far from the button.
+      if refusal.code == "changed_elsewhere" { Window.scroll_into_view("save-status") }
+      fail refusal
+    }
+
     if @edited == sent { @edited = none }
     toasts.show("Your ranking is saved.", kind: :success)
   }
 
   <div class="ranking">
-    <div class="stack">
-      <h2>{question(@order.size, @unplaced.size)}</h2>
+    <div class="stack choices">
+      <div class="prompt">
+        <hgroup>
+          <h2>{question(@order.size, @unplaced.size)}</h2>
+          <p>
+            if @unplaced.is_empty() {
+              "None left to place"
+            } else {
+              "{@unplaced.size} left to place"
+            }
+          </p>
+        </hgroup>
+        <button
+          class="primary"
+          disabled={not @is_changed or not @unplaced.is_empty()}
+          on.click={save()}
+        >
+          "Save ranking"
+        </button>
+      </div>
+      <small class="muted">
+        <Icon name={icons.lock}/>
+        " Neither the office nor your neighbors can see your ranking. "
+        "If fewer than {turnout.fewest_for_timeline} households rank, the result shows only the winner. "
+        "A result names nobody, but it can still give something away, as when few rank or all agree."
+      </small>
       <ul class="gallery">
         for position, scheme in vote.schemes key scheme.id {
           <Choice
@@ -63,30 +92,15 @@ pub view RankingPanel(vote: Overview, saved: OwnRanking?) {
       <PlacedSchemes schemes={vote.schemes} order={@order} on.reorder={@edited = value}/>
       if not @unplaced.is_empty() { <p class="gap">"{@unplaced.size} still to place"</p> }
       <p class="end-label">"Best: your veto never touches it"</p>
-      <div class="row">
-        <button
-          class="primary"
-          disabled={not @is_changed or not @unplaced.is_empty()}
-          on.click={save()}
-        >
-          "Save ranking"
-        </button>
-        if not @order.is_empty() {
-          <button class="ghost" on.click={@edited = List<Size>()}>"Start over"</button>
-        }
-      </div>
+      if not @order.is_empty() {
+        <div><button class="ghost" on.click={@edited = List<Size>()}>"Start over"</button></div>
+      }
       <SaveStatus
         schemes={vote.schemes}
         saved={saved}
         is_changed={@is_changed}
         on.discard={@edited = none}
       />
-      <small class="muted">
-        <Icon name={icons.lock}/>
-        " Neither the office nor your neighbors can see this. "
-        "If fewer than {turnout.fewest_for_timeline} households rank, the result shows only the winner. "
-        "A result names nobody, but it can still give something away, as when few rank or all agree."
-      </small>
     </aside>
   </div>
 }
@@ -143,7 +157,7 @@ view PlacedSchemes(schemes: List<Scheme>, order: List<Size>, on.reorder: List<Si
 
 // While there are changes, this spells out what's saved, which a housemate may have just replaced.
 view SaveStatus(schemes: List<Scheme>, saved: OwnRanking?, is_changed: Bool, on.discard) {
-  <div class="save-status" role="status">
+  <div id="save-status" class="save-status" role="status">
     if is_changed { <p class="status warning">"Not saved yet"</p> }
     if saved is some(ranking) {
       if not is_changed {
