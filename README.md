@@ -23,12 +23,12 @@ No rule stops the office from doing these things, and the owner has chosen to tr
 - A ranking is only discarded by a reset, which also removes all of the household's people and changes its code.
 - Only the office changes a vote or its households, except that a vote closes by itself on time. Once voting opens, the schemes and the tie order are fixed, no household is removed or renamed, and the closing time only moves later.
 - A vote only closes early once half have ranked. A closed vote never changes, and no vote is deleted.
-- No vote closes within 72 hours of an addition, a reset, or the disabling or restoring of a resident, that's on its record.
+- No vote closes within 72 hours of an addition, a reset, or the disabling or restoring of a resident, that's on its record. For a vote that closes on time, that leaves out what an earlier build recorded.
 - During voting, each addition, reset and postponement adds an entry to the record, with the household's name or the new closing time, and when it was done. No entry is changed or removed.
 
 **Proved of single routes** (src/homes.stet and src/people.stet): asking to join only works with that household's code. Disabling or restoring a resident adds an entry to the record of each vote that they could rank in, and no other route disables or restores anyone.
 
-**Proved of what people see** (src/access.stet and src/privacy.stet): looking up a vote succeeds for the office and its residents, and for nobody else. Only a resident's own lookup, the closing count and the rules can read a ranking, and no route can make one up to compare with another household's. The app calls none of Stet's functions by which staff could set someone's password or address, remove their account or end their sessions, apart from disabling it or withdrawing an invitation. Changing a saved ranking changes no answer or refusal that anyone else gets from a query, and a code changes only the office's list. With fewer than three rankings, answers depend on nothing in the count but its winner and turnout, and with none, they name no winner. Any other closed vote's overview has its count's winner. That covers every query but the office's list of people, and a test fails if a new one is left out of privacy.stet. It doesn't cover timing, or what a winner or a larger vote's timeline gives away, as when everyone agrees.
+**Proved of what people see** (src/access.stet and src/privacy.stet): looking up a vote succeeds for the office and its residents, and for nobody else. Only a resident's own lookup, the closing count and the rules can read a ranking, and only the route that saves one can make one, so no other can compare one with a guess. The app calls none of Stet's functions by which staff could set someone's password or address, remove their account or end their sessions, apart from disabling it or withdrawing an invitation. Changing a saved ranking changes no answer or refusal that anyone else gets from a query, and a code changes none but those that are only for the office. With fewer than three rankings, answers depend on nothing in the count but its winner and turnout, and with none, they name no winner. Any other closed vote's overview has its count's winner. That covers every query but the office's list of people, and a test fails if a new one is left out of privacy.stet. It doesn't cover timing, or what a winner or a larger vote's timeline gives away, as when everyone agrees.
 
 The proofs trust Stet's store and sign-in, and say nothing of rows that an earlier build saved. Rankings aren't hidden from whoever can read the server's disk. They're also about accounts and not people, so they don't stop someone in the office who uses a personal one.
 
@@ -39,6 +39,7 @@ The proofs trust Stet's store and sign-in, and say nothing of rows that an earli
 - That neither the list of people nor a reply to a write gives a ranking or a code away, and that a result doesn't tell who gave which.
 - That someone who is promoted just as they use a code doesn't join. The proofs go by the role that they had when their request began.
 - That voting is only opened, or closed early, on what the manager was shown, and that no two names differ only in what can't be seen.
+- That a closing time moves no further than the 72 hours need, that nothing else starts a wait, and that points are rounded correctly.
 - That the draw is even, and that each opening makes one. The tie order is proved to be the draw that it's given.
 - That codes are random, that a vote closes on time, and all of the page.
 

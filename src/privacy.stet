@@ -149,7 +149,7 @@ proof fn lists_same_votes(was: State, db: State) {
   same_members_sorted(old_ids, new_ids, (a, b) => a < b)
 }
 
-// Codes are only on the office's list of households.
+// Only the office is told a household's code.
 pub fn code_changes_no_reply(
   edit db: State,
   user: User,
