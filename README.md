@@ -28,7 +28,7 @@ No rule stops the office from doing these things, and the owner has chosen to tr
 
 **Proved of single routes** (src/homes.stet and src/people.stet): asking to join only works with that household's code. Disabling or restoring a resident adds an entry to the record of each vote that they could rank in, and no other route disables or restores anyone.
 
-**Proved of what people see** (src/access.stet and src/privacy.stet): looking up a vote succeeds for the office and its residents, and for nobody else. Only a resident's own lookup, the closing count and the rules can read a ranking, and only the route that saves one can make one, so no other can compare one with a guess. The app calls none of Stet's functions by which staff could set someone's password or address, remove their account or end their sessions, apart from disabling it or withdrawing an invitation. Changing a saved ranking changes no answer or refusal that anyone else gets from a query, and a code changes none but those that are only for the office. With fewer than three rankings, answers depend on nothing in the count but its winner and turnout, and with none, they name no winner. Any other closed vote's overview has its count's winner. That covers every query but the office's list of people, and a test fails if a new one is left out of privacy.stet. It doesn't cover timing, or what a winner or a larger vote's timeline gives away, as when everyone agrees.
+**Proved of what people see** (src/access.stet and src/privacy.stet): looking up a vote succeeds for the office and its residents, and for nobody else. Only a resident's own lookup, the closing count and the rules can read a ranking, and only the route that saves one can make one, so no other can compare one with a guess. The app calls none of Stet's functions by which staff could set someone's password or address, remove their account or end their sessions, apart from disabling it or withdrawing an invitation. Changing a saved ranking changes no answer or refusal that anyone else gets from a query, and a code changes none but those that are only for the office. With fewer than three rankings, answers depend on nothing in the count but its winner and turnout, and with none, they name no winner. If anyone ranked, a closed vote's overview has its count's winner. That covers every query but the office's list of people, and a test fails if a new one is left out of privacy.stet. It doesn't cover timing, or what a winner or a larger vote's timeline gives away, as when everyone agrees.
 
 The proofs trust Stet's store and sign-in, and say nothing of rows that an earlier build saved. Rankings aren't hidden from whoever can read the server's disk. They're also about accounts and not people, so they don't stop someone in the office who uses a personal one.
 
