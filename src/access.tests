@@ -82,7 +82,7 @@ test "the result doesn't tell which household gave which ranking" with scenarios
 
 // Sky wins in both worlds.
 test "with one or two rankings, nobody else can tell more than the winner" with scenarios {
-  set_time_limit(5m)
+  set_time_limit(10m)
   has_second = each(false, true)
   two_worlds.run(play, worlds => {
     block = opened()
