@@ -1,7 +1,7 @@
 # Notes
 
 ## Open questions
-- **Should an act from before this release move a closing time?** It doesn't, since the ticket says "from now on", and only the office changes a vote. Such an act does hold up closing early. So a vote that's open during the deploy could close on time within 72 hours of one, unless the office postpones it by hand. The alternative is to let the server postpone those votes as it starts.
+There are none.
 
 ## Rules that always hold
 Who sees and does what:
@@ -37,6 +37,13 @@ Fair play:
 - A closed vote and its result never change, and no vote is ever deleted.
 - Whatever the office does to the households, their residents' accounts or the closing time during voting goes on a record that residents see. Each entry says what was done, to which household and when, and is never rewritten.
 
+Letters, notices and email:
+- A letter carries its own household's current code and no other, and only the office can get one.
+- No email or notice carries a household's code or ranking, or more of the count than the result's page shows.
+- A reminder or a result goes only to someone who is a resident of that vote when it's sent.
+- No email about a vote goes to someone who is disabled, or has only waited to be let in.
+- Mail, working or not, never delays or undoes a ranking, a reset or a closing.
+
 ## Other rules
 - A vote has 2 to 12 schemes and 1 to 1,000 households. Within a vote, no two schemes or households share a name, ignoring case, kinds of space and characters that aren't drawn.
 - Each scheme's stock is 100 points. Any other amount would give the same result.
@@ -54,5 +61,21 @@ Fair play:
 - Opening is refused once if a colleague has changed the draft's details, schemes or households since the manager was shown them. So is closing early, if anything new has gone on the record.
 - The closing time is in the future and at most a year away. It can be postponed, but not brought forward.
 - During voting the office can add a household that it forgot, or reset one whose letter reached the wrong person, but can't remove one. A reset removes its people and its ranking, and gives it a new code.
-- If an addition, a reset, or disabling or restoring a resident leaves less than 72 hours, the closing time moves to exactly 72 hours after it. That goes on the record as a postponement, after the act, and once for households that are added together. Until the 72 hours are over, closing early is refused, and the manager is told from when it's allowed. The office is told of the delay before it acts. Postponing by hand starts no wait, and nor does an act that's refused or isn't recorded.
+- If an addition, a reset, or disabling or restoring a resident leaves less than 72 hours, the closing time moves to exactly 72 hours after it. That goes on the record as a postponement, after the act, and once for households that are added together. Until the 72 hours are over, closing early is refused, and the manager is told from when it's allowed. The office is told of the delay before it acts. Postponing by hand starts no wait, and nor does an act that's refused or isn't recorded. An act from before this rule moves no closing time.
 - Disabling or restoring a resident's account during voting goes on the record of each vote that they could rank in, under their household's name. Their ranking still counts. Nothing is recorded for someone who is only waiting, and they can't be let in while they're disabled.
+
+Letters and notices:
+- While voting is open, the office can print letters for all households, those that haven't ranked, or any that it picks. They come in the order that the households were listed, however the table is sorted. Printing changes nothing, and starts no wait.
+- A letter is one A4 sheet, with none of the site's menus. It gives the building, the household, the office's message, each scheme's name and four paints, how to take part, the closing time, the code, and a link that carries the code, in words and as a QR code. A message with too many lines for the sheet is run together.
+- A letter's link leads to SITE_URL, or if there's none, to the address that the office is using. It names the site, and tells a visitor to create an account or sign in. They then needn't type the code.
+- Anyone who can see a result can print a notice on one A4 sheet. It gives the building, the winner's picture and paints with their values, the turnout and when voting closed. Where the result has a timeline, it adds the order in which the schemes ran out, and whether the tie order decided. It names no household or person.
+- Times name their zone, which is the browser's on paper and the server's in email.
+
+Email:
+- Whenever an open vote's time left falls to 48 hours, each resident of a household that hasn't ranked is reminded of the building, their household and the closing time, with a link. So a closing time that moves to over 48 hours away brings another reminder, and a vote that opens with 48 hours or less has none. If the server was down then, they go when it's back.
+- Each resident whom a reset removes is told of it, that any ranking was discarded, that they need a new letter, and when voting now closes.
+- When a vote closes, each resident is sent the winner, the turnout and a link. With no rankings it says "Nobody ranked, so no scheme was chosen."
+- Each email is addressed to one person and sent once, though a crash in mid-send may repeat it.
+- One switch on the account screen turns reminders and results off, and on again, and those emails say so. Word of a reset always goes.
+- Mail that can't be sent, or that the relay refuses, is tried again for three days, across restarts. Who qualifies is checked again as it goes. A late reminder is dropped once the household has ranked or voting has closed. Otherwise it gives the current closing time, as late word of a reset does.
+- A vote that was open before there was email gets it all. If it had under 48 hours left by then, its reminder goes at once, unless it lasts 48 hours or less in all. One that had closed sends nothing.
