@@ -9,6 +9,7 @@ import ../share/veto { Tally }
 import ./account
 import ./homes { Home, Request }
 import ./household { Household, HouseholdKey, Ranking }
+import ./letters { Letter }
 import ./people
 import ./rankings { OwnRanking }
 import ./record { Deed }
@@ -61,12 +62,17 @@ fn answers(user: User, db: State, id: Text) -> Answers {
 }
 
 // The same for the queries that are only for the office.
-data OfficeAnswers { roll: Answer<List<Entry>>, voting_in: Answer<List<Text>> }
+data OfficeAnswers {
+  roll: Answer<List<Entry>>,
+  voting_in: Answer<List<Text>>,
+  letters: Answer<List<Letter>>,
+}
 
 fn office_answers(staff: Staff, now: Now, db: State, id: Text) -> OfficeAnswers {
   OfficeAnswers {
     roll: answer(() => roll.list(staff, db, id)),
     voting_in: answer(() => people.voting_in(staff, now, db, id)),
+    letters: answer(() => letters.list(staff, now, db, id)),
   }
 }
 

@@ -11,6 +11,9 @@ const exempt: [Str] = [
 
   // This reads the accounts, which a proof can't, so it takes no State.
   "/_calls/people/list",
+
+  // This reads only a setting, and takes no State either.
+  "/_calls/letters/join_page",
 ]
 
 // A module's lines, without their comments.

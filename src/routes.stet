@@ -6,6 +6,7 @@ import ./account_mail
 import ./closing
 import ./drafts
 import ./homes
+import ./letters
 import ./people
 import ./polls
 import ./rankings
@@ -27,6 +28,7 @@ pub fn add(edit router: backend.Router) {
   closing.add_routes(edit router)
   drafts.add_routes(edit router)
   homes.add_routes(edit router)
+  letters.add_routes(edit router)
   people.add_routes(edit router)
   polls.add_routes(edit router)
   rankings.add_routes(edit router)
