@@ -1,16 +1,15 @@
 // The letters that the office prints, each with one household's code.
-import error
-import settings
 import server/backend { Now, Staff }
 import ./access
+import ./mail_settings
 import ./state { State }
 
 // `id` is the household's.
 pub data Letter { key id: Text, household: Text, code: Text, has_ranked: Bool }
 
+// A draft and a closed vote have none. A refusal would leave the last ones on the office's screen.
 export query list(staff: Staff, now: Now, db: State, id: Text) -> List<Letter> {
-  _ = access.open_vote(db, staff, id, now)
-  letters_of(db, id)
+  if access.managed_vote(db, staff, id).takes_rankings(now) { letters_of(db, id) } else { [] }
 }
 
 fn letters_of(db: State, vote_id: Str) -> List<Letter> {
@@ -36,10 +35,8 @@ pub proof fn each_household_has_its_own(db: State, vote_id: Text) {
   }
 }
 
-// Where a letter's link leads, if SITE_URL is set. The office may be using an address that
-// residents can't reach.
-export query join_page(_: Staff) -> Text? {
-  site_url = try (settings.url("SITE_URL") catch invalid { fail error.other("letters: {invalid}") })
-  link: Href = "{site_url}/join"
+// Where a letter's link leads. The office may be using an address that residents can't reach.
+export query join_page(_: Staff) -> Text {
+  link: Href = "{mail_settings.site_url()}/join"
   "{link}"
 }

@@ -1,7 +1,14 @@
-import server/scenarios { anonymous, kill, start, wait }
-import ./account { signed_in }
+import calls { Seen }
+import test_tabs { BrowserTab, css, open_blank_tab }
+import time
+import server/scenarios { anonymous, becomes_true, kill, start, wait }
+import ./account { sign_in_by_form, signed_in }
 import ./main { play }
-import ./scenes { drafted, ranked }
+import ./people { invited }
+import ./roll
+import ./scenes { Block, a_week, drafted, opened, ranked }
+import ./vote
+import ./drafts
 
 with scenarios
 
@@ -22,10 +29,11 @@ test "a draft and a closed vote have no letters" {
   play(() => {
     block = drafted()
     asking = Server.letters.list(block.id)
-    expect block.office.send(asking) fails e and e.message == "Voting hasn't opened yet."
+    expect block.office.send(asking) == []
     block.office.send(block.opening())
+    expect block.office.send(asking).size == 4
     wait(61m)
-    expect block.office.send(asking) fails e and e.message == "Voting has already closed."
+    expect block.office.send(asking) == []
   })
 }
 
@@ -34,5 +42,83 @@ test "a letter's link leads to the site's public address" {
     kill()
     start(["SITE_URL=https://flats.example{each("", "/")}"])
     expect signed_in("admin").send(Server.letters.join_page()) == "https://flats.example/join"
+  })
+}
+
+// Expects a sheet for each of these flats, which has its code and no other flat's.
+fn expect_letters(tab: BrowserTab, block: Block, flats: [Int]) {
+  expect tab.texts(css(".household strong")) == flats.map(flat => Text("Flat {flat}"))
+  for at, sheet in tab.texts(css(".sheet")) {
+    expect [1, 2, 3, 4].filter(flat => sheet.contains(block.flat(flat).code)) == [flats[at]]
+  }
+}
+
+test "the office prints for all, the unranked or its pick, and a reset changes a letter on screen"
+    with test_tabs {
+  play(() => {
+    (block, _) = ranked([[0, 1, 2]], lasting: a_week)
+    (_, (colleague, _)) = (block.resident("bo", 2), invited("clerk", :manager))
+    tab = block.office.open_tab("{block.address()}?section=households")
+    tab.click("All households")
+    expect_letters(tab, block, [1, 2, 3, 4])
+
+    tab.click("Back to the vote")
+    for flat in [4, 1] { tab.click("Select Flat {flat}") }
+    tab.click("The 2 that you've ticked")
+    tab.reload()
+    expect_letters(tab, block, [1, 4])
+
+    tab.click("Back to the vote")
+    tab.click("Those that haven't ranked")
+    tab.click("Print")
+    expect_letters(tab, block, [2, 3, 4])
+    expect block.deeds() == [] and block.overview().grace_ends_at is none
+
+    old_code = block.flat(3).code
+    colleague.send(Server.roll.reset(block.id, Seen.of(block.flat(3))))
+    expect becomes_true(3s, () => not tab.screen().contains(old_code))
+    expect_letters(tab, block, [2, 3, 4])
+  })
+}
+
+test "a letter has the message, the paints, the closing time in the browser's zone and a link"
+    with test_tabs {
+  play(() => {
+    block = drafted()
+    details = block.overview().details
+    change = calls.Edit.of(details, vote.Details { ..details, message: "Painters come in June." })
+    _ = block.office.send(Server.drafts.describe(block.id, change))
+    block.office.send(block.opening_until(time.parse("2027-04-30T18:00:00Z") else never))
+    tab = open_blank_tab()
+    tab.set_time_zone("America/New_York")
+    tab.visit("{block.address()}/letters?to=picked#{block.flat(2).id}")
+    sign_in_by_form(tab, "admin", "a-password")
+
+    expect tab.texts(css(".sheet h2, .office-message")) == ["Alder Court", "Painters come in June."]
+    expect tab.texts(css(".schemes strong")) == ["Brick", "Moss", "Sky"]
+    expect tab.texts(css(".closing strong")) == ["April 30, 2027 at 2:00:00 PM EDT"]
+    expect tab.texts(css(".join-link")) == ["https://app.example/join#{block.flat(2).code}"]
+    expect tab.texts(css(".code")) == [block.flat(2).code]
+
+    tab.set_printing(true)
+    expect tab.screen().lines()[1].starts_with("Repainting by Veto") and not tab.is_visible("Print")
+    doors = css(".schemes li:first-child span:last-child i")
+    expect tab.attribute(doors, "style") == "background-color: rgb(52, 78, 65);"
+  })
+}
+
+test "the page offers no letters to a resident, or once voting has closed" with test_tabs {
+  play(() => {
+    block = opened(lasting: 30s)
+    ann = block.resident("ann", 1).open_tab("{block.address()}/letters")
+    expect ann.count(css(".sheet")) == 0 and not ann.received_text().contains(block.flat(1).code)
+
+    office = block.office.open_tab("{block.address()}/letters")
+    expect office.count(css(".sheet")) == 4
+    wait(35s)
+    expect office.count(css(".sheet")) == 0
+    expect office.is_visible("There are only letters while voting is open.")
+    office.visit("{block.address()}?section=households")
+    expect office.is_visible("Flat 1") and not office.is_visible("All households")
   })
 }

@@ -6,6 +6,7 @@ import ./account_screen
 import ./home_screen
 import ./join_screen
 import ./layout { Narrow }
+import ./letters_screen
 import ./method { Method }
 import ./people_screen
 import ./reset_screens

@@ -6,6 +6,7 @@ import widgets/dialog
 import ../../src/roll { Entry }
 import ../../src/votes { Overview }
 import ./grace_notice
+import ./letters_screen
 
 pub view RollTable(vote: Overview) {
   live entries = Server.roll.list(vote.id)
@@ -16,9 +17,13 @@ pub view RollTable(vote: Overview) {
     data_table.column("progress", "Progress", filter: true),
     data_table.actions_column("Actions", width: 170),
   ]
-  live table = data_table.table(@entries, entry => entry.id, @columns)
+  live table =
+    data_table.table(@entries, entry => entry.id, @columns, selectable: vote.stage is :open)
   var is_adding = false
 
+  if vote.stage is :open {
+    <LetterLinks vote_id={vote.id} picked={@table.selected}/>
+  }
   <DataTable table={@table} label="List of households" empty="There are no households yet.">
     view buttons() {
       if vote.stage is not :closed {
@@ -39,6 +44,21 @@ pub view RollTable(vote: Overview) {
     }
   </DataTable>
   if @is_adding { <AddDialog vote={vote} on.close={@is_adding = false}/> }
+}
+
+view LetterLinks(vote_id: Text, picked: Set<Text>) {
+  <div class="row" role="group" aria-label="Print letters">
+    <Icon name={icons.printer}/>"Print letters for"
+    <a class="button" href="/votes/{vote_id}/letters">"All households"</a>
+    <a class="button" href="/votes/{vote_id}/letters?to=unranked">"Those that haven't ranked"</a>
+    if picked.is_empty() {
+      <small class="muted">"or tick some below"</small>
+    } else {
+      <a class="button" href={letters_screen.address_for(vote_id, picked.keys())}>
+        "The {picked.size.with_commas()} that you've ticked"
+      </a>
+    }
+  </div>
 }
 
 view EntryActions(vote: Overview, entry: Entry) {
