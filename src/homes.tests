@@ -1,16 +1,28 @@
 import tasks
 import test_tabs { css, open_tab }
 import server/scenarios { becomes_true, wait }
-import ./account { join_by_form, joined }
+import ./account { join_by_form, joined, sign_in_by_form }
 import ./main { play }
 import ./scenes { drafted, opened }
 import ./votes
 
-test "a letter's link leads a newcomer through signing up to their vote" with scenarios, test_tabs {
+test "a letter's link leads a visitor through signing up or in to their vote"
+    with scenarios, test_tabs {
   play(() => {
     block = opened()
     tab = open_tab("/join#{block.flat(2).code}")
-    join_by_form(tab, "ann")
+    tab.resize(390, 800)
+    expect tab.texts(css("h1")) == ["Repainting by Veto"]
+    expect tab.has_text(css(".sign-in"), "To use your letter, create an account or sign in.")
+    expect not ["Alder Court", "Flat 2", "Brick"].any(word => tab.received_text().contains(word))
+
+    if each(false, true) {
+      join_by_form(tab, "ann")
+    } else {
+      _ = joined("ann")
+      sign_in_by_form(tab, "ann", "a-password")
+    }
+
     tab.click("Join my household")
     expect tab.address() == block.address() and tab.is_visible("Your household: Flat 2")
   })

@@ -1,10 +1,11 @@
 // The page. Each screen is a view with an address. To add one, write it in a file of its own and
 // import that file here.
 import calls { CallError }
+import router
 import site
 import ./account_screen
 import ./home_screen
-import ./join_screen
+import ./join_screen { LetterGreeting }
 import ./layout { Narrow }
 import ./letters_screen
 import ./method { Method }
@@ -21,7 +22,16 @@ const config = site.Config {}
 view ErrorPage(error: CallError) at else in Narrow {
   // If a session has just ended, the layout is already offering a sign-in.
   if error.kind is :signed_out and not Server.session_ended {
-    <div class="stack welcome"><SignInForm/><Method/></div>
+    <div class="stack welcome">
+      if router.segments() == ["join"] {
+        <SignInForm>
+          view greeting() { <LetterGreeting/> }
+        </SignInForm>
+      } else {
+        <SignInForm/>
+      }
+      <Method/>
+    </div>
   } else {
     <h1>{error.message}</h1>
     <a href="/">"Go to your votes"</a>

@@ -1,5 +1,6 @@
 // Where a resident enters the code from their letter.
 import router
+import ../../share/joining { anyone_may_join }
 import ../../src/homes
 import ./layout { Field, Shell }
 
@@ -8,6 +9,19 @@ view JoinScreen() at "/join" in Shell {
   <title>"Join your household"</title>
   <h1>"Join your household"</h1>
   <JoinForm code={router.fragment()}/>
+}
+
+// For a visitor who has followed that link. Signing in brings them back to it, code and all.
+pub view LetterGreeting() {
+  <h1>"Repainting by Veto"</h1>
+  <p>
+    if anyone_may_join {
+      "To use your letter, create an account or sign in."
+    } else {
+      "To use your letter, sign in."
+    }
+    if not router.fragment().is_empty() { " You won't need to type its code." }
+  </p>
 }
 
 pub view JoinForm(code: Str = "") {
