@@ -6,3 +6,9 @@ expect not allows_closing_early(2, 5) and not allows_closing_early(0, 1)
 
 // With fewer rankings than this, a count gives them away, so only its winner is told.
 pub const fewest_for_timeline = 3
+
+pub fn in_words(ranked: Int, households: Int) -> Text {
+  "{ranked} of {households.with_noun("household", "households")} ranked"
+}
+
+pub const nobody_ranked = "Nobody ranked, so no scheme was chosen."

@@ -9,6 +9,7 @@ import ./join_screen { LetterGreeting }
 import ./layout { Narrow }
 import ./letters_screen
 import ./method { Method }
+import ./notice_screen
 import ./people_screen
 import ./reset_screens
 import ./sign_in { SignInForm }

@@ -20,7 +20,7 @@ pub view ResultPanel(vote: Overview, tally: Tally?) {
       is_exact={@is_exact}
     />
   } else {
-    <p class="card verdict">"Nobody ranked, so no scheme was chosen."</p>
+    <p class="card verdict">{turnout.nobody_ranked}</p>
   }
   if tally is some(counted) {
     <Timeline schemes={vote.schemes} tally={counted} is_exact={edit @is_exact}/>
@@ -87,18 +87,18 @@ fn verdict(schemes: [Scheme], tally: Tally, is_exact: Bool) -> Text {
 }
 
 view EliminationStep(schemes: List<Scheme>, elimination: Elimination, is_exact: Bool) {
-  is_alone = elimination.schemes.size == 1
-
   <li>
-    <strong>
-      {names(schemes, elimination.schemes)}
-      if is_alone { " ran out" } else { " ran out together" }
-    </strong>
+    <strong>{ran_out(schemes, elimination)}</strong>
     <small>
       "Vetoed by {elimination.households.with_noun("household", "households")}. "
       "Everyone had spent {elimination.spent.written(is_exact)} points."
     </small>
   </li>
+}
+
+pub fn ran_out(schemes: [Scheme], elimination: Elimination) -> Text {
+  who = names(schemes, elimination.schemes)
+  if elimination.schemes.size == 1 { "{who} ran out" } else { "{who} ran out together" }
 }
 
 fn names(schemes: [Scheme], positions: [Size]) -> Text {

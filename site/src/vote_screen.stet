@@ -1,7 +1,9 @@
 // One vote, as the office or a resident sees it.
+import icons { Icon }
 import locale
 import widgets/relative_time { RelativeTime }
 import widgets/tabs
+import ../../share/turnout
 import ../../share/veto { Tally }
 import ../../src/account
 import ../../src/homes
@@ -32,7 +34,11 @@ view VoteScreen(id: Text, edit section: Section = :schemes) at "/votes/{id}" in 
   <title>{@vote.details.building}</title>
   <header>
     <hgroup><h1>{@vote.details.building}</h1><StatusLine vote={@vote}/></hgroup>
-    if @is_office { <OfficeActions vote={@vote}/> }
+    if @vote.stage is :closed {
+      <a class="button" href="/votes/{id}/notice"><Icon name={icons.printer}/>"Print a notice"</a>
+    } else if @is_office {
+      <OfficeActions vote={@vote}/>
+    }
   </header>
   if @home is some(home) { <Doorbell vote_id={id} home={home}/> }
   if not @vote.details.message.is_blank() { <p class="message">{@vote.details.message}</p> }
@@ -104,9 +110,7 @@ pub view StatusLine(vote: Overview) {
       <span>"Only the office can see this."</span>
     }
     if vote.stage is not :draft {
-      <span class="turnout">
-        "{vote.ranked_count} of {vote.household_count.with_noun("household", "households")} ranked"
-      </span>
+      <span class="turnout">{turnout.in_words(vote.ranked_count, vote.household_count)}</span>
     }
   </p>
 }

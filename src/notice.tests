@@ -1,0 +1,73 @@
+// The notice of a result, for printing.
+import test_tabs { BrowserTab, css }
+import server/scenarios { wait }
+import ./account { joined }
+import ./main { play }
+import ./scenes { opened, ranked }
+
+with scenarios, test_tabs
+
+fn notice_of(ballots: List<List<Size>>) -> BrowserTab {
+  (block, _) = ranked(ballots)
+  viewer = if each(false, true) { block.resident("idle", 4) } else { copy block.office }
+  wait(61m)
+  tab = viewer.open_tab(block.address())
+  tab.click("Print a notice")
+  tab.click("Print")
+  expect not ["Flat", "resident", "idle", "Admin"].any(word => tab.screen().contains(word))
+  tab
+}
+
+const closing = "Voting closed on March 1, 2027 at 10:00:00 AM UTC."
+
+test "a notice has the winner, its paints, the turnout and the order of running out" {
+  play(() => {
+    tab = notice_of([[0, 1, 2], [0, 1, 2], [1, 0, 2]])
+    expect tab.texts(css(".sheet h2, .chosen")) == ["Alder Court", "Sky"]
+    expect tab.attribute(css(".facade .walls"), "fill") == "#a3b18aff"
+    expect tab.texts(css(".swatches span"))
+      == ["Walls #a3b18a", "Base #588157", "Trim #ffffff", "Doors #344e41"]
+    expect tab.texts(css(".turnout")) == ["3 of 4 households ranked. {closing}"]
+    expect tab.texts(css(".running-out li")) == ["Brick ran out", "Moss ran out"]
+    expect tab.has_text(css(".tie"), "the tie order didn't decide")
+  })
+}
+
+test "a notice says when the tie order decided" {
+  play(() => {
+    tab = notice_of([[0, 1, 2], [1, 2, 0], [2, 0, 1]])
+    expect tab.texts(css(".running-out li")) == ["Brick, Moss, and Sky ran out together"]
+    expect tab.has_text(css(".tie"), "the tie order, drawn before voting opened, decided")
+  })
+}
+
+test "with two rankings, a notice has no order and no word of a tie" {
+  play(() => {
+    is_tie = each(false, true)
+    tab = notice_of([[0, 1, 2], if is_tie { [0, 2, 1] } else { [0, 1, 2] }])
+    expect is_tie or tab.texts(css(".chosen")) == ["Sky"]
+    expect tab.texts(css(".turnout")) == ["2 of 4 households ranked. {closing}"]
+    expect not ["ran out", "tie", "Brick"].any(word => tab.has_text(css(".sheet"), word))
+  })
+}
+
+test "with no rankings, a notice says that nothing was chosen" {
+  play(() => {
+    block = opened()
+    tab = block.office.open_tab("{block.address()}/notice")
+    expect tab.is_visible("There's no notice until voting has closed.") and tab.is_disabled("Print")
+    scenes.look_away(tab, 61m)
+    expect tab.texts(css(".chosen")) == ["Nobody ranked, so no scheme was chosen."]
+    expect tab.count(css(".facade, .swatches, .running-out")) == 0
+  })
+}
+
+test "someone who can't see a result gets no notice" {
+  play(() => {
+    (block, _) = ranked([[0, 1, 2]])
+    outsider = if each(false, true) { block.resident("waiting", 1) } else { joined("stranger") }
+    wait(61m)
+    tab = outsider.open_tab("{block.address()}/notice")
+    expect tab.count(css(".sheet")) == 0 and not tab.received_text().contains("Sky")
+  })
+}
