@@ -52,7 +52,13 @@ view LetterSheet(letter: Letter, vote: Overview, closing_time: Str, join_page: S
       <p class="household">"To the people of " <strong>{letter.household}</strong></p>
     </hgroup>
     if not message.is_empty() {
-      <p class="office-message" class.run-on={is_too_tall(message)}>{message}</p>
+      <p
+        class="office-message"
+        class.long={message.char_count() > 300}
+        class.run-on={is_too_tall(message)}
+      >
+        {message}
+      </p>
     }
     <h3>"Your building will be repainted in one of these schemes"</h3>
     <ul class="schemes" class.few={vote.schemes.size <= 6}>

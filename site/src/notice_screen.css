@@ -7,4 +7,5 @@ h3 { font-size: 11.5pt }
 .paintwork :global(.swatches i) { height: 12mm }
 .paintwork :global(.swatches small) { font-size: inherit; font-weight: bold }
 
-.running-out { padding-inline-start: 8mm; font-size: 10pt; line-height: 1.25 }
+.running-out { padding-inline-start: 8mm }
+.many { font-size: 9pt }

@@ -1,5 +1,5 @@
-// A vote's result on one sheet, for the stairwell or the painter. It leaves out the office's message
-// and the winner's description, which could name someone.
+// A vote's result on one sheet, for the stairwell or the painter. It leaves out the office's
+// message and the winner's description, which could name someone.
 import ../../share/scheme { Scheme }
 import ../../share/turnout
 import ../../share/veto { Tally }
@@ -29,7 +29,9 @@ view NoticeSheet(vote: Overview, closed_at: Moment, tally: Tally?) {
     if vote.winner is some(position) {
       winner = vote.schemes[position].design
       <p>"The block will be painted in " <strong class="chosen">{winner.name}</strong></p>
-      <div class="paintwork"><Facade paints={winner.paints}/><Swatches paints={winner.paints}/></div>
+      <div class="paintwork">
+        <Facade paints={winner.paints}/><Swatches paints={winner.paints}/>
+      </div>
     } else {
       <p class="chosen">{turnout.nobody_ranked}</p>
     }
@@ -43,7 +45,7 @@ view NoticeSheet(vote: Overview, closed_at: Moment, tally: Tally?) {
 
 view RunningOut(schemes: List<Scheme>, tally: Tally) {
   <h3>"The order in which the schemes ran out"</h3>
-  <ol class="running-out">
+  <ol class="running-out" class.many={schemes.size > 6}>
     for index, elimination in timeline.eliminations(tally) key index {
       <li>{result_panel.ran_out(schemes, elimination)}</li>
     }

@@ -6,8 +6,8 @@
   page: sheet;
   display: flex;
   flex-direction: column;
-  gap: 3.5mm;
-  padding: 12mm 15mm;
+  gap: 3mm;
+  padding: 12mm 15mm 10mm;
   background: white;
   color: black;
   font: 10.5pt / 1.3 Arial, Helvetica, "Liberation Sans", sans-serif;
@@ -30,4 +30,7 @@
   .sheet { min-height: 297mm; border: 1px solid var(--border); content-visibility: auto }
 }
 @media screen and (max-width: 40rem) { .sheet { padding: 1rem } }
-@media print { .print-bar { display: none } }
+@media print {
+  .print-bar { display: none }
+  :global(:is(html, body):has(.sheet)) { background: white }
+}
