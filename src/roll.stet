@@ -8,6 +8,7 @@ import ./codes
 import ./grace
 import ./household { Household, HouseholdKey, MembershipKey }
 import ./household_names
+import ./outbox
 import ./record { RecordEntry }
 import ./state { State }
 
@@ -91,6 +92,7 @@ Reset is backend.Change {
 
     if @new_code == household.code { panic("a code has 59 random bits") }
 
+    outbox.add(edit tx, db.residents_of(key), @vote_id, :reset(household.name))
     for member in db.memberships.all_with_key(it => it.household, key).keys() {
       invariant has_only_lost_people(db, old db, key)
 

@@ -13,6 +13,7 @@ import ./rankings
 import ./reset
 import ./roll
 import ./state { database }
+import ./vote_mail
 import ./votes
 
 // To keep one user from filling the server, add `calls_per_tenant` (`stet doc OVERLOAD`).
@@ -39,6 +40,7 @@ pub fn add(edit router: backend.Router) {
   router.background(() => closing.close_on_time())
   router.background(() => account_mail.send_codes(database))
   router.background(() => account_mail.send_links(database))
+  router.background(() => vote_mail.send_owed())
 }
 
 // Says who sent each request.

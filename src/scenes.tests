@@ -8,6 +8,7 @@ import ./account { joined, signed_in }
 import ./closing
 import ./drafts
 import ./homes
+import ./people { id_of }
 import ./polls { Terms }
 import ./rankings
 import ./record { Deed }
@@ -107,4 +108,10 @@ pub fn Block.couple(self) -> (TestClient, TestClient) {
 pub fn Block.rank(self, resident: TestClient, worst_first: List<Size>) {
   seen = Seen.of(resident.send(Server.rankings.mine(@id)))
   resident.send(Server.rankings.save(@id, seen, worst_first))
+}
+
+pub fn Block.reset(self, flat: Int) { @office.send(Server.roll.reset(@id, Seen.of(@flat(flat)))) }
+
+pub fn Block.disable(self, name: Str) {
+  @office.send(Server.people.set_disabled(id_of(@office, name), true))
 }

@@ -1,0 +1,69 @@
+// Words and sends the emails about votes.
+import error
+import smtp
+import zone { Zone }
+import server/backend
+import server/jobs { Queue }
+import server/mail
+import ./mail_settings { Mailer }
+import ./news { Email }
+import ./outbox { Outbox, Owed }
+import ./state { database }
+
+// This runs until the server stops. With bad settings, which `account_mail.send_links` logs, the
+// emails wait for a start that has good ones.
+pub fn send_owed() {
+  mailer = mail_settings.mailer() catch _ { return }
+  Outbox {}.run_calls(database, :one_peer, job => send(mailer, job.value))
+}
+
+fn current_email(owed: Owed) -> Email? {
+  news.email_for(database.state(), database.members(), Clock.now(), owed)
+}
+
+// If this fails, it's called again, for three days.
+fn send(mailer: Mailer, owed: Owed) {
+  email = current_email(owed) else return
+  address = smtp.Address.parse_international(email.to)
+    else fail jobs.give_up(error.other("an account's address can't be mailed"))
+  (subject, paragraphs) = worded(email, backend.server_zone())
+  message = smtp.Mail {
+    sender: smtp.Mailbox { name: "Repainting by Veto", address: mailer.sender },
+    to: [smtp.Mailbox { name: "", address }],
+    subject,
+    text: paragraphs.join("\n\n") + "\n",
+  }
+
+  // A relay may be slow, so this asks again just before it takes the mail. Two tries can differ, so
+  // they share no key.
+  verdict = mail.try_send_smtp_if(mailer.relay, "", message, () => current_email(owed) == email)
+
+  // The queue would give up at once on a refusal, but that may only mean a spent quota.
+  if verdict is :give_up(refusal, _) { fail error.other("the relay refused a mail: {refusal}") }
+  jobs.require_sent(verdict)
+}
+
+// Returns the subject and the paragraphs.
+fn worded(email: Email, local: Zone) -> (Text, List<Text>) {
+  building = email.building
+  match email.news {
+    :reset(household, closing) => (
+      "{building}: your household was reset",
+      [
+        "The housing office has reset {household}, {building}. You're no longer in that household, and any ranking that it had was discarded.",
+        "You need a new letter to join it again. Ask the office if you don't get one.",
+        match closing {
+          :ahead(at) => "Voting now closes on {written(at, local)}."
+          :past(at) => "Voting closed on {written(at, local)}."
+        },
+      ],
+    )
+  }
+}
+
+// Some zones have only a number for a name, such as +04.
+fn written(moment: Moment, local: Zone) -> Text {
+  name = local.offset_at(moment).name
+  prefix = if name.starts_with("+") or name.starts_with("-") { "UTC" } else { "" }
+  "{local.format("%-d %B %Y at %H:%M", moment)} {prefix}{name}"
+}

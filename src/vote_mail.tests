@@ -1,0 +1,133 @@
+// What the tests of email share, and the tests of word of a reset.
+import time
+import server/scenarios {
+  Checkpoint, TestClient, checkpoint, kill, listen_at, move_clock, set_peer, start, wait, write,
+}
+import ./main { play }
+import ./scenes { Block, drafted }
+import ./polls
+
+with scenarios
+
+// Takes a day and a time in 2027, in UTC, such as "04-30 18:00".
+pub fn at(when: Str) -> Moment {
+  time.parse("2027-{when.replace(" ", "T")}:00Z") else panic("not a time")
+}
+
+// This ends a few seconds after then, so that any mail has gone.
+pub fn wait_until(when: Str) { wait(at(when) - Clock.now() + 5s, jumps: 20) }
+
+// Ann and Bo live in Flat 1, where Cy is waiting. Di lives in Flat 2, which has ranked.
+pub data Alder { block: Block, ann: TestClient, di: TestClient }
+
+pub fn alder_court() -> Alder {
+  move_clock(at("04-01 09:00") - Clock.now())
+  block = drafted()
+  block.office.send(block.opening_until(at("04-30 18:00")))
+  (ann, _) = block.couple()
+  (_, di) = (block.resident("cy", 1), block.resident("di", 2))
+  block.rank(di, [0, 1, 2])
+  Alder { block, ann, di }
+}
+
+// Who has been mailed, once for each email.
+pub fn mailed(since: Checkpoint) -> List<Text> {
+  since.outgoing_calls("MAIL").map(call => call.header("to").replace("@example.com", "")).sorted()
+}
+
+// The subject and the text of the one email that they've had.
+pub fn only_email(since: Checkpoint, name: Str) -> Text {
+  [call] = since.outgoing_calls("MAIL {name}@example.com") else panic("{name} hasn't had just one")
+  "{call.header("subject")}\n{call.body.replace("\r\n", "\n").trim()}"
+}
+
+test "each resident whom a reset removes is told once, and nobody else is" {
+  play(() => {
+    Alder { block, .. } = alder_court()
+    wait_until("04-29 12:00")
+    since = checkpoint()
+    block.reset(1)
+    wait(1h)
+    expect mailed(since) == ["ann", "bo"]
+    expect only_email(since, "ann") == """
+      Alder Court: your household was reset
+      The housing office has reset Flat 1, Alder Court. You're no longer in that household, and any ranking that it had was discarded.
+
+      You need a new letter to join it again. Ask the office if you don't get one.
+
+      Voting now closes on 2 May 2027 at 12:00 UTC.
+      """
+  })
+}
+
+test "a reset doesn't wait for mail, which is tried for over a day, and across a restart" {
+  play(() => {
+    Alder { block, .. } = alder_court()
+    since = checkpoint()
+    set_peer("smtp", each(:down, :stall, :status(451), :status(550)))
+    began = Clock.now()
+    block.reset(1)
+    expect Clock.now() - began < 1s and block.flat(1).progress is :not_joined
+    block.disable("bo")
+    wait(12h)
+    kill()
+    start([])
+    wait(14h)
+    block.office.send(Server.polls.postpone(block.id, at("05-03 08:00")))
+    mended = checkpoint()
+    set_peer("smtp", :ok)
+    wait(30m)
+    expect mailed(mended) == ["ann"]
+    expect only_email(mended, "ann").ends_with("Voting now closes on 3 May 2027 at 08:00 UTC.")
+  })
+}
+
+// The fake relay takes a mail at once even when it's slow, so this test plays the relay itself.
+test "someone who is disabled while a relay is slow to greet doesn't get their email" {
+  play(() => {
+    Alder { block, .. } = alder_court()
+    kill()
+    start(["SMTP=127.0.0.1:2525"])
+    listen_at("relay", 2525)
+    block.reset(2)
+    wait(2s)
+    is_disabled = each(false, true)
+    if is_disabled { block.disable("di") }
+
+    answers = ["220 relay", "250 relay", "250 ok", "250 ok", "354 go on"]
+    heard =
+      answers.flat_map(answer => write("relay", "{answer}\r\n", 1s)).map(it => it.body).join("")
+    expect heard.contains("RCPT TO:<di@example.com>")
+    expect heard.contains("\r\n.\r\n") == not is_disabled  // That line completes a mail.
+  })
+}
+
+test "an email gives times in the server's zone, and names it" {
+  play(() => {
+    (setting, written) = each(
+      ("GMT0BST,M3.5.0/1,M10.5.0", "30 April 2027 at 19:00 BST"),
+      ("<+08>-8", "1 May 2027 at 02:00 UTC+08"),
+    )
+
+    kill()
+    start(["TZ={setting}"])
+    Alder { block, .. } = alder_court()
+    since = checkpoint()
+    block.reset(2)
+    wait(5s)
+    expect only_email(since, "di").ends_with("Voting now closes on {written}.")
+  })
+}
+
+test "no name of a building keeps an email from going" {
+  play(() => {
+    block = scenes.opened(
+      each("Ålder 🏠", "A\r\nBcc: cy@example.com", "A\tB\u{0}\u{7f}\r", "A\u{2028}\u{85}")
+    )
+    _ = block.resident("ann", 1)
+    since = checkpoint()
+    block.reset(1)
+    wait(5s)
+    expect mailed(since) == ["ann"]
+  })
+}
