@@ -49,4 +49,5 @@ pub fn close(edit db: State, edit tx: Tx, id: Str) {
   tally = veto.count(access.ballots(db, id), poll.tie_order)
   vote.outcome = Outcome { closed_at: min(poll.closes_at, tx.now), tally }
   db.votes.put(id, vote)
+  db.mailings.put(id, :result(tx.now))
 }

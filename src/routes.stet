@@ -7,6 +7,7 @@ import ./closing
 import ./drafts
 import ./homes
 import ./letters
+import ./mailings
 import ./people
 import ./polls
 import ./rankings
@@ -40,6 +41,7 @@ pub fn add(edit router: backend.Router) {
   router.background(() => closing.close_on_time())
   router.background(() => account_mail.send_codes(database))
   router.background(() => account_mail.send_links(database))
+  router.background(() => mailings.queue_on_time())
   router.background(() => vote_mail.send_owed())
 }
 

@@ -7,6 +7,7 @@ import server/store
 import ./household {
   Household, HouseholdIndexes, HouseholdKey, Membership, MembershipIndexes, MembershipKey, Ranking,
 }
+import ./mailing { Mailing, MailingIndexes }
 import ./record { Deed, RecordEntry }
 import ./record_rules
 import ./roles { Role }
@@ -32,6 +33,9 @@ pub type State {
   // By the vote's id, and then in the order that they were made. An addition's entry has the same
   // key as its household.
   pub record: store.Table<(Text, Text), RecordEntry> = store.Table(),
+
+  // By the vote's id.
+  pub mailings: store.Table<Text, Mailing, store.InMemory, MailingIndexes> = store.Table(),
 }
 
 pub State is store.Tables
@@ -84,7 +88,7 @@ pub State is saved_state.Stored {
   // This runs after every change, whichever mutation, job or sign-up made it. If a rule is broken,
   // nothing is saved. Each `proved require` has `stet prove` show that no change breaks it.
   fn rules(before: State, after: State, edit tx: saved_state.Tx) {
-    State { names, votes, households, memberships: _, rankings: _, record: _ } = after
+    State { names, votes, households, memberships: _, rankings: _, record: _, mailings: _ } = after
     is_office = tx.role >= Role.manager.rank()
 
     only_own_name = names.all_changes(before.names, (member_id, _, _) => member_id == tx.user_id)

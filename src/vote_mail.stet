@@ -5,6 +5,7 @@ import zone { Zone }
 import server/backend
 import server/jobs { Queue }
 import server/mail
+import ../share/turnout
 import ./mail_settings { Mailer }
 import ./news { Email }
 import ./outbox { Outbox, Owed }
@@ -13,8 +14,8 @@ import ./state { database }
 // This runs until the server stops. With bad settings, which `account_mail.send_links` logs, the
 // emails wait for a start that has good ones.
 pub fn send_owed() {
-  mailer = mail_settings.mailer() catch _ { return }
-  Outbox {}.run_calls(database, :one_peer, job => send(mailer, job.value))
+  (mailer, site_url) = (mail_settings.mailer(), mail_settings.site_url()) catch _ { return }
+  Outbox {}.run_calls(database, :one_peer, job => send(mailer, site_url, job.value))
 }
 
 fn current_email(owed: Owed) -> Email? {
@@ -22,11 +23,11 @@ fn current_email(owed: Owed) -> Email? {
 }
 
 // If this fails, it's called again, for three days.
-fn send(mailer: Mailer, owed: Owed) {
+fn send(mailer: Mailer, site_url: Href, owed: Owed) {
   email = current_email(owed) else return
   address = smtp.Address.parse_international(email.to)
     else fail jobs.give_up(error.other("an account's address can't be mailed"))
-  (subject, paragraphs) = worded(email, backend.server_zone())
+  (subject, paragraphs) = worded(email, site_url, backend.server_zone())
   message = smtp.Mail {
     sender: smtp.Mailbox { name: "Repainting by Veto", address: mailer.sender },
     to: [smtp.Mailbox { name: "", address }],
@@ -44,9 +45,15 @@ fn send(mailer: Mailer, owed: Owed) {
 }
 
 // Returns the subject and the paragraphs.
-fn worded(email: Email, local: Zone) -> (Text, List<Text>) {
+fn worded(email: Email, site_url: Href, local: Zone) -> (Text, List<Text>) {
   building = email.building
+  link: Href = "{site_url}/votes/{email.vote_id}"
   match email.news {
+    :result(winner, ranked_count, household_count) => ("{building}: the result", [
+      "Voting has closed at {building}. " + if winner is some(name) { "The winner is {name}." } else { turnout.nobody_ranked },
+      "{turnout.in_words(ranked_count, household_count)}.",
+      "See the result at {link}",
+    ])
     :reset(household, closing) => (
       "{building}: your household was reset",
       [
