@@ -50,6 +50,11 @@ pub fn own_home(db: State, user_id: Str, rank: Int, vote_id: Str) -> HouseholdKe
   if is_office(rank) { none } else { db.home_of(user_id, vote_id) }
 }
 
+// The household for which someone gets reminders and the result.
+pub fn mailed_home(db: State, user_id: Str, rank: Int, vote_id: Str) -> HouseholdKey? {
+  if db.unsubscribed.has(user_id) { none } else { own_home(db, user_id, rank, vote_id) }
+}
+
 pub fn home(db: State, tx: Tx, vote_id: Str) -> HouseholdKey {
   own_home(db, tx.user_id, tx.role, vote_id) else fail no_such_vote()
 }

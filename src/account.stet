@@ -1,6 +1,6 @@
 // Joining, signing in, and a user's own account.
 import calls
-import server/backend { Password, Session, User }
+import server/backend { Password, Session, Tx, User }
 import ../share/joining { anyone_may_join }
 import ./account_mail
 import ./roles { Role }
@@ -14,6 +14,13 @@ export query my_name(user: User, db: State) -> Text { name_of(db, user.id) }
 
 export query is_staff(user: User) -> Bool { user.role >= Role.manager.rank() }
 export query is_admin(user: User) -> Bool { user.role >= Role.admin.rank() }
+
+// These are for reminders and results. Word of a reset always goes.
+export query wants_emails(user: User, db: State) -> Bool { not db.unsubscribed.has(user.id) }
+
+export mutation set_wants_emails(_: User, edit db: State, edit tx: Tx, is_wanted: Bool) {
+  if is_wanted { db.unsubscribed.remove(tx.user_id) } else { db.unsubscribed.put(tx.user_id, ()) }
+}
 
 // The page calls this twice: the first call mails a code, and the second brings it. Without that, a
 // stranger could take someone's address, and be given their records by staff who go by it. The

@@ -1,4 +1,5 @@
 // Who is sent a vote's reminders and its result, and when.
+import test_tabs
 import server/scenarios { checkpoint, kill, set_peer, start, wait }
 import ./main { play }
 import ./people { id_of }
@@ -26,6 +27,8 @@ test "at closing, each resident gets the winner, the turnout and a link, whether
         3 of 4 households ranked.
 
         See the result at https://app.example/votes/{block.id}
+
+        You can turn reminders and results off, and on again, at https://app.example/account
         """
     }
   })
@@ -72,5 +75,24 @@ test "a late result doesn't go to someone who has been shown out, or has joined 
     set_peer("smtp", :ok)
     wait(30m)
     expect mailed(since) == ["ann"]
+  })
+}
+
+test "people turn results off and on again on their account screen, each for themselves"
+    with test_tabs {
+  play(() => {
+    block = opened()
+    (ann, _) = block.couple()
+    (tab, switch) = (ann.open_tab("/account"), "Email me reminders and results")
+    expect tab.is_checked(switch)
+    tab.click(switch)
+    is_on_again = each(false, true)
+    if is_on_again { tab.click(switch) }
+    tab.reload()
+    expect tab.is_checked(switch) == is_on_again
+    tab.close()
+    since = checkpoint()
+    wait(61m)
+    expect mailed(since) == if is_on_again { ["ann", "bo"] } else { ["bo"] }
   })
 }

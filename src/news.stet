@@ -1,6 +1,6 @@
 // Whether an email that's owed should still go, and what it tells. This is asked as it's sent, which
 // may be days after it was owed.
-import server/members { Member, Members }
+import server/members { Members }
 import ./access
 import ./outbox { Owed }
 import ./state { State }
@@ -22,7 +22,7 @@ pub fn email_for(db: State, accounts: Members, now: Moment, owed: Owed) -> Email
   news: News = match owed.topic {
     :reset(household) => :reset(household, closing_of(vote, now))
     :result => {
-      _ = try access.own_home(db, owed.person_id, account.role, owed.vote_id)
+      _ = try access.mailed_home(db, owed.person_id, account.role, owed.vote_id)
       result_of(db, owed.vote_id, vote)
     }
   }

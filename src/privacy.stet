@@ -37,6 +37,7 @@ data Answers {
   name: Answer<Text>,
   is_staff: Answer<Bool>,
   is_admin: Answer<Bool>,
+  wants_emails: Answer<Bool>,
   list: Answer<List<Overview>>,
   requests: Answer<List<Request>>,
   overview: Answer<Overview>,
@@ -51,6 +52,7 @@ fn answers(user: User, db: State, id: Text) -> Answers {
     name: answer(() => account.my_name(user, db)),
     is_staff: answer(() => account.is_staff(user)),
     is_admin: answer(() => account.is_admin(user)),
+    wants_emails: answer(() => account.wants_emails(user, db)),
     list: answer(() => votes.list(user, db)),
     requests: answer(() => homes.my_requests(user, db)),
     overview: answer(() => votes.get(user, db, id)),

@@ -36,6 +36,9 @@ pub type State {
 
   // By the vote's id.
   pub mailings: store.Table<Text, Mailing, store.InMemory, MailingIndexes> = store.Table(),
+
+  // Who has turned reminders and results off, by user id.
+  pub unsubscribed: store.Table<Text, ()> = store.Table(),
 }
 
 pub State is store.Tables
@@ -88,11 +91,27 @@ pub State is saved_state.Stored {
   // This runs after every change, whichever mutation, job or sign-up made it. If a rule is broken,
   // nothing is saved. Each `proved require` has `stet prove` show that no change breaks it.
   fn rules(before: State, after: State, edit tx: saved_state.Tx) {
-    State { names, votes, households, memberships: _, rankings: _, record: _, mailings: _ } = after
+    State {
+      names,
+      votes,
+      households,
+      memberships: _,
+      rankings: _,
+      record: _,
+      mailings: _,
+      unsubscribed,
+    } = after
+
     is_office = tx.role >= Role.manager.rank()
 
     only_own_name = names.all_changes(before.names, (member_id, _, _) => member_id == tx.user_id)
     tx.guard_rule("only the office can set someone else's name", only_own_name or is_office)
+
+    kept_emails = tx.keeps_rule(
+      "nobody turns someone else's emails off or on",
+      unsubscribed.all_changes(before.unsubscribed, (member_id, _, _) => member_id == tx.user_id),
+    )
+    proved require kept_emails
 
     kept_office = tx.keeps_rule(
       "only the office changes a vote, except to close it on time",

@@ -57,6 +57,16 @@ test "only the office can set someone else's name" {
   expect not is_allowed("bo", db => db.names.put("ann", "Ann"))
 }
 
+test "nobody turns someone else's emails off or on" {
+  var before = sample_state()
+  before.unsubscribed.put("cy", ())
+  for user_id in ["ann", "cy", "office", ""] {
+    expect is_allowed(user_id, db => db.unsubscribed.put("ann", ())) == (user_id == "ann")
+    expect (objection(user_id, before: before, db => db.unsubscribed.remove("cy")) == "")
+      == (user_id == "cy")
+  }
+}
+
 test "only the office changes a vote" {
   draft = Vote { details: Details { building: "Alder Court", message: "" } }
   expect is_allowed("office", db => db.votes.put("birch", draft))

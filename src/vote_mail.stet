@@ -48,12 +48,19 @@ fn send(mailer: Mailer, site_url: Href, owed: Owed) {
 fn worded(email: Email, site_url: Href, local: Zone) -> (Text, List<Text>) {
   building = email.building
   link: Href = "{site_url}/votes/{email.vote_id}"
+  account_link: Href = "{site_url}/account"
+  way_out = "You can turn reminders and results off, and on again, at {account_link}"
   match email.news {
-    :result(winner, ranked_count, household_count) => ("{building}: the result", [
-      "Voting has closed at {building}. " + if winner is some(name) { "The winner is {name}." } else { turnout.nobody_ranked },
-      "{turnout.in_words(ranked_count, household_count)}.",
-      "See the result at {link}",
-    ])
+    :result(winner, ranked_count, household_count) => (
+      "{building}: the result",
+      [
+        "Voting has closed at {building}. "
+          + if winner is some(name) { "The winner is {name}." } else { turnout.nobody_ranked },
+        "{turnout.in_words(ranked_count, household_count)}.",
+        "See the result at {link}",
+        way_out,
+      ],
+    )
     :reset(household, closing) => (
       "{building}: your household was reset",
       [

@@ -6,6 +6,7 @@ import server/scenarios {
 import ./main { play }
 import ./scenes { Block, drafted }
 import ./polls
+import ./account
 
 with scenarios
 
@@ -17,7 +18,8 @@ pub fn at(when: Str) -> Moment {
 // This ends a few seconds after then, so that any mail has gone.
 pub fn wait_until(when: Str) { wait(at(when) - Clock.now() + 5s, jumps: 20) }
 
-// Ann and Bo live in Flat 1, where Cy is waiting. Di lives in Flat 2, which has ranked.
+// Ann and Bo live in Flat 1, where Cy is waiting. Di lives in Flat 2, which has ranked. Ed lives in
+// Flat 3, and has turned emails off.
 pub data Alder { block: Block, ann: TestClient, di: TestClient }
 
 pub fn alder_court() -> Alder {
@@ -27,6 +29,7 @@ pub fn alder_court() -> Alder {
   (ann, _) = block.couple()
   (_, di) = (block.resident("cy", 1), block.resident("di", 2))
   block.rank(di, [0, 1, 2])
+  block.resident("ed", 3).send(Server.account.set_wants_emails(false))
   Alder { block, ann, di }
 }
 
@@ -57,6 +60,16 @@ test "each resident whom a reset removes is told once, and nobody else is" {
 
       Voting now closes on 2 May 2027 at 12:00 UTC.
       """
+  })
+}
+
+test "word of a reset goes even to someone who has turned emails off" {
+  play(() => {
+    Alder { block, .. } = alder_court()
+    since = checkpoint()
+    block.reset(3)
+    wait(5s)
+    expect mailed(since) == ["ed"]
   })
 }
 

@@ -3,10 +3,12 @@ import ../../src/account
 import ./layout { Field, Shell }
 
 view AccountScreen() at "/account" in Shell {
+  live wants_emails = await Server.account.wants_emails()
   var is_changed = false
 
   <title>"Your account"</title>
   <h1>"Your account"</h1>
+  <EmailSwitch is_saved_on={@wants_emails}/>
   <form
     class="card short-form"
     on.submit={
@@ -35,4 +37,21 @@ view AccountScreen() at "/account" in Shell {
       if @is_changed { "Your password has been changed." }
     </p>
   </form>
+}
+
+view EmailSwitch(is_saved_on: Bool) {
+  live is_on = Server.account.set_wants_emails.pending.last()?.args.is_wanted else is_saved_on
+
+  <div class="card stack short-form">
+    <label>
+      <input
+        type="checkbox"
+        role="switch"
+        checked={@is_on}
+        on.change={Server.account.set_wants_emails(checked)}
+      />
+      "Email me reminders and results"
+    </label>
+    <p class="muted">"If the office resets your household, you're emailed either way."</p>
+  </div>
 }
