@@ -2,8 +2,22 @@
 // however many there are, they can't slow or undo the change that called for them.
 import server/jobs
 import server/saved_state { Tx }
+import ./mailing { Mailing }
 import ./outbox
 import ./state { database, State }
+
+const reminder_lead = 48h
+
+// Call this whenever a vote is given a closing time.
+pub fn plan_reminder(edit db: State, vote_id: Str, closes_at: Moment, now: Moment) {
+  // One that's already due still goes, and `queue` then plans the next.
+  if db.mailings.get(vote_id) is some(:reminder(at)) and at <= now { return }
+  db.mailings.put(vote_id, next_reminder(closes_at, now))
+}
+
+fn next_reminder(closes_at: Moment, now: Moment) -> Mailing {
+  if closes_at - now > reminder_lead { :reminder(closes_at - reminder_lead) } else { :nothing }
+}
 
 // This runs until the server stops. What fell due while it was down is queued as it starts.
 pub fn queue_on_time() {
@@ -12,10 +26,17 @@ pub fn queue_on_time() {
 
 fn queue(edit db: State, edit tx: Tx, vote_id: Str) {
   homes = db.households.all().under(vote_id).keys()
-  match db.mailings.get(vote_id) else panic("a row that's due is there") {
-    :result(_) => {
+  match db.mailings.get(vote_id) {
+    some(:reminder(_)) => {
+      unranked = homes.filter(home => not db.rankings.has(home))
+      outbox.add(edit tx, unranked.flat_map(home => db.residents_of(home)), vote_id, :reminder)
+      poll = db.votes.get(vote_id)?.poll else panic("a draft has no reminder")
+      db.mailings.put(vote_id, next_reminder(poll.closes_at, tx.now))
+    }
+    some(:result(_)) => {
       outbox.add(edit tx, homes.flat_map(home => db.residents_of(home)), vote_id, :result)
       db.mailings.remove(vote_id)
     }
+    else => panic("nothing else falls due")
   }
 }

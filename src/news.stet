@@ -9,6 +9,7 @@ import ./vote { Vote }
 pub type Closing = ahead(at: Moment) | past(at: Moment)
 
 pub type News =
+  | reminder(household: Text, closes_at: Moment)
   | reset(household: Text, closing: Closing)
   | result(winner: Text?, ranked_count: Int, household_count: Int)
 
@@ -20,6 +21,12 @@ pub fn email_for(db: State, accounts: Members, now: Moment, owed: Owed) -> Email
   if account.disabled { return none }
   vote = db.votes.get(owed.vote_id) else panic("a vote is never deleted")
   news: News = match owed.topic {
+    :reminder => {
+      home = try access.mailed_home(db, owed.person_id, account.role, owed.vote_id)
+      :ahead(closes_at) = closing_of(vote, now) else return none
+      if db.rankings.has(home) { return none }
+      :reminder(db.households.get(home)?.name else panic("a member's household exists"), closes_at)
+    }
     :reset(household) => :reset(household, closing_of(vote, now))
     :result => {
       _ = try access.mailed_home(db, owed.person_id, account.role, owed.vote_id)

@@ -4,7 +4,7 @@ import json { Json }
 import server/jobs
 import server/saved_state { Tx }
 
-pub type Topic = reset(household: Text) | result
+pub type Topic = reminder | reset(household: Text) | result
 
 pub Topic is Json { is_saved = true }
 

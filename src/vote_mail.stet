@@ -51,6 +51,15 @@ fn worded(email: Email, site_url: Href, local: Zone) -> (Text, List<Text>) {
   account_link: Href = "{site_url}/account"
   way_out = "You can turn reminders and results off, and on again, at {account_link}"
   match email.news {
+    :reminder(household, closes_at) => (
+      "{building}: your household hasn't ranked yet",
+      [
+        "{household}, {building}, hasn't ranked the color schemes yet.",
+        "Voting closes on {written(closes_at, local)}.",
+        "Rank them at {link}",
+        way_out,
+      ],
+    )
     :result(winner, ranked_count, household_count) => (
       "{building}: the result",
       [
