@@ -1,6 +1,7 @@
 // When a vote writes to its residents. Their emails are queued in a change of its own, so that
 // however many there are, they can't slow or undo the change that called for them.
 import server/jobs
+import server/rules
 import server/saved_state { Tx }
 import ./mailing { Mailing }
 import ./outbox
@@ -21,7 +22,21 @@ fn next_reminder(closes_at: Moment, now: Moment) -> Mailing {
 
 // This runs until the server stops. What fell due while it was down is queued as it starts.
 pub fn queue_on_time() {
+  database.change(rules.no_caller(), (db, _) => plan_for_older_votes(edit db))
   jobs.when_due(database, db => db.mailings.times(it => it.due), queue)
+}
+
+// An open vote only lacks a row if it was opened by a build that sent no reminders. Its reminder
+// may be overdue.
+fn plan_for_older_votes(edit db: State) {
+  for vote_id in db.votes.all().keys() {
+    if not db.mailings.has(vote_id)
+        and db.votes.get(vote_id) is some(vote)
+        and vote.outcome is none
+        and vote.poll is some(poll) {
+      db.mailings.put(vote_id, next_reminder(poll.closes_at, poll.opened_at))
+    }
+  }
 }
 
 fn queue(edit db: State, edit tx: Tx, vote_id: Str) {
