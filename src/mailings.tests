@@ -1,4 +1,5 @@
 // Who is sent a vote's reminders and its result, and when.
+import calls { Seen }
 import test_tabs
 import server/scenarios { checkpoint, kill, set_peer, start, wait }
 import ./main { play }
@@ -8,6 +9,8 @@ import ./scenes { opened, ranked }
 import ./vote_mail { Alder, alder_court, at, mailed, only_email, wait_until }
 import ./homes
 import ./account
+import ./roll
+import ./votes
 
 with scenarios
 
@@ -231,5 +234,38 @@ test "people turn results off and on again on their account screen, each for the
     since = checkpoint()
     wait(61m)
     expect mailed(since) == if is_on_again { ["ann", "bo"] } else { ["bo"] }
+  })
+}
+
+test "a crash or a failing disk at closing loses nobody's result" {
+  play(() => {
+    (block, _) = ranked([[0, 1, 2], [0, 1, 2]])
+    (since, closing) = (checkpoint(), block.closing())
+    simulate(() => {
+      _ = block.office.post_call(closing)
+      wait(1s)
+    })
+
+    wait(2h, jumps: 10)
+    expect Set.of(mailed(since)).keys() == ["resident1", "resident2"]
+  })
+}
+
+test "a reset that races a reminder puts it off only if it came first" {
+  play(() => {
+    block = opened(lasting: 48h + 2s)
+    _ = (block.resident("ann", 1), block.resident("bo", 2))
+    (since, due_at) = (checkpoint(), block.closes_at() - 48h)
+    resetting = Server.roll.reset(block.id, Seen.of(block.flat(1)))
+    wait(due_at - Clock.now() - each(0ms, 50ms))
+    simulate(only: [], () => {
+      block.office.send(resetting)
+      wait(1s)
+    })
+
+    (reset_at, _) = block.office.send(Server.votes.deeds(block.id))[0]
+    wait(25h, jumps: 5)
+    expect since.outgoing_calls("MAIL bo@example.com").size == if reset_at < due_at { 1 } else { 2 }
+    expect since.outgoing_calls("MAIL ann@example.com").count(it => it.contains("has reset")) == 1
   })
 }

@@ -1,8 +1,9 @@
 // Runs generated steps on the server and on a plain model of NOTES.md, and compares what everyone
-// is shown after each. The rules can't notice a fair request being refused, and this can.
+// is shown and mailed after each. The rules can't notice a fair request being refused, and this
+// can.
 import calls { Seen }
 import random
-import server/scenarios { TestClient, kill, start, wait }
+import server/scenarios { Checkpoint, TestClient, checkpoint, kill, start, wait }
 import ../share/veto { Ballot }
 import ./account { joined, signed_in }
 import ./main { play }
@@ -23,6 +24,7 @@ type Step =
   | add_household
   | lock_out_briefly(Person)
   | promote_briefly(Person)
+  | switch_emails(Person)
   | postpone
   | close_early
   | pass_time
@@ -39,6 +41,8 @@ data Model {
   closes_at: Moment,
   is_closed: Bool = false,
   act_times: List<Moment> = [],  // of the office's acts on households
+  unsubscribed: List<Person> = [],
+  emails: List<(Text, Text)> = [],  // to whom, and the subject
 }
 
 // Two of these outlast a wait, and one doesn't.
@@ -64,8 +68,30 @@ fn Model.hosts(self, host: Person, guest: Person) -> Bool {
   host != guest and @home(host) is some(flat) and @places.get(guest)?.flat == flat
 }
 
+fn Model.mail_everyone(edit self, subject: Str, only_unranked: Bool = false) {
+  for person in Person.all {
+    flat = @home(person) else continue
+    if @unsubscribed.has(person) or (only_unranked and @ballots.has(flat)) { continue }
+    @emails.push((person.name, subject))
+  }
+}
+
+fn Model.close(edit self) {
+  @is_closed = true
+  @mail_everyone("the result")
+}
+
+fn Model.pass(edit self, from: Moment, to: Moment) {
+  if @is_closed { return }
+  if @closes_at - from > 48h >= @closes_at - to {
+    @mail_everyone("your household hasn't ranked yet", only_unranked: true)
+  }
+
+  if to >= @closes_at { @close() }
+}
+
 // Returns whether the server should accept the step.
-fn Model.apply(edit self, step: Step, now: Moment, times: [Moment]) -> Bool {
+fn Model.apply(edit self, step: Step, sent_at: Moment, now: Moment, times: [Moment]) -> Bool {
   match step {
     :join(person, flat) => {
       if @places.get(person) is some(place) { return place.flat == flat }
@@ -88,14 +114,22 @@ fn Model.apply(edit self, step: Step, now: Moment, times: [Moment]) -> Bool {
       @act(:enabled("Flat {flat}"), times)
     }
     :promote_briefly(person) => return @is_closed or not @places.has(person)
-    :pass_time => if now >= @closes_at { @is_closed = true }
-    :run_out_of_time => @is_closed = true
+    :switch_emails(person) => if @unsubscribed.has(person) {
+      @unsubscribed.retain(other => other != person)
+    } else {
+      @unsubscribed.push(person)
+    }
+    :pass_time | :run_out_of_time => @pass(sent_at, now)
     :restart => {}
 
     // The rest are only for while voting is open.
     _ if @is_closed => return false
     :rank(person, ballot) => @ballots[@home(person) else return false] = ballot
     :reset(flat) => {
+      for person in Person.all {
+        if @home(person) == flat { @emails.push((person.name, "your household was reset")) }
+      }
+
       @places.retain((_, place) => place.flat != flat)
       _ = @ballots.swap_remove(flat)
       @act(:reset("Flat {flat}"), times)
@@ -111,14 +145,14 @@ fn Model.apply(edit self, step: Step, now: Moment, times: [Moment]) -> Bool {
     :close_early => {
       if @ballots.size * 2 < @household_count { return false }
       if @act_times.any(at => now - at < 72h) { return false }
-      @is_closed = true
+      @close()
     }
   }
 
   true
 }
 
-data Cast { block: Block, clients: List<TestClient>, ids: List<Text> }
+data Cast { block: Block, clients: List<TestClient>, ids: List<Text>, since: Checkpoint }
 
 // Returns whether the server accepted the step. `model` has yet to take it.
 fn Cast.send(edit self, step: Step, model: Model) -> Bool {
@@ -136,6 +170,9 @@ fn Cast.send(edit self, step: Step, model: Model) -> Bool {
     }
     :reset(flat) => office.post_call(Server.roll.reset(id, Seen.of(@block.flat(flat))))
     :add_household => office.post_call(Server.roll.add(id, "Flat {model.household_count + 1}"))
+    :switch_emails(person) => @clients[Int(person)].post_call(
+      Server.account.set_wants_emails(model.unsubscribed.has(person))
+    )
     :postpone => office.post_call(Server.polls.postpone(id, model.closes_at + 10m))
     :close_early => office.post_call(@block.closing())
     :promote_briefly(person) => {
@@ -186,6 +223,14 @@ fn Cast.compare(self, model: Model) {
   expect overview.winner
     == if model.is_closed and model.ballots.size >= 1 { tally.winner } else { none }
 
+  wait(100ms)
+  expect @since.outgoing_calls("MAIL")
+      .map(call => (call.header("to"), call.header("subject")))
+      .sorted()
+    == model.emails
+      .map(((name, subject)) => (Text("{name}@example.com"), Text("Alder Court: {subject}")))
+      .sorted()
+
   for person in Person.all {
     (client, flat) = (@clients[Int(person)], model.home(person))
     expect client.send(Server.votes.list()) == if flat is none { [] } else { [copy overview] }
@@ -208,7 +253,7 @@ fn draw_step(edit rng: random.Rng) -> Step {
   (person, other, flat) = (Person.all[rng.below(4)], Person.all[rng.below(4)], 1 + rng.below(3))
   var ballot = veto.positions(3)
   rng.shuffle(edit ballot)
-  match rng.below(44) {
+  match rng.below(46) {
     0..=8 => :join(person, flat)
     9..=17 => :rank(person, ballot)
     18..=23 => :let_in(person, other)
@@ -221,6 +266,7 @@ fn draw_step(edit rng: random.Rng) -> Step {
     37 => :add_household
     38 => :postpone
     39..=42 => :pass_time
+    43 | 44 => :switch_emails(person)
     else => :restart
   }
 }
@@ -232,7 +278,8 @@ test "the server agrees with a plain model of a vote" (seed: u64) with scenarios
   play(() => {
     block = opened(lasting: 130h)
     clients = Person.all.map(person => joined(person.name))
-    var cast = Cast { block, clients, ids: Person.all.map(it => id_of(block.office, it.name)) }
+    ids = Person.all.map(it => id_of(block.office, it.name))
+    var cast = Cast { block, clients, ids, since: checkpoint() }
     var model = Model { closes_at: block.closes_at() }
     for step in steps {
       sent_at = Clock.now()
@@ -241,7 +288,7 @@ test "the server agrees with a plain model of a vote" (seed: u64) with scenarios
 
       // A change's time is cut to whole milliseconds.
       for at in times[model.act_times.size..] { expect sent_at - 1ms < at <= now }
-      expect (step, is_accepted) == (step, model.apply(step, now, times))
+      expect (step, is_accepted) == (step, model.apply(step, sent_at, now, times))
       cast.compare(model)
     }
   })
