@@ -43,6 +43,13 @@ pub fn close(edit db: State, edit tx: Tx, id: Str) {
       and identical(outcome.tally, veto.count(access.ballots(old db, id), drawn.tie_order))
   }
 
+  // Its residents are due the result as it closes, and at no other time.
+  claim if (old db).votes.row(id)?.stage() == some(:open) {
+    db.mailings.row(id) == some(:result(tx.now))
+  } else {
+    db.mailings.row(id) == (old db).mailings.row(id)
+  }
+
   var vote = db.votes.get(id) else return
   poll = copy (vote.poll else return)
   if vote.outcome is not none { return }

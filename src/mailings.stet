@@ -17,6 +17,12 @@ pub fn plan_reminder(edit db: State, vote_id: Str, closes_at: Moment, now: Momen
 }
 
 fn next_reminder(closes_at: Moment, now: Moment) -> Mailing {
+  claim match result {
+    :reminder(at) => at > now and closes_at - at == 48h
+    :nothing => closes_at - now <= 48h
+    :result(_) => false
+  }
+
   if closes_at - now > reminder_lead { :reminder(closes_at - reminder_lead) } else { :nothing }
 }
 

@@ -1,15 +1,18 @@
-// Proves that a query gives away no ranking, small count or household's code. Nothing calls this
-// code. Each function asks, changes the secret, asks again, and compares the replies and the
-// refusals.
+// Proves that a query or an email gives away no ranking, small count or household's code. Nothing
+// calls this code. Each function asks, changes the secret, asks again, and compares the replies and
+// the refusals.
 import calls { CallError }
 import error
 import server/backend { Now, Staff, User }
+import server/members { Members }
 import server/private_rows { Private }
 import ../share/veto { Tally }
 import ./account
 import ./homes { Home, Request }
 import ./household { Household, HouseholdKey, Ranking }
 import ./letters { Letter }
+import ./news
+import ./outbox { Owed }
 import ./people
 import ./rankings { OwnRanking }
 import ./record { Deed }
@@ -171,5 +174,36 @@ pub fn code_changes_no_reply(
   before = answers(user, db, asked_id)
   db.households.put(home, Household { ..household, code: other_code })
   after = answers(user, db, asked_id)
+  proof_only(identical(before, after))
+}
+
+// No ranking or code makes a difference to anyone's email, even their own household's. Nor does
+// anything in a count but its winner and turnout, or its winner if nobody ranked.
+pub fn secrets_change_no_email(
+  edit db: State,
+  accounts: Members,
+  now: Moment,
+  owed: Owed,
+  home: HouseholdKey,
+  other_ranking: Ranking,
+  other_code: Text,
+  other_tally: Tally,
+) -> ProofOnly<Bool> fails nothing {
+  claim result
+
+  before = news.email_for(db, accounts, now, owed)
+  if db.rankings.has(home) { db.rankings.put(home, Private(home.1, other_ranking)) }
+  if db.households.get(home) is some(household) {
+    db.households.put(home, Household { ..household, code: other_code })
+  }
+
+  if db.votes.get(home.0) is some(vote)
+      and vote.outcome is some(outcome)
+      and other_tally.ballot_count == outcome.tally.ballot_count
+      and (other_tally.winner == outcome.tally.winner or other_tally.ballot_count == 0) {
+    db.votes.put(home.0, Vote { ..vote, outcome: Outcome { ..outcome, tally: other_tally } })
+  }
+
+  after = news.email_for(db, accounts, now, owed)
   proof_only(identical(before, after))
 }
