@@ -1,11 +1,11 @@
 # Repainting by Veto
 
-Residents choose their building's colors by wearing away the schemes that they dislike. The office describes the schemes and gives each household a code. Each household ranks privately, and at closing everyone sees the winner, with a timeline and a replay if three or more ranked. NOTES.md has the rules.
+Residents choose their building's colors by wearing away the schemes that they dislike. The office describes the schemes and prints each household a letter with its code. Each household ranks privately, and at closing everyone sees the winner, with a timeline and a replay if three or more ranked. Residents are emailed a reminder, the result and word of a reset, and anyone who can see a result can print a notice of it. NOTES.md has the rules.
 
     ADMIN_EMAIL=you@example.com ADMIN_PASSWORD=… stet run --watch   # http://127.0.0.1:8081
     stet test
 
-Sign in as that admin to start a vote, and to invite managers at /people. Admins can demote or disable each other. `stet run` prints mail in place of sending it. Start reading at share/veto.stet (the count), src/state.stet (the rules) and src/access.stet.
+Sign in as that admin to start a vote, and to invite managers at /people. Admins can demote or disable each other. `stet run` prints mail in place of sending it. Start reading at share/veto.stet (the count), src/state.stet (the rules) and src/access.stet. For email, src/mailings.stet says when, src/news.stet to whom and what, and src/vote_mail.stet sends it.
 
 ## The office is trusted
 No rule stops the office from doing these things, and the owner has chosen to trust it with them.
@@ -25,10 +25,13 @@ No rule stops the office from doing these things, and the owner has chosen to tr
 - A vote only closes early once half have ranked. A closed vote never changes, and no vote is deleted.
 - No vote closes within 72 hours of an addition, a reset, or the disabling or restoring of a resident, that's on its record. For a vote that closes on time, that leaves out what an earlier build recorded.
 - During voting, each addition, reset and postponement adds an entry to the record, with the household's name or the new closing time, and when it was done. No entry is changed or removed.
+- Nobody turns someone else's emails off or on.
 
 **Proved of single routes** (src/homes.stet and src/people.stet): asking to join only works with that household's code. Disabling or restoring a resident adds an entry to the record of each vote that they could rank in, and no other route disables or restores anyone.
 
-**Proved of what people see** (src/access.stet and src/privacy.stet): looking up a vote succeeds for the office and its residents, and for nobody else. Only a resident's own lookup, the closing count and the rules can read a ranking, and only the route that saves one can make one, so no other can compare one with a guess. The app calls none of Stet's functions by which staff could set someone's password or address, remove their account or end their sessions, apart from disabling it or withdrawing an invitation. Changing a saved ranking changes no answer or refusal that anyone else gets from a query, and a code changes none but those that are only for the office. With fewer than three rankings, answers depend on nothing in the count but its winner and turnout, and with none, they name no winner. If anyone ranked, a closed vote's overview has its count's winner. That covers every query but the office's list of people, and a test fails if a new one is left out of privacy.stet. It doesn't cover timing, or what a winner or a larger vote's timeline gives away, as when everyone agrees.
+**Proved of what people see** (src/access.stet and src/privacy.stet): looking up a vote succeeds for the office and its residents, and for nobody else. Only a resident's own lookup, the closing count and the rules can read a ranking, and only the route that saves one can make one, so no other can compare one with a guess. The app calls none of Stet's functions by which staff could set someone's password or address, remove their account or end their sessions, apart from disabling it or withdrawing an invitation. Changing a saved ranking changes no answer or refusal that anyone else gets from a query, and a code changes none but those that are only for the office. With fewer than three rankings, answers depend on nothing in the count but its winner and turnout, and with none, they name no winner. If anyone ranked, a closed vote's overview has its count's winner. That covers every query but the office's list of people and the one that gives the site's address for letters, and a test fails if a new one is left out of privacy.stet. It doesn't cover timing, or what a winner or a larger vote's timeline gives away, as when everyone agrees.
+
+**Proved of letters and email** (src/letters.stet, src/news.stet and src/privacy.stet): the list that letters are printed from has every household of the vote, each with its own name and current code. When an email's turn comes, it's made out to its account's own address, and never to a disabled one. A reminder or a result is made out only for a resident of that vote who hasn't turned emails off, and word of a reset whether or not they have. A reminder is dropped once the household has ranked or voting has closed, and otherwise has the current closing time. A result has the count's winner and turnout, and no winner if nobody ranked. What an email is worded from depends on no ranking or code, and on nothing else in the count. Closing a vote makes its result due (src/closing.stet). Queuing the emails, wording them and handing them to the relay are only tested.
 
 The proofs trust Stet's store and sign-in, and say nothing of rows that an earlier build saved. Rankings aren't hidden from whoever can read the server's disk. They're also about accounts and not people, so they don't stop someone in the office who uses a personal one.
 
@@ -41,18 +44,21 @@ The proofs trust Stet's store and sign-in, and say nothing of rows that an earli
 - That voting is only opened, or closed early, on what the manager was shown, and that no two names differ only in what can't be seen.
 - That a closing time moves no further than the 72 hours need, that nothing else starts a wait, and that points are rounded correctly.
 - That the draw is even, and that each opening makes one. The tie order is proved to be the draw that it's given.
+- That only the office gets letters, and only during voting, and that a notice shows no more than the result's page. test/printing.py prints the largest letters and notice in Chromium, and counts the sheets. No other browser has been tried.
+- That each email is queued for the right people at the right time, is sent once, is tried again after an outage, a refusal or a crash, and is checked again just before the relay takes it. That a ranking, a reset and a closing don't wait for the relay.
 - That codes are random, that a vote closes on time, and all of the page.
 
-The page uses Stet's data table, sortable list, dialogs, tabs and toasts. It leaves out menus, since no vote has more than a few buttons. The People screen is still the starter's list.
+The page uses Stet's data table, sortable list, dialogs, tabs and toasts. Households are picked for letters with the table's checkboxes. It leaves out menus, since no vote has more than a few buttons. The People screen is still the starter's list.
 
 ## Putting it online
 Stet's pages are experimental, and `stet doc KNOWN.pages` lists their known bugs.
 
-When you upgrade from a build that had no 72-hour wait, look at the record of each vote that closes in the next three days, and postpone it by hand if it's owed more time (NOTES.md).
+When you upgrade from a build that sent no reminders, any vote with under 48 hours left sends its reminder as the server starts, so set TZ first. Going back to that build takes a backup.
 
 For a hosting service, run `stet release --verify --target x86_64-linux-gnu` and then `stet deploy docker`, which adds a Dockerfile and out/backup. Ship everything in out/, and give it these settings. `stet doc DEPLOY BACKUPS` has the rest.
 - HOST=0.0.0.0 serves other machines, and PORT is 8080 by default. HOSTS lists the names that people call it by, separated by commas, such as notes.example.com or a router's nas.lan or nas.fritz.box. The server refuses any other, apart from an address or a local name such as localhost.
 - STET_BEHIND_PROXY=https says that a proxy in front of it handles TLS. With no proxy, as on a local network, set it to `none`. Passwords and cookies then travel unencrypted.
 - DATA is the folder that it saves in, which has to be on a disk that lasts. After the first start, set DATA_THERE=1, so that it won't start empty if that disk is missing. Back it up with `out/backup --from FOLDER --to NEW_FOLDER`, and never with cp.
 - ADMIN_EMAIL and ADMIN_PASSWORD add an admin. Use an address that's yours, since its mail can reset the password. If no admin can sign in, a new address adds another.
-- SMTP is the mail relay's HOST:PORT, and SMTP_LOGIN is user:password@HOST if it needs a login. MAIL_FROM is the sender's address, and SITE_URL is where a mail's links lead.
+- SMTP is the mail relay's HOST:PORT, and SMTP_LOGIN is user:password@HOST if it needs a login. MAIL_FROM is the sender's address, and SITE_URL is where the links in a mail or a letter lead. Letters can't be printed without it.
+- TZ is the time zone for times in email, such as Europe/London, which needs /usr/share/zoneinfo. Without it, that's the machine's zone, which in a container is usually UTC.
