@@ -45,7 +45,7 @@ The proofs trust Stet's store and sign-in, and say nothing of rows that an earli
 - That a closing time moves no further than the 72 hours need, that nothing else starts a wait, and that points are rounded correctly.
 - That the draw is even, and that each opening makes one. The tie order is proved to be the draw that it's given.
 - That only the office gets letters, and only during voting, and that a notice shows no more than the result's page. test/printing.py prints the largest letters and notice in Chromium, and counts the sheets. No other browser has been tried.
-- That each email is queued for the right people at the right time, is sent once, is tried again after an outage, a refusal or a crash, and is checked again just before the relay takes it. That a ranking, a reset and a closing don't wait for the relay.
+- That each email is queued for the right people at the right time, is sent once, is tried again after an outage, a refusal or a crash, and is checked again just before the relay takes it. That a ranking, a reset and a closing go through while mail is down.
 - That codes are random, that a vote closes on time, and all of the page.
 
 The page uses Stet's data table, sortable list, dialogs, tabs and toasts. Households are picked for letters with the table's checkboxes. It leaves out menus, since no vote has more than a few buttons. The People screen is still the starter's list.

@@ -207,6 +207,6 @@ test "the office sees who has joined and who has ranked" with test_tabs {
     tab = block.office.open_tab(block.address())
     tab.click("Households")
     expect tab.texts(css("tbody .status")) == ["Ranked", "Not joined", "Joined", "Not joined"]
-    expect tab.texts(css("tbody tr > :nth-child(3)")) == ["ann, bo", "", "cy", ""]
+    expect tab.texts(css("tbody tr > :nth-child(4)")) == ["ann, bo", "", "cy", ""]
   })
 }
