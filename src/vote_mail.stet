@@ -73,7 +73,7 @@ fn worded(email: Email, site_url: Href, local: Zone) -> (Text, List<Text>) {
     :reset(household, closing) => (
       "{building}: your household was reset",
       [
-        "The housing office has reset {household}, {building}. You're no longer in that household, and any ranking that it had was discarded.",
+        "The housing office has reset {household}, {building}. That removed its people, and any ranking that it had was discarded.",
         "You need a new letter to join it again. Ask the office if you don't get one.",
         match closing {
           :ahead(at) => "Voting now closes on {written(at, local)}."

@@ -54,7 +54,7 @@ test "each resident whom a reset removes is told once, and nobody else is" {
     expect mailed(since) == ["ann", "bo"]
     expect only_email(since, "ann") == """
       Alder Court: your household was reset
-      The housing office has reset Flat 1, Alder Court. You're no longer in that household, and any ranking that it had was discarded.
+      The housing office has reset Flat 1, Alder Court. That removed its people, and any ranking that it had was discarded.
 
       You need a new letter to join it again. Ask the office if you don't get one.
 
@@ -142,5 +142,20 @@ test "no name of a building keeps an email from going" {
     block.reset(1)
     wait(5s)
     expect mailed(since) == ["ann"]
+  })
+}
+
+test "word of a reset waits for good settings, and by then may say when voting closed" {
+  play(() => {
+    Alder { block, .. } = alder_court()
+    kill()
+    start(["MAIL_FROM="])
+    block.reset(3)
+    kill()
+    wait_until("05-01 00:00")
+    since = checkpoint()
+    start(["MAIL_FROM=app@example.com"])
+    wait(1m)
+    expect only_email(since, "ed").ends_with("Voting closed on 30 April 2027 at 18:00 UTC.")
   })
 }
