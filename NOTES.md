@@ -1,7 +1,7 @@
 # Notes
 
 ## Open questions
-There are none.
+- Should a vote with one or two rankings name a runner-up? The ticket asks for one wherever there's a winner. But with one ranking it's that household's second favorite, and with two it can give as much away, which breaks the rule below on fewer than three rankings. That rule was kept, so such a vote names none, unless it has just two schemes, where the winner already tells which it is.
 
 ## Rules that always hold
 Who sees and does what:
@@ -27,7 +27,10 @@ The count:
 - All households that ranked spend exactly the same amount of veto, and no fraction is lost.
 - Schemes that run out together leave together.
 - The last survivor wins. If the last ones run out together, the earliest of them in the tie order wins.
-- A vote that nobody ranked in has no winner.
+- A vote that nobody ranked in has no winner, and no runner-up.
+- The runner-up is never the winner, and no scheme but the winner lasted longer. Of several that lasted equally long, it's the earliest in the tie order. There's no second count.
+- The result's page, the home screen, the notice and the email never disagree about the runner-up.
+- The office can't swap the winner and the runner-up, and the site never says that the block will be painted in the runner-up.
 
 Fair play:
 - The tie order is drawn before any ranking can be saved. From then on, neither it nor the schemes change.
@@ -50,9 +53,10 @@ Letters, notices and email:
 - Points are shown to one decimal place, with halves rounded up, and the result says so. An amount that's above zero and would round to 0.0 reads "less than 0.1". One switch shows the exact figures, in the replay too.
 - A household that doesn't rank spends no veto.
 - The tie order is public. Residents see it from the moment that voting opens, so they can check that it wasn't chosen afterward.
-- With one or two rankings, everyone gets only the winner, the turnout and a sentence on why, whenever the vote closed. No timeline, replay, points left or word of a tie is shown or sent, even to the office. The ranking screen explains this, and warns that a result can still give something away.
+- With one or two rankings, everyone gets only the winner, the turnout and a sentence on why, whenever the vote closed. No timeline, replay, points left or word of a tie is shown or sent, even to the office. Nor is a runner-up, unless there are just two schemes. The ranking screen explains this, and warns that a result can still give something away.
 - With no rankings, a closed vote says "Nobody ranked, so no scheme was chosen.", whenever it closed.
-- The home screen gives each vote its stage, its closing time and turnout once it has opened, and its winner once it has one.
+- The result's page and the notice name the runner-up below the winner, and less prominently, with its four paints and their values. If the tie order picked it from several, they say so, in words that can't be taken to be about the winner. A vote that closed before there were runners-up has one too, and sends no new email.
+- The home screen gives each vote its stage, its closing time and turnout once it has opened, and its winner once it has one, followed by any runner-up.
 - The office passes each household its code, which works once voting has opened, and still works after closing, to see the result. The first person to use it joins at once, and later ones wait to be let in. A household has room for 10 people, counting those who wait.
 - An office account can't use a code, since it can see them all. A manager who lives in the block uses a personal account.
 - Nobody is made a manager or an admin while they're in a household that's voting, or waiting to be. After closing they can be, and they then see that vote as the office does, without the ranking.
@@ -68,13 +72,13 @@ Letters and notices:
 - While voting is open, the office can print letters for all households, those that haven't ranked, or any that it picks. They come in the order that the households were listed, however the table is sorted. Printing changes nothing, and starts no wait.
 - A letter is one A4 sheet, with none of the site's menus. It gives the building, the household, the office's message, each scheme's name and four paints, how to take part, the closing time, the code, and a link that carries the code. A message with too many lines for the sheet is run together.
 - A letter's link leads to SITE_URL, as a mail's does. It names the site, and tells a visitor to create an account or sign in. They then needn't type the code.
-- Anyone who can see a result can print a notice on one A4 sheet. It gives the building, the winner's picture and paints with their values, the turnout and when voting closed. Where the result has a timeline, it adds the order in which the schemes ran out, and whether the tie order decided. It names no household or person.
-- Times name their zone, which is the browser's on paper and the server's in email.
+- Anyone who can see a result can print a notice on one A4 sheet. It gives the building, the winner's picture and paints with their values, any runner-up, the turnout and when voting closed. Where the result has a timeline, it adds the order in which the schemes ran out, and whether the tie order decided the winner. It names no household or person.
+- Times name their zone, which is the browser's on paper and the server's in email. Their seconds are dropped, and never rounded up.
 
 Email:
 - Whenever an open vote's time left falls to 48 hours, each resident of a household that hasn't ranked is reminded of the building, their household and the closing time, with a link. So a closing time that moves to over 48 hours away brings another reminder, and a vote that opens with 48 hours or less has none. If the server was down then, they go when it's back.
 - Each resident whom a reset removes is told of it, that any ranking was discarded, that they need a new letter, and when voting now closes.
-- When a vote closes, each resident is sent the winner, the turnout and a link. With no rankings it says "Nobody ranked, so no scheme was chosen."
+- When a vote closes, each resident is sent the winner, any runner-up, the turnout and a link. With no rankings it says "Nobody ranked, so no scheme was chosen."
 - Each email is addressed to one person and sent once, though a crash in mid-send may repeat it.
 - One switch on the account screen turns reminders and results off, and on again, and those emails say so. Word of a reset always goes.
 - Mail that can't be sent, or that the relay refuses, is tried again for three days, across restarts. Who qualifies is checked again as it goes. A late reminder is dropped once the household has ranked or voting has closed. Otherwise it gives the current closing time, as late word of a reset does.
