@@ -96,7 +96,7 @@ test "a letter has the message, the paints, the closing time in the browser's zo
 
     expect tab.texts(css(".sheet h2, .office-message")) == ["Alder Court", "Painters come in June."]
     expect tab.texts(css(".schemes strong")) == ["Brick", "Moss", "Sky"]
-    expect tab.texts(css(".closing strong")) == ["April 30, 2027 at 2:00:00 PM EDT"]
+    expect tab.texts(css(".closing strong")) == ["April 30, 2027 at 2:00 PM EDT"]
     expect tab.texts(css(".join-link")) == ["https://app.example/join#{block.flat(2).code}"]
     expect tab.texts(css(".code")) == [block.flat(2).code]
 

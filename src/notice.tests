@@ -1,9 +1,10 @@
 // The notice of a result, for printing.
-import test_tabs { BrowserTab, css }
-import server/scenarios { wait }
-import ./account { joined }
+import test_tabs { BrowserTab, css, open_blank_tab }
+import time
+import server/scenarios { move_clock, wait }
+import ./account { joined, sign_in_by_form }
 import ./main { play }
-import ./scenes { opened, ranked }
+import ./scenes { drafted, opened, ranked }
 
 with scenarios, test_tabs
 
@@ -18,7 +19,7 @@ fn notice_of(ballots: List<List<Size>>) -> BrowserTab {
   tab
 }
 
-const closing = "Voting closed on March 1, 2027 at 10:00:00 AM UTC."
+const closing = "Voting closed on March 1, 2027 at 10:00 AM UTC."
 
 test "a notice has the winner, its paints, the turnout and the order of running out" {
   play(() => {
@@ -59,6 +60,33 @@ test "with no rankings, a notice says that nothing was chosen" {
     scenes.look_away(tab, 61m)
     expect tab.texts(css(".chosen")) == ["Nobody ranked, so no scheme was chosen."]
     expect tab.count(css(".facade, .swatches, .running-out")) == 0
+  })
+}
+
+test "letters and then the notice give the time with its zone, and drop the seconds" {
+  set_time_limit(2m)
+  (language, zone, written) = each(
+    ("en-US", "UTC", "April 30, 2027 at 6:00 PM UTC"),
+    ("en-GB", "UTC", "30 April 2027 at 18:00 UTC"),
+    ("en-GB", "Europe/London", "30 April 2027 at 19:00 BST"),
+    ("en-US", "Asia/Kolkata", "April 30, 2027 at 11:30 PM GMT+5:30"),
+  )
+
+  play(() => {
+    closes_at = time.parse("2027-04-30T18:00:59Z") else never
+    move_clock(closes_at - 1h - Clock.now())
+    block = drafted()
+    block.office.send(block.opening_until(closes_at))
+    tab = open_blank_tab()
+    tab.set_language(language)
+    tab.set_time_zone(zone)
+    tab.visit("{block.address()}/letters?to=picked#{block.flat(1).id}")
+    sign_in_by_form(tab, "admin", "a-password")
+    expect tab.texts(css(".closing")) == ["Voting closes on {written}."]
+
+    scenes.look_away(tab, 61m)
+    tab.visit("{block.address()}/notice")
+    expect tab.texts(css(".turnout")) == ["0 of 4 households ranked. Voting closed on {written}."]
   })
 }
 

@@ -29,7 +29,9 @@ pub view Sheet(children: view(), ...article) {
   </article>
 }
 
-// Paper may be read anywhere, so this names the browser's time zone.
+// Paper may be read anywhere, so this names the browser's time zone. The only style that does has
+// seconds too, so its time is swapped for one without them.
 pub fn written(moment: Moment) -> Text {
   locale.date_time(moment, date_style: :long, time_style: :long)
+    .replace(locale.moment_time(moment, :medium), locale.moment_time(moment, :short))
 }
