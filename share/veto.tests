@@ -1,5 +1,6 @@
 import random
 import ./fraction { Fraction }
+import ./runner_up { RunnerUp }
 
 // Each round as "spent: stock, stock, …".
 fn story(tally: Tally) -> List<Text> {
@@ -90,6 +91,17 @@ test "the count agrees with eating a crumb at a time" (seed: u64) {
     expect last.map(round => round.end.spent.mul_int(crumbs))
       == bites.map(n => (last else never).end.scale.mul_int(n * 100))
   }
+}
+
+test "the runner-up agrees with eating a crumb at a time" (seed: u64) {
+  orders = shuffled_orders(seed, 1 + each(1..=4), each(2, 3, 4))
+  (tie_order, ballots) = (orders[0], orders[1..])
+  (winner, gone_at) = nibble(ballots, tie_order)
+  others = tie_order.filter(scheme => scheme != winner)
+  longest = others.map(scheme => gone_at[scheme] else never).max()
+  lasted_longest = others.filter(scheme => gone_at[scheme] == longest)
+  expect RunnerUp.of(count(ballots, tie_order), tie_order)
+    == RunnerUp { scheme: lasted_longest[0], is_tied: lasted_longest.size > 1 }
 }
 
 test "the largest vote loses no fraction, though its parts outgrow 64 bits" {
