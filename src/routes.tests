@@ -211,6 +211,14 @@ fn Cast.act_times(self) -> List<Moment> {
   deeds.filter(((_, deed)) => deed is not :postponed(_)).map(((at, _)) => at)
 }
 
+// Returns that scheme, and whether another loser lasted just as long.
+fn longest_lasting_loser(tally: veto.Tally, tie_order: [Size]) -> (Size, Bool) {
+  losers = tie_order.filter(scheme => scheme != tally.winner)
+  lasted = losers.map(scheme => tally.rounds.count(round => not round.end.stocks[scheme].is_zero()))
+  longest = lasted.max() else never
+  (losers[lasted.find(longest) else never], lasted.count(it => it == longest) > 1)
+}
+
 fn Cast.compare(self, model: Model) {
   overview = @block.overview()
   expect overview.household_count == model.household_count
@@ -222,6 +230,12 @@ fn Cast.compare(self, model: Model) {
   expect @block.tally() == if model.is_closed and model.ballots.size >= 3 { tally } else { none }
   expect overview.winner
     == if model.is_closed and model.ballots.size >= 1 { tally.winner } else { none }
+  expect overview.runner_up.map(it => (it.scheme, it.is_tied))
+    == if model.is_closed and model.ballots.size >= 3 {
+      longest_lasting_loser(tally, poll.tie_order)
+    } else {
+      none
+    }
 
   wait(100ms)
   expect @since.outgoing_calls("MAIL")

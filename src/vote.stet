@@ -1,6 +1,8 @@
 // A vote on one building's colors, as it's saved.
 import server/store
+import ../share/runner_up { RunnerUp }
 import ../share/scheme { Scheme, max_schemes }
+import ../share/turnout
 import ../share/veto { Tally }
 
 // A form shows the message that follows each `where`.
@@ -44,6 +46,16 @@ pub fn Vote.stage(self) -> Stage {
 
 pub fn Vote.takes_rankings(self, now: Moment) -> Bool {
   @outcome is none and @poll is some(poll) and now < poll.closes_at
+}
+
+// Everything that names a runner-up gets it from here. With very few rankings it would give away
+// more of one than the winner does, so there's none, unless it's the only other scheme.
+pub fn Vote.runner_up(self) -> RunnerUp? {
+  outcome = try @outcome
+  winner = try outcome.winner()
+  if @schemes.size == 2 { return RunnerUp { scheme: 1 - winner, is_tied: false } }
+  if outcome.tally.ballot_count < turnout.fewest_for_timeline { return none }
+  RunnerUp.of(outcome.tally, (@poll else panic("a closed vote has a poll")).tie_order)
 }
 
 pub data VoteIndexes { closes: store.Due }

@@ -1,5 +1,6 @@
 // What the office and a vote's residents can all read about it.
 import server/backend { User }
+import ../share/runner_up { RunnerUp }
 import ../share/scheme { Scheme }
 import ../share/turnout
 import ./access
@@ -20,6 +21,7 @@ pub data Overview {
   grace_ends_at: Moment?,  // while it's open
   closed_at: Moment?,
   winner: Size?,
+  runner_up: RunnerUp?,
 }
 
 export query list(user: User, db: State) -> List<Overview> {
@@ -56,6 +58,7 @@ fn overview(db: State, id: Str, vote: Vote) -> Overview {
     grace_ends_at: if vote.stage() is :open { grace.ends_at(db, id) } else { none },
     closed_at: vote.outcome?.closed_at,
     winner: vote.outcome?.winner(),
+    runner_up: vote.runner_up(),
   }
 }
 

@@ -40,6 +40,9 @@ view VoteRow(vote: Overview) {
           "Winner: " <strong><Chip design={vote.schemes[position].design}/></strong>
         </p>
       }
+      if vote.runner_up is some(second) {
+        <p class="muted">"Runner-up: " <Chip design={vote.schemes[second.scheme].design}/></p>
+      }
     </div>
   </li>
 }

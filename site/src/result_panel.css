@@ -12,6 +12,15 @@
 .verdict, .count { overflow-wrap: anywhere }
 .eyebrow { color: var(--primary-text); font-weight: 600 }
 
+.runner-up {
+  display: grid;
+  grid-template-columns: repeat(auto-fit, minmax(min(18rem, 100%), 1fr));
+  align-items: center;
+  gap: 0.75rem 2rem;
+  overflow-wrap: anywhere;
+}
+.runner-up :global(.swatches) { max-width: 18rem }
+
 .count { display: grid; gap: 2rem; align-items: start }
 @media (min-width: 60rem) { .count { grid-template-columns: 1fr 19rem } }
 

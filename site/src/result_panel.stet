@@ -1,4 +1,4 @@
-// A closed vote's winner, and the timeline of how the others left.
+// A closed vote's winner and runner-up, and the timeline of how the others left.
 import locale
 import ../../share/scheme { Design, Scheme }
 import ../../share/turnout
@@ -22,6 +22,9 @@ pub view ResultPanel(vote: Overview, tally: Tally?) {
   } else {
     <p class="card verdict">{turnout.nobody_ranked}</p>
   }
+  if vote.runner_up is some(second) {
+    <RunnerUpCard design={vote.schemes[second.scheme].design} is_tied={second.is_tied}/>
+  }
   if tally is some(counted) {
     <Timeline schemes={vote.schemes} tally={counted} is_exact={edit @is_exact}/>
   }
@@ -39,10 +42,23 @@ view Winner(schemes: List<Scheme>, winner: Design, tally: Tally?, is_exact: Bool
         if tally is some(counted) {
           {verdict(schemes, counted, is_exact)}
         } else {
-          "Fewer than {turnout.fewest_for_timeline} households ranked, so only the winner is shown, since anything more could give a ranking away."
+          verb = if schemes.size == 2 { "are" } else { "is" }
+          "Fewer than {turnout.fewest_for_timeline} households ranked, so only {turnout.named_if_few(schemes.size)} {verb} shown, since anything more could give a ranking away."
         }
       </p>
     </div>
+  </div>
+}
+
+pub const tied_for_runner_up = "The tie order picked the runner-up from schemes that lasted equally long."
+
+view RunnerUpCard(design: Design, is_tied: Bool) {
+  <div class="card runner-up">
+    <div>
+      <p>"The runner-up is " <strong>{design.name}</strong> "."</p>
+      if is_tied { <p class="muted">{tied_for_runner_up}</p> }
+    </div>
+    <Swatches paints={design.paints}/>
   </div>
 }
 

@@ -1,0 +1,182 @@
+// Where a result names its runner-up, and where it mustn't. Each answer was worked out by hand.
+import test_tabs { css }
+import server/scenarios { TestClient, wait }
+import ../share/scheme { Design, Paints }
+import ../share/veto { Ballot }
+import ./account { signed_in }
+import ./drafts
+import ./main { play }
+import ./roll
+import ./scenes { Block }
+import ./vote { Details }
+import ./votes
+
+with scenarios, test_tabs
+
+const brick: Size = 0
+const moss: Size = 1
+const chalk: Size = 2
+const names: List<Text> = ["Brick", "Moss", "Chalk"]
+
+// No two paints are alike, so that a wrong one shows.
+fn paints_of(scheme: Size) -> Paints {
+  Paints {
+    walls: "#a0000{scheme}",
+    base: "#b0000{scheme}",
+    trim: "#c0000{scheme}",
+    doors: "#d0000{scheme}",
+  }
+}
+
+fn swatches_of(scheme: Size) -> List<Text> {
+  Paints { walls, base, trim, doors } = paints_of(scheme)
+  ["Walls {walls}", "Base {base}", "Trim {trim}", "Doors {doors}"]
+}
+
+// The draw can't be chosen, so this opens votes until one has that tie order. The others stay open.
+fn opened_with(tie_order: List<Size>) -> Block {
+  office = signed_in("admin")
+  loop {
+    id = office.send(Server.drafts.create(Details { building: "Alder Court", message: "" }))
+    for scheme in veto.positions(tie_order.size) {
+      design = Design { name: names[scheme], description: "", paints: paints_of(scheme) }
+      office.send(Server.drafts.add_scheme(id, design))
+    }
+
+    office.send(Server.roll.add(id, "Flat 1..7"))
+    block = Block { office, id }
+    office.send(block.opening())
+    if block.overview().poll?.tie_order == tie_order { return block }
+  }
+}
+
+// Each ballot is saved by the next flat. This also returns the first flat's resident.
+fn voted(ballots: List<Ballot>, tie_order: List<Size>) -> (Block, TestClient) {
+  block = opened_with(tie_order)
+  residents = List.filled_by(ballots.size, at => block.resident("resident{at + 1}", at + 1))
+  for at, ballot in ballots { block.rank(residents[at], ballot) }
+  (block, residents[0])
+}
+
+const picked = "The tie order picked the runner-up from schemes that lasted equally long."
+
+// Closes the vote on time, and reads its result back everywhere, as a resident and as the office.
+fn expect_result(block: Block, resident: TestClient, winner: Size, second: Size, is_tied: Bool) {
+  wait(61m)
+  var words: List<Text> = ["The runner-up is {names[second]}."]
+  if is_tied { words.push(picked) }
+  for person in [resident, block.office] {
+    tab = person.open_tab("/")
+    expect tab.texts(css(".votes li:first-child p:not(.status-line)"))
+      == ["Winner: {names[winner]}", "Runner-up: {names[second]}"]
+
+    tab.visit(block.address())
+    expect tab.texts(css(".winner h2")) == [names[winner]]
+    expect tab.texts(css(".winner + .runner-up p")) == words
+    expect tab.texts(css(".runner-up .swatches span")) == swatches_of(second)
+    tab.close()
+  }
+}
+
+fn expect_no_runner_up(block: Block, resident: TestClient) {
+  for person in [resident, block.office] {
+    expect person.send(Server.votes.get(block.id)).runner_up is none
+    for address in ["/", block.address()] {
+      tab = person.open_tab(address)
+      expect tab.screen().contains("Alder Court")
+      expect not tab.screen().lower_ascii().contains("runner-up")
+      tab.close()
+    }
+  }
+}
+
+test "the last scheme to run out is the runner-up, once voting has closed" {
+  play(() => {
+    (block, ann) = voted(
+      [[brick, moss, chalk], [brick, moss, chalk], [moss, brick, chalk]],
+      [brick, chalk, moss],
+    )
+
+    expect_no_runner_up(block, ann)
+    expect_result(block, ann, chalk, moss, is_tied: false)
+  })
+}
+
+test "if two run out together behind the winner, the tie order picks one, and that's said" {
+  play(() => {
+    (tie_order, second) = each(([brick, chalk, moss], brick), ([chalk, moss, brick], moss))
+    (block, ann) = voted(
+      [[brick, moss, chalk], [brick, moss, chalk], [moss, brick, chalk], [moss, brick, chalk]],
+      tie_order,
+    )
+
+    expect_result(block, ann, chalk, second, is_tied: true)
+  })
+}
+
+test "the loser of a tie for the win is the runner-up, which the tie order didn't pick" {
+  play(() => {
+    (block, ann) = voted(
+      [[brick, moss, chalk], [brick, moss, chalk], [brick, chalk, moss], [brick, chalk, moss]],
+      [brick, chalk, moss],
+    )
+
+    expect_result(block, ann, chalk, moss, is_tied: false)
+  })
+}
+
+test "if all run out together, the tie order picks the winner and the runner-up" {
+  play(() => {
+    (block, ann) = voted(
+      [[brick, moss, chalk], [moss, chalk, brick], [chalk, brick, moss]],
+      [moss, chalk, brick],
+    )
+
+    expect_result(block, ann, moss, chalk, is_tied: true)
+  })
+}
+
+test "the runner-up needn't be what would win without the winner" {
+  play(() => {
+    ballots = List<Ballot>.filled(3, [brick, moss, chalk])
+      + List<Ballot>.filled(2, [moss, brick, chalk])
+      + List<Ballot>.filled(2, [chalk, moss, brick])
+    (block, ann) = voted(ballots, [brick, chalk, moss])
+    expect_result(block, ann, chalk, moss, is_tied: false)
+  })
+}
+
+test "a vote that nobody ranked in names no runner-up" {
+  play(() => {
+    block = if each(false, true) { opened_with([moss, brick]) } else { scenes.opened() }
+    ann = block.resident("ann", 1)
+    wait(61m)
+    expect_no_runner_up(block, ann)
+  })
+}
+
+test "with one or two rankings, a runner-up would give them away, so there's none" {
+  play(() => {
+    (block, ann) = scenes.ranked(List<Ballot>.filled(each(1, 2), [0, 1, 2]))
+    wait(61m)
+    expect block.overview().winner == 2
+    expect_no_runner_up(block, ann)
+  })
+}
+
+test "of two schemes, the loser is the runner-up however few ranked, with no word of a tie" {
+  play(() => {
+    choices: List<(List<Ballot>, Size, Size)> = [
+      ([[moss, brick]], brick, moss),
+      ([[moss, brick], [brick, moss]], moss, brick),
+    ]
+
+    (ballots, winner, second) = choices[each(0, 1)]
+    (block, ann) = voted(ballots, [moss, brick])
+    expect ann.open_tab(block.address()).screen().contains("only the winner and the runner-up.")
+    expect_result(block, ann, winner, second, is_tied: false)
+    expect ann.open_tab(block.address()).texts(css(".verdict")) == [
+      "Fewer than 3 households ranked, so only the winner and the runner-up are shown, since anything more could give a ranking away.",
+    ]
+  })
+}
