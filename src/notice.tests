@@ -26,11 +26,11 @@ test "a notice has the winner, its paints, the turnout and the order of running 
     tab = notice_of([[0, 1, 2], [0, 1, 2], [1, 0, 2]])
     expect tab.texts(css(".sheet h2, .chosen")) == ["Alder Court", "Sky"]
     expect tab.attribute(css(".facade .walls"), "fill") == "#a3b18aff"
-    expect tab.texts(css(".swatches span"))
+    expect tab.texts(css(".paintwork .swatches span"))
       == ["Walls #a3b18a", "Base #588157", "Trim #ffffff", "Doors #344e41"]
     expect tab.texts(css(".turnout")) == ["3 of 4 households ranked. {closing}"]
     expect tab.texts(css(".running-out li")) == ["Brick ran out", "Moss ran out"]
-    expect tab.has_text(css(".tie"), "the tie order didn't decide")
+    expect tab.has_text(css(".tie"), "the tie order didn't decide which scheme won")
   })
 }
 
@@ -38,7 +38,7 @@ test "a notice says when the tie order decided" {
   play(() => {
     tab = notice_of([[0, 1, 2], [1, 2, 0], [2, 0, 1]])
     expect tab.texts(css(".running-out li")) == ["Brick, Moss, and Sky ran out together"]
-    expect tab.has_text(css(".tie"), "the tie order, drawn before voting opened, decided")
+    expect tab.has_text(css(".tie"), "the tie order, drawn before voting opened, decided which won")
   })
 }
 

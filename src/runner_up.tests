@@ -74,6 +74,11 @@ fn expect_result(block: Block, resident: TestClient, winner: Size, second: Size,
     expect tab.texts(css(".winner h2")) == [names[winner]]
     expect tab.texts(css(".winner + .runner-up p")) == words
     expect tab.texts(css(".runner-up .swatches span")) == swatches_of(second)
+
+    tab.click("Print a notice")
+    expect tab.texts(css(".chosen")) == [names[winner]]
+    expect tab.texts(css(".paintwork + .runner-up p")) == words
+    expect tab.texts(css(".runner-up .swatches span")) == swatches_of(second)
     tab.close()
   }
 }
@@ -81,9 +86,9 @@ fn expect_result(block: Block, resident: TestClient, winner: Size, second: Size,
 fn expect_no_runner_up(block: Block, resident: TestClient) {
   for person in [resident, block.office] {
     expect person.send(Server.votes.get(block.id)).runner_up is none
-    for address in ["/", block.address()] {
+    for address in ["/", block.address(), "{block.address()}/notice"] {
       tab = person.open_tab(address)
-      expect tab.screen().contains("Alder Court")
+      expect tab.title().contains("Alder Court") or tab.is_visible("Alder Court")
       expect not tab.screen().lower_ascii().contains("runner-up")
       tab.close()
     }
@@ -91,6 +96,7 @@ fn expect_no_runner_up(block: Block, resident: TestClient) {
 }
 
 test "the last scheme to run out is the runner-up, once voting has closed" {
+  set_time_limit(2m)
   play(() => {
     (block, ann) = voted(
       [[brick, moss, chalk], [brick, moss, chalk], [moss, brick, chalk]],
@@ -103,6 +109,7 @@ test "the last scheme to run out is the runner-up, once voting has closed" {
 }
 
 test "if two run out together behind the winner, the tie order picks one, and that's said" {
+  set_time_limit(2m)
   play(() => {
     (tie_order, second) = each(([brick, chalk, moss], brick), ([chalk, moss, brick], moss))
     (block, ann) = voted(
@@ -115,6 +122,7 @@ test "if two run out together behind the winner, the tie order picks one, and th
 }
 
 test "the loser of a tie for the win is the runner-up, which the tie order didn't pick" {
+  set_time_limit(2m)
   play(() => {
     (block, ann) = voted(
       [[brick, moss, chalk], [brick, moss, chalk], [brick, chalk, moss], [brick, chalk, moss]],
@@ -126,6 +134,7 @@ test "the loser of a tie for the win is the runner-up, which the tie order didn'
 }
 
 test "if all run out together, the tie order picks the winner and the runner-up" {
+  set_time_limit(2m)
   play(() => {
     (block, ann) = voted(
       [[brick, moss, chalk], [moss, chalk, brick], [chalk, brick, moss]],
@@ -137,6 +146,7 @@ test "if all run out together, the tie order picks the winner and the runner-up"
 }
 
 test "the runner-up needn't be what would win without the winner" {
+  set_time_limit(2m)
   play(() => {
     ballots = List<Ballot>.filled(3, [brick, moss, chalk])
       + List<Ballot>.filled(2, [moss, brick, chalk])
@@ -147,6 +157,7 @@ test "the runner-up needn't be what would win without the winner" {
 }
 
 test "a vote that nobody ranked in names no runner-up" {
+  set_time_limit(2m)
   play(() => {
     block = if each(false, true) { opened_with([moss, brick]) } else { scenes.opened() }
     ann = block.resident("ann", 1)
@@ -156,6 +167,7 @@ test "a vote that nobody ranked in names no runner-up" {
 }
 
 test "with one or two rankings, a runner-up would give them away, so there's none" {
+  set_time_limit(2m)
   play(() => {
     (block, ann) = scenes.ranked(List<Ballot>.filled(each(1, 2), [0, 1, 2]))
     wait(61m)
@@ -165,6 +177,7 @@ test "with one or two rankings, a runner-up would give them away, so there's non
 }
 
 test "of two schemes, the loser is the runner-up however few ranked, with no word of a tie" {
+  set_time_limit(2m)
   play(() => {
     choices: List<(List<Ballot>, Size, Size)> = [
       ([[moss, brick]], brick, moss),

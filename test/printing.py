@@ -102,16 +102,26 @@ def open_vote(office, message, scheme_count, household_count):
     return vote_id
 
 
-# Three rankings that agree give the longest timeline.
-def finish_vote(office, vote_id):
-    for number, entry in enumerate(office.call("roll/list", id=vote_id)):
-        resident, account = Client(), {"name": "R", "email": f"r{number}@example.com", "password": "a-password"}
-        resident.call("account/join", code=None, **account)
-        code = until(lambda: re.search(rf'to "r{number}@.*\n.*mail: +(\S+)', open("log").read()), 20)[1]
-        resident.call("account/join", code=code, **account)
+def sign_up(number):
+    resident, account = Client(), {"name": "R", "email": f"r{number}@example.com", "password": "a-password"}
+    resident.call("account/join", code=None, **account)
+    code = until(lambda: re.search(rf'to "r{number}@.*\n.*mail: +(\S+)', open("log").read()), 20)[1]
+    resident.call("account/join", code=code, **account)
+    return resident
+
+
+# Rankings that agree give the longest timeline. If they take turns over the last few that run out,
+# those tie, which adds a sentence on the runner-up.
+def closed_vote(office, residents, scheme_count, tied_places):
+    vote_id = open_vote(office, "", scheme_count, len(residents))
+    for turn, (resident, entry) in enumerate(zip(residents, office.call("roll/list", id=vote_id))):
+        ranking = list(range(scheme_count))
+        tied = ranking[tied_places]
+        ranking[tied_places] = [tied[(turn + at) % len(tied)] for at in range(len(tied))]
         resident.call("homes/join", code=entry["code"])
-        resident.call("rankings/save", id=vote_id, seen=None, worst_first=list(range(12)))
+        resident.call("rankings/save", id=vote_id, seen=None, worst_first=ranking)
     office.call("closing/close_early", id=vote_id, seen=0)
+    return vote_id
 
 
 def is_up():
@@ -142,8 +152,13 @@ def main():
             for scheme_count in (6, 12):  # Six get larger patches of paint.
                 vote_id = open_vote(office, message, scheme_count, 3)
                 browser.expect_sheets(f"/votes/{vote_id}/letters", 3)
-        finish_vote(office, vote_id)
-        browser.expect_sheets(f"/votes/{vote_id}/notice", 1)
+        residents = [sign_up(number) for number in range(4)]
+        for scheme_count in (6, 12):  # Six get larger type.
+            for household_count, tied_places in ((3, slice(0)), (4, slice(-3, -1)), (3, slice(-3, None))):
+                vote_id = closed_vote(office, residents[:household_count], scheme_count, tied_places)
+                browser.expect_sheets(f"/votes/{vote_id}/notice", 1)
+                words = browser.evaluate("document.querySelector('.runner-up').innerText")
+                assert "The runner-up is W" in words and ("tie order" in words) == (tied_places != slice(0)), words
         browser.expect_sheets(f"/votes/{open_vote(office, MESSAGES[0], 12, 1000)}/letters", 1000)
 
 

@@ -1,6 +1,6 @@
 // A vote's result on one sheet, for the stairwell or the painter. It leaves out the office's
-// message and the winner's description, which could name someone.
-import ../../share/scheme { Scheme }
+// message and the schemes' descriptions, which could name someone.
+import ../../share/scheme { Design, Scheme }
 import ../../share/turnout
 import ../../share/veto { Tally }
 import ../../src/votes { Overview }
@@ -29,11 +29,14 @@ view NoticeSheet(vote: Overview, closed_at: Moment, tally: Tally?) {
     if vote.winner is some(position) {
       winner = vote.schemes[position].design
       <p>"The block will be painted in " <strong class="chosen">{winner.name}</strong></p>
-      <div class="paintwork">
+      <div class="paintwork" class.compact={has_long_list(vote.schemes)}>
         <Facade paints={winner.paints}/><Swatches paints={winner.paints}/>
       </div>
     } else {
       <p class="chosen">{turnout.nobody_ranked}</p>
+    }
+    if vote.runner_up is some(second) {
+      <RunnerUpLine design={vote.schemes[second.scheme].design} is_tied={second.is_tied}/>
     }
     <p class="turnout">
       "{turnout.in_words(vote.ranked_count, vote.household_count)}. "
@@ -43,18 +46,30 @@ view NoticeSheet(vote: Overview, closed_at: Moment, tally: Tally?) {
   </Sheet>
 }
 
+fn has_long_list(schemes: [Scheme]) -> Bool { schemes.size > 6 }
+
+view RunnerUpLine(design: Design, is_tied: Bool) {
+  <div class="runner-up">
+    <div>
+      <p>"The runner-up is " <strong>{design.name}</strong> "."</p>
+      if is_tied { <p>{result_panel.tied_for_runner_up}</p> }
+    </div>
+    <Swatches paints={design.paints}/>
+  </div>
+}
+
 view RunningOut(schemes: List<Scheme>, tally: Tally) {
   <h3>"The order in which the schemes ran out"</h3>
-  <ol class="running-out" class.many={schemes.size > 6}>
+  <ol class="running-out" class.many={has_long_list(schemes)}>
     for index, elimination in timeline.eliminations(tally) key index {
       <li>{result_panel.ran_out(schemes, elimination)}</li>
     }
   </ol>
   <p class="tie">
     if tally.finalists.size > 1 {
-      "The last schemes ran out together, so the tie order, drawn before voting opened, decided."
+      "The last schemes ran out together, so the tie order, drawn before voting opened, decided which won."
     } else {
-      "The winner outlasted the rest, so the tie order didn't decide."
+      "The winner outlasted the rest, so the tie order didn't decide which scheme won."
     }
   </p>
 }

@@ -50,7 +50,8 @@ view Winner(schemes: List<Scheme>, winner: Design, tally: Tally?, is_exact: Bool
   </div>
 }
 
-pub const tied_for_runner_up = "The tie order picked the runner-up from schemes that lasted equally long."
+pub const tied_for_runner_up =
+  "The tie order picked the runner-up from schemes that lasted equally long."
 
 view RunnerUpCard(design: Design, is_tied: Bool) {
   <div class="card runner-up">
