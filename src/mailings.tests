@@ -149,7 +149,7 @@ test "a late reminder gives the current closing time, and isn't sent to someone 
   })
 }
 
-test "at closing, each resident gets the winner, the turnout and a link, whether or not they ranked" {
+test "at closing, each resident gets the winner, the runner-up, the turnout and a link, ranked or not" {
   play(() => {
     (block, _) = ranked([[0, 1, 2], [0, 1, 2], [1, 0, 2]])
     _ = (block.resident("idle", 4), block.resident("waiting", 4))
@@ -162,7 +162,7 @@ test "at closing, each resident gets the winner, the turnout and a link, whether
     for name in mailed(since) {
       expect only_email(since, name) == """
         Alder Court: the result
-        Voting has closed at Alder Court. The winner is Sky.
+        Voting has closed at Alder Court. The winner is Sky. The runner-up is Moss.
 
         3 of 4 households ranked.
 

@@ -12,7 +12,7 @@ pub type Closing = ahead(at: Moment) | past(at: Moment)
 pub type News =
   | reminder(household: Text, closes_at: Moment)
   | reset(household: Text, closing: Closing)
-  | result(winner: Text?, ranked_count: Int, household_count: Int)
+  | result(winner: Text?, runner_up: Text?, ranked_count: Int, household_count: Int)
 
 // An email is worded from this alone.
 pub data Email { to: Text, vote_id: Text, building: Text, news: News }
@@ -46,7 +46,8 @@ fn closing_of(vote: Vote, now: Moment) -> Closing {
 fn result_of(db: State, vote_id: Str, vote: Vote) -> News {
   outcome = vote.outcome else panic("a result is only owed once its vote has closed")
   winner = outcome.winner().map(position => Text(vote.schemes[position].design.name))
-  :result(winner, outcome.tally.ballot_count, db.households.count_under(vote_id))
+  runner_up = vote.runner_up().map(second => Text(vote.schemes[second.scheme].design.name))
+  :result(winner, runner_up, outcome.tally.ballot_count, db.households.count_under(vote_id))
 }
 
 // ## What's proved of an email
@@ -97,13 +98,18 @@ pub proof fn tells_the_counted_result(db: State, accounts: Members, now: Moment,
     if is_willing_resident(db, accounts, owed) {
       db.votes.row(owed.vote_id) is some(vote)
         and vote.outcome?.tally is some(tally)
-        and email?.news is some(:result(winner, ranked_count, household_count))
+        and email?.news is some(:result(winner, runner_up, ranked_count, household_count))
         and ranked_count == tally.ballot_count
         and household_count == db.households.count_under(owed.vote_id)
         and if ranked_count == 0 {
           winner is none
         } else {
           winner == vote.schemes[tally.winner].design.name
+        }
+        and if vote.runner_up() is some(second) {
+          runner_up == vote.schemes[second.scheme].design.name
+        } else {
+          runner_up is none
         }
     } else {
       email is none

@@ -1,6 +1,6 @@
 // Where a result names its runner-up, and where it mustn't. Each answer was worked out by hand.
 import test_tabs { css }
-import server/scenarios { TestClient, wait }
+import server/scenarios { TestClient, checkpoint, kill, start, wait }
 import ../share/scheme { Design, Paints }
 import ../share/veto { Ballot }
 import ./account { signed_in }
@@ -9,6 +9,7 @@ import ./main { play }
 import ./roll
 import ./scenes { Block }
 import ./vote { Details }
+import ./vote_mail { mailed, only_email }
 import ./votes
 
 with scenarios, test_tabs
@@ -60,9 +61,21 @@ fn voted(ballots: List<Ballot>, tie_order: List<Size>) -> (Block, TestClient) {
 
 const picked = "The tie order picked the runner-up from schemes that lasted equally long."
 
-// Closes the vote on time, and reads its result back everywhere, as a resident and as the office.
-fn expect_result(block: Block, resident: TestClient, winner: Size, second: Size, is_tied: Bool) {
+// Lets the vote close on time, and returns the first line of a resident's email of the result.
+fn mailed_verdict() -> Text {
+  since = checkpoint()
   wait(61m)
+  only_email(since, "resident1").lines()[1]
+}
+
+fn expect_result(block: Block, resident: TestClient, winner: Size, second: Size, is_tied: Bool) {
+  expect mailed_verdict()
+    == "Voting has closed at Alder Court. The winner is {names[winner]}. The runner-up is {names[second]}."
+  expect_shown(block, resident, winner, second, is_tied)
+}
+
+// Reads the home screen, the result's page and the notice, as a resident and as the office.
+fn expect_shown(block: Block, resident: TestClient, winner: Size, second: Size, is_tied: Bool) {
   var words: List<Text> = ["The runner-up is {names[second]}."]
   if is_tied { words.push(picked) }
   for person in [resident, block.office] {
@@ -156,12 +169,30 @@ test "the runner-up needn't be what would win without the winner" {
   })
 }
 
+// Nothing is saved for a runner-up, so a vote that an earlier build closed is just like this one.
+test "a vote that had closed before the server started has its runner-up, and sends no new email" {
+  set_time_limit(2m)
+  play(() => {
+    (block, ann) = voted(
+      [[brick, moss, chalk], [brick, moss, chalk], [moss, brick, chalk]],
+      [brick, chalk, moss],
+    )
+    wait(61m)
+    kill()
+    since = checkpoint()
+    start([])
+    wait(1h)
+    expect_shown(block, ann, chalk, moss, is_tied: false)
+    expect mailed(since) == []
+  })
+}
+
 test "a vote that nobody ranked in names no runner-up" {
   set_time_limit(2m)
   play(() => {
     block = if each(false, true) { opened_with([moss, brick]) } else { scenes.opened() }
-    ann = block.resident("ann", 1)
-    wait(61m)
+    ann = block.resident("resident1", 1)
+    expect mailed_verdict().ends_with("Nobody ranked, so no scheme was chosen.")
     expect_no_runner_up(block, ann)
   })
 }
@@ -170,8 +201,7 @@ test "with one or two rankings, a runner-up would give them away, so there's non
   set_time_limit(2m)
   play(() => {
     (block, ann) = scenes.ranked(List<Ballot>.filled(each(1, 2), [0, 1, 2]))
-    wait(61m)
-    expect block.overview().winner == 2
+    expect mailed_verdict().ends_with("The winner is Sky.")
     expect_no_runner_up(block, ann)
   })
 }

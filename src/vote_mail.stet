@@ -60,11 +60,10 @@ fn worded(email: Email, site_url: Href, local: Zone) -> (Text, List<Text>) {
         way_out,
       ],
     )
-    :result(winner, ranked_count, household_count) => (
+    :result(winner, runner_up, ranked_count, household_count) => (
       "{building}: the result",
       [
-        "Voting has closed at {building}. "
-          + if winner is some(name) { "The winner is {name}." } else { turnout.nobody_ranked },
+        "Voting has closed at {building}. {placings(winner, runner_up)}",
         "{turnout.in_words(ranked_count, household_count)}.",
         "See the result at {link}",
         way_out,
@@ -82,6 +81,12 @@ fn worded(email: Email, site_url: Href, local: Zone) -> (Text, List<Text>) {
       ],
     )
   }
+}
+
+fn placings(winner: Text?, runner_up: Text?) -> Text {
+  first = winner else return turnout.nobody_ranked
+  second = runner_up else return "The winner is {first}."
+  "The winner is {first}. The runner-up is {second}."
 }
 
 // Some zones have only a number for a name, such as +04.
