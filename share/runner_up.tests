@@ -8,7 +8,7 @@ const chalk: Size = 2
 // Returns the winner, the runner-up, and whether the tie order picked the runner-up.
 fn placed(ballots: [Ballot], tie_order: [Size]) -> (Size, Size, Bool) {
   tally = veto.count(ballots, tie_order)
-  RunnerUp { scheme, is_tied } = RunnerUp.of(tally, tie_order)
+  RunnerUp { scheme, is_tied } = RunnerUp.of(tally, tie_order) else never
   (tally.winner, scheme, is_tied)
 }
 

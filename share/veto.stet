@@ -86,6 +86,55 @@ spec fn are_finalists(finalists: [Size], rounds: [Round], scheme_count: Size) ->
   every scheme: Size { finalists.has(scheme) == (stock(decisive, scheme) > 0) }
 }
 
+// Each scheme that survives in `standing` had points left after each of the first `played` rounds.
+pub spec fn have_lasted(standing: Standing, rounds: [Round], played: Int) -> Bool {
+  opaque
+
+  every at, round in rounds {
+    every scheme: Size {
+      at >= played or stock(standing, scheme) == 0 or stock(round.end, scheme) > 0
+    }
+  }
+}
+
+// Two or more schemes began the last round, and none of them had run out before.
+pub spec fn ends_on_a_contest(rounds: [Round], scheme_count: Size) -> Bool {
+  opaque
+
+  last_start = standing_after(rounds, rounds.size - 1, scheme_count)
+  rounds.size > 0
+    and is_sound(last_start, scheme_count)
+    and have_lasted(last_start, rounds, rounds.size - 1)
+    and any one: Size {
+      stock(last_start, one) > 0
+        and any other: Size { other != one and stock(last_start, other) > 0 }
+    }
+}
+
+// What the count knows of those two once it has added a round, which `one` and `other` began.
+proof fn adds_a_contest(
+  earlier: [Round],
+  rounds: [Round],
+  start: Standing,
+  one: Size,
+  other: Size,
+) {
+  spec scheme_count = start.stocks.size
+
+  require rounds.size == earlier.size + 1
+    and every at, round in earlier { identical(rounds[at], round) }
+
+  spec end = rounds[earlier.size].end
+
+  require identical(start, standing_after(rounds, earlier.size, scheme_count))
+  require is_sound(start, scheme_count) and is_sound(end, scheme_count)
+  require have_lasted(start, earlier, earlier.size)
+  require every scheme in 0..scheme_count { stock(start, scheme) > 0 or stock(end, scheme) == 0 }
+  require one != other and stock(start, one) > 0 and stock(start, other) > 0
+
+  claim have_lasted(end, rounds, rounds.size) and ends_on_a_contest(rounds, scheme_count)
+}
+
 pub fn count(ballots: [Ballot], tie_order: [Size]) -> Tally {
   require tie_order.size > 0 and is_order(tie_order, tie_order.size)
   require every ballot in ballots { is_order(ballot, tie_order.size) }
@@ -111,6 +160,9 @@ pub fn count(ballots: [Ballot], tie_order: [Size]) -> Tally {
 
   claim are_finalists(result.finalists, result.rounds, scheme_count)
 
+  // The last round is one that was needed, which is how the runner-up is found.
+  claim ballots.is_empty() or scheme_count == 1 or ends_on_a_contest(result.rounds, scheme_count)
+
   // Residents are told how many households took part.
   claim result.ballot_count == ballots.size
 
@@ -128,6 +180,14 @@ pub fn count(ballots: [Ballot], tie_order: [Size]) -> Tally {
     invariant is_sound(standing, scheme_count) and loses_nothing(standing, ballots.size)
     invariant every scheme: Size { finalists.has(scheme) == (stock(standing, scheme) > 0) }
     invariant finalists.size > 0
+    invariant finalists.size < 2 or finalists[0] != finalists[1]
+    invariant have_lasted(standing, rounds, rounds.size)
+    invariant if rounds.is_empty() {
+      finalists.size == scheme_count
+    } else {
+      ends_on_a_contest(rounds, scheme_count)
+    }
+
     invariant every scheme in finalists { is_worn_by(standing, scheme, haters(ballots, scheme)) }
 
     // The first claim, for the rounds so far.
@@ -139,8 +199,10 @@ pub fn count(ballots: [Ballot], tie_order: [Size]) -> Tally {
     prove every ballot in ballots { ballot.has(finalists[0]) }
     round = play_round(standing, ballots)
     proof veto_spec.fewer_survive(standing, round.end, scheme_count)
+    spec (start, earlier) = (standing, rounds)
     standing = round.end
     rounds.push(round)
+    proof adds_a_contest(earlier, rounds, start, finalists[0], finalists[1])
 
     // If the last ones ran out together, they stay the finalists.
     survivors = standing.survivors()

@@ -68,6 +68,13 @@ pub spec fn has_survivor(standing: Standing, ballot: [Size]) -> Bool {
   any scheme in ballot { stock(standing, scheme) > 0 }
 }
 
+// The first scheme still had points at some moment when the second had none.
+pub spec fn outlasts(rounds: [Round], first: Int, second: Int) -> Bool {
+  any round in rounds {
+    stock(round.end, first) > 0 and stock(round.end, second) == 0
+  }
+}
+
 // How many of the first `scheme_count` schemes survive.
 pub spec fn surviving(standing: Standing, scheme_count: Int) -> Int {
   claim result >= 0

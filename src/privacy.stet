@@ -6,6 +6,7 @@ import error
 import server/backend { Now, Staff, User }
 import server/members { Members }
 import server/private_rows { Private }
+import ../share/runner_up { RunnerUp }
 import ../share/veto { Tally }
 import ./account
 import ./homes { Home, Request }
@@ -143,7 +144,10 @@ pub fn small_count_changes_no_reply(
   if ballot_count > 0 and other.winner != winner { return proof_only(true) }
 
   before = (answers(user, db, asked_id), office_answers(staff, now, db, asked_id))
-  db.votes.put(vote_id, Vote { ..vote, outcome: Outcome { ..outcome, tally: other } })
+  spec second = vote.runner_up()
+  recounted = Vote { ..vote, outcome: Outcome { ..outcome, tally: other } }
+  prove identical(recounted.runner_up(), second)
+  db.votes.put(vote_id, recounted)
   proof lists_same_votes(old db, db)
   after = (answers(user, db, asked_id), office_answers(staff, now, db, asked_id))
   proof_only(identical(before, after))
@@ -178,7 +182,7 @@ pub fn code_changes_no_reply(
 }
 
 // No ranking or code makes a difference to anyone's email, even their own household's. Nor does
-// anything in a count but its winner and turnout, or its winner if nobody ranked.
+// anything in a count but its turnout, its winner if anyone ranked, and its runner-up if three did.
 pub fn secrets_change_no_email(
   edit db: State,
   accounts: Members,
@@ -199,8 +203,12 @@ pub fn secrets_change_no_email(
 
   if db.votes.get(home.0) is some(vote)
       and vote.outcome is some(outcome)
+      and vote.poll is some(poll)
       and other_tally.ballot_count == outcome.tally.ballot_count
-      and (other_tally.winner == outcome.tally.winner or other_tally.ballot_count == 0) {
+      and (other_tally.winner == outcome.tally.winner or other_tally.ballot_count == 0)
+      and (other_tally.ballot_count < 3
+        or RunnerUp.of(other_tally, poll.tie_order)?.scheme
+          == RunnerUp.of(outcome.tally, poll.tie_order)?.scheme) {
     db.votes.put(home.0, Vote { ..vote, outcome: Outcome { ..outcome, tally: other_tally } })
   }
 

@@ -53,9 +53,33 @@ pub fn Vote.takes_rankings(self, now: Moment) -> Bool {
 pub fn Vote.runner_up(self) -> RunnerUp? {
   outcome = try @outcome
   winner = try outcome.winner()
-  if @schemes.size == 2 { return RunnerUp { scheme: 1 - winner, is_tied: false } }
+  if @schemes.size == 2 {
+    return RunnerUp { scheme: if winner == 0 { 1 } else { 0 }, is_tied: false }
+  }
+
   if outcome.tally.ballot_count < turnout.fewest_for_timeline { return none }
-  RunnerUp.of(outcome.tally, (@poll else panic("a closed vote has a poll")).tie_order)
+  RunnerUp.of(outcome.tally, (try @poll).tie_order)
+}
+
+// `Vote.runner_up` keeps to the rule, and names one just when it should, for any vote that has been
+// counted.
+pub proof fn names_the_runner_up(vote: Vote, ballots: [veto.Ballot]) {
+  require vote.schemes.size > 1
+  require every ballot in ballots { veto.is_order(ballot, vote.schemes.size) }
+  claim if vote.outcome is none { vote.runner_up() is none }
+  claim if vote.poll is some(poll)
+      and veto.count(ballots, poll.tie_order) returns tally
+      and identical(vote.outcome?.tally, some(tally)) {
+    if ballots.size >= 3 or (ballots.size > 0 and vote.schemes.size == 2) {
+      vote.runner_up() is some(second) and runner_up.is_runner_up(second, tally, poll.tie_order)
+    } else {
+      vote.runner_up() is none
+    }
+  }
+
+  if vote.poll is some(poll) and ballots.size > 0 {
+    runner_up.lasted_longest(ballots, poll.tie_order)
+  }
 }
 
 pub data VoteIndexes { closes: store.Due }

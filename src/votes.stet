@@ -70,3 +70,8 @@ pub proof fn overview_has_the_winner(db: State, id: Text, vote: Vote) {
     overview(db, id, vote).winner is none
   }
 }
+
+// The home screen, the result's page and the notice have the runner-up that the email has.
+pub proof fn overview_has_the_runner_up(db: State, id: Text, vote: Vote) {
+  claim overview(db, id, vote).runner_up == vote.runner_up()
+}
