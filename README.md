@@ -1,11 +1,11 @@
 # Repainting by Veto
 
-Residents choose their building's colors by wearing away the schemes that they dislike. The office describes the schemes and prints each household a letter with its code. Each household ranks privately, and at closing everyone sees the winner, with a timeline and a replay if three or more ranked. Residents are emailed a reminder, the result and word of a reset, and anyone who can see a result can print a notice of it. NOTES.md has the rules.
+Residents choose their building's colors by wearing away the schemes that they dislike. The office describes the schemes and prints each household a letter with its code. Each household ranks privately, and at closing everyone sees the winner, with a runner-up, a timeline and a replay if three or more ranked. A vote with just two schemes names its runner-up if anyone ranked. Residents are emailed a reminder, the result and word of a reset, and anyone who can see a result can print a notice of it. NOTES.md has the rules.
 
     ADMIN_EMAIL=you@example.com ADMIN_PASSWORD=… stet run --watch   # http://127.0.0.1:8081
     stet test
 
-Sign in as that admin to start a vote, and to invite managers at /people. Admins can demote or disable each other. `stet run` prints mail in place of sending it. Start reading at share/veto.stet (the count), src/state.stet (the rules) and src/access.stet. For email, src/mailings.stet says when, src/news.stet to whom and what, and src/vote_mail.stet sends it.
+Sign in as that admin to start a vote, and to invite managers at /people. Admins can demote or disable each other. `stet run` prints mail in place of sending it. Start reading at share/veto.stet (the count), share/runner_up.stet, src/state.stet (the rules) and src/access.stet. For email, src/mailings.stet says when, src/news.stet to whom and what, and src/vote_mail.stet sends it.
 
 ## The office is trusted
 No rule stops the office from doing these things, and the owner has chosen to trust it with them.
@@ -16,6 +16,8 @@ No rule stops the office from doing these things, and the owner has chosen to tr
 
 ## What's proved, and what's tested
 **Proved of the count** (share/veto.stet): it always ends without a panic, schemes start equal, each household that ranked wears away its worst survivor at the same rate, no fraction is lost, and the winner is the last survivor, or the earliest drawn of those that tie. Of n schemes, one that over 1/n of those households like least never wins. A ranking is saved as it was sent, and closing counts each of the vote's rankings once, by its tie order, and says how many there were.
+
+**Proved of the runner-up** (share/runner_up.stet and src/vote.stet): it's never the winner, no scheme but the winner lasted longer, and of those that lasted equally long it's the earliest in the tie order. It's marked as picked by the tie order just when there were several. A counted vote has one if three or more ranked, or if anyone did and there are just two schemes, and no other vote has. A vote's overview, which the home screen, the result's page and the notice are drawn from, has that runner-up, and so does what its email is worded from. Drawing and wording it are only tested.
 
 **Proved of every change** (src/state.stet), and checked as each is saved too:
 - Only a household's residents save its ranking, only during voting, and it lists every scheme once. An office account never joins, ranks or lets anyone in.
@@ -31,7 +33,7 @@ No rule stops the office from doing these things, and the owner has chosen to tr
 
 **Proved of what people see** (src/access.stet and src/privacy.stet): looking up a vote succeeds for the office and its residents, and for nobody else. Only a resident's own lookup, the closing count and the rules can read a ranking, and only the route that saves one can make one, so no other can compare one with a guess. The app calls none of Stet's functions by which staff could set someone's password or address, remove their account or end their sessions, apart from disabling it or withdrawing an invitation. Changing a saved ranking changes no answer or refusal that anyone else gets from a query, and a code changes none but those that are only for the office. With fewer than three rankings, answers depend on nothing in the count but its winner and turnout, and with none, they name no winner. If anyone ranked, a closed vote's overview has its count's winner. That covers every query but the office's list of people and the one that gives the site's address for letters, and a test fails if a new one is left out of privacy.stet. It doesn't cover timing, or what a winner or a larger vote's timeline gives away, as when everyone agrees.
 
-**Proved of letters and email** (src/letters.stet, src/news.stet and src/privacy.stet): the list that letters are printed from has every household of the vote, each with its own name and current code. When an email's turn comes, it's made out to its account's own address, and never to a disabled one. A reminder or a result is made out only for a resident of that vote who hasn't turned emails off, and word of a reset whether or not they have. A reminder is dropped once the household has ranked or voting has closed, and otherwise has the current closing time. A result has the count's winner and turnout, and no winner if nobody ranked. What an email is worded from depends on no ranking or code, and on nothing else in the count. Closing a vote makes its result due (src/closing.stet). Queuing the emails, wording them and handing them to the relay are only tested.
+**Proved of letters and email** (src/letters.stet, src/news.stet and src/privacy.stet): the list that letters are printed from has every household of the vote, each with its own name and current code. When an email's turn comes, it's made out to its account's own address, and never to a disabled one. A reminder or a result is made out only for a resident of that vote who hasn't turned emails off, and word of a reset whether or not they have. A reminder is dropped once the household has ranked or voting has closed, and otherwise has the current closing time. A result has the count's winner, runner-up and turnout, and no winner if nobody ranked. What an email is worded from depends on no ranking or code, and on nothing else in the count. With fewer than three rankings, it depends on the winner and turnout alone. Closing a vote makes its result due (src/closing.stet). Queuing the emails, wording them and handing them to the relay are only tested.
 
 The proofs trust Stet's store and sign-in, and say nothing of rows that an earlier build saved. Rankings aren't hidden from whoever can read the server's disk. They're also about accounts and not people, so they don't stop someone in the office who uses a personal one.
 
@@ -44,7 +46,7 @@ The proofs trust Stet's store and sign-in, and say nothing of rows that an earli
 - That voting is only opened, or closed early, on what the manager was shown, and that no two names differ only in what can't be seen.
 - That a closing time moves no further than the 72 hours need, that nothing else starts a wait, and that points are rounded correctly.
 - That the draw is even, and that each opening makes one. The tie order is proved to be the draw that it's given.
-- That only the office gets letters, and only during voting, and that a notice shows no more than the result's page. test/printing.py prints the largest letters and notice in Chromium, and counts the sheets. No other browser has been tried.
+- That only the office gets letters, and only during voting, and that a notice shows no more than the result's page. test/printing.py prints the largest letters and notices in Chromium, and counts the sheets. Their times are tested to have a zone and no seconds. No other browser has been tried.
 - That each email is queued for the right people at the right time, is sent once, is tried again after an outage, a refusal or a crash, and is checked again just before the relay takes it. That a ranking, a reset and a closing go through while mail is down.
 - That codes are random, that a vote closes on time, and all of the page.
 
