@@ -15,27 +15,57 @@ No rule stops the office from doing these things, and the owner has chosen to tr
 - It may disable someone who isn't a resident, such as someone who is waiting to be let in or hasn't used their code, and nothing is recorded.
 
 ## What's proved, and what's tested
-**Proved of the count** (share/veto.stet): it always ends without a panic, schemes start equal, each household that ranked wears away its worst survivor at the same rate, no fraction is lost, and the winner is the last survivor, or the earliest drawn of those that tie. Of n schemes, one that over 1/n of those households like least never wins. A ranking is saved as it was sent, and closing counts each of the vote's rankings once, by its tie order, and says how many there were.
+**Proved of the count** (share/veto.stet):
+- It always ends, without a panic.
+- Schemes start equal, each household that ranked wears away its worst survivor at the same rate, and no fraction is lost.
+- The winner is the last survivor. If the last ones run out together, it's the earliest of them in the tie order.
+- Of five schemes, one that over a fifth of the rankings put worst never wins, and likewise for any other number.
+- A ranking is saved as it was sent. Closing counts each of the vote's rankings once, and says how many there were.
 
-**Proved of the runner-up** (share/runner_up.stet and src/vote.stet): it's never the winner, no scheme but the winner lasted longer, and of those that lasted equally long it's the earliest in the tie order. It's marked as picked by the tie order just when there were several. A counted vote has one if three or more ranked, or if anyone did and there are just two schemes, and no other vote has. A vote's overview, which the home screen, the result's page and the notice are drawn from, has that runner-up, and so does what its email is worded from. Drawing and wording it are only tested.
+**Proved of the runner-up** (share/runner_up.stet and src/vote.stet):
+- It's never the winner, and no scheme but the winner lasted longer.
+- If several lasted equally long, it's the earliest of them in the tie order, and only then is it marked as picked that way.
+- A closed vote has one if three or more households ranked, or if anyone did and there are just two schemes. No other vote has one.
+- The screens and the email are given the same one.
 
 **Proved of every change** (src/state.stet), and checked as each is saved too:
-- Only a household's residents save its ranking, only during voting, and it lists every scheme once. An office account never joins, ranks or lets anyone in.
-- People only come to a household by asking. The first gets in if it has no people and no ranking, and anyone else needs a resident to let them in. Only a housemate or a reset puts a resident out.
+- Only a household's residents save its ranking, only during voting, and it lists every scheme once.
+- An office account never asks to join, ranks or lets anyone in. But a resident can still let in someone who was promoted while they waited, after closing (a bug in REVIEWS.md).
+- People only come to a household by asking. Unless it has no people and no ranking, a resident has to let them in. Only a housemate or a reset puts a resident out.
 - A ranking is only discarded by a reset, which also removes all of the household's people and changes its code.
 - Only the office changes a vote or its households, except that a vote closes by itself on time. Once voting opens, the schemes and the tie order are fixed, no household is removed or renamed, and the closing time only moves later.
 - A vote only closes early once half have ranked. A closed vote never changes, and no vote is deleted.
-- No vote closes within 72 hours of an addition, a reset, or the disabling or restoring of a resident, that's on its record. For a vote that closes on time, that leaves out what an earlier build recorded.
+- No vote closes within 72 hours of its record showing an addition, a reset, or a resident being disabled or restored.
 - During voting, each addition, reset and postponement adds an entry to the record, with the household's name or the new closing time, and when it was done. No entry is changed or removed.
 - Nobody turns someone else's emails off or on.
 
-**Proved of single routes** (src/homes.stet and src/people.stet): asking to join only works with that household's code. Disabling or restoring a resident adds an entry to the record of each vote that they could rank in, and no other route disables or restores anyone.
+**Proved of joining and of accounts** (src/homes.stet, src/people.stet and src/main.stet):
+- The join form only works with that household's code. That there's no other way to ask isn't proved.
+- Disabling or restoring a resident always goes on the record of each vote that they could rank in.
+- The app calls none of Stet's functions that would let the office set someone's password or address, or remove their account or sign them out, apart from disabling them or withdrawing an invitation.
 
-**Proved of what people see** (src/access.stet and src/privacy.stet): looking up a vote succeeds for the office and its residents, and for nobody else. Only a resident's own lookup, the closing count and the rules can read a ranking, and only the route that saves one can make one, so no other can compare one with a guess. The app calls none of Stet's functions by which staff could set someone's password or address, remove their account or end their sessions, apart from disabling it or withdrawing an invitation. Changing a saved ranking changes no answer or refusal that anyone else gets from a query, and a code changes none but those that are only for the office. With fewer than three rankings, answers depend on nothing in the count but its winner and turnout, and with none, they name no winner. If anyone ranked, a closed vote's overview has its count's winner. That covers every query but the office's list of people and the one that gives the site's address for letters, and a test fails if a new one is left out of privacy.stet. It doesn't cover timing, or what a winner or a larger vote's timeline gives away, as when everyone agrees.
+**Proved of what people see** (src/access.stet and src/privacy.stet):
+- The check on who may see a vote admits the office and its residents, and nobody else. That every query makes this check is only tested.
+- How a household ranked makes no difference to what any query tells other people, except through the result.
+- A household's code makes no difference to what any query tells someone outside the office.
+- With one or two rankings, queries tell nothing of the count but its winner and turnout. With none, they name no winner. Otherwise the screens are given the count's winner.
 
-**Proved of letters and email** (src/letters.stet, src/news.stet and src/privacy.stet): the list that letters are printed from has every household of the vote, each with its own name and current code. When an email's turn comes, it's made out to its account's own address, and never to a disabled one. A reminder or a result is made out only for a resident of that vote who hasn't turned emails off, and word of a reset whether or not they have. A reminder is dropped once the household has ranked or voting has closed, and otherwise has the current closing time. A result has the count's winner, runner-up and turnout, and no winner if nobody ranked. What an email is worded from depends on no ranking or code, and on nothing else in the count. With fewer than three rankings, it depends on the winner and turnout alone. Closing a vote makes its result due (src/closing.stet). Queuing the emails, wording them and handing them to the relay are only tested.
+The last three cover every query but the office's list of people and the one that gives the site's address, and a test fails if a new one is left out. They don't cover timing, or what a result gives away, as when everyone agrees.
 
-The proofs trust Stet's store and sign-in, and say nothing of rows that an earlier build saved. Rankings aren't hidden from whoever can read the server's disk. They're also about accounts and not people, so they don't stop someone in the office who uses a personal one.
+**Proved of letters and email** (src/letters.stet, src/news.stet, src/closing.stet and src/privacy.stet):
+- The list that letters are printed from has every household of the vote, each with its own name and current code.
+- An email about a vote is made out to its account's own address, and never to a disabled account.
+- A reminder or a result is only made out to a resident of that vote who hasn't turned emails off. Turning them off doesn't stop word of a reset.
+- A reminder is dropped once the household has ranked or voting has closed. Otherwise it has the current closing time.
+- Closing a vote makes its result's email due. That has the count's winner, runner-up and turnout, and no winner if nobody ranked.
+- An email tells nothing else of the count, and no ranking or code makes any other difference to it.
+
+**What no proof covers:**
+- Drawing the screens, and queuing, wording and sending the emails. Those are only tested.
+- A copy of a ranking or a code that's saved somewhere else. That none reaches other people is only tested.
+- Stet's store and sign-in, which are trusted, and anything that an earlier build saved. An older entry on the record may have left less than 72 hours.
+- Someone who can read the server's disk, or its outgoing mail, which carries the links that reset passwords. Either can get at a ranking.
+- Someone in the office who uses a personal account, since the proofs are about accounts and not people.
 
 **Only checked as each change is saved:** that a result equals a second count, whose rankings are gathered another way. That each new entry on the record is true. That nobody in a household that's voting is given an office role, and nobody becomes a resident while they're disabled. The limits on households and people, names that differ in more than case, and that each row's vote or household exists.
 
