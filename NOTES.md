@@ -1,8 +1,5 @@
 # Notes
 
-## Open questions
-- Should a vote with one or two rankings name a runner-up? The ticket asks for one wherever there's a winner. But with one ranking it's that household's second favorite, and with two it can give as much away, which breaks the rule below on fewer than three rankings. That rule was kept, so such a vote names none, unless it has just two schemes, where the winner already tells which it is.
-
 ## Rules that always hold
 Who sees and does what:
 - A visitor sees only how the method works. Someone with an account sees no vote until they're in one of its households.
@@ -79,7 +76,7 @@ Email:
 - Whenever an open vote's time left falls to 48 hours, each resident of a household that hasn't ranked is reminded of the building, their household and the closing time, with a link. So a closing time that moves to over 48 hours away brings another reminder, and a vote that opens with 48 hours or less has none. If the server was down then, they go when it's back.
 - Each resident whom a reset removes is told of it, that any ranking was discarded, that they need a new letter, and when voting now closes.
 - When a vote closes, each resident is sent the winner, any runner-up, the turnout and a link. With no rankings it says "Nobody ranked, so no scheme was chosen."
-- Each email is addressed to one person and sent once, though a crash in mid-send may repeat it.
+- Each email is addressed to one person and sent once, though a crash in mid-send, or a relay that hangs up just after taking it, may repeat it.
 - One switch on the account screen turns reminders and results off, and on again, and those emails say so. Word of a reset always goes.
 - Mail that can't be sent, or that the relay refuses, is tried again for three days, across restarts. Who qualifies is checked again as it goes. A late reminder is dropped once the household has ranked or voting has closed. Otherwise it gives the current closing time, as late word of a reset does.
 - A vote that was open before there was email gets it all. If it had under 48 hours left by then, its reminder goes at once, unless it lasts 48 hours or less in all. One that had closed sends nothing.

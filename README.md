@@ -13,6 +13,19 @@ No rule stops the office from doing these things, and the owner has chosen to tr
 - It may run another vote on the same building, which has a new tie order.
 - It may add households, and postpone closing without limit. Both go on the record.
 - It may disable someone who isn't a resident, such as someone who is waiting to be let in or hasn't used their code, and nothing is recorded.
+- It can keep a household from ranking by leaving its only resident disabled, which goes on the record and gives 72 hours, but sends no email and leaves nobody to let others in.
+
+## Limits
+The owner knows of these, and has chosen to leave them.
+- A vote with one or two rankings names no runner-up unless it has just two schemes, so the office has nothing to go by if the winning paint is discontinued.
+- Three rankings may hide little, since the timeline gives their whole order if they agree, and two neighbors who compare theirs can work out the third's worst scheme.
+- Anyone who is let in can remove the person who let them in, and keep the household and its ranking, with no email and nothing on the record.
+- After closing there are no resets, so whoever first uses an unused code keeps that household, and its real residents only see the result if that person lets them in.
+- Whoever can read the site's outgoing mail can read a ranking, by following a resident's link to reset their password, and nothing is recorded.
+- Time that the server is down counts toward the 72 hours, so a vote can close as the server starts again, before a household that was reset could rank.
+- A TZ that the machine doesn't know, such as Europe/london, stops every email about a vote, and only the log shows it.
+- Late mail can mislead, as when word of a reset reaches someone who has since rejoined and ranked, or two identical reminders come together.
+- A relay that hangs up just after taking an email is sent it again.
 
 ## What's proved, and what's tested
 **Proved of the count** (share/veto.stet):
