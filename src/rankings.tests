@@ -95,7 +95,7 @@ test "a resident picks the worst each time, adjusts the order, and saves it" wit
 }
 
 // It's between the bars at the top and the bottom of a phone's screen.
-fn is_in_view(tab: BrowserTab, target: Str) -> Bool {
+pub fn is_in_view(tab: BrowserTab, target: Str) -> Bool {
   (box, top, bottom) = (
     tab.bounding_box(target),
     tab.bounding_box(css(".shell > header")),

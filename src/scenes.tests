@@ -25,10 +25,14 @@ pub fn design(name: Str) -> Design {
 
 pub fn drafted(building: Str = "Alder Court") -> Block { drafted_by(signed_in("admin"), building) }
 
-// The schemes are Brick, Moss and Sky, at positions 0, 1 and 2.
-pub fn drafted_by(office: TestClient, building: Str) -> Block {
+// The schemes are at positions 0, 1 and 2.
+pub fn drafted_by(
+  office: TestClient,
+  building: Str,
+  schemes: [Str] = ["Brick", "Moss", "Sky"],
+) -> Block {
   id = office.send(Server.drafts.create(Details { building, message: "" }))
-  for name in ["Brick", "Moss", "Sky"] { office.send(Server.drafts.add_scheme(id, design(name))) }
+  for name in schemes { office.send(Server.drafts.add_scheme(id, design(name))) }
   office.send(Server.roll.add(id, "Flat 1..4"))
   Block { office, id }
 }
