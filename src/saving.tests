@@ -1,4 +1,5 @@
 // What becomes of a press of Save while the server is out of reach, and what the page says of it.
+import random
 import test_tabs { BrowserTab, css }
 import server/scenarios { TestClient, kill, start, wait }
 import ./account { signed_in }
@@ -89,5 +90,95 @@ test "saves that waited don't replace a housemate's until it has been shown" {
 
     flat.tab.click("Save ranking")
     expect flat.on_server() == [moss, chalk, brick] and flat.says_saved()
+  })
+}
+
+// ## Any presses, through any outages
+
+type Trouble = no_signal | server_down | lost_replies | late_request | late_reply
+
+type Step =
+  | save(List<Size>)
+  | arrange(List<Size>)
+  | housemate_saves(List<Size>)
+  | trouble(Trouble)
+  | recover
+  | pause(Duration)
+
+// Orders are often drawn twice, so that someone goes back to one that's saved or on its way.
+fn draw_step(edit rng: random.Rng) -> Step {
+  var order: List<Size> = [chalk, moss, brick]
+  order.swap(0, rng.below(3))
+  match rng.below(20) {
+    0..=6 => :save(order)
+    7..=9 => :arrange(order)
+    10 | 11 => :housemate_saves(order)
+    12..=15 => :trouble(Trouble.all[rng.below(Trouble.all.size)])
+    16 => :recover
+    17 | 18 => :pause(3s)
+    else => :pause(40s)
+  }
+}
+
+// What someone who watched Ann, Bo and Ann's screen would know.
+data Onlooker {
+  flat: Flat,
+  is_down: Bool = false,
+  has_bo_saved: Bool = false,
+  unseen: List<Size>? = none,  // Bo's ranking, until Ann has been stopped and shown it
+  owed: List<Size>? = none,    // Ann's last press, unless Bo has saved since or she was stopped
+}
+
+fn Onlooker.watch(edit self, step: Step) {
+  tab = copy @flat.tab
+  match step {
+    :save(order) => {
+      @flat.arrange(order)
+      if tab.is_enabled("Save ranking") {
+        tab.click("Save ranking")
+        @owed = order
+      } else {
+        @owed = if @unseen is none { order } else { none }
+      }
+
+      wait(600ms)
+    }
+    :arrange(order) => @flat.arrange(order)
+    :housemate_saves(order) => if not @is_down {
+      @flat.block.rank(@flat.bo, order)
+      (@has_bo_saved, @unseen, @owed) = (true, order, none)
+    }
+    :trouble(:no_signal) => tab.set_network(:offline, optional: true)
+    :trouble(:lost_replies) => tab.set_network(:lost_reply(2), optional: true)
+    :trouble(:late_request) => tab.set_network(:late_request(5s), optional: true)
+    :trouble(:late_reply) => tab.set_network(:late_reply(5s), optional: true)
+    :trouble(:server_down) => if not replace(edit @is_down, true) { kill() }
+    :recover => {
+      if replace(edit @is_down, false) { start([]) }
+      tab.set_network(:ok)
+    }
+    :pause(time) => wait(time)
+  }
+
+  if not @is_down and @unseen is some(order) { expect @flat.on_server() == order }
+  if @flat.says_overtaken() {
+    expect @has_bo_saved
+    (@unseen, @owed) = (none, none)
+  }
+}
+
+test "the last press of Save counts, unless it would replace a housemate's ranking unseen" (
+  seed: u64,
+) {
+  set_time_limit(2m)
+  var rng = random.new(seed)
+  steps = List.filled_by(12, _ => draw_step(edit rng)) + [Step.recover, :pause(40s)]
+  play(() => {
+    var onlooker = Onlooker {
+      flat: flat_with(if seed % 2 == 0 { [] } else { [brick, moss, chalk] }),
+    }
+
+    for step in steps { onlooker.watch(step) }
+    if onlooker.owed is some(order) { expect onlooker.flat.on_server() == order }
   })
 }
