@@ -12,6 +12,7 @@ Rankings:
 - Each household has at most one ranking, which lists every scheme exactly once.
 - Only a household's own residents can read or save its ranking.
 - With fewer than three rankings, nobody outside a household learns more of its ranking than the winner tells them.
+- A housemate's ranking is never overwritten unseen.
 - No ranking is saved before voting opens, or at or after the closing time.
 - Nobody is in two households of one vote.
 - Nobody is put in a household without asking with its code, or gets into one that has residents unless one of them lets them in.
@@ -58,6 +59,7 @@ Letters, notices and email:
 - An office account can't use a code, since it can see them all. A manager who lives in the block uses a personal account.
 - Nobody is made a manager or an admin while they're in a household that's voting, or waiting to be. After closing they can be, and they then see that vote as the office does, without the ranking.
 - While a resident ranks, the current question, how many are left to place, and Save stay in view.
+- The last ranking that Save was pressed on is the one that's saved. With no signal or no server, it waits for as long as the page stays open. If it's refused, the reason appears in view.
 - A household can change its ranking until closing. If a housemate has changed it meanwhile, the save is refused once, and they're shown the change. The page asks before anyone leaves a ranking that isn't saved.
 - Opening is refused once if a colleague has changed the draft's details, schemes or households since the manager was shown them. So is closing early, if anything new has gone on the record.
 - The closing time is in the future and at most a year away. It can be postponed, but not brought forward.

@@ -129,7 +129,7 @@ test "only the office can tell what a household's code is" with scenarios {
 
 fn rank_both(block: Block, first: TestClient, second: TestClient) -> Reply {
   unranked = Seen<rankings.OwnRanking?>.of(none)
-  first.send(Server.rankings.save(block.id, unranked, [0, 1, 2]))
+  _ = first.send(Server.rankings.save(block.id, unranked, [0, 1, 2]))
   second.post_call(Server.rankings.save(block.id, unranked, [2, 0, 1]))
 }
 

@@ -17,7 +17,8 @@ fn shown(db: State, user: User, vote_id: Str) -> OwnRanking? {
   OwnRanking { worst_first, saved_by, saved_at }
 }
 
-// `seen` is the ranking that this one replaces, so that a housemate's isn't overwritten unseen.
+// `seen` is the ranking that this one replaces, so that a housemate's isn't overwritten unseen. The
+// result is this one as `mine` would give it, for the next save to replace.
 export mutation save(
   user: User,
   edit db: State,
@@ -25,7 +26,7 @@ export mutation save(
   id: Text,
   seen: Seen<OwnRanking?>,
   worst_first: List<Size>,
-) {
+) -> OwnRanking {
   // What's saved for the count is the order that was sent.
   claim if succeeds {
     db.home_of(tx.user_id, id) is some(home)
@@ -44,6 +45,7 @@ export mutation save(
   }
 
   seen.check_unchanged(shown(db, user, id))
-  ranking = Ranking { worst_first, saved_by: account.name_of(db, user.id), saved_at: tx.now }
-  db.rankings.put(key, Private(key.1, ranking))
+  (saved_by, saved_at) = (account.name_of(db, user.id), tx.now)
+  db.rankings.put(key, Private(key.1, Ranking { worst_first, saved_by, saved_at }))
+  OwnRanking { worst_first, saved_by, saved_at }
 }

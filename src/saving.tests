@@ -93,6 +93,20 @@ test "saves that waited don't replace a housemate's until it has been shown" {
   })
 }
 
+test "a press isn't taken as done because an earlier one had the same order" {
+  play(() => {
+    flat = flat_with([])
+    flat.tab.set_network(:lost_reply(3))
+    flat.save([brick, moss, chalk])
+    flat.block.rank(flat.bo, [moss, chalk, brick])
+    flat.save([chalk, moss, brick])
+    flat.save([brick, moss, chalk])
+    wait(30s)
+    expect flat.on_server() == [moss, chalk, brick] and flat.on_screen() == [brick, moss, chalk]
+    expect flat.says_overtaken() and not flat.says_saved()
+  })
+}
+
 // ## Any presses, through any outages
 
 type Trouble = no_signal | server_down | lost_replies | late_request | late_reply

@@ -111,7 +111,7 @@ pub fn Block.couple(self) -> (TestClient, TestClient) {
 
 pub fn Block.rank(self, resident: TestClient, worst_first: List<Size>) {
   seen = Seen.of(resident.send(Server.rankings.mine(@id)))
-  resident.send(Server.rankings.save(@id, seen, worst_first))
+  _ = resident.send(Server.rankings.save(@id, seen, worst_first))
 }
 
 pub fn Block.reset(self, flat: Int) { @office.send(Server.roll.reset(@id, Seen.of(@flat(flat)))) }

@@ -1,6 +1,5 @@
 // Where a household ranks the schemes. They start with none placed and pick the worst each time,
 // so there's no default order to sway them, and no mistaking which end is which.
-import calls
 import icons { Icon }
 import locale
 import router
@@ -12,9 +11,10 @@ import ../../share/veto
 import ../../src/rankings { OwnRanking }
 import ../../src/votes { Overview }
 import ./facade { Facade, SchemeCard }
+import ./saving
 
 pub view RankingPanel(vote: Overview, saved: OwnRanking?) {
-  live decision = calls.deciding_on(saved)
+  live saver = saving.saver(vote.id, saved)
   var edited: List<Size>? = none
   live saved_order = saved?.worst_first else []
   live order = @edited else @saved_order
@@ -34,17 +34,18 @@ pub view RankingPanel(vote: Overview, saved: OwnRanking?) {
   }
 
   action save() {
-    skip if running
+    overlap if running
 
-    sent = copy @order
-    await Server.rankings.save(vote.id, @decision.seen, sent) catch refusal {
+    kept = await @saver.save(@order) catch refusal {
       // On a phone, what a housemate has saved may be far from the button.
       if refusal.code == "changed_elsewhere" { Window.scroll_into_view("save-status") }
       fail refusal
     }
 
-    if @edited == sent { @edited = none }
-    toasts.show("Your ranking is saved.", kind: :success)
+    if kept is not none and kept == @edited {
+      @edited = none
+      toasts.show("Your ranking is saved.", kind: :success)
+    }
   }
 
   <div class="ranking">
@@ -62,7 +63,7 @@ pub view RankingPanel(vote: Overview, saved: OwnRanking?) {
         </hgroup>
         <button
           class="primary"
-          disabled={not @is_changed or not @unplaced.is_empty()}
+          disabled={not @unplaced.is_empty() or @order == (@saver.waiting else @saved_order)}
           on.click={save()}
         >
           "Save ranking"
