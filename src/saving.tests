@@ -1,7 +1,7 @@
 // What becomes of a press of Save while the server is out of reach, and what the page says of it.
 import random
 import test_tabs { BrowserTab, css }
-import server/scenarios { TestClient, kill, start, wait }
+import server/scenarios { TestClient, becomes_true, kill, start, wait }
 import ./account { signed_in }
 import ./main { play }
 import ./rankings
@@ -104,6 +104,59 @@ test "a press isn't taken as done because an earlier one had the same order" {
     wait(30s)
     expect flat.on_server() == [moss, chalk, brick] and flat.on_screen() == [brick, moss, chalk]
     expect flat.says_overtaken() and not flat.says_saved()
+  })
+}
+
+// A test's tab says no when it's asked.
+fn Flat.asks_before_leaving(self) -> Bool {
+  @tab.click("Votes")
+  @tab.address() == @block.address()
+}
+
+test "while a save waits, it can't be taken back, nothing is called saved, and leaving asks" {
+  play(() => {
+    flat = flat_with([brick, moss, chalk])
+    kill()
+    flat.save([chalk, moss, brick])
+    if flat.tab.is_visible("Go back to that") { flat.tab.click("Go back to that") }
+    expect not flat.says_saved() and flat.asks_before_leaving()
+    expect flat.tab.has_text(css(".prompt"), "Your save is on its way, and can't be taken back.")
+
+    flat.arrange([brick, moss, chalk])
+    expect not flat.says_saved() and not flat.tab.screen().contains("Last saved")
+    expect flat.asks_before_leaving()
+
+    saves_the_old_order = each(false, true)
+    if saves_the_old_order { flat.tab.click("Save ranking") }
+    start([])
+    wait(30s)
+    expect flat.on_server()
+      == if saves_the_old_order { [brick, moss, chalk] } else { [chalk, moss, brick] }
+    expect flat.says_saved() == saves_the_old_order
+  })
+}
+
+test "an order that Save wasn't pressed on stays on screen, and isn't called saved" {
+  play(() => {
+    flat = flat_with([])
+    kill()
+    flat.save([chalk, moss, brick])
+    flat.arrange([brick, moss, chalk])
+    wait(each(1s, 2m))
+    start([])
+    expect not becomes_true(30s, () => flat.says_saved())
+    expect flat.on_server() == [chalk, moss, brick] and flat.on_screen() == [brick, moss, chalk]
+    expect flat.asks_before_leaving()
+  })
+}
+
+test "word that a ranking is saved goes as soon as the ranking is changed" {
+  play(() => {
+    flat = flat_with([])
+    flat.save([chalk, moss, brick])
+    expect flat.tab.is_visible("Your ranking is saved.")
+    flat.arrange([brick, moss, chalk])
+    expect not flat.says_saved()
   })
 }
 
