@@ -167,6 +167,7 @@ type Trouble = no_signal | server_down | lost_replies | late_request | late_repl
 type Step =
   | save(List<Size>)
   | arrange(List<Size>)
+  | go_back
   | housemate_saves(List<Size>)
   | trouble(Trouble)
   | recover
@@ -176,14 +177,15 @@ type Step =
 fn draw_step(edit rng: random.Rng) -> Step {
   var order: List<Size> = [chalk, moss, brick]
   order.swap(0, rng.below(3))
-  match rng.below(20) {
+  match rng.below(22) {
     0..=6 => :save(order)
     7..=9 => :arrange(order)
     10 | 11 => :housemate_saves(order)
     12..=15 => :trouble(Trouble.all[rng.below(Trouble.all.size)])
     16 => :recover
     17 | 18 => :pause(3s)
-    else => :pause(40s)
+    19 => :pause(40s)
+    else => :go_back
   }
 }
 
@@ -192,8 +194,9 @@ data Onlooker {
   flat: Flat,
   is_down: Bool = false,
   has_bo_saved: Bool = false,
-  unseen: List<Size>? = none,  // Bo's ranking, until Ann has been stopped and shown it
-  owed: List<Size>? = none,    // Ann's last press, unless Bo has saved since or she was stopped
+  unseen: List<Size>? = none,    // Bo's ranking, until Ann has been stopped and shown it
+  owed: List<Size>? = none,      // Ann's last press, unless Bo has saved since or she was stopped
+  promised: List<Size>? = none,  // what the page has called saved, until Ann's next press
 }
 
 fn Onlooker.watch(edit self, step: Step) {
@@ -203,7 +206,7 @@ fn Onlooker.watch(edit self, step: Step) {
       @flat.arrange(order)
       if tab.is_enabled("Save ranking") {
         tab.click("Save ranking")
-        @owed = order
+        (@owed, @promised) = (order, none)
       } else {
         @owed = if @unseen is none { order } else { none }
       }
@@ -211,6 +214,7 @@ fn Onlooker.watch(edit self, step: Step) {
       wait(600ms)
     }
     :arrange(order) => @flat.arrange(order)
+    :go_back => if tab.is_visible("Go back to that") { tab.click("Go back to that") }
     :housemate_saves(order) => if not @is_down {
       @flat.block.rank(@flat.bo, order)
       (@has_bo_saved, @unseen, @owed) = (true, order, none)
@@ -232,9 +236,21 @@ fn Onlooker.watch(edit self, step: Step) {
     expect @has_bo_saved
     (@unseen, @owed) = (none, none)
   }
+
+  if @flat.says_saved() {
+    @promised = @flat.on_screen()
+  } else if not @flat.on_screen().is_empty() {
+    expect @flat.asks_before_leaving()
+  }
+
+  // Only Bo may have replaced it, which the page can't know at once.
+  if not @is_down and @promised is some(order) {
+    saved = @flat.bo.send(Server.rankings.mine(@flat.block.id))
+    expect saved?.worst_first == order or saved?.saved_by == "bo"
+  }
 }
 
-test "the last press of Save counts, unless it would replace a housemate's ranking unseen" (
+test "the last press counts, what's called saved is and stays so, and no housemate's is lost" (
   seed: u64,
 ) {
   set_time_limit(2m)
