@@ -12,6 +12,7 @@ Rankings:
 - Each household has at most one ranking, which lists every scheme exactly once.
 - Only a household's own residents can read or save its ranking.
 - With fewer than three rankings, nobody outside a household learns more of its ranking than the winner tells them.
+- When the page says that a ranking is saved, it's the one on screen, and no earlier press of Save there will replace it.
 - A housemate's ranking is never overwritten unseen.
 - No ranking is saved before voting opens, or at or after the closing time.
 - Nobody is in two households of one vote.
@@ -58,8 +59,9 @@ Letters, notices and email:
 - The office passes each household its code, which works once voting has opened, and still works after closing, to see the result. The first person to use it joins at once, and later ones wait to be let in. A household has room for 10 people, counting those who wait.
 - An office account can't use a code, since it can see them all. A manager who lives in the block uses a personal account.
 - Nobody is made a manager or an admin while they're in a household that's voting, or waiting to be. After closing they can be, and they then see that vote as the office does, without the ranking.
-- While a resident ranks, the current question, how many are left to place, and Save stay in view.
+- While a resident ranks, the current question, how many are left to place, Save, and word of any unsaved change or waiting save stay in view.
 - The last ranking that Save was pressed on is the one that's saved. With no signal or no server, it waits for as long as the page stays open. If it's refused, the reason appears in view.
+- While a save waits, the page says that it's on its way and can't be taken back, calls nothing saved, and asks before anyone leaves. Saving another ranking replaces it. If the page can't learn what became of a save, it calls nothing saved until the next one is answered.
 - A household can change its ranking until closing. If a housemate has changed it meanwhile, the save is refused once, and they're shown the change. The page asks before anyone leaves a ranking that isn't saved.
 - Opening is refused once if a colleague has changed the draft's details, schemes or households since the manager was shown them. So is closing early, if anything new has gone on the record.
 - The closing time is in the future and at most a year away. It can be postponed, but not brought forward.

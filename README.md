@@ -93,7 +93,7 @@ The last three cover every query but the office's list of people and the one tha
 - That each email is queued for the right people at the right time, is sent once, is tried again after an outage, a refusal or a crash, and is checked again just before the relay takes it. That a ranking, a reset and a closing go through while mail is down.
 - That codes are random, that a vote closes on time, and all of the page.
 
-The page uses Stet's data table, sortable list, dialogs, tabs and toasts. Households are picked for letters with the table's checkboxes. It leaves out menus, since no vote has more than a few buttons. The People screen is still the starter's list.
+The page uses Stet's data table, sortable list, dialogs and tabs. Households are picked for letters with the table's checkboxes. It leaves out menus, since no vote has more than a few buttons, and toasts, since one that says "saved" can outlast the ranking that it's about. The People screen is still the starter's list.
 
 ## Putting it online
 Stet's pages are experimental, and `stet doc KNOWN.pages` lists their known bugs.

@@ -115,11 +115,11 @@ test "on a phone, the question, how many are left and Save stay in view" with te
     ann = block.resident("ann", 1)
     tab = ann.open_tab(block.address())
     tab.resize(390, 800)
-    prompt = [css(".prompt h2"), css(".prompt p"), "Save ranking"]
+    prompt = [css(".prompt h2"), css(".prompt hgroup p"), "Save ranking"]
 
     tab.click("This is the worst: Chalk")
     expect tab.bounding_box(css("h1")).y < -800.0 and is_in_view(tab, css(".place"))
-    expect tab.texts(css(".prompt h2, .prompt p"))
+    expect tab.texts(css(".prompt h2, .prompt hgroup p"))
       == ["And the worst of the rest?", "5 left to place"]
     expect prompt.all(target => is_in_view(tab, target))
 

@@ -4,7 +4,7 @@ import test_tabs { BrowserTab, css }
 import server/scenarios { TestClient, becomes_true, kill, start, wait }
 import ./account { signed_in }
 import ./main { play }
-import ./rankings
+import ./rankings { is_in_view }
 import ./scenes { Block, drafted_by, look_away }
 
 with scenarios, test_tabs
@@ -157,6 +157,76 @@ test "word that a ranking is saved goes as soon as the ranking is changed" {
     expect flat.tab.is_visible("Your ranking is saved.")
     flat.arrange([brick, moss, chalk])
     expect not flat.says_saved()
+  })
+}
+
+test "after a save that gets no answer, nothing is called saved until another does" {
+  play(() => {
+    flat = flat_with([brick, moss, chalk])
+    flat.tab.set_network(:lost_request(1000))
+    flat.save([chalk, moss, brick])
+    wait(1m)
+    flat.arrange([brick, moss, chalk])
+    expect flat.tab.is_visible("Your save got no answer. Save again to be sure.")
+    expect not flat.says_saved() and flat.asks_before_leaving()
+
+    flat.tab.set_network(:ok)
+    flat.tab.click("Save ranking")
+    expect flat.on_server() == [brick, moss, chalk] and flat.says_saved()
+  })
+}
+
+test "the page shows what was saved, even if the server stops as soon as it has answered" {
+  play(() => {
+    flat = flat_with([brick, moss, chalk])
+    flat.tab.set_network(:offline)
+    flat.save([chalk, moss, brick])
+    flat.tab.hide()  // so that it stops following changes
+    flat.tab.set_network(:ok)
+    expect becomes_true(10s, () => flat.on_server() == [chalk, moss, brick])
+    kill()
+    wait(20s)
+    expect flat.on_screen() == [chalk, moss, brick] and flat.says_saved()
+  })
+}
+
+test "someone who leaves while saves wait, and comes back, has the last one" {
+  play(() => {
+    flat = flat_with([brick, moss, chalk])
+    flat.tab.set_network(:offline)
+    flat.save([chalk, moss, brick])
+    flat.save([moss, chalk, brick])
+    flat.tab.set_allowed(:dialogs, true)
+    flat.tab.click("Votes")
+    flat.tab.set_network(:lost_request(3), only: "[1,0,2]")
+    expect becomes_true(20s, () => flat.tab.is_visible("Join my household"))
+    flat.tab.click("Alder Court")
+    expect not becomes_true(
+      30s,
+      () => flat.says_saved() and flat.on_screen() != [moss, chalk, brick],
+    )
+    expect flat.on_server() == [moss, chalk, brick] and flat.says_saved()
+
+    flat.save([brick, chalk, moss])
+    expect flat.on_server() == [brick, chalk, moss] and not flat.says_overtaken()
+  })
+}
+
+test "on a phone, a save that waits is in view, and so is its refusal once voting has closed" {
+  play(() => {
+    flat = flat_with([brick, moss, chalk])
+    wait(59m)
+    flat.tab.set_network(:offline)
+    flat.save([chalk, moss, brick])
+    expect is_in_view(flat.tab, css(".standing p"))
+    flat.save([moss, chalk, brick])
+    wait(70s)
+    flat.tab.set_network(:ok)
+    wait(20s)
+    refusal = flat.tab.bounding_box(css("[role=alert]", showing: "this ranking wasn't saved"))
+    expect 0.0 <= refusal.y and refusal.y + refusal.height <= 800.0
+    expect flat.tab.texts(css(".own-ranking li")) == ["Brick", "Moss", "Chalk"]
+    expect flat.block.overview().winner == chalk
   })
 }
 

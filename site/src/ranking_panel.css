@@ -12,19 +12,22 @@
   position: sticky;
   top: 3.25rem;
   z-index: 1;
-  display: flex;
+  display: grid;
+  grid-template-columns: 1fr auto;
   align-items: center;
-  justify-content: space-between;
-  gap: 0.75rem;
+  gap: 0.15rem 0.75rem;
   padding-block: 0.5rem;
   border-bottom: 1px solid var(--border);
   background: var(--background);
 }
 .prompt h2 { font-size: clamp(1.05rem, 4vw, 1.35rem) }
-.prompt button { flex: none }
+
+/* This has its line even when it's empty, so that the schemes don't move as it appears. */
+.standing { grid-column: 1 / -1; min-height: 1lh; font-size: 0.85rem }
+.standing .status { display: flex; white-space: normal }
 
 /* What gets the focus isn't scrolled under the prompt. */
-.ranking :is(.gallery, aside) * { scroll-margin-top: 6rem }
+.ranking :is(.gallery, aside) * { scroll-margin-top: 7.5rem }
 
 .end-label { color: var(--muted-foreground); font-size: 0.8rem; font-weight: 600 }
 .gap, .place { border-radius: var(--radius); text-align: center }

@@ -4,7 +4,6 @@ import icons { Icon }
 import locale
 import router
 import extra/sortable { Sortable }
-import widgets/toasts
 import ../../share/scheme { Design, Scheme }
 import ../../share/turnout
 import ../../share/veto
@@ -13,18 +12,40 @@ import ../../src/votes { Overview }
 import ./facade { Facade, SchemeCard }
 import ./saving
 
+// What the page says of the order on screen. Only the last two call it saved.
+type Standing = blank | changed | on_its_way | behind_a_save | in_doubt | just_saved | saved
+
 pub view RankingPanel(vote: Overview, saved: OwnRanking?) {
   live saver = saving.saver(vote.id, saved)
   var edited: List<Size>? = none
-  live saved_order = saved?.worst_first else []
-  live order = @edited else @saved_order
-  live is_changed = @order != @saved_order
+  live unedited = @saver.waiting else saved?.worst_first else []
+  live order = @edited else @unedited
   live unplaced = veto.positions(vote.schemes.size).filter(scheme => not @order.has(scheme))
+  live standing: Standing = if @saver.waiting is not none {
+    if @order == @unedited { :on_its_way } else { :behind_a_save }
+  } else if @saver.is_in_doubt {
+    :in_doubt
+  } else if @order != @unedited {
+    :changed
+  } else if @saver.is_own {
+    :just_saved
+  } else if saved is not none {
+    :saved
+  } else {
+    :blank
+  }
 
   task keep_unsaved {
-    run while @is_changed
+    run while @standing is not :blank | :just_saved | :saved
+    restart on @standing
 
-    await router.ask_before_leaving("Your ranking isn't saved. Leave without it?")
+    await router.ask_before_leaving(
+      if @standing is :changed {
+        "Your ranking isn't saved. Leave without it?"
+      } else {
+        "The server hasn't answered your last save, which may still count. Leave anyway?"
+      }
+    )
   }
 
   // Once only one would be left, that's the best.
@@ -42,10 +63,7 @@ pub view RankingPanel(vote: Overview, saved: OwnRanking?) {
       fail refusal
     }
 
-    if kept is not none and kept == @edited {
-      @edited = none
-      toasts.show("Your ranking is saved.", kind: :success)
-    }
+    if kept == @edited { @edited = none }
   }
 
   <div class="ranking">
@@ -63,11 +81,12 @@ pub view RankingPanel(vote: Overview, saved: OwnRanking?) {
         </hgroup>
         <button
           class="primary"
-          disabled={not @unplaced.is_empty() or @order == (@saver.waiting else @saved_order)}
+          disabled={not @unplaced.is_empty() or @standing is :on_its_way | :just_saved | :saved}
           on.click={save()}
         >
           "Save ranking"
         </button>
+        <StandingLine standing={@standing}/>
       </div>
       <small class="muted">
         <Icon name={icons.lock}/>
@@ -99,7 +118,7 @@ pub view RankingPanel(vote: Overview, saved: OwnRanking?) {
       <SaveStatus
         schemes={vote.schemes}
         saved={saved}
-        is_changed={@is_changed}
+        standing={@standing}
         on.discard={@edited = none}
       />
     </aside>
@@ -156,16 +175,32 @@ view PlacedSchemes(schemes: List<Scheme>, order: List<Size>, on.reorder: List<Si
   </Sortable>
 }
 
+view StandingLine(standing: Standing) {
+  <div class="standing" role="status">
+    match standing {
+      :blank | :saved => {}
+      :changed => <p class="status warning">"Not saved yet"</p>
+      :on_its_way => <p class="status warning">
+        "Your save is on its way, and can't be taken back."
+      </p>
+      :behind_a_save => <p class="status warning">
+        "Not saved yet. An earlier save is on its way, and can't be taken back."
+      </p>
+      :in_doubt => <p class="status danger">"Your save got no answer. Save again to be sure."</p>
+      :just_saved => <p class="status success">"Your ranking is saved."</p>
+    }
+  </div>
+}
+
 // While there are changes, this spells out what's saved, which a housemate may have just replaced.
-view SaveStatus(schemes: List<Scheme>, saved: OwnRanking?, is_changed: Bool, on.discard) {
+view SaveStatus(schemes: List<Scheme>, saved: OwnRanking?, standing: Standing, on.discard) {
   <div id="save-status" class="save-status" role="status">
-    if is_changed { <p class="status warning">"Not saved yet"</p> }
-    if saved is some(ranking) {
-      if not is_changed {
+    if saved is some(ranking) and standing is :changed | :just_saved | :saved {
+      if standing is not :changed {
         <p class="status success">"Saved. You can change it until closing."</p>
       }
       <p class="muted">"Last saved by {ranking.saved_by}, {locale.date_time(ranking.saved_at)}."</p>
-      if is_changed {
+      if standing is :changed {
         names = ranking.worst_first.map(scheme => schemes[scheme].design.name).join(", ")
         <p class="muted">"That goes, from worst to best: {names}."</p>
         <button class="link" on.click={on.discard()}>"Go back to that"</button>

@@ -8,7 +8,9 @@ data Saves {
   // The only ranking that a save may replace. `calls.deciding_on` won't do, since it takes whatever
   // comes with a save's answer for the person's own change, and that may be a housemate's.
   seen: OwnRanking?,
+  is_own: Bool = false,  // whether `seen` is one that they've just saved
   waiting: List<Size>? = none,  // the last press, until the server has answered it
+  is_in_doubt: Bool = false,  // whether a save may have arrived, or may yet, with no answer to come
   times_pressed: Int = 0,
   times_overtaken: Int = 0,
 }
@@ -20,12 +22,16 @@ var all_saves = Map<Text, Saves>()
 pub helper saver(vote_id: Text, fetched: OwnRanking?) {
   live saves = @all_saves.get(vote_id) else Saves { seen: fetched }
   pub live waiting = @saves.waiting
+  pub live is_in_doubt = @saves.is_in_doubt
+  pub live is_own = @saves.is_own and fetched == @saves.seen
 
   // They're shown the household's ranking as they arrive, and each time that it stops a save.
   task note_what_is_shown {
     restart on @saves.times_overtaken
 
-    if @waiting is none { @all_saves[vote_id] = Saves { ..@saves, seen: fetched } }
+    if @waiting is none {
+      @all_saves[vote_id] = Saves { ..@saves, seen: fetched, is_own: false }
+    }
   }
 
   // Returns the order that was saved in the end, which a later press may have given. If an earlier
@@ -43,16 +49,30 @@ pub helper saver(vote_id: Text, fetched: OwnRanking?) {
           continue
         }
 
-        @all_saves[vote_id].waiting = none
-        if failure.code == "changed_elsewhere" { @all_saves[vote_id].times_overtaken += 1 }
+        @all_saves[vote_id].give_up(failure)
         fail failure
       }
 
-      @all_saves[vote_id].seen = kept
-      if @saves.times_pressed == press { @all_saves[vote_id].waiting = none }
+      @all_saves[vote_id].settle(press, kept)
     }
 
     @saves.seen?.worst_first
+  }
+}
+
+// Before it sends a save, Stet makes sure that no earlier one can still arrive. So an answer about
+// the ranking ends any doubt.
+fn Saves.settle(edit self, press: Int, take kept: OwnRanking) {
+  (@seen, @is_own, @is_in_doubt) = (kept, true, false)
+  if press == @times_pressed { @waiting = none }
+}
+
+fn Saves.give_up(edit self, failure: CallError) {
+  @waiting = none
+  if failure.kind is :uncertain { @is_in_doubt = true }
+  if failure.code == "changed_elsewhere" {
+    @is_in_doubt = false
+    @times_overtaken += 1
   }
 }
 
