@@ -3,6 +3,11 @@
 import calls { CallError }
 import router
 import site
+import widgets/dialog
+import ../../src/drafts
+import ../../src/homes
+import ../../src/people
+import ../../src/roll
 import ./account_screen
 import ./home_screen
 import ./join_screen { LetterGreeting }
@@ -17,6 +22,16 @@ import ./vote_screen
 
 // The page's settings, which an ordinary app leaves as they are.
 const config = site.Config {}
+
+// Rows move, so a tap can land on a button that wasn't aimed at. One tap therefore never lets
+// anyone in, or takes anyone or anything off a list.
+claim before Server.homes.let_in(_, _) { dialog.confirm returned true }
+claim before Server.homes.show_out(_, _) { dialog.confirm returned true }
+claim before Server.homes.withdraw_request(_) { dialog.confirm returned true }
+claim before Server.people.withdraw(_) { dialog.confirm returned true }
+claim before Server.roll.remove(_, _) { dialog.confirm returned true }
+claim before Server.roll.reset(_, _) { dialog.confirm returned true }
+claim before Server.drafts.remove_scheme(_, _) { dialog.confirm returned true }
 
 // This takes a screen's place if there's no such address, or if a query that the screen awaits is
 // refused.
