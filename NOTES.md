@@ -17,6 +17,7 @@ Rankings:
 - No ranking is saved before voting opens, or at or after the closing time.
 - Nobody is in two households of one vote.
 - Nobody is put in a household without asking with its code, or gets into one that has residents unless one of them lets them in.
+- A second tap on the same spot within a second never lets in, turns away or removes another person or household.
 - Only a housemate or a reset puts a resident out.
 - A ranking is only discarded when the office resets its household, and whoever joins next never sees it.
 
@@ -57,6 +58,7 @@ Letters, notices and email:
 - The result's page and the notice name the runner-up below the winner, and less prominently, with its four paints and their values. If the tie order picked it from several, they say so, in words that can't be taken to be about the winner. A vote that closed before there were runners-up has one too, and sends no new email.
 - The home screen gives each vote its stage, its closing time and turnout once it has opened, and its winner once it has one, followed by any runner-up.
 - The office passes each household its code, which works once voting has opened, and still works after closing, to see the result. The first person to use it joins at once, and later ones wait to be let in. A household has room for 10 people, counting those who wait.
+- Letting someone in, turning them away, removing a housemate or a household, giving up a wait and deleting an invitation each ask first, by name. The People screen's list ignores taps for a second after a question.
 - An office account can't use a code, since it can see them all. A manager who lives in the block uses a personal account.
 - Nobody is made a manager or an admin while they're in a household that's voting, or waiting to be. After closing they can be, and they then see that vote as the office does, without the ranking.
 - While a resident ranks, the current question, how many are left to place, Save, and word of any unsaved change or waiting save stay in view.

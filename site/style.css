@@ -26,6 +26,7 @@ h2 { font-size: 1.35rem }
 .own-ranking { gap: 0.5rem 1.5rem; padding: 0; list-style: decimal inside }
 .own-ranking li { margin: 0 }
 .own-account { display: flex; align-items: center; gap: 0.5rem; color: inherit; text-decoration: none }
+.untappable { pointer-events: none }
 .short-form { max-width: 28rem }
 dialog.roomy { width: 46rem }
 

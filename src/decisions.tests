@@ -121,6 +121,7 @@ test "the manager's own changes don't count as unseen when they open or close" {
     block = drafted()
     tab = block.office.open_tab("{block.address()}?section=households")
     tab.click("Remove Flat 4")
+    tab.click("Remove it")
     tab.click("Open voting")
     tab.type("Voting closes", "2027-03-08T18:00")
     tab.click("Draw and open")

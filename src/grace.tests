@@ -230,6 +230,7 @@ test "the office is told before it disables or restores a resident, and not for 
     tab.click("Cancel")
     expect block.deeds().is_empty()
     for verb in ["Disable", "Enable"] {
+      wait(1s)  // The list ignores taps for this long after a question.
       tab.click("{verb} ann@example.com")
       expect tab.has_text(css("dialog"), "Alder Court. {warning}")
       tab.click("{verb} them")

@@ -41,6 +41,7 @@ test "the second person with a code sees nothing until they're let in" with scen
 
     wait(3s)
     ann.click("Let in bo@example.com")
+    ann.click("Let them in")
     expect becomes_true(5s, () => tab.is_visible("Alder Court") and tab.count(css(".notice")) == 0)
     ann.click("Remove bo@example.com")
     ann.click("Remove them")

@@ -19,6 +19,7 @@ test "the office lists households, and none twice" with scenarios, test_tabs {
     tab.type("One to a line", "Lodge")
     tab.click("Add to the list")
     tab.click("Remove Flat 2")
+    tab.click("Remove it")
     expect tab.texts(css("tbody tr > :first-child")) == ["Flat 1", "Flat 3", "Flat 4", "Lodge"]
     expect Set.of(tab.texts(css("tbody code"))).size == 4
   })

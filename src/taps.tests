@@ -6,7 +6,7 @@ import ./main { play }
 import ./people
 import ./rankings
 import ./roll
-import ./scenes { drafted, opened }
+import ./scenes { a_week, drafted, opened }
 
 with scenarios, test_tabs
 
@@ -84,5 +84,29 @@ test "two clicks delete only the invitation that was chosen" {
     press_twice(tab, "Delete ann@example.com")
     agree_if_asked(tab, "ann@example.com", "Delete it")
     expect office.send(Server.people.list()).map(person => person.name) == ["Admin", "bo", "cy"]
+  })
+}
+
+test "a second tap on the answer to a question doesn't change someone else's account" {
+  set_time_limit(2m)
+  play(() => {
+    block = opened(lasting: a_week)
+    _ = block.resident("ann", 1)
+    for number in 1..=9 {
+      block.office.send(
+        Server.people.invite("guest{number}", "guest{number}@example.com", :resident)
+      )
+    }
+
+    (button, email, answer) = each(
+      ("Disable", "ann@example.com", "Disable them"),
+      ("Delete", "guest1@example.com", "Delete it"),
+    )
+    others = block.office.send(Server.people.list()).filter(person => person.email != email)
+    tab = block.office.open_tab("/people")
+    tab.resize(each(390, 700), 800)
+    tab.click("{button} {email}")
+    press_twice(tab, answer)
+    expect block.office.send(Server.people.list()).filter(person => person.email != email) == others
   })
 }

@@ -1,4 +1,5 @@
 // The first screen, which lists the votes that this person may see.
+import widgets/dialog
 import ../../src/account
 import ../../src/homes { Request }
 import ../../src/votes { Overview }
@@ -48,11 +49,20 @@ view VoteRow(vote: Overview) {
 }
 
 view WaitingNotice(request: Request) {
+  action withdraw() {
+    skip if running
+
+    question = "Stop waiting to join {request.household}, {request.building}?"
+    if await dialog.confirm(question, accept: "Withdraw my request") {
+      await Server.homes.withdraw_request(request.vote_id)
+    }
+  }
+
   <div class="alert warning notice">
     <p>
       "Someone has already joined {request.household}, {request.building}. "
       "Ask them to let you in. If it's nobody you live with, tell the housing office."
     </p>
-    <button on.click={await Server.homes.withdraw_request(request.vote_id)}>"Stop waiting"</button>
+    <button on.click={withdraw()}>"Stop waiting"</button>
   </div>
 }

@@ -7,13 +7,27 @@ import ../../src/roles { Role }
 import ./grace_notice
 import ./layout { Field, Shell }
 
+// Not every button in the list asks first, and answering a question uncovers someone else's.
+fn ask(question: Str, detail: Str = "", accept: Str? = none, is_destructive: Bool = false) -> Bool {
+  is_agreed =
+    await dialog.confirm(question, detail: detail, accept: accept, is_destructive: is_destructive)
+  ignore_second_tap()
+  is_agreed
+}
+
+action ignore_second_tap() {
+  restart if running
+
+  await sleep(1s)
+}
+
 view PeopleScreen() at "/people" in Shell {
   live everyone = await Server.people.list()
   live is_admin = await Server.account.is_admin()
 
   <title>"People"</title>
   <h1>"People"</h1>
-  <ul class="list">
+  <ul class="list" class.untappable={ignore_second_tap.running}>
     for person in @everyone { <PersonRow person={person} is_admin={@is_admin}/> }
   </ul>
   <h2>"Invite someone"</h2>
@@ -46,12 +60,19 @@ view PersonRow(person: Person, is_admin: Bool) {
     (id, is_disabled) = (copy person.id, not person.is_disabled)
     buildings = await Server.people.voting_in(id)
     if buildings.is_empty()
-        or await dialog.confirm(
+        or await ask(
           "{verb} {person.name}?",
           detail: "They're a resident in the vote at {locale.list(buildings)}. {grace_notice.text()}",
           accept: "{verb} them",
         ) {
       await Server.people.set_disabled(id, is_disabled)
+    }
+  }
+
+  fn delete() {
+    question = "Delete the invitation to {person.email}?"
+    if await ask(question, accept: "Delete it", is_destructive: true) {
+      await Server.people.withdraw(person.id)
     }
   }
 
@@ -77,12 +98,7 @@ view PersonRow(person: Person, is_admin: Bool) {
         {verb}
       </button>
       if person.is_invited {
-        <button
-          aria-label="Delete {person.email}"
-          on.click={await Server.people.withdraw(person.id)}
-        >
-          "Delete"
-        </button>
+        <button aria-label="Delete {person.email}" on.click={await delete()}>"Delete"</button>
       }
     }
   </li>

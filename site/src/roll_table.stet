@@ -78,15 +78,19 @@ view EntryActions(vote: Overview, entry: Entry) {
     }
   }
 
+  action remove() {
+    skip if running
+
+    if await dialog.confirm("Remove {entry.name}?", accept: "Remove it", is_destructive: true) {
+      await Server.roll.remove(vote.id, entry.id)
+    }
+  }
+
   if vote.stage is :open {
     <button class="small ghost" aria-label="Reset {entry.name}" on.click={reset()}>"Reset"</button>
   }
   if vote.stage is :draft {
-    <button
-      class="small ghost"
-      aria-label="Remove {entry.name}"
-      on.click={await Server.roll.remove(vote.id, entry.id)}
-    >
+    <button class="small ghost" aria-label="Remove {entry.name}" on.click={remove()}>
       "Remove"
     </button>
   }
