@@ -10,6 +10,7 @@ import ./reset
 import ./roles { Role }
 import ./scenes { a_week, opened }
 import ./polls
+import ./votes
 
 // Returns someone whom the admin has invited, and their account's id.
 pub fn invited(name: Str, role: Role = :resident) -> (TestClient, Text) {
@@ -164,6 +165,33 @@ test "a resident who joins the office after closing no longer has a household" w
 
     block.office.send(Server.people.set_role(ann_id, :resident))
     expect ann.send(Server.rankings.mine(block.id))?.worst_first == [0, 1, 2]
+  })
+}
+
+test "someone who joins the office while they wait isn't let in, though anyone else is"
+    with scenarios, test_tabs {
+  play(() => {
+    block = opened()
+    (ann, ed, cy) = (block.resident("ann", 1), block.resident("ed", 1), block.resident("cy", 1))
+    block.rank(ann, [0, 1, 2])
+    wait(61m)
+    ed_id = id_of(block.office, "ed")
+    block.office.send(Server.people.set_role(ed_id, each(Role.manager, Role.admin)))
+
+    refusal = "They now have an office account, which can't join a household."
+    expect ann.send(Server.homes.let_in(block.id, ed_id)) fails e and e.message == refusal
+    tab = ann.open_tab(block.address())
+    tab.click("Let in ed@example.com")
+    tab.click("Let them in")
+    expect tab.is_visible(refusal) and block.flat(1).residents == "ann"
+    block.office.send(Server.people.set_role(ed_id, :resident))
+    expect ed.send(Server.rankings.mine(block.id)) is none
+
+    wait(2s)
+    tab.click("Let in cy@example.com")
+    tab.click("Let them in")
+    expect cy.open_tab(block.address()).has_text(css("main"), "Sky")
+    expect cy.send(Server.votes.get(block.id)).winner == 2
   })
 }
 
