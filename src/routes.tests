@@ -18,6 +18,7 @@ type Step =
   | join(Person, flat: Int)
   | withdraw(Person)
   | let_in(Person, guest: Person)
+  | let_in_promoted(Person, guest: Person)
   | show_out(Person, guest: Person)
   | rank(Person, Ballot)
   | reset(flat: Int)
@@ -105,6 +106,10 @@ fn Model.apply(edit self, step: Step, sent_at: Moment, now: Moment, times: [Mome
       if not @hosts(host, guest) { return false }
       @places[guest] = Place { flat: @home(host) else never, is_let_in: true }
     }
+    :let_in_promoted(host, guest) => {
+      is_promoted = @apply(:promote_briefly(guest), sent_at, now, times)
+      return not is_promoted and @apply(:let_in(host, guest), sent_at, now, times)
+    }
     :show_out(host, guest) => {
       if not @hosts(host, guest) { return false }
       _ = @places.swap_remove(guest)
@@ -179,6 +184,12 @@ fn Cast.send(edit self, step: Step, model: Model) -> Bool {
       promotion = office.post_call(Server.people.set_role(@ids[Int(person)], :manager))
       office.send(Server.people.set_role(@ids[Int(person)], :resident))
       promotion
+    }
+    :let_in_promoted(host, guest) => {
+      _ = office.post_call(Server.people.set_role(@ids[Int(guest)], :manager))
+      answer = @clients[Int(host)].post_call(Server.homes.let_in(id, @ids[Int(guest)]))
+      office.send(Server.people.set_role(@ids[Int(guest)], :resident))
+      answer
     }
     :lock_out_briefly(person) => {
       office.send(Server.people.set_disabled(@ids[Int(person)], true))
@@ -267,7 +278,7 @@ fn draw_step(edit rng: random.Rng) -> Step {
   (person, other, flat) = (Person.all[rng.below(4)], Person.all[rng.below(4)], 1 + rng.below(3))
   var ballot = veto.positions(3)
   rng.shuffle(edit ballot)
-  match rng.below(46) {
+  match rng.below(50) {
     0..=8 => :join(person, flat)
     9..=17 => :rank(person, ballot)
     18..=23 => :let_in(person, other)
@@ -281,6 +292,7 @@ fn draw_step(edit rng: random.Rng) -> Step {
     38 => :postpone
     39..=42 => :pass_time
     43 | 44 => :switch_emails(person)
+    45..=48 => :let_in_promoted(person, other)
     else => :restart
   }
 }

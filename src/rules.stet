@@ -1,9 +1,11 @@
 // What each of `State.rules` means. Each function compares the data before a change with the data
 // after it.
 import unicode
+import server/members { Members }
 import server/private_rows
 import ../share/veto { Ballot }
 import ./household { HouseholdKey, max_households, max_people }
+import ./roles { Role }
 import ./state { State }
 import ./vote { Vote }
 
@@ -150,6 +152,15 @@ pub fn residents_rank_in_time(before: State, after: State, user_id: Str, now: Mo
 pub fn only_clears_households(before: State, after: State) -> Bool {
   after.memberships.all_changes(before.memberships, (_, _, membership) => membership is none)
     and after.rankings.all_changes(before.rankings, (_, _, ranking) => ranking is none)
+}
+
+// That goes for whoever makes the change. `accounts` is as the change left it.
+pub fn newcomers_hold_no_office(before: State, after: State, accounts: Members) -> Bool {
+  after.memberships.all_changes(before.memberships, (key, old_membership, new_membership) => {
+    is_newcomer = new_membership?.is_let_in == true and old_membership?.is_let_in != true
+    account = accounts.get(key.0) else return true
+    not is_newcomer or account.role < Role.manager.rank()
+  })
 }
 
 pub fn has_finished_voting(db: State, person_id: Str) -> Bool {

@@ -189,6 +189,12 @@ pub State is saved_state.Stored {
     )
     proved require kept_apart
 
+    kept_out = tx.keeps_rule(
+      "nobody becomes a resident while they have an office role",
+      rules.newcomers_hold_no_office(before, after, tx.members),
+    )
+    proved require kept_out
+
     tx.guard_rule(
       "nobody in a household that's voting is given an office role",
       tx.members.new_roles().all(given => {
