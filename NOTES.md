@@ -16,7 +16,7 @@ Rankings:
 - A housemate's ranking is never overwritten unseen.
 - No ranking is saved before voting opens, or at or after the closing time.
 - Nobody is in two households of one vote.
-- Nobody is put in a household without asking with its code, or gets into one that has residents unless one of them lets them in.
+- Nobody is put in a household without asking with its code, or gets into one that has residents unless one of them chooses that person and lets them in.
 - A second tap on the same spot within a second never lets in, turns away or removes another person or household.
 - Only a housemate or a reset puts a resident out.
 - A ranking is only discarded when the office resets its household, and whoever joins next never sees it.
@@ -60,7 +60,7 @@ Letters, notices and email:
 - The office passes each household its code, which works once voting has opened, and still works after closing, to see the result. The first person to use it joins at once, and later ones wait to be let in. A household has room for 10 people, counting those who wait.
 - Letting someone in, turning them away, removing a housemate or a household, giving up a wait and deleting an invitation each ask first, by name. The People screen's list ignores taps for a second after a question.
 - An office account can't use a code, since it can see them all. A manager who lives in the block uses a personal account.
-- Nobody is made a manager or an admin while they're in a household that's voting, or waiting to be. After closing they can be, and they then see that vote as the office does, without the ranking.
+- Nobody is made a manager or an admin while they're in a household that's voting, or waiting to be. After closing they can be, and they then see that vote as the office does, without the ranking. If they were waiting, they can't be let in unless they're demoted, and a resident who tries is told why.
 - While a resident ranks, the current question, how many are left to place, Save, and word of any unsaved change or waiting save stay in view.
 - The last ranking that Save was pressed on is the one that's saved. With no signal or no server, it waits for as long as the page stays open. If it's refused, the reason appears in view.
 - While a save waits, the page says that it's on its way and can't be taken back, calls nothing saved, and asks before anyone leaves. Saving another ranking replaces it. If the page can't learn what became of a save, it calls nothing saved until the next one is answered.

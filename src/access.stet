@@ -90,6 +90,22 @@ pub fn housemate(db: State, tx: Tx, vote_id: Str, person_id: Str) -> Membership 
   fail calls.not_found("That person is no longer in your household, or asking to be.")
 }
 
+// Someone whom the user may let in. Their account may have changed while they waited.
+pub fn newcomer(db: State, tx: Tx, vote_id: Str, person_id: Str) -> Membership {
+  membership = housemate(db, tx, vote_id, person_id)
+  if tx.members.get(person_id) is some(account) {
+    if account.disabled {
+      fail calls.invalid("The office has disabled their account, so they can't be let in.")
+    }
+
+    if is_office(account.role) {
+      fail calls.invalid("They now have an office account, which can't join a household.")
+    }
+  }
+
+  membership
+}
+
 // The household that someone with this rank and this code may ask to join.
 pub fn household_with_code(db: State, rank: Int, code: Str) -> HouseholdKey {
   if is_office(rank) {

@@ -79,11 +79,7 @@ export mutation withdraw_request(_: User, edit db: State, edit tx: Tx, id: Text)
 }
 
 export mutation let_in(_: User, edit db: State, edit tx: Tx, id: Text, person_id: Text) {
-  membership = access.housemate(db, tx, id, person_id)
-  if tx.members.get(person_id)?.disabled == true {
-    fail calls.invalid("The office has disabled their account, so they can't be let in.")
-  }
-
+  membership = access.newcomer(db, tx, id, person_id)
   db.memberships.put((person_id, id), Membership { ..membership, is_let_in: true })
 }
 
