@@ -28,6 +28,36 @@ test "a letter's link leads a visitor through signing up or in to their vote"
   })
 }
 
+const code_box = "The code on your letter"
+
+test "the right link brings its code after a wrong link and a wrong code"
+    with scenarios, test_tabs {
+  play(() => {
+    block = opened()
+    code = block.flat(1).code
+    tab = joined("bo").open_tab("/join#{code[..code.size - 1]}")
+    tab.click("Join my household")
+    tab.type(code_box, "AAAA-BBBB-CCCC")
+    tab.click("Join my household")
+    expect tab.has_text(css("form"), "We don't know that code.")
+
+    tab.visit("/join#{code}")
+    expect tab.value(code_box) == code and not tab.has_text(css("form"), "We don't know that code.")
+    tab.click("Join my household")
+    expect tab.is_visible("Your household: Flat 1")
+  })
+}
+
+test "a code that's typed over a link's is the one that's used" with scenarios, test_tabs {
+  play(() => {
+    block = opened()
+    tab = joined("cy").open_tab("/join#AAAA-BBBB-CCCC")
+    tab.type(code_box, block.flat(2).code)
+    tab.click("Join my household")
+    expect tab.is_visible("Your household: Flat 2")
+  })
+}
+
 test "the second person with a code sees nothing until they're let in" with scenarios, test_tabs {
   play(() => {
     block = opened()
