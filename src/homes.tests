@@ -58,6 +58,32 @@ test "a code that's typed over a link's is the one that's used" with scenarios, 
   })
 }
 
+type CodeStep = open_link | open_other_link | type_code | be_refused | reload
+
+test "the box has whichever came last, a link's code or a typed one" with scenarios, test_tabs {
+  set_time_limit(2m)
+  steps = List.filled_by(3, _ => CodeStep.all[each(0..CodeStep.all.size)])
+  play(() => {
+    tab = joined("bo").open_tab("/join#LINK")
+    for at, step in steps {
+      before = tab.value(code_box)
+      match step {
+        :open_link => tab.visit("/join#LINK")
+        :open_other_link => tab.visit("/join#OTHER")
+        :type_code => tab.type(code_box, "TYPED{at}")
+        :be_refused => tab.click("Join my household")
+        :reload => tab.reload()
+      }
+
+      expect tab.value(code_box) == match step {
+        :open_link | :open_other_link | :reload => Text(tab.address().cut('#').1 else never)
+        :type_code => "TYPED{at}"
+        :be_refused => before
+      }
+    }
+  })
+}
+
 test "the second person with a code sees nothing until they're let in" with scenarios, test_tabs {
   play(() => {
     block = opened()
