@@ -74,7 +74,7 @@ Letters, notices and email:
 Letters and notices:
 - While voting is open, the office can print letters for all households, those that haven't ranked, or any that it picks. They come in the order that the households were listed, however the table is sorted. Printing changes nothing, and starts no wait.
 - A letter is one A4 sheet, with none of the site's menus. It gives the building, the household, the office's message, each scheme's name and four paints, how to take part, the closing time, the code, and a link that carries the code. A message with too many lines for the sheet is run together.
-- A letter's link leads to SITE_URL, as a mail's does. It names the site, and tells a visitor to create an account or sign in. They then needn't type the code.
+- A letter's link leads to SITE_URL, as a mail's does. It names the site, and tells a visitor to create an account or sign in. They then needn't type the code. Entering a link replaces whatever was in the code box, and they can type over it.
 - Anyone who can see a result can print a notice on one A4 sheet. It gives the building, the winner's picture and paints with their values, any runner-up, the turnout and when voting closed. Where the result has a timeline, it adds the order in which the schemes ran out, and whether the tie order decided the winner. It names no household or person.
 - Times name their zone, which is the browser's on paper and the server's in email. Their seconds are dropped, and never rounded up.
 

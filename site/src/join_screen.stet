@@ -6,9 +6,21 @@ import ./layout { Field, Shell }
 
 // A letter's link is /join#CODE. A browser doesn't send that part, so it stays out of logs.
 view JoinScreen() at "/join" in Shell {
+  var links_entered = 0
+
+  // Entering a link here doesn't load the page, and it may be the same link again.
+  task count_links {
+    loop {
+      await Window.wait_for(["popstate"])
+      @links_entered += 1
+    }
+  }
+
   <title>"Join your household"</title>
   <h1>"Join your household"</h1>
-  <JoinForm code={router.fragment()}/>
+
+  // Each link starts the form over, and so does a reload, which would bring back stored typing.
+  <div data-never-store=""><JoinForm key={@links_entered} code={router.fragment()}/></div>
 }
 
 // For a visitor who has followed that link. Signing in brings them back to it, code and all.
