@@ -90,6 +90,7 @@ test "saves that waited don't replace a housemate's until it has been shown" {
 
     flat.tab.click("Save ranking")
     expect flat.on_server() == [moss, chalk, brick] and flat.says_saved()
+    expect not flat.tab.screen().contains("go through") and not flat.says_overtaken()
   })
 }
 

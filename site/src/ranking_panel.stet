@@ -2,6 +2,7 @@
 // so there's no default order to sway them, and no mistaking which end is which.
 import icons { Icon }
 import locale
+import notices
 import router
 import extra/sortable { Sortable }
 import ../../share/scheme { Design, Scheme }
@@ -56,6 +57,11 @@ pub view RankingPanel(vote: Overview, saved: OwnRanking?) {
 
   action save() {
     overlap if running
+
+    // Stet leaves this up if the save that it stopped had been sent again after an outage.
+    for notice in notices.all {
+      if notice.kind is :changed_elsewhere { notice.choose(:dismiss) }
+    }
 
     kept = await @saver.save(@order) catch refusal {
       // On a phone, what a housemate has saved may be far from the button.
