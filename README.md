@@ -5,7 +5,7 @@ Residents choose their building's colors by wearing away the schemes that they d
     ADMIN_EMAIL=you@example.com ADMIN_PASSWORD=… stet run --watch   # http://127.0.0.1:8081
     stet test
 
-Sign in as that admin to start a vote, and to invite managers at /people. Admins can demote or disable each other. `stet run` prints mail in place of sending it. Start reading at share/veto.stet (the count), share/runner_up.stet, src/state.stet (the rules) and src/access.stet. For email, src/mailings.stet says when, src/news.stet to whom and what, and src/vote_mail.stet sends it.
+Sign in as that admin to start a vote, and to invite managers at /people. Admins can demote or disable each other. `stet run` prints mail in place of sending it. Start reading at share/veto.stet (the count), share/runner_up.stet, src/state.stet (the rules) and src/access.stet. For email, src/mailings.stet says when, src/news.stet to whom and what, and src/vote_mail.stet sends it. site/src/saving.stet gets a press of Save to the server.
 
 ## The office is trusted
 No rule stops the office from doing these things, and the owner has chosen to trust it with them.
@@ -43,7 +43,7 @@ The owner knows of these, and has chosen to leave them.
 
 **Proved of every change** (src/state.stet), and checked as each is saved too:
 - Only a household's residents save its ranking, only during voting, and it lists every scheme once.
-- An office account never asks to join, ranks or lets anyone in. But a resident can still let in someone who was promoted while they waited, after closing (a bug in REVIEWS.md).
+- An office account never asks to join, ranks or lets anyone in. Nobody becomes a resident while they have an office role, even if they were given it while they waited.
 - People only come to a household by asking. Unless it has no people and no ranking, a resident has to let them in. Only a housemate or a reset puts a resident out.
 - A ranking is only discarded by a reset, which also removes all of the household's people and changes its code.
 - Only the office changes a vote or its households, except that a vote closes by itself on time. Once voting opens, the schemes and the tie order are fixed, no household is removed or renamed, and the closing time only moves later.
@@ -73,9 +73,12 @@ The last three cover every query but the office's list of people and the one tha
 - Closing a vote makes its result's email due. That has the count's winner, runner-up and turnout, and no winner if nobody ranked.
 - An email tells nothing else of the count, and no ranking or code makes any other difference to it.
 
+**Proved of the page** (site/src/app.stet), by Stet's experimental model of one:
+- It never lets anyone in, turns them away, ends a wait, deletes an invitation, removes a housemate, a household or a scheme, or resets a household, without a yes to a question. That the question names the right one is only tested.
+
 **What no proof covers:**
 - Drawing the screens, and queuing, wording and sending the emails. Those are only tested.
-- A copy of a ranking or a code that's saved somewhere else. That none reaches other people is only tested.
+- A copy of a ranking or a code that's saved somewhere else, such as the answer to a save, which Stet keeps for a day in case it's lost. That none reaches other people is only tested.
 - Stet's store and sign-in, which are trusted, and anything that an earlier build saved. An older entry on the record may have left less than 72 hours.
 - Someone who can read the server's disk, or its outgoing mail, which carries the links that reset passwords. Either can get at a ranking.
 - Someone in the office who uses a personal account, since the proofs are about accounts and not people.
@@ -91,7 +94,9 @@ The last three cover every query but the office's list of people and the one tha
 - That the draw is even, and that each opening makes one. The tie order is proved to be the draw that it's given.
 - That only the office gets letters, and only during voting, and that a notice shows no more than the result's page. test/printing.py prints the largest letters and notices in Chromium, and counts the sheets. Their times are tested to have a zone and no seconds. No other browser has been tried.
 - That each email is queued for the right people at the right time, is sent once, is tried again after an outage, a refusal or a crash, and is checked again just before the relay takes it. That a ranking, a reset and a closing go through while mail is down.
-- That codes are random, that a vote closes on time, and all of the page.
+- That the last press of Save is the one that counts, that the page calls a ranking saved only when it is, and that a housemate's isn't overwritten unseen. src/saving.tests draws presses, outages and a housemate's saves. A page only knows of its own presses, so one that's waiting in another tab or on another device can still replace what it calls saved.
+- That two taps on one spot affect only who or what was chosen (src/taps.tests, in Chromium), and that a letter's link always brings its code.
+- That codes are random, that a vote closes on time, and the rest of the page.
 
 The page uses Stet's data table, sortable list, dialogs and tabs. Households are picked for letters with the table's checkboxes. It leaves out menus, since no vote has more than a few buttons, and toasts, since one that says "saved" can outlast the ranking that it's about. The People screen is still the starter's list.
 

@@ -1,4 +1,5 @@
 # Reviews
+The four bugs below and the double tap have since been fixed. The owner has left the other points as they are, and README.md lists them.
 
 ## 9 January 2027, of 04f876d
 Two small bugs. I found no wrong count, lost ranking or panic.
