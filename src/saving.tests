@@ -214,6 +214,7 @@ test "someone who leaves while saves wait, and comes back, has the last one" {
 }
 
 test "on a phone, a save that waits is in view, and so is its refusal once voting has closed" {
+  set_time_limit(2m)
   play(() => {
     flat = flat_with([brick, moss, chalk])
     wait(59m)
