@@ -1,44 +1,58 @@
 # Notes
 
 ## Rules that always hold
+The points under a rule say how the program keeps it today.
+
 Who sees and does what:
 - A visitor sees only how the method works. Someone with an account sees no vote until they're in one of its households.
 - A resident sees their vote's schemes, tie order, turnout, record and result, and their own household's people and ranking.
-- The office (managers and admins) sets up, opens and closes votes. It sees each household's code, who has joined it and whether it has ranked, but never a ranking.
+- Only the office (managers and admins) sets up, changes, opens or closes a vote, except that a vote closes by itself on time. It sees each household's code, who has joined it and whether it has ranked, but never a ranking.
 - An office account never joins a household, ranks or lets anyone in.
-- Only the office changes a vote or its list of households, except that a vote closes by itself on time.
+  - A manager who lives in the block uses a personal account.
+  - Nobody is given an office role while they're in a household that's voting, or waiting to be. After closing they can be, and then see that vote as the office does. If they were waiting, they can't be let in until they're demoted, and a resident who tries is told why.
 
-Rankings:
-- Each household has at most one ranking, which lists every scheme exactly once.
-- Only a household's own residents can read or save its ranking.
-- With fewer than three rankings, nobody outside a household learns more of its ranking than the winner tells them.
-- When the page says that a ranking is saved, it's the one on screen, and no earlier press of Save there will replace it.
-- A housemate's ranking is never overwritten unseen.
-- No ranking is saved before voting opens, or at or after the closing time.
+Households:
 - Nobody is in two households of one vote.
 - Nobody is put in a household without asking with its code, or gets into one that has residents unless one of them chooses that person and lets them in.
-- A second tap on the same spot within a second never lets in, turns away or removes another person or household.
 - Only a housemate or a reset puts a resident out.
+- A second tap on the same spot within a second never lets in, turns away or removes another person or household.
+  - Each of those asks first, by name, as do giving up a wait and deleting an invitation. The People screen's list ignores taps for a second after a question.
+
+Rankings:
+- Each household has at most one ranking, which lists every scheme exactly once. Only its own residents can read or save it.
+- No ranking is saved before voting opens, or at or after the closing time.
 - A ranking is only discarded when the office resets its household, and whoever joins next never sees it.
+- When the page says that a ranking is saved, it's the one on screen, and no earlier press of Save there will replace it.
+  - The last ranking that Save was pressed on is the one that's saved. With no signal or no server, it waits for as long as the page stays open, and the page says that it's on its way and can't be taken back.
+  - If a save is refused, the reason appears in view. If the page can't learn what became of one, it calls nothing saved until the next is answered.
+  - The page asks before anyone leaves a ranking that isn't saved, or a save that's waiting.
+- A housemate's ranking is never overwritten unseen.
+  - A save that would do so is refused once, and the change is shown.
+- With fewer than three rankings, nobody outside a household learns more of its ranking than the winner tells them.
+  - With one or two, everyone gets only the winner, the turnout and a sentence on why. No timeline, replay, points left or word of a tie is shown or sent, even to the office. Nor is a runner-up, unless there are just two schemes.
+  - The ranking screen explains this, and warns that a result can still give something away.
 
 The count:
-- Every scheme starts with the same stock of support.
-- Each household wears away its most disliked survivor, all at the same rate.
+- Every scheme starts with the same stock of support, and each household wears away its most disliked survivor, all at the same rate.
 - All households that ranked spend exactly the same amount of veto, and no fraction is lost.
 - Schemes that run out together leave together.
 - The last survivor wins. If the last ones run out together, the earliest of them in the tie order wins.
 - A vote that nobody ranked in has no winner, and no runner-up.
-- The runner-up is never the winner, and no scheme but the winner lasted longer. Of several that lasted equally long, it's the earliest in the tie order. There's no second count.
-- The result's page, the home screen, the notice and the email never disagree about the runner-up.
-- The office can't swap the winner and the runner-up, and the site never says that the block will be painted in the runner-up.
+  - Its page, its notice and its email say "Nobody ranked, so no scheme was chosen."
+- The runner-up is the scheme, other than the winner, that lasted longest in the same count. Of several that lasted equally long, it's the earliest in the tie order. The result's page, the home screen, the notice and the email never disagree about it, the office can't swap it with the winner, and the site never says that the block will be painted in it.
+  - The result's page and the notice name it below the winner, and less prominently, with its four paints and their values. If the tie order picked it, they say so, in words that can't be taken to be about the winner.
 
 Fair play:
 - The tie order is drawn before any ranking can be saved. From then on, neither it nor the schemes change.
 - A result is the count of its vote's rankings, each taken once.
 - The office can only close early once at least half of the households have ranked.
 - No vote closes within 72 hours of an addition, a reset, or the disabling or restoring of one of its residents, made while it was open.
+  - The office is told of the delay before it acts. If less than 72 hours are left, the closing time moves to exactly 72 hours after the act. That goes on the record as a postponement, after the act, and once for households that are added together.
+  - Until the 72 hours are over, the manager is told from when closing early is allowed.
+  - Nothing else starts a wait, and nor does an act that's refused or isn't recorded.
 - A closed vote and its result never change, and no vote is ever deleted.
 - Whatever the office does to the households, their residents' accounts or the closing time during voting goes on a record that residents see. Each entry says what was done, to which household and when, and is never rewritten.
+  - Disabling or restoring a resident goes on the record of each vote that they could rank in, under their household's name.
 
 Letters, notices and email:
 - A letter carries its own household's current code and no other, and only the office can get one.
@@ -48,41 +62,29 @@ Letters, notices and email:
 - Mail, working or not, never delays or undoes a ranking, a reset or a closing.
 
 ## Other rules
+Running a vote:
 - A vote has 2 to 12 schemes and 1 to 1,000 households. Within a vote, no two schemes or households share a name, ignoring case, kinds of space and characters that aren't drawn.
-- Each scheme's stock is 100 points. Any other amount would give the same result.
-- Points are shown to one decimal place, with halves rounded up, and the result says so. An amount that's above zero and would round to 0.0 reads "less than 0.1". One switch shows the exact figures, in the replay too.
-- A household that doesn't rank spends no veto.
-- The tie order is public. Residents see it from the moment that voting opens, so they can check that it wasn't chosen afterward.
-- With one or two rankings, everyone gets only the winner, the turnout and a sentence on why, whenever the vote closed. No timeline, replay, points left or word of a tie is shown or sent, even to the office. Nor is a runner-up, unless there are just two schemes. The ranking screen explains this, and warns that a result can still give something away.
-- With no rankings, a closed vote says "Nobody ranked, so no scheme was chosen.", whenever it closed.
-- The result's page and the notice name the runner-up below the winner, and less prominently, with its four paints and their values. If the tie order picked it from several, they say so, in words that can't be taken to be about the winner. A vote that closed before there were runners-up has one too, and sends no new email.
-- The home screen gives each vote its stage, its closing time and turnout once it has opened, and its winner once it has one, followed by any runner-up.
-- The office passes each household its code, which works once voting has opened, and still works after closing, to see the result. The first person to use it joins at once, and later ones wait to be let in. A household has room for 10 people, counting those who wait.
-- Letting someone in, turning them away, removing a housemate or a household, giving up a wait and deleting an invitation each ask first, by name. The People screen's list ignores taps for a second after a question.
-- An office account can't use a code, since it can see them all. A manager who lives in the block uses a personal account.
-- Nobody is made a manager or an admin while they're in a household that's voting, or waiting to be. After closing they can be, and they then see that vote as the office does, without the ranking. If they were waiting, they can't be let in unless they're demoted, and a resident who tries is told why.
-- While a resident ranks, the current question, how many are left to place, Save, and word of any unsaved change or waiting save stay in view.
-- The last ranking that Save was pressed on is the one that's saved. With no signal or no server, it waits for as long as the page stays open. If it's refused, the reason appears in view.
-- While a save waits, the page says that it's on its way and can't be taken back, calls nothing saved, and asks before anyone leaves. Saving another ranking replaces it. If the page can't learn what became of a save, it calls nothing saved until the next one is answered.
-- A household can change its ranking until closing. If a housemate has changed it meanwhile, the save is refused once, and they're shown the change. The page asks before anyone leaves a ranking that isn't saved.
-- Opening is refused once if a colleague has changed the draft's details, schemes or households since the manager was shown them. So is closing early, if anything new has gone on the record.
 - The closing time is in the future and at most a year away. It can be postponed, but not brought forward.
-- During voting the office can add a household that it forgot, or reset one whose letter reached the wrong person, but can't remove one. A reset removes its people and its ranking, and gives it a new code.
-- If an addition, a reset, or disabling or restoring a resident leaves less than 72 hours, the closing time moves to exactly 72 hours after it. That goes on the record as a postponement, after the act, and once for households that are added together. Until the 72 hours are over, closing early is refused, and the manager is told from when it's allowed. The office is told of the delay before it acts. Postponing by hand starts no wait, and nor does an act that's refused or isn't recorded. An act from before this rule moves no closing time.
-- Disabling or restoring a resident's account during voting goes on the record of each vote that they could rank in, under their household's name. Their ranking still counts. Nothing is recorded for someone who is only waiting, and they can't be let in while they're disabled.
+- Opening is refused once if a colleague has changed the draft's details, schemes or households since the manager was shown them. So is closing early, if anything new has gone on the record.
+- A code works once voting has opened, and still works after closing, to see the result. A household has room for 10 people, counting those who wait.
+- A disabled resident's ranking still counts. Someone who is waiting can't be let in while they're disabled.
 
-Letters and notices:
-- While voting is open, the office can print letters for all households, those that haven't ranked, or any that it picks. They come in the order that the households were listed, however the table is sorted. Printing changes nothing, and starts no wait.
+On screen:
+- The home screen gives each vote its stage, its closing time and turnout once it has opened, and its winner once it has one, followed by any runner-up.
+- While a resident ranks, the current question, how many are left to place, Save, and word of any unsaved change or waiting save stay in view.
+- Points are shown to one decimal place, with halves rounded up, and the result says so. An amount that's above zero and would round to 0.0 reads "less than 0.1". One switch shows the exact figures, in the replay too.
+
+On paper:
+- While voting is open, the office can print letters for all households, those that haven't ranked, or any that it picks. They come in the order that the households were listed, however the table is sorted.
 - A letter is one A4 sheet, with none of the site's menus. It gives the building, the household, the office's message, each scheme's name and four paints, how to take part, the closing time, the code, and a link that carries the code. A message with too many lines for the sheet is run together.
-- A letter's link leads to SITE_URL, as a mail's does. It names the site, and tells a visitor to create an account or sign in. They then needn't type the code. Entering a link replaces whatever was in the code box, and they can type over it.
+- A letter's link leads to a page that names the site, and tells a visitor to create an account or sign in. They then needn't type the code. Entering a link replaces whatever was in the code box, and they can type over it.
 - Anyone who can see a result can print a notice on one A4 sheet. It gives the building, the winner's picture and paints with their values, any runner-up, the turnout and when voting closed. Where the result has a timeline, it adds the order in which the schemes ran out, and whether the tie order decided the winner. It names no household or person.
 - Times name their zone, which is the browser's on paper and the server's in email. Their seconds are dropped, and never rounded up.
 
-Email:
+In email:
 - Whenever an open vote's time left falls to 48 hours, each resident of a household that hasn't ranked is reminded of the building, their household and the closing time, with a link. So a closing time that moves to over 48 hours away brings another reminder, and a vote that opens with 48 hours or less has none. If the server was down then, they go when it's back.
 - Each resident whom a reset removes is told of it, that any ranking was discarded, that they need a new letter, and when voting now closes.
-- When a vote closes, each resident is sent the winner, any runner-up, the turnout and a link. With no rankings it says "Nobody ranked, so no scheme was chosen."
-- Each email is addressed to one person and sent once, though a crash in mid-send, or a relay that hangs up just after taking it, may repeat it.
+- When a vote closes, each resident is sent the winner, any runner-up, the turnout and a link.
 - One switch on the account screen turns reminders and results off, and on again, and those emails say so. Word of a reset always goes.
+- Each email is addressed to one person and sent once, though a crash in mid-send may repeat it.
 - Mail that can't be sent, or that the relay refuses, is tried again for three days, across restarts. Who qualifies is checked again as it goes. A late reminder is dropped once the household has ranked or voting has closed. Otherwise it gives the current closing time, as late word of a reset does.
-- A vote that was open before there was email gets it all. If it had under 48 hours left by then, its reminder goes at once, unless it lasts 48 hours or less in all. One that had closed sends nothing.

@@ -1,7 +1,19 @@
 # Repainting by Veto
 
-Residents choose their building's colors by wearing away the schemes that they dislike. The office describes the schemes and prints each household a letter with its code. Each household ranks privately, and at closing everyone sees the winner, with a runner-up, a timeline and a replay if three or more ranked. A vote with just two schemes names its runner-up if anyone ranked. Residents are emailed a reminder, the result and word of a reset, and anyone who can see a result can print a notice of it. NOTES.md has the rules.
+A housing office is repainting a block of flats, and wants colors that everyone can live with. This web app lets the residents choose them. Each household privately ranks the color schemes from worst to best, and their dislikes wear the schemes away until one is left.
 
+## How a vote works
+1. The office describes the schemes, lists the households and opens voting. As it opens, the schemes are drawn into a random *tie order*, which residents can see from then on.
+2. The office prints each household a *letter* with its *code*. The first person to use the code joins the household at once, and anyone who uses it later waits for a resident to let them in.
+3. Each household saves one *ranking*, which only its own residents can see. They can change it until voting closes.
+4. At closing, every scheme gets 100 points. Each household that ranked wears away the surviving scheme that it likes least, all at the same rate. When a scheme runs out, the households that were on it move to their next worst.
+5. The last scheme left wins. If the last ones run out together, the earliest of them in the tie order wins. The *runner-up* is the other scheme that lasted longest.
+
+Residents then see the winner, the runner-up and a timeline of the count, and can print a *notice* of the result. With only one or two rankings they're shown less, since a timeline would give those rankings away. They're also emailed a reminder before closing, and the result after it.
+
+During voting, the office can add a household that it forgot, but can't remove one. If a letter reaches the wrong person, it can *reset* that household, which removes its people and its ranking, and gives it a new code. Both go on a *record* that residents see, and keep voting open for at least 72 more hours. NOTES.md has the rest of the rules.
+
+## Running it
     ADMIN_EMAIL=you@example.com ADMIN_PASSWORD=… stet run --watch   # http://127.0.0.1:8081
     stet test
 
@@ -103,7 +115,7 @@ The page uses Stet's data table, sortable list, dialogs and tabs. Households are
 ## Putting it online
 Stet's pages are experimental, and `stet doc KNOWN.pages` lists their known bugs.
 
-When you upgrade from a build that sent no reminders, any vote with under 48 hours left sends its reminder as the server starts, so set TZ first. Going back to that build takes a backup.
+When you upgrade from a build that sent no email about votes, the votes that are still open get all of their emails, and those that have closed get none. A vote with under 48 hours left sends its reminder as the server starts, unless it lasts 48 hours or less in all, so set TZ first. Going back to that build takes a backup.
 
 For a hosting service, run `stet release --verify --target x86_64-linux-gnu` and then `stet deploy docker`, which adds a Dockerfile and out/backup. Ship everything in out/, and give it these settings. `stet doc DEPLOY BACKUPS` has the rest.
 - HOST=0.0.0.0 serves other machines, and PORT is 8080 by default. HOSTS lists the names that people call it by, separated by commas, such as notes.example.com or a router's nas.lan or nas.fritz.box. The server refuses any other, apart from an address or a local name such as localhost.
