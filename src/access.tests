@@ -2,16 +2,15 @@ import calls { Edit, Seen }
 import server/access_test { Customer }
 import server/scenarios { Reply, TestClient, anonymous, checkpoint, wait }
 import server/two_worlds
-import ./account { joined, mailed_code, signed_in }
 import ./drafts
 import ./homes
 import ./main { play }
-import ./people { invited }
+import ./people
 import ./rankings
 import ./reset
 import ./roles { Role }
 import ./roll
-import ./scenes { Block, a_week, design, drafted, opened }
+import ./scenes { Block, a_week, design, drafted, invited, joined, mailed_code, opened, signed_in }
 
 // This fails if a user can see or change what's another's, or use what's only for staff. It finds
 // each export by itself. What the app is meant to share is listed here.

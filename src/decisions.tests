@@ -5,10 +5,10 @@ import test_tabs { BrowserTab }
 import server/scenarios { wait }
 import ./drafts
 import ./main { play }
-import ./people { id_of }
+import ./people
 import ./polls
 import ./roll
-import ./scenes { Block, a_week, design, drafted, look_away, ranked }
+import ./scenes { Block, a_week, design, drafted, id_of, look_away, ranked }
 import ./vote { Details }
 
 with scenarios, test_tabs

@@ -1,8 +1,7 @@
 import test_tabs { css }
 import server/scenarios
-import ./account { joined, signed_in }
 import ./main { play }
-import ./scenes { design, drafted }
+import ./scenes { design, drafted, joined, signed_in }
 
 test "the office starts a vote, which a resident can't see" with scenarios, test_tabs {
   play(() => {

@@ -1,24 +1,18 @@
 import calls { Seen }
 import tasks
 import test_tabs { css }
-import time
 import server/scenarios { kill, start, wait }
-import ./account { joined }
 import ./homes
 import ./main { play }
-import ./people { id_of }
+import ./people
 import ./polls
 import ./roll
-import ./scenes { Block, a_week, drafted, look_away, opened, ranked }
+import ./scenes {
+  Block, a_week, drafted, id_of, joined, look_away, opened, ranked, utc, wait_until,
+}
 import ./votes
 
 with scenarios
-
-fn april(day: Int, time_of_day: Str) -> Moment {
-  time.parse("2027-04-{day.zero_pad(2)}T{time_of_day}:00Z") else panic("not a time")
-}
-
-fn wait_until(moment: Moment) { wait(moment - Clock.now()) }
 
 fn open_until(closes_at: Moment, building: Str = "Alder Court") -> Block {
   block = drafted(building)
@@ -54,25 +48,25 @@ test "the office can't reset two of five households and close at once" {
 
 test "a reset in the last hour gives the household 72 hours, which outlast a restart" {
   play(() => {
-    wait_until(april(1, "09:00"))
-    block = open_until(april(9, "18:00"))
+    wait_until(utc("04-01 09:00"))
+    block = open_until(utc("04-09 18:00"))
     block.rank(block.resident("squatter", 1), [2, 1, 0])
     resetting = Server.roll.reset(block.id, Seen.of(block.flat(1)))
-    wait_until(april(9, "17:00"))
+    wait_until(utc("04-09 17:00"))
     block.office.send(resetting)
-    closes_at = time_of_last_deed(block, april(9, "17:00")) + 72h
+    closes_at = time_of_last_deed(block, utc("04-09 17:00")) + 72h
     expect block.closes_at() == closes_at
     expect block.deeds() == [:reset("Flat 1"), :postponed(closes_at)]
 
     kill()
     start([])
-    wait_until(april(9, "18:01"))
+    wait_until(utc("04-09 18:01"))
     expect block.overview().stage is :open
-    wait_until(april(11, "12:00"))
+    wait_until(utc("04-11 12:00"))
     block.rank(block.resident("ann", 1), [0, 1, 2])
-    wait_until(april(12, "16:59"))
+    wait_until(utc("04-12 16:59"))
     expect block.overview().stage is :open
-    wait_until(april(12, "17:01"))
+    wait_until(utc("04-12 17:01"))
     vote = block.overview()
     expect vote.closed_at == closes_at and vote.ranked_count == 1 and vote.winner == 2
   })
@@ -80,19 +74,19 @@ test "a reset in the last hour gives the household 72 hours, which outlast a res
 
 test "an addition long before closing moves nothing, but holds up closing early" {
   play(() => {
-    wait_until(april(1, "09:00"))
-    block = open_until(april(30, "18:00"))
+    wait_until(utc("04-01 09:00"))
+    block = open_until(utc("04-30 18:00"))
     for flat in 1..=3 {
       block.rank(block.resident("resident{flat}", flat), [0, 1, 2])
     }
 
-    wait_until(april(1, "10:00"))
+    wait_until(utc("04-01 10:00"))
     block.office.send(Server.roll.add(block.id, "Flat 5"))
-    added_at = time_of_last_deed(block, april(1, "10:00"))
-    expect block.closes_at() == april(30, "18:00") and block.deeds() == [:added("Flat 5")]
+    added_at = time_of_last_deed(block, utc("04-01 10:00"))
+    expect block.closes_at() == utc("04-30 18:00") and block.deeds() == [:added("Flat 5")]
 
     closing = block.closing()
-    wait_until(april(4, "09:59"))
+    wait_until(utc("04-04 09:59"))
     expect block.office.send(closing) fails e
       and e.message.ends_with("Voting can't close early until 4 April 2027 at 10:00:00 UTC.")
     wait_until(added_at + 72h)
@@ -102,8 +96,8 @@ test "an addition long before closing moves nothing, but holds up closing early"
 
 test "disabling a resident and restoring them each start the 72 hours, in each of their votes" {
   play(() => {
-    wait_until(april(1, "09:00"))
-    (soon, late) = (open_until(april(9, "18:00")), open_until(april(30, "18:00"), "Birch Row"))
+    wait_until(utc("04-01 09:00"))
+    (soon, late) = (open_until(utc("04-09 18:00")), open_until(utc("04-30 18:00"), "Birch Row"))
     for at, name in ["ann", "bo", "cy", "di"] {
       person = joined(name)
       for block in [soon, late] {
@@ -113,19 +107,19 @@ test "disabling a resident and restoring them each start the 72 hours, in each o
     }
 
     (office, ann_id) = (soon.office, id_of(soon.office, "ann"))
-    wait_until(april(8, "12:00"))
+    wait_until(utc("04-08 12:00"))
     office.send(Server.people.set_disabled(ann_id, true))
-    first_move = time_of_last_deed(soon, april(8, "12:00")) + 72h
+    first_move = time_of_last_deed(soon, utc("04-08 12:00")) + 72h
     expect soon.closes_at() == first_move
-    wait_until(april(9, "12:00"))
+    wait_until(utc("04-09 12:00"))
     office.send(Server.people.set_disabled(ann_id, false))
-    second_move = time_of_last_deed(soon, april(9, "12:00")) + 72h
+    second_move = time_of_last_deed(soon, utc("04-09 12:00")) + 72h
     expect soon.deeds()
       == [:disabled("Flat 1"), :postponed(first_move), :enabled("Flat 1"), :postponed(second_move)]
     expect late.deeds() == [:disabled("Flat 1"), :enabled("Flat 1")]
-    expect soon.closes_at() == second_move and late.closes_at() == april(30, "18:00")
+    expect soon.closes_at() == second_move and late.closes_at() == utc("04-30 18:00")
 
-    wait_until(april(12, "11:59"))
+    wait_until(utc("04-12 11:59"))
     for block in [soon, late] {
       expect office.send(block.closing()) fails e
         and e.message.contains("12 April 2027 at 12:00:00 UTC")

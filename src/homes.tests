@@ -1,9 +1,8 @@
 import tasks
 import test_tabs { css, open_tab }
 import server/scenarios { becomes_true, wait }
-import ./account { join_by_form, joined, sign_in_by_form }
 import ./main { play }
-import ./scenes { drafted, opened }
+import ./scenes { drafted, join_by_form, joined, opened, sign_in_by_form }
 import ./votes
 
 test "a letter's link leads a visitor through signing up or in to their vote"

@@ -1,14 +1,11 @@
 import calls { Seen }
 import test_tabs { BrowserTab, css, open_blank_tab }
-import time
 import server/scenarios { anonymous, becomes_true, kill, start, wait }
-import ./account { sign_in_by_form, signed_in }
-import ./main { play }
-import ./people { invited }
-import ./roll
-import ./scenes { Block, a_week, drafted, opened, ranked }
-import ./vote
 import ./drafts
+import ./main { play }
+import ./roll
+import ./scenes { Block, a_week, drafted, invited, opened, ranked, sign_in_by_form, signed_in, utc }
+import ./vote
 
 with scenarios
 
@@ -88,7 +85,7 @@ test "a letter has the message, the paints, the closing time in the browser's zo
     details = block.overview().details
     change = calls.Edit.of(details, vote.Details { ..details, message: "Painters come in June." })
     _ = block.office.send(Server.drafts.describe(block.id, change))
-    block.office.send(block.opening_until(time.parse("2027-04-30T18:00:00Z") else never))
+    block.office.send(block.opening_until(utc("04-30 18:00")))
     tab = open_blank_tab()
     tab.set_time_zone("America/New_York")
     tab.visit("{block.address()}/letters?to=picked#{block.flat(2).id}")

@@ -2,14 +2,15 @@
 import calls { Seen }
 import test_tabs
 import server/scenarios { checkpoint, kill, set_peer, start, wait }
-import ./main { play }
-import ./people { id_of }
-import ./polls
-import ./scenes { opened, ranked }
-import ./vote_mail { Alder, alder_court, at, mailed, only_email, wait_until }
-import ./homes
 import ./account
+import ./homes
+import ./main { play }
+import ./people
+import ./polls
 import ./roll
+import ./scenes {
+  Alder, alder_court, id_of, mailed, only_email, opened, ranked, utc, wait_for_mail_at,
+}
 import ./votes
 
 with scenarios
@@ -18,9 +19,9 @@ test "with 48 hours left, each resident who hasn't ranked is reminded, once" {
   play(() => {
     Alder { block, .. } = alder_court()
     since = checkpoint()
-    wait_until("04-28 17:59")
+    wait_for_mail_at("04-28 17:59")
     expect mailed(since) == []
-    wait_until("04-28 18:00")
+    wait_for_mail_at("04-28 18:00")
     expect mailed(since) == ["ann", "bo"]
     expect only_email(since, "bo") == """
       Alder Court: your household hasn't ranked yet
@@ -33,10 +34,10 @@ test "with 48 hours left, each resident who hasn't ranked is reminded, once" {
       You can turn reminders and results off, and on again, at https://app.example/account
       """
 
-    wait_until("04-28 18:05")
+    wait_for_mail_at("04-28 18:05")
     kill()
     start([])
-    wait_until("04-30 17:59")
+    wait_for_mail_at("04-30 17:59")
     expect mailed(since) == ["ann", "bo"]
   })
 }
@@ -44,10 +45,10 @@ test "with 48 hours left, each resident who hasn't ranked is reminded, once" {
 test "resets that move the closing time to 72 hours away bring another reminder" {
   play(() => {
     Alder { block, .. } = alder_court()
-    wait_until("04-29 12:00")
+    wait_for_mail_at("04-29 12:00")
     (since, old_codes) = (checkpoint(), [block.flat(2).code, block.flat(3).code])
     for flat in [2, 3] { block.reset(flat) }
-    wait_until("04-30 11:59")
+    wait_for_mail_at("04-30 11:59")
     expect mailed(since) == ["di", "ed"]
     for email in [only_email(since, "di"), only_email(since, "ed")] {
       expect email.contains("2 May 2027 at 12:00 UTC")
@@ -57,7 +58,7 @@ test "resets that move the closing time to 72 hours away bring another reminder"
     }
 
     later = checkpoint()
-    wait_until("04-30 12:01")
+    wait_for_mail_at("04-30 12:01")
     expect mailed(later) == ["ann", "bo"]
     expect only_email(later, "ann").contains("2 May 2027 at 12:00 UTC")
   })
@@ -66,10 +67,10 @@ test "resets that move the closing time to 72 hours away bring another reminder"
 test "postponing to 48 hours away or less brings no second reminder" {
   play(() => {
     Alder { block, .. } = alder_court()
-    wait_until("04-29 12:00")
+    wait_for_mail_at("04-29 12:00")
     since = checkpoint()
-    block.office.send(Server.polls.postpone(block.id, at(each("05-01 00:00", "05-01 12:00"))))
-    wait_until("04-30 23:59")
+    block.office.send(Server.polls.postpone(block.id, utc(each("05-01 00:00", "05-01 12:00"))))
+    wait_for_mail_at("04-30 23:59")
     expect mailed(since) == []
   })
 }
@@ -78,10 +79,10 @@ test "postponing before the reminder moves it" {
   play(() => {
     Alder { block, .. } = alder_court()
     since = checkpoint()
-    block.office.send(Server.polls.postpone(block.id, at("05-01 00:00")))
-    wait_until("04-28 23:59")
+    block.office.send(Server.polls.postpone(block.id, utc("05-01 00:00")))
+    wait_for_mail_at("04-28 23:59")
     expect mailed(since) == []
-    wait_until("04-29 00:00")
+    wait_for_mail_at("04-29 00:00")
     expect mailed(since) == ["ann", "bo"]
   })
 }
@@ -91,7 +92,7 @@ test "a reminder that fell due while the server was down goes when it's back, un
     _ = alder_court()
     (since, is_too_late) = (checkpoint(), each(false, true))
     kill()
-    wait_until(if is_too_late { "04-30 18:01" } else { "04-30 17:00" })
+    wait_for_mail_at(if is_too_late { "04-30 18:01" } else { "04-30 17:00" })
     start([])
     wait(1m)
     expect mailed(since) == if is_too_late { ["ann", "bo", "di"] } else { ["ann", "bo"] }
@@ -101,33 +102,33 @@ test "a reminder that fell due while the server was down goes when it's back, un
 
 test "a reminder that's due isn't lost to a postponement that gets in first" {
   var db = State {}
-  db.mailings.put("alder", :reminder(at("04-28 18:00")))
-  plan_reminder(edit db, "alder", at(each("04-30 19:00", "05-09 00:00")), at("04-28 20:00"))
-  expect db.mailings.get("alder") == some(:reminder(at("04-28 18:00")))
+  db.mailings.put("alder", :reminder(utc("04-28 18:00")))
+  plan_reminder(edit db, "alder", utc(each("04-30 19:00", "05-09 00:00")), utc("04-28 20:00"))
+  expect db.mailings.get("alder") == some(:reminder(utc("04-28 18:00")))
 }
 
 test "after mail has been down, each email goes only to those who still qualify" {
   play(() => {
     Alder { block, ann, .. } = alder_court()
     since = checkpoint()
-    wait_until("04-28 17:00")
+    wait_for_mail_at("04-28 17:00")
     set_peer("smtp", :down)
-    wait_until("04-28 20:00")
+    wait_for_mail_at("04-28 20:00")
     block.rank(ann, [0, 1, 2])
-    wait_until("04-29 09:00")
+    wait_for_mail_at("04-29 09:00")
     set_peer("smtp", :ok)
-    wait_until("04-30 17:00")
+    wait_for_mail_at("04-30 17:00")
     expect mailed(since) == []
 
     set_peer("smtp", :down)
-    wait_until("04-30 18:00")
+    wait_for_mail_at("04-30 18:00")
     expect block.overview().stage is :closed
-    wait_until("04-30 19:00")
+    wait_for_mail_at("04-30 19:00")
     block.disable("bo")
-    wait_until("04-30 20:00")
+    wait_for_mail_at("04-30 20:00")
     kill()
     start([])
-    wait_until("04-30 21:00")
+    wait_for_mail_at("04-30 21:00")
     set_peer("smtp", :ok)
     wait(5h)
     expect mailed(since) == ["ann", "di"]
@@ -139,8 +140,8 @@ test "a late reminder gives the current closing time, and isn't sent to someone 
   play(() => {
     Alder { block, ann, .. } = alder_court()
     set_peer("smtp", :down)
-    wait_until("04-29 12:00")
-    block.office.send(Server.polls.postpone(block.id, at("05-01 00:00")))
+    wait_for_mail_at("04-29 12:00")
+    block.office.send(Server.polls.postpone(block.id, utc("05-01 00:00")))
     ann.send(Server.account.set_wants_emails(false))
     since = checkpoint()
     set_peer("smtp", :ok)

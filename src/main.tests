@@ -1,11 +1,10 @@
-// Scenes run the real main on a simulated network, disk and clock.
+// How a scene starts the server, and the test of starting it on older data.
 import server/rules
 import server/scenarios { checkpoint, kill, start, wait }
-import ./account { joined }  // so that stet eval has it
-import ./scenes { opened }
-import ./vote_mail { mailed }
+import ./scenes { mailed, opened }
 
-// Starts the server and runs a scene.
+// Starts the server and runs a scene. It isn't with the other helpers, in scenes.tests, because
+// `stet eval src/main.stet` only looks for it here.
 pub fn play(scene: fn()) { scenarios.run(main, settings: scene_settings(), scene) }
 
 // Put any settings that the server needs here, as in "LIMIT=5".

@@ -1,10 +1,8 @@
 // The notice of a result, for printing.
 import test_tabs { BrowserTab, css, open_blank_tab }
-import time
 import server/scenarios { move_clock, wait }
-import ./account { joined, sign_in_by_form }
 import ./main { play }
-import ./scenes { drafted, opened, ranked }
+import ./scenes { drafted, joined, look_away, opened, ranked, sign_in_by_form, utc }
 
 with scenarios, test_tabs
 
@@ -57,7 +55,7 @@ test "with no rankings, a notice says that nothing was chosen" {
     block = opened()
     tab = block.office.open_tab("{block.address()}/notice")
     expect tab.is_visible("There's no notice until voting has closed.") and tab.is_disabled("Print")
-    scenes.look_away(tab, 61m)
+    look_away(tab, 61m)
     expect tab.texts(css(".chosen")) == ["Nobody ranked, so no scheme was chosen."]
     expect tab.count(css(".facade, .swatches, .running-out")) == 0
   })
@@ -73,7 +71,7 @@ test "letters and then the notice give the time with its zone, and drop the seco
   )
 
   play(() => {
-    closes_at = time.parse("2027-04-30T18:00:59Z") else never
+    closes_at = utc("04-30 18:00") + 59s
     move_clock(closes_at - 1h - Clock.now())
     block = drafted()
     block.office.send(block.opening_until(closes_at))
@@ -84,7 +82,7 @@ test "letters and then the notice give the time with its zone, and drop the seco
     sign_in_by_form(tab, "admin", "a-password")
     expect tab.texts(css(".closing")) == ["Voting closes on {written}."]
 
-    scenes.look_away(tab, 61m)
+    look_away(tab, 61m)
     tab.visit("{block.address()}/notice")
     expect tab.texts(css(".turnout")) == ["0 of 4 households ranked. Voting closed on {written}."]
   })

@@ -1,10 +1,9 @@
 import test_tabs { css }
 import server/scenarios { wait }
-import ./account { signed_in }
 import ./drafts
 import ./main { play }
 import ./roll
-import ./scenes { design, drafted, drafted_by, opened, ranked }
+import ./scenes { design, drafted, drafted_by, opened, ranked, signed_in }
 import ./vote { Details }
 
 test "opening takes a time in the future, and shows the drawn order" with scenarios, test_tabs {

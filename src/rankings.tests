@@ -1,10 +1,9 @@
 import tasks
-import test_tabs { BrowserTab, css }
+import test_tabs { css }
 import server/scenarios { anonymous, kill, start, wait }
-import ./account { joined }
 import ./drafts
 import ./main { play }
-import ./scenes { design, drafted, opened }
+import ./scenes { design, drafted, is_in_view, joined, opened }
 
 with scenarios
 
@@ -92,16 +91,6 @@ test "a resident picks the worst each time, adjusts the order, and saves it" wit
     expect tab.texts(css(".placed")) == ["Brick", "Sky", "Moss"]
     expect tab.is_visible("1 of 4 households ranked")
   })
-}
-
-// It's between the bars at the top and the bottom of a phone's screen.
-pub fn is_in_view(tab: BrowserTab, target: Str) -> Bool {
-  (box, top, bottom) = (
-    tab.bounding_box(target),
-    tab.bounding_box(css(".shell > header")),
-    tab.bounding_box(css(".shell nav")),
-  )
-  max(0.0, top.y + top.height) <= box.y and box.y + box.height <= bottom.y
 }
 
 test "on a phone, the question, how many are left and Save stay in view" with test_tabs {

@@ -5,11 +5,11 @@ import calls { Seen }
 import random
 import server/scenarios { Checkpoint, TestClient, checkpoint, kill, start, wait }
 import ../share/veto { Ballot }
-import ./account { joined, signed_in }
+import ./account
 import ./main { play }
-import ./people { id_of }
+import ./people
 import ./record { Deed }
-import ./scenes { Block, opened }
+import ./scenes { Block, id_of, joined, opened, signed_in }
 
 type Person = ann | bo | cy | di
 

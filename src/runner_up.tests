@@ -3,13 +3,11 @@ import test_tabs { css }
 import server/scenarios { TestClient, checkpoint, kill, start, wait }
 import ../share/scheme { Design, Paints }
 import ../share/veto { Ballot }
-import ./account { signed_in }
 import ./drafts
 import ./main { play }
 import ./roll
-import ./scenes { Block }
+import ./scenes { Block, mailed, only_email, opened, ranked, signed_in }
 import ./vote { Details }
-import ./vote_mail { mailed, only_email }
 import ./votes
 
 with scenarios, test_tabs
@@ -190,7 +188,7 @@ test "a vote that had closed before the server started has its runner-up, and se
 test "a vote that nobody ranked in names no runner-up" {
   set_time_limit(2m)
   play(() => {
-    block = if each(false, true) { opened_with([moss, brick]) } else { scenes.opened() }
+    block = if each(false, true) { opened_with([moss, brick]) } else { opened() }
     ann = block.resident("resident1", 1)
     expect mailed_verdict().ends_with("Nobody ranked, so no scheme was chosen.")
     expect_no_runner_up(block, ann)
@@ -200,7 +198,7 @@ test "a vote that nobody ranked in names no runner-up" {
 test "with one or two rankings, a runner-up would give them away, so there's none" {
   set_time_limit(2m)
   play(() => {
-    (block, ann) = scenes.ranked(List<Ballot>.filled(each(1, 2), [0, 1, 2]))
+    (block, ann) = ranked(List<Ballot>.filled(each(1, 2), [0, 1, 2]))
     expect mailed_verdict().ends_with("The winner is Sky.")
     expect_no_runner_up(block, ann)
   })

@@ -2,10 +2,9 @@
 import random
 import test_tabs { BrowserTab, css }
 import server/scenarios { TestClient, becomes_true, kill, start, wait }
-import ./account { signed_in }
 import ./main { play }
-import ./rankings { is_in_view }
-import ./scenes { Block, drafted_by, look_away }
+import ./rankings
+import ./scenes { Block, drafted_by, is_in_view, look_away, signed_in }
 
 with scenarios, test_tabs
 

@@ -1,20 +1,105 @@
-// What the scenes share: a vote at Alder Court, at each stage of its life.
+// The helpers that the test files share. A scene runs the real server and the real page on a
+// simulated network, disk and clock, which starts on 1 March 2027, just after 09:00 UTC. Only
+// `play`, which starts one, is elsewhere.
 import calls { ExportCall, Seen }
-import test_tabs { BrowserTab }
-import server/scenarios { TestClient, wait }
+import test_tabs { BrowserTab, css }
+import time
+import server/scenarios {
+  Checkpoint, Reply, TestClient, anonymous, as_user, becomes_true, checkpoint, last_as_reply,
+  move_clock, wait,
+}
+import ../share/joining { anyone_may_join }
 import ../share/scheme { Design, Paints }
 import ../share/veto { Tally }
-import ./account { joined, signed_in }
+import ./account
 import ./closing
 import ./drafts
 import ./homes
-import ./people { id_of }
+import ./people
 import ./polls { Terms }
 import ./rankings
 import ./record { Deed }
+import ./reset
+import ./roles { Role }
 import ./roll { Entry }
 import ./vote { Details }
 import ./votes { Overview }
+
+// ## Time
+
+// Takes a day and a time in 2027, in UTC, such as "04-30 18:00".
+pub fn utc(when: Str) -> Moment {
+  time.parse("2027-{when.replace(" ", "T")}:00Z") else panic("not a time")
+}
+
+pub fn wait_until(moment: Moment) { wait(moment - Clock.now()) }
+
+// ## Accounts
+
+// `Server.FILE.NAME(…)` makes the call that the page would. A client's `send` sends it and returns
+// the result, or fails as it would on the page. `post_call` returns the whole reply.
+pub fn joined(name: Str) -> TestClient {
+  if not anyone_may_join { return invited(name).0 }
+  since = checkpoint()
+  _ = post_join(name, none)
+  as_user(name).with_login(post_join(name, mailed_code(name, since)))
+}
+
+pub fn post_join(name: Str, code: Text?) -> Reply {
+  anonymous().post_call(Server.account.join(name, "{name}@example.com", "a-password", code))
+}
+
+// Returns the code in the newest mail to them, which starts with that or with a link that ends in
+// it.
+pub fn mailed_code(name: Str, since: Checkpoint) -> Text {
+  to_them: Text = "MAIL {name.lower_ascii()}@example.com"
+  expect becomes_true(20s, () => not since.outgoing_calls(to_them).is_empty())
+  line = copy last_as_reply(since.outgoing_calls(to_them)).body.lines()[0]
+  Text(line.cut('#').1 else line)
+}
+
+// The settings in `play` add an admin, who is `signed_in("admin")`.
+pub fn signed_in(name: Str) -> TestClient {
+  signing_in = Server.account.sign_in("{name}@example.com", "a-password")
+  as_user(name).with_login(anonymous().post_call(signing_in))
+}
+
+pub fn join_by_form(tab: BrowserTab, name: Str) {
+  if not anyone_may_join {
+    _ = invited(name)
+    return sign_in_by_form(tab, name, "a-password")
+  }
+
+  tab.click("Create an account")
+  tab.type("Email", "{name}@example.com")
+  tab.type("Name", name)
+  tab.type("Password", "a-password")
+  since = checkpoint()
+  tab.click("Join")
+  tab.type("Code", mailed_code(name, since))
+  tab.click("Join")
+}
+
+pub fn sign_in_by_form(tab: BrowserTab, name: Str, password: Str) {
+  tab.type("Email", "{name}@example.com")
+  tab.type("Password", password)
+  tab.click("Sign in")
+}
+
+// Returns someone whom the admin has invited, and their account's id.
+pub fn invited(name: Str, role: Role = :resident) -> (TestClient, Text) {
+  (admin, since) = (signed_in("admin"), checkpoint())
+  admin.send(Server.people.invite(name, "{name}@example.com", role))
+  anonymous().send(Server.reset.set_password(mailed_code(name, since), "a-password"))
+  (signed_in(name), id_of(admin, name))
+}
+
+pub fn id_of(staff: TestClient, name: Str) -> Text {
+  everyone = staff.send(Server.people.list())
+  copy (everyone.first_where(it => it.email == "{name}@example.com") else panic("not listed")).id
+}
+
+// ## A vote, at each stage of its life
 
 pub data Block { office: TestClient, id: Text }
 
@@ -67,14 +152,6 @@ pub fn Block.closing(self) -> ExportCall<()> {
   Server.closing.close_early(@id, Seen.of(@overview().deed_count))
 }
 
-// A tab that's in view keeps asking for changes, and days of that are too much for a scene.
-pub fn look_away(tab: BrowserTab, time: Duration) {
-  tab.hide()
-  wait(time)
-  tab.show()
-  wait(5s)
-}
-
 pub fn Block.flat(self, number: Int) -> Entry {
   copy @office.send(Server.roll.list(@id))[number - 1]
 }
@@ -118,4 +195,55 @@ pub fn Block.reset(self, flat: Int) { @office.send(Server.roll.reset(@id, Seen.o
 
 pub fn Block.disable(self, name: Str) {
   @office.send(Server.people.set_disabled(id_of(@office, name), true))
+}
+
+// ## Email about votes
+
+// Ann and Bo live in Flat 1, where Cy is waiting. Di lives in Flat 2, which has ranked. Ed lives in
+// Flat 3, and has turned emails off.
+pub data Alder { block: Block, ann: TestClient, di: TestClient }
+
+pub fn alder_court() -> Alder {
+  move_clock(utc("04-01 09:00") - Clock.now())
+  block = drafted()
+  block.office.send(block.opening_until(utc("04-30 18:00")))
+  (ann, _) = block.couple()
+  (_, di) = (block.resident("cy", 1), block.resident("di", 2))
+  block.rank(di, [0, 1, 2])
+  block.resident("ed", 3).send(Server.account.set_wants_emails(false))
+  Alder { block, ann, di }
+}
+
+// Waits until a few seconds after then, so that any mail that was due has gone.
+pub fn wait_for_mail_at(when: Str) { wait(utc(when) + 5s - Clock.now(), jumps: 20) }
+
+// Who has been mailed, once for each email.
+pub fn mailed(since: Checkpoint) -> List<Text> {
+  since.outgoing_calls("MAIL").map(call => call.header("to").replace("@example.com", "")).sorted()
+}
+
+// The subject and the text of the one email that they've had.
+pub fn only_email(since: Checkpoint, name: Str) -> Text {
+  [call] = since.outgoing_calls("MAIL {name}@example.com") else panic("{name} hasn't had just one")
+  "{call.header("subject")}\n{call.body.replace("\r\n", "\n").trim()}"
+}
+
+// ## The page
+
+// A tab that's in view keeps asking for changes, and days of that are too much for a scene.
+pub fn look_away(tab: BrowserTab, time: Duration) {
+  tab.hide()
+  wait(time)
+  tab.show()
+  wait(5s)
+}
+
+// It's between the bars at the top and the bottom of a phone's screen.
+pub fn is_in_view(tab: BrowserTab, target: Str) -> Bool {
+  (box, top, bottom) = (
+    tab.bounding_box(target),
+    tab.bounding_box(css(".shell > header")),
+    tab.bounding_box(css(".shell nav")),
+  )
+  max(0.0, top.y + top.height) <= box.y and box.y + box.height <= bottom.y
 }

@@ -1,53 +1,15 @@
-// What the tests of email share, and the tests of word of a reset.
-import time
-import server/scenarios {
-  Checkpoint, TestClient, checkpoint, kill, listen_at, move_clock, set_peer, start, wait, write,
-}
+// Word of a household's reset, and how any email about a vote is sent.
+import server/scenarios { checkpoint, kill, listen_at, set_peer, start, wait, write }
 import ./main { play }
-import ./scenes { Block, drafted }
 import ./polls
-import ./account
+import ./scenes { Alder, alder_court, mailed, only_email, opened, utc, wait_for_mail_at }
 
 with scenarios
-
-// Takes a day and a time in 2027, in UTC, such as "04-30 18:00".
-pub fn at(when: Str) -> Moment {
-  time.parse("2027-{when.replace(" ", "T")}:00Z") else panic("not a time")
-}
-
-// This ends a few seconds after then, so that any mail has gone.
-pub fn wait_until(when: Str) { wait(at(when) - Clock.now() + 5s, jumps: 20) }
-
-// Ann and Bo live in Flat 1, where Cy is waiting. Di lives in Flat 2, which has ranked. Ed lives in
-// Flat 3, and has turned emails off.
-pub data Alder { block: Block, ann: TestClient, di: TestClient }
-
-pub fn alder_court() -> Alder {
-  move_clock(at("04-01 09:00") - Clock.now())
-  block = drafted()
-  block.office.send(block.opening_until(at("04-30 18:00")))
-  (ann, _) = block.couple()
-  (_, di) = (block.resident("cy", 1), block.resident("di", 2))
-  block.rank(di, [0, 1, 2])
-  block.resident("ed", 3).send(Server.account.set_wants_emails(false))
-  Alder { block, ann, di }
-}
-
-// Who has been mailed, once for each email.
-pub fn mailed(since: Checkpoint) -> List<Text> {
-  since.outgoing_calls("MAIL").map(call => call.header("to").replace("@example.com", "")).sorted()
-}
-
-// The subject and the text of the one email that they've had.
-pub fn only_email(since: Checkpoint, name: Str) -> Text {
-  [call] = since.outgoing_calls("MAIL {name}@example.com") else panic("{name} hasn't had just one")
-  "{call.header("subject")}\n{call.body.replace("\r\n", "\n").trim()}"
-}
 
 test "each resident whom a reset removes is told once, and nobody else is" {
   play(() => {
     Alder { block, .. } = alder_court()
-    wait_until("04-29 12:00")
+    wait_for_mail_at("04-29 12:00")
     since = checkpoint()
     block.reset(1)
     wait(1h)
@@ -86,7 +48,7 @@ test "a reset doesn't wait for mail, which is tried for over a day, and across a
     kill()
     start([])
     wait(14h)
-    block.office.send(Server.polls.postpone(block.id, at("05-03 08:00")))
+    block.office.send(Server.polls.postpone(block.id, utc("05-03 08:00")))
     mended = checkpoint()
     set_peer("smtp", :ok)
     wait(30m)
@@ -134,9 +96,8 @@ test "an email gives times in the server's zone, and names it" {
 
 test "no name of a building keeps an email from going" {
   play(() => {
-    block = scenes.opened(
-      each("Ålder 🏠", "A\r\nBcc: cy@example.com", "A\tB\u{0}\u{7f}\r", "A\u{2028}\u{85}")
-    )
+    block =
+      opened(each("Ålder 🏠", "A\r\nBcc: cy@example.com", "A\tB\u{0}\u{7f}\r", "A\u{2028}\u{85}"))
     _ = block.resident("ann", 1)
     since = checkpoint()
     block.reset(1)
@@ -152,7 +113,7 @@ test "word of a reset waits for good settings, and by then may say when voting c
     start(["MAIL_FROM="])
     block.reset(3)
     kill()
-    wait_until("05-01 00:00")
+    wait_for_mail_at("05-01 00:00")
     since = checkpoint()
     start(["MAIL_FROM=app@example.com"])
     wait(1m)

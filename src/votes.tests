@@ -1,10 +1,9 @@
 // What residents see of a result. Each figure here was worked out by hand.
 import test_tabs { BrowserTab, css, open_tab }
 import server/scenarios { wait }
-import ./account { joined }
-import ./main { play }
-import ./scenes { drafted, opened, ranked }
 import ./homes
+import ./main { play }
+import ./scenes { drafted, joined, opened, ranked }
 
 with scenarios
 
