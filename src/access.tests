@@ -79,7 +79,7 @@ test "the result doesn't tell which household gave which ranking" with scenarios
   })
 }
 
-// Sky wins in both worlds.
+// Chalk wins in both worlds.
 test "with one or two rankings, nobody else can tell more than the winner" with scenarios {
   set_time_limit(10m)
   has_second = each(false, true)

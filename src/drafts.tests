@@ -31,7 +31,7 @@ test "the office adds, repaints and removes schemes" with scenarios, test_tabs {
     tab.click("Save scheme")
     tab.click("Remove Moss")
     tab.click("Remove it")
-    expect tab.texts(css("h3")) == ["Brick", "Sky", "Plum"]
+    expect tab.texts(css("h3")) == ["Brick", "Chalk", "Plum"]
     painted = ["walls", "base", "trim", "doors"].map(
       part => tab.attribute(css(".scheme:last-child .{part}"), "fill") else ""
     )
@@ -45,7 +45,7 @@ test "a vote has at most twelve schemes, with different names" with scenarios {
     (office, id, moss) = (block.office, block.id, copy block.overview().schemes[1])
     expect office.send(Server.drafts.add_scheme(id, design(" MOSS "))) fails e
       and e.message == "Another scheme already has that name."
-    renaming = Server.drafts.change_scheme(id, moss.id, Edit.of(moss.design, design("sky")))
+    renaming = Server.drafts.change_scheme(id, moss.id, Edit.of(moss.design, design("chalk")))
     expect office.send(renaming) fails e and e.message == "Another scheme already has that name."
     for number in 4..=12 {
       office.send(Server.drafts.add_scheme(id, design("No. {number}")))

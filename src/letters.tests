@@ -92,7 +92,7 @@ test "a letter has the message, the paints, the closing time in the browser's zo
     sign_in_by_form(tab, "admin", "a-password")
 
     expect tab.texts(css(".sheet h2, .office-message")) == ["Alder Court", "Painters come in June."]
-    expect tab.texts(css(".schemes strong")) == ["Brick", "Moss", "Sky"]
+    expect tab.texts(css(".schemes strong")) == ["Brick", "Moss", "Chalk"]
     expect tab.texts(css(".closing strong")) == ["April 30, 2027 at 2:00 PM EDT"]
     expect tab.texts(css(".join-link")) == ["https://app.example/join#{block.flat(2).code}"]
     expect tab.texts(css(".code")) == [block.flat(2).code]
@@ -100,7 +100,7 @@ test "a letter has the message, the paints, the closing time in the browser's zo
     tab.set_printing(true)
     expect tab.screen().lines()[1].starts_with("Repainting by Veto") and not tab.is_visible("Print")
     doors = css(".schemes li:first-child span:last-child i")
-    expect tab.attribute(doors, "style") == "background-color: rgb(52, 78, 65);"
+    expect tab.attribute(doors, "style") == "background-color: rgb(61, 43, 36);"
   })
 }
 

@@ -132,7 +132,7 @@ test "after mail has been down, each email goes only to those who still qualify"
     set_peer("smtp", :ok)
     wait(5h)
     expect mailed(since) == ["ann", "di"]
-    expect only_email(since, each("ann", "di")).contains("The winner is Sky.")
+    expect only_email(since, each("ann", "di")).contains("The winner is Chalk.")
   })
 }
 
@@ -163,7 +163,7 @@ test "at closing, each resident gets the winner, the runner-up, the turnout and 
     for name in mailed(since) {
       expect only_email(since, name) == """
         Alder Court: the result
-        Voting has closed at Alder Court. The winner is Sky. The runner-up is Moss.
+        Voting has closed at Alder Court. The winner is Chalk. The runner-up is Moss.
 
         3 of 4 households ranked.
 
@@ -182,7 +182,7 @@ test "with no rankings, the email says that nothing was chosen" {
     wait(61m)
     email = only_email(since, "ann")
     expect email.contains("Nobody ranked, so no scheme was chosen.") and email.contains("0 of 4")
-    expect not ["Brick", "Moss", "Sky"].any(name => email.contains(name))
+    expect not ["Brick", "Moss", "Chalk"].any(name => email.contains(name))
   })
 }
 
@@ -196,7 +196,7 @@ test "a vote that's closed early sends its result then, and nothing else" {
     block.office.send(block.closing())
     wait(5s)
     expect mailed(since) == ["idle", "resident1", "resident2"]
-    expect only_email(since, "idle").contains("The winner is Sky.\n\n2 of 4 households ranked.")
+    expect only_email(since, "idle").contains("The winner is Chalk.\n\n2 of 4 households ranked.")
     later = checkpoint()
     wait(70h)
     expect mailed(later) == []

@@ -22,10 +22,10 @@ const closing = "Voting closed on March 1, 2027 at 10:00 AM UTC."
 test "a notice has the winner, its paints, the turnout and the order of running out" {
   play(() => {
     tab = notice_of([[0, 1, 2], [0, 1, 2], [1, 0, 2]])
-    expect tab.texts(css(".sheet h2, .chosen")) == ["Alder Court", "Sky"]
-    expect tab.attribute(css(".facade .walls"), "fill") == "#a3b18aff"
+    expect tab.texts(css(".sheet h2, .chosen")) == ["Alder Court", "Chalk"]
+    expect tab.attribute(css(".facade .walls"), "fill") == "#efece4ff"
     expect tab.texts(css(".paintwork .swatches span"))
-      == ["Walls #a3b18a", "Base #588157", "Trim #ffffff", "Doors #344e41"]
+      == ["Walls #efece4", "Base #b8b2a4", "Trim #fbfaf7", "Doors #5b6770"]
     expect tab.texts(css(".turnout")) == ["3 of 4 households ranked. {closing}"]
     expect tab.texts(css(".running-out li")) == ["Brick ran out", "Moss ran out"]
     expect tab.has_text(css(".tie"), "the tie order didn't decide which scheme won")
@@ -35,7 +35,7 @@ test "a notice has the winner, its paints, the turnout and the order of running 
 test "a notice says when the tie order decided" {
   play(() => {
     tab = notice_of([[0, 1, 2], [1, 2, 0], [2, 0, 1]])
-    expect tab.texts(css(".running-out li")) == ["Brick, Moss, and Sky ran out together"]
+    expect tab.texts(css(".running-out li")) == ["Brick, Moss, and Chalk ran out together"]
     expect tab.has_text(css(".tie"), "the tie order, drawn before voting opened, decided which won")
   })
 }
@@ -44,7 +44,7 @@ test "with two rankings, a notice has no order and no word of a tie" {
   play(() => {
     is_tie = each(false, true)
     tab = notice_of([[0, 1, 2], if is_tie { [0, 2, 1] } else { [0, 1, 2] }])
-    expect is_tie or tab.texts(css(".chosen")) == ["Sky"]
+    expect is_tie or tab.texts(css(".chosen")) == ["Chalk"]
     expect tab.texts(css(".turnout")) == ["2 of 4 households ranked. {closing}"]
     expect not ["ran out", "tie", "Brick"].any(word => tab.has_text(css(".sheet"), word))
   })
@@ -94,6 +94,6 @@ test "someone who can't see a result gets no notice" {
     outsider = if each(false, true) { block.resident("waiting", 1) } else { joined("stranger") }
     wait(61m)
     tab = outsider.open_tab("{block.address()}/notice")
-    expect tab.count(css(".sheet")) == 0 and not tab.received_text().contains("Sky")
+    expect tab.count(css(".sheet")) == 0 and not tab.received_text().contains("Chalk")
   })
 }

@@ -176,7 +176,7 @@ test "someone who joins the office while they wait isn't let in, though anyone e
     wait(2s)
     tab.click("Let in cy@example.com")
     tab.click("Let them in")
-    expect cy.open_tab(block.address()).has_text(css("main"), "Sky")
+    expect cy.open_tab(block.address()).has_text(css("main"), "Chalk")
     expect cy.send(Server.votes.get(block.id)).winner == 2
   })
 }

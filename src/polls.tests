@@ -3,7 +3,7 @@ import server/scenarios { wait }
 import ./drafts
 import ./main { play }
 import ./roll
-import ./scenes { design, drafted, drafted_by, opened, ranked, signed_in }
+import ./scenes { design, drafted, drafted_by, opened, ranked, scheme_names, signed_in }
 import ./vote { Details }
 
 test "opening takes a time in the future, and shows the drawn order" with scenarios, test_tabs {
@@ -22,8 +22,8 @@ test "opening takes a time in the future, and shows the drawn order" with scenar
     tab.click("Draw and open")
     expect tab.has_text(css(".status-line"), "Closes Mar 8, 2027, 6:00")
 
-    (names, poll) = (["Brick", "Moss", "Sky"], block.overview().poll else never)
-    expect tab.texts(css(".tie-order li")) == poll.tie_order.map(at => Text(names[at]))
+    poll = block.overview().poll else never
+    expect tab.texts(css(".tie-order li")) == poll.tie_order.map(at => scheme_names[at])
     expect not tab.is_visible("Add a scheme")
   })
 }
@@ -59,7 +59,7 @@ test "votes that are alike open with every possible tie order" with scenarios {
     office = signed_in("admin")
     var orders = Set<List<Size>>()
     for _ in 0..60 {
-      block = drafted_by(office, "Alder Court")
+      block = drafted_by(office, "Alder Court", schemes: 3, flats: 4)
       block.office.send(block.opening())
       orders.add((block.overview().poll else never).tie_order)
     }

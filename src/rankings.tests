@@ -72,10 +72,10 @@ test "a resident picks the worst each time, adjusts the order, and saves it" wit
     block = opened()
     ann = block.resident("ann", 1)
     tab = ann.open_tab(block.address())
-    tab.click("This is the worst: Sky")
+    tab.click("This is the worst: Chalk")
     expect tab.is_disabled("Save ranking") and tab.is_visible("2 still to place")
     tab.click("Next worst: Brick")
-    expect tab.texts(css(".placed")) == ["Sky", "Brick", "Moss"]
+    expect tab.texts(css(".placed")) == ["Chalk", "Brick", "Moss"]
     expect tab.texts(css(".place")) == ["2nd worst", "Best", "Worst"]
 
     tab.press_in(css("aside li:first-child button"), "space")
@@ -88,7 +88,7 @@ test "a resident picks the worst each time, adjusts the order, and saves it" wit
     expect ann.send(Server.rankings.mine(block.id))?.worst_first == [0, 2, 1]
     expect tab.is_visible("Saved. You can change it until closing.")
     tab.reload()
-    expect tab.texts(css(".placed")) == ["Brick", "Sky", "Moss"]
+    expect tab.texts(css(".placed")) == ["Brick", "Chalk", "Moss"]
     expect tab.is_visible("1 of 4 households ranked")
   })
 }
@@ -96,7 +96,7 @@ test "a resident picks the worst each time, adjusts the order, and saves it" wit
 test "on a phone, the question, how many are left and Save stay in view" with test_tabs {
   play(() => {
     block = drafted()
-    for name in ["Chalk", "Plum", "Sand"] {
+    for name in ["Sky", "Plum", "Sand"] {
       block.office.send(Server.drafts.add_scheme(block.id, design(name)))
     }
 
@@ -106,7 +106,7 @@ test "on a phone, the question, how many are left and Save stay in view" with te
     tab.resize(390, 800)
     prompt = [css(".prompt h2"), css(".prompt hgroup p"), "Save ranking"]
 
-    tab.click("This is the worst: Chalk")
+    tab.click("This is the worst: Sky")
     expect tab.bounding_box(css("h1")).y < -800.0 and is_in_view(tab, css(".place"))
     expect tab.texts(css(".prompt h2, .prompt hgroup p"))
       == ["And the worst of the rest?", "5 left to place"]
@@ -133,12 +133,12 @@ test "a housemate's new ranking is shown before it can be replaced" with test_ta
     (ann, bo) = block.couple()
     tab = ann.open_tab(block.address())
     tab.resize(390, 800)
-    tab.click("This is the worst: Sky")
+    tab.click("This is the worst: Chalk")
     tab.click("Next worst: Brick")
     block.rank(bo, [1, 0, 2])
     wait(3s)
     tab.click("Save ranking")
-    expect tab.is_visible("That goes, from worst to best: Moss, Brick, Sky.")
+    expect tab.is_visible("That goes, from worst to best: Moss, Brick, Chalk.")
     expect is_in_view(tab, css(".save-status"))
     expect bo.send(Server.rankings.mine(block.id))?.saved_by == "bo"
     tab.click("Save ranking")
@@ -150,10 +150,10 @@ test "a resident is asked before they leave a ranking that they haven't saved" w
   play(() => {
     block = opened()
     tab = block.resident("ann", 1).open_tab(block.address())
-    tab.click("This is the worst: Sky")
+    tab.click("This is the worst: Chalk")
     tab.click("Next worst: Brick")
     tab.click("Votes")  // A test's tab says no when it's asked.
-    expect tab.texts(css(".placed")) == ["Sky", "Brick", "Moss"]
+    expect tab.texts(css(".placed")) == ["Chalk", "Brick", "Moss"]
   })
 }
 
@@ -170,7 +170,7 @@ test "every way out of the screen asks just when there's a ranking to lose" with
     steps = each(0..=4)
     if steps >= 1 {
       if tab.is_visible("Start over") { tab.click("Start over") }
-      tab.click("This is the worst: Sky")
+      tab.click("This is the worst: Chalk")
     }
 
     if steps >= 2 { tab.click("Next worst: Brick") }

@@ -1,34 +1,19 @@
 // Where a result names its runner-up, and where it mustn't. Each answer was worked out by hand.
 import test_tabs { css }
 import server/scenarios { TestClient, checkpoint, kill, start, wait }
-import ../share/scheme { Design, Paints }
+import ../share/scheme { Paints }
 import ../share/veto { Ballot }
-import ./drafts
 import ./main { play }
-import ./roll
-import ./scenes { Block, mailed, only_email, opened, ranked, signed_in }
-import ./vote { Details }
+import ./scenes {
+  Block, brick, chalk, drafted_by, mailed, moss, only_email, opened, paints_of, ranked,
+  scheme_names, signed_in,
+}
 import ./votes
 
 with scenarios, test_tabs
 
-const brick: Size = 0
-const moss: Size = 1
-const chalk: Size = 2
-const names: List<Text> = ["Brick", "Moss", "Chalk"]
-
-// No two paints are alike, so that a wrong one shows.
-fn paints_of(scheme: Size) -> Paints {
-  Paints {
-    walls: "#a0000{scheme}",
-    base: "#b0000{scheme}",
-    trim: "#c0000{scheme}",
-    doors: "#d0000{scheme}",
-  }
-}
-
 fn swatches_of(scheme: Size) -> List<Text> {
-  Paints { walls, base, trim, doors } = paints_of(scheme)
+  Paints { walls, base, trim, doors } = paints_of(scheme_names[scheme])
   ["Walls {walls}", "Base {base}", "Trim {trim}", "Doors {doors}"]
 }
 
@@ -36,14 +21,7 @@ fn swatches_of(scheme: Size) -> List<Text> {
 fn opened_with(tie_order: List<Size>) -> Block {
   office = signed_in("admin")
   loop {
-    id = office.send(Server.drafts.create(Details { building: "Alder Court", message: "" }))
-    for scheme in veto.positions(tie_order.size) {
-      design = Design { name: names[scheme], description: "", paints: paints_of(scheme) }
-      office.send(Server.drafts.add_scheme(id, design))
-    }
-
-    office.send(Server.roll.add(id, "Flat 1..7"))
-    block = Block { office, id }
+    block = drafted_by(office, "Alder Court", schemes: tie_order.size, flats: 7)
     office.send(block.opening())
     if block.overview().poll?.tie_order == tie_order { return block }
   }
@@ -68,26 +46,26 @@ fn mailed_verdict() -> Text {
 
 fn expect_result(block: Block, resident: TestClient, winner: Size, second: Size, is_tied: Bool) {
   expect mailed_verdict()
-    == "Voting has closed at Alder Court. The winner is {names[winner]}. The runner-up is {names[second]}."
+    == "Voting has closed at Alder Court. The winner is {scheme_names[winner]}. The runner-up is {scheme_names[second]}."
   expect_shown(block, resident, winner, second, is_tied)
 }
 
 // Reads the home screen, the result's page and the notice, as a resident and as the office.
 fn expect_shown(block: Block, resident: TestClient, winner: Size, second: Size, is_tied: Bool) {
-  var words: List<Text> = ["The runner-up is {names[second]}."]
+  var words: List<Text> = ["The runner-up is {scheme_names[second]}."]
   if is_tied { words.push(picked) }
   for person in [resident, block.office] {
     tab = person.open_tab("/")
     expect tab.texts(css(".votes li:first-child p:not(.status-line)"))
-      == ["Winner: {names[winner]}", "Runner-up: {names[second]}"]
+      == ["Winner: {scheme_names[winner]}", "Runner-up: {scheme_names[second]}"]
 
     tab.visit(block.address())
-    expect tab.texts(css(".winner h2")) == [names[winner]]
+    expect tab.texts(css(".winner h2")) == [scheme_names[winner]]
     expect tab.texts(css(".winner + .runner-up p")) == words
     expect tab.texts(css(".runner-up .swatches span")) == swatches_of(second)
 
     tab.click("Print a notice")
-    expect tab.texts(css(".chosen")) == [names[winner]]
+    expect tab.texts(css(".chosen")) == [scheme_names[winner]]
     expect tab.texts(css(".paintwork + .runner-up p")) == words
     expect tab.texts(css(".runner-up .swatches span")) == swatches_of(second)
     tab.close()
@@ -199,7 +177,7 @@ test "with one or two rankings, a runner-up would give them away, so there's non
   set_time_limit(2m)
   play(() => {
     (block, ann) = ranked(List<Ballot>.filled(each(1, 2), [0, 1, 2]))
-    expect mailed_verdict().ends_with("The winner is Sky.")
+    expect mailed_verdict().ends_with("The winner is Chalk.")
     expect_no_runner_up(block, ann)
   })
 }

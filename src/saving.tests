@@ -4,21 +4,15 @@ import test_tabs { BrowserTab, css }
 import server/scenarios { TestClient, becomes_true, kill, start, wait }
 import ./main { play }
 import ./rankings
-import ./scenes { Block, drafted_by, is_in_view, look_away, signed_in }
+import ./scenes { Block, brick, chalk, is_in_view, look_away, moss, opened, scheme_names }
 
 with scenarios, test_tabs
-
-const schemes: [Str] = ["Chalk", "Moss", "Brick"]
-const chalk: Size = 0
-const moss: Size = 1
-const brick: Size = 2
 
 // Ann has the vote open on her phone. Bo lives with her.
 data Flat { block: Block, bo: TestClient, tab: BrowserTab }
 
 fn flat_with(ranking: [Size]) -> Flat {
-  block = drafted_by(signed_in("admin"), "Alder Court", schemes: schemes)
-  block.office.send(block.opening())
+  block = opened()
   (ann, bo) = block.couple()
   if not ranking.is_empty() { block.rank(ann, ranking) }
   tab = ann.open_tab(block.address())
@@ -28,8 +22,8 @@ fn flat_with(ranking: [Size]) -> Flat {
 
 fn Flat.arrange(self, worst_first: [Size]) {
   if @tab.is_visible("Start over") { @tab.click("Start over") }
-  @tab.click("This is the worst: {schemes[worst_first[0]]}")
-  @tab.click("Next worst: {schemes[worst_first[1]]}")
+  @tab.click("This is the worst: {scheme_names[worst_first[0]]}")
+  @tab.click("Next worst: {scheme_names[worst_first[1]]}")
 }
 
 fn Flat.save(self, worst_first: [Size]) {
@@ -39,7 +33,7 @@ fn Flat.save(self, worst_first: [Size]) {
 }
 
 fn Flat.on_screen(self) -> List<Size> {
-  @tab.texts(css(".placed")).map(name => schemes.find(name) else never)
+  @tab.texts(css(".placed")).map(name => scheme_names.find(name) else never)
 }
 
 fn Flat.on_server(self) -> List<Size> {
@@ -198,7 +192,7 @@ test "someone who leaves while saves wait, and comes back, has the last one" {
     flat.save([moss, chalk, brick])
     flat.tab.set_allowed(:dialogs, true)
     flat.tab.click("Votes")
-    flat.tab.set_network(:lost_request(3), only: "[1,0,2]")
+    flat.tab.set_network(:lost_request(3), only: "[{moss},{chalk},{brick}]")
     expect becomes_true(20s, () => flat.tab.is_visible("Join my household"))
     flat.tab.click("Alder Court")
     expect not becomes_true(

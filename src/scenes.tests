@@ -103,22 +103,33 @@ pub fn id_of(staff: TestClient, name: Str) -> Text {
 
 pub data Block { office: TestClient, id: Text }
 
-pub fn design(name: Str) -> Design {
-  paints = Paints { walls: "#a3b18a", base: "#588157", trim: "#ffffff", doors: "#344e41" }
-  Design { name, description: "", paints }
+// A scene's vote has the first few of these schemes, so each is always at the same position.
+pub const scheme_names: List<Text> = ["Brick", "Moss", "Chalk", "Sky"]
+pub const brick: Size = 0
+pub const moss: Size = 1
+pub const chalk: Size = 2
+pub const sky: Size = 3
+
+// No two are alike, so that a wrong one shows.
+pub table paints_of(name: Str) -> Paints {
+  "Brick" => Paints { walls: "#b5533c", base: "#7a3b2e", trim: "#f4ede4", doors: "#3d2b24" }
+  "Moss"  => Paints { walls: "#a3b18a", base: "#588157", trim: "#ffffff", doors: "#344e41" }
+  "Chalk" => Paints { walls: "#efece4", base: "#b8b2a4", trim: "#fbfaf7", doors: "#5b6770" }
+  "Sky"   => Paints { walls: "#a9cbe3", base: "#5f8bab", trim: "#f2f7fa", doors: "#22425c" }
+  else    => Paints { walls: "#999999", base: "#666666", trim: "#cccccc", doors: "#333333" }
 }
 
-pub fn drafted(building: Str = "Alder Court") -> Block { drafted_by(signed_in("admin"), building) }
+pub fn design(name: Str) -> Design { Design { name, description: "", paints: paints_of(name) } }
 
-// The schemes are at positions 0, 1 and 2.
-pub fn drafted_by(
-  office: TestClient,
-  building: Str,
-  schemes: [Str] = ["Brick", "Moss", "Sky"],
-) -> Block {
+pub fn drafted(building: Str = "Alder Court", schemes: Size = 3, flats: Int = 4) -> Block {
+  drafted_by(signed_in("admin"), building, schemes, flats)
+}
+
+// Signing in is slow, so a test that drafts many votes does that just once.
+pub fn drafted_by(office: TestClient, building: Str, schemes: Size, flats: Int) -> Block {
   id = office.send(Server.drafts.create(Details { building, message: "" }))
-  for name in schemes { office.send(Server.drafts.add_scheme(id, design(name))) }
-  office.send(Server.roll.add(id, "Flat 1..4"))
+  for name in scheme_names[..schemes] { office.send(Server.drafts.add_scheme(id, design(name))) }
+  office.send(Server.roll.add(id, "Flat 1..{flats}"))
   Block { office, id }
 }
 

@@ -24,12 +24,12 @@ test "the office closes, and a resident's screen turns into the result" with tes
     expect tab.is_visible("It outlasted the rest, with 77.8 of its 100 points left.")
     tab.click("Show exact figures")
     expect tab.is_visible("It outlasted the rest, with 77 7/9 of its 100 points left.")
-    expect tab.texts(css(".eliminations strong")) == ["Sky ran out", "Brick ran out", "Moss wins"]
+    expect tab.texts(css(".eliminations strong")) == ["Chalk ran out", "Brick ran out", "Moss wins"]
     expect tab.texts(css(".eliminations small")) == [
       "Vetoed by 3 households. Everyone had spent 33 1/3 points.",
       "Vetoed by 3 households. Everyone had spent 55 5/9 points.",
     ]
-    expect tab.texts(css(".own-ranking li")) == ["Sky", "Brick", "Moss"]
+    expect tab.texts(css(".own-ranking li")) == ["Chalk", "Brick", "Moss"]
     expect not tab.is_visible("Save ranking") and tab.is_visible("The office closed voting early.")
   })
 }
@@ -54,7 +54,7 @@ test "points are rounded, until a key or a finger asks for the exact figures" wi
   play(() => {
     tab = result_of([[0, 1, 2], [0, 1, 2], [1, 0, 2]])
     figures = css(".verdict, .eliminations small, .strokes li:last-child small, .spent")
-    expect tab.texts(css(".eliminations strong")) == ["Brick ran out", "Moss ran out", "Sky wins"]
+    expect tab.texts(css(".eliminations strong")) == ["Brick ran out", "Moss ran out", "Chalk wins"]
     expect tab.has_text(css(".rounding"), "Points are rounded to one decimal place.")
     expect tab.texts(figures) == [
       "It outlasted the rest, with 100.0 of its 100 points left.",
@@ -86,8 +86,8 @@ test "a tie for last survivor goes by the order that residents were shown" with 
     tab = result_of([[0, 1, 2], [0, 2, 1], [0, 1, 2], [0, 2, 1]])
     drawn = tab.texts(css(".tie-order li")).filter(name => name != "Brick")
     expect tab.texts(css(".eliminations strong"))
-      == ["Brick ran out", "Moss and Sky ran out together", "{drawn[0]} wins"]
-    expect tab.has_text(css(".verdict"), "Moss and Sky ran out together at the very end")
+      == ["Brick ran out", "Moss and Chalk ran out together", "{drawn[0]} wins"]
+    expect tab.has_text(css(".verdict"), "Moss and Chalk ran out together at the very end")
   })
 }
 
@@ -97,7 +97,7 @@ test "with one ranking, the office isn't shown or sent that household's order" w
     wait(61m)
     tab = block.office.open_tab(block.address())
     expect tab.texts(css(".eliminations li, .strokes li")) == []
-    expect tab.texts(css(".winner h2")) == ["Sky"] and not tab.received_text().contains("rounds")
+    expect tab.texts(css(".winner h2")) == ["Chalk"] and not tab.received_text().contains("rounds")
   })
 }
 
@@ -113,7 +113,7 @@ test "with two rankings, everyone gets the winner, the turnout and why, even in 
     for person in [copy block.office, ann, idle] {
       tab = person.open_tab(block.address())
       drawn = tab.texts(css(".tie-order li")).filter(name => name != "Brick")
-      expect tab.texts(css(".winner h2")) == [if is_tie { drawn[0] } else { "Sky" }]
+      expect tab.texts(css(".winner h2")) == [if is_tie { drawn[0] } else { "Chalk" }]
       expect tab.texts(css(".verdict")) == [too_few] and tab.is_visible("2 of 4 households ranked")
       expect not tab.screen().contains("points") and not tab.screen().contains("ran out")
       expect not tab.received_text().contains("finalists")
@@ -169,7 +169,7 @@ test "the home screen gives each vote's stage, closing time, turnout and winner"
     rows: List<Text> = [
       "Cedar Hall Open Closes Mar 3, 2027, 12:00 PM (in 2 days) 1 of 4 households ranked",
       "Birch Row Closed Mar 1, 2027, 10:00 AM 0 of 4 households ranked",
-      "Alder Court Closed Mar 1, 2027, 10:00 AM 2 of 4 households ranked Winner: Sky",
+      "Alder Court Closed Mar 1, 2027, 10:00 AM 2 of 4 households ranked Winner: Chalk",
     ]
     expect ann.open_tab("/").texts(css(".votes li")) == rows
     expect decided.office.open_tab("/").texts(css(".votes li"))
@@ -219,7 +219,7 @@ test "whichever of the office's tabs a link was copied from, a resident sees the
 test "the winner's paints can be read without a mouse" with test_tabs {
   play(() => {
     expect result_of([[0, 1, 2]]).texts(css(".winner .swatches span"))
-      == ["Walls #a3b18a", "Base #588157", "Trim #ffffff", "Doors #344e41"]
+      == ["Walls #efece4", "Base #b8b2a4", "Trim #fbfaf7", "Doors #5b6770"]
   })
 }
 
