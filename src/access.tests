@@ -6,7 +6,6 @@ import ./drafts
 import ./homes
 import ./main { play }
 import ./people
-import ./rankings
 import ./reset
 import ./roles { Role }
 import ./roll
@@ -46,13 +45,12 @@ test "while voting is open, nobody else can tell how a household ranked" with sc
     block = opened()
     ann = block.resident("ann", 1)
     (waiting, neighbor) = (block.resident("bo", 1), block.resident("cy", 2))
-    unranked = Seen<rankings.OwnRanking?>.of(none)
     outsiders = [copy block.office, waiting, copy neighbor, anonymous()]
     _ = worlds.secretly_either(
       owner: ann,
       outsiders: outsiders,
-      () => ann.post_call(Server.rankings.save(block.id, unranked, [0, 1, 2])),
-      () => ann.post_call(Server.rankings.save(block.id, unranked, [2, 0, 1])),
+      () => ann.post_call(block.saving([0, 1, 2])),
+      () => ann.post_call(block.saving([2, 0, 1])),
     )
 
     expect block.rank(neighbor, [0]) fails _
@@ -87,13 +85,12 @@ test "with one or two rankings, nobody else can tell more than the winner" with 
     block = opened()
     (ann, bo, cy) = (block.resident("ann", 1), block.resident("bo", 2), block.resident("cy", 3))
     if has_second { block.rank(bo, [0, 1, 2]) }
-    unranked = Seen<rankings.OwnRanking?>.of(none)
     outsiders = [copy block.office, bo, cy]
     _ = worlds.secretly_either(
       owner: ann,
       outsiders: outsiders,
-      () => ann.post_call(Server.rankings.save(block.id, unranked, [0, 1, 2])),
-      () => ann.post_call(Server.rankings.save(block.id, unranked, [1, 0, 2])),
+      () => ann.post_call(block.saving([0, 1, 2])),
+      () => ann.post_call(block.saving([1, 0, 2])),
     )
 
     wait(61m)
@@ -127,9 +124,8 @@ test "only the office can tell what a household's code is" with scenarios {
 }
 
 fn rank_both(block: Block, first: TestClient, second: TestClient) -> Reply {
-  unranked = Seen<rankings.OwnRanking?>.of(none)
-  _ = first.send(Server.rankings.save(block.id, unranked, [0, 1, 2]))
-  second.post_call(Server.rankings.save(block.id, unranked, [2, 0, 1]))
+  _ = first.send(block.saving([0, 1, 2]))
+  second.post_call(block.saving([2, 0, 1]))
 }
 
 // Has each outsider send the writes whose arguments two_worlds can't make up, in other buildings.
@@ -137,14 +133,13 @@ fn try_writes(outsiders: [TestClient]) {
   (draft, block, other) = (drafted("Birch Row"), opened("Cedar Hall"), opened("Dove Yard"))
   for flat in 1..=2 { block.rank(block.resident("cedar{flat}", flat), [0, 1, 2]) }
   (schemes, code) = (draft.overview().schemes, block.flat(3).code)
-  unranked = Seen<rankings.OwnRanking?>.of(none)
   since = checkpoint()
   anonymous().send(Server.reset.send_link("cedar1@example.com"))
   link = mailed_code("cedar1", since)
 
   for outsider in outsiders {
     _ = outsider.post_call(Server.homes.join(code))
-    _ = outsider.post_call(Server.rankings.save(block.id, unranked, [0, 1, 2]))
+    _ = outsider.post_call(block.saving([0, 1, 2]))
     _ = outsider.post_call(Server.reset.set_password(link, "another-password"))
   }
 
@@ -154,7 +149,7 @@ fn try_writes(outsiders: [TestClient]) {
     _ = outsider.post_call(Server.drafts.change_scheme(draft.id, schemes[1].id, renaming))
     _ = outsider.post_call(Server.drafts.remove_scheme(draft.id, Seen.of(schemes[0])))
     _ = outsider.post_call(draft.opening())
-    _ = outsider.post_call(Server.roll.reset(other.id, Seen.of(other.flat(4))))
+    _ = outsider.post_call(other.resetting(4))
     _ = outsider.post_call(block.closing())
   }
 }

@@ -2,8 +2,6 @@ import tasks
 import test_tabs { css }
 import server/scenarios { kill, start, wait }
 import ./main { play }
-import ./rankings
-import ./roll
 import ./scenes { a_week, look_away, opened, ranked }
 import ./votes
 
@@ -68,7 +66,7 @@ test "a ranking that races the closing is counted if, and only if, it's accepted
   play(() => {
     (block, _) = ranked([[0, 1, 2], [0, 1, 2], [0, 1, 2]])
     latecomer = block.resident("late", 4)
-    saving = Server.rankings.save(block.id, calls.Seen<rankings.OwnRanking?>.of(none), [2, 1, 0])
+    saving = block.saving([2, 1, 0])
     closing = block.closing()
     replies = simulate(only: [], () => tasks.map_index(2, at => {
       if at == 0 { latecomer.post_call(saving) } else { block.office.post_call(closing) }
@@ -86,7 +84,7 @@ test "a manager who is told that everyone has ranked doesn't shut out a househol
     tab = block.office.open_tab(block.address())
     tab.click("Close now")
     expect tab.has_text(css("dialog"), "Every household has ranked.")
-    block.office.send(Server.roll.reset(block.id, calls.Seen.of(block.flat(1))))
+    block.reset(1)
     look_away(tab, 73h)
     tab.click("Close and count")
     expect block.overview().stage is :open

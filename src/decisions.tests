@@ -5,10 +5,9 @@ import test_tabs { BrowserTab }
 import server/scenarios { wait }
 import ./drafts
 import ./main { play }
-import ./people
 import ./polls
 import ./roll
-import ./scenes { Block, a_week, design, drafted, id_of, look_away, ranked }
+import ./scenes { Block, a_week, design, drafted, look_away, ranked }
 import ./vote { Details }
 
 with scenarios, test_tabs
@@ -54,8 +53,8 @@ fn change_voting(block: Block, change: VotingChange) {
   match change {
     :postpone => office.send(Server.polls.postpone(id, block.closes_at() + 48h))
     :add => office.send(Server.roll.add(id, "Lodge"))
-    :reset => office.send(Server.roll.reset(id, Seen.of(block.flat(2))))
-    :disable => office.send(Server.people.set_disabled(id_of(office, "resident2"), true))
+    :reset => block.reset(2)
+    :disable => block.disable("resident2")
     :rank => block.rank(block.resident("late", 4), [2, 1, 0])
     :join => _ = block.resident("late", 4)
     :work_elsewhere => _ = drafted("Birch Row")
@@ -125,10 +124,7 @@ test "the manager's own changes don't count as unseen when they open or close" {
     tab.click("Open voting")
     tab.type("Voting closes", "2027-03-08T18:00")
     tab.click("Draw and open")
-    for flat in 1..=2 {
-      block.rank(block.resident("resident{flat}", flat), [0, 1, 2])
-    }
-
+    _ = block.with_rankings([[0, 1, 2], [0, 1, 2]])
     wait(5s)
     tab.click("Reset Flat 3")
     tab.click("Reset it")

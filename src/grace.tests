@@ -14,12 +14,6 @@ import ./votes
 
 with scenarios
 
-fn open_until(closes_at: Moment, building: Str = "Alder Court") -> Block {
-  block = drafted(building)
-  block.office.send(block.opening_until(closes_at))
-  block
-}
-
 // A call takes a moment to arrive, so this gives the time that went on the record.
 fn time_of_last_deed(block: Block, sent_at: Moment) -> Moment {
   (at, _) = block.office.send(Server.votes.deeds(block.id)).last() else panic("nothing was done")
@@ -29,17 +23,9 @@ fn time_of_last_deed(block: Block, sent_at: Moment) -> Moment {
 
 test "the office can't reset two of five households and close at once" {
   play(() => {
-    block = drafted()
-    block.office.send(Server.roll.add(block.id, "Flat 5"))
-    block.office.send(block.opening())
-    for flat in 1..=5 {
-      block.rank(block.resident("resident{flat}", flat), [0, 1, 2])
-    }
-
-    for flat in 1..=2 {
-      block.office.send(Server.roll.reset(block.id, Seen.of(block.flat(flat))))
-    }
-
+    block = drafted(flats: 5).open_until(Clock.now() + 1h)
+    _ = block.with_rankings(List.filled(5, [0, 1, 2]))
+    for flat in 1..=2 { block.reset(flat) }
     expect block.office.send(block.closing()) fails e and e.kind is :invalid
     wait(71h)
     expect block.overview().stage is :open
@@ -49,9 +35,9 @@ test "the office can't reset two of five households and close at once" {
 test "a reset in the last hour gives the household 72 hours, which outlast a restart" {
   play(() => {
     wait_until(utc("04-01 09:00"))
-    block = open_until(utc("04-09 18:00"))
+    block = drafted().open_until(utc("04-09 18:00"))
     block.rank(block.resident("squatter", 1), [2, 1, 0])
-    resetting = Server.roll.reset(block.id, Seen.of(block.flat(1)))
+    resetting = block.resetting(1)
     wait_until(utc("04-09 17:00"))
     block.office.send(resetting)
     closes_at = time_of_last_deed(block, utc("04-09 17:00")) + 72h
@@ -75,11 +61,8 @@ test "a reset in the last hour gives the household 72 hours, which outlast a res
 test "an addition long before closing moves nothing, but holds up closing early" {
   play(() => {
     wait_until(utc("04-01 09:00"))
-    block = open_until(utc("04-30 18:00"))
-    for flat in 1..=3 {
-      block.rank(block.resident("resident{flat}", flat), [0, 1, 2])
-    }
-
+    block = drafted().open_until(utc("04-30 18:00"))
+    _ = block.with_rankings(List.filled(3, [0, 1, 2]))
     wait_until(utc("04-01 10:00"))
     block.office.send(Server.roll.add(block.id, "Flat 5"))
     added_at = time_of_last_deed(block, utc("04-01 10:00"))
@@ -97,7 +80,8 @@ test "an addition long before closing moves nothing, but holds up closing early"
 test "disabling a resident and restoring them each start the 72 hours, in each of their votes" {
   play(() => {
     wait_until(utc("04-01 09:00"))
-    (soon, late) = (open_until(utc("04-09 18:00")), open_until(utc("04-30 18:00"), "Birch Row"))
+    soon = drafted().open_until(utc("04-09 18:00"))
+    late = drafted("Birch Row").open_until(utc("04-30 18:00"))
     for at, name in ["ann", "bo", "cy", "di"] {
       person = joined(name)
       for block in [soon, late] {
@@ -146,8 +130,7 @@ test "nothing else that the office does starts a wait" {
     _ = block.resident("waiting", 1)
     closes_at = block.closes_at() + if act is :postpone { 1h } else { 0h }
     match act {
-      :disable_someone_waiting =>
-        office.send(Server.people.set_disabled(id_of(office, "waiting"), true))
+      :disable_someone_waiting => block.disable("waiting")
       :restore_someone_who_isnt_disabled =>
         office.send(Server.people.set_disabled(id_of(office, "bo"), false))
       :refused_reset => {
@@ -168,7 +151,7 @@ test "nothing else that the office does starts a wait" {
 test "of a reset and an early closing at once, just one happens" {
   play(() => {
     (block, _) = ranked([[0, 1, 2], [0, 1, 2], [0, 1, 2]])
-    sent = [Server.roll.reset(block.id, Seen.of(block.flat(1))), block.closing()]
+    sent = [block.resetting(1), block.closing()]
     replies = simulate(only: [], () => tasks.map_index(2, at => block.office.post_call(sent[at])))
     vote = block.overview()
     expect (replies.map(reply => reply.status()), vote.ranked_count)
@@ -179,7 +162,7 @@ test "of a reset and an early closing at once, just one happens" {
 test "a reset in the last moment either keeps voting open or is refused" {
   play(() => {
     (block, _) = ranked([[0, 1, 2]])
-    resetting = Server.roll.reset(block.id, Seen.of(block.flat(1)))
+    resetting = block.resetting(1)
     wait_until(block.closes_at() - each(1s, 5ms, 1ms, 0ms))
     status = block.office.post_call(resetting).status()
     wait(1m)

@@ -1,9 +1,8 @@
-import calls { Seen }
+import calls
 import test_tabs { BrowserTab, css, open_blank_tab }
 import server/scenarios { anonymous, becomes_true, kill, start, wait }
 import ./drafts
 import ./main { play }
-import ./roll
 import ./scenes { Block, a_week, drafted, invited, opened, ranked, sign_in_by_form, signed_in, utc }
 import ./vote
 
@@ -72,7 +71,7 @@ test "the office prints for all, the unranked or its pick, and a reset changes a
     expect block.deeds() == [] and block.overview().grace_ends_at is none
 
     old_code = block.flat(3).code
-    colleague.send(Server.roll.reset(block.id, Seen.of(block.flat(3))))
+    colleague.send(block.resetting(3))
     expect becomes_true(3s, () => not tab.screen().contains(old_code))
     expect_letters(tab, block, [2, 3, 4])
   })

@@ -1,5 +1,5 @@
 // Who is sent a vote's reminders and its result, and when.
-import calls { Seen }
+import calls
 import test_tabs
 import server/scenarios { checkpoint, kill, set_peer, start, wait }
 import ./account
@@ -7,7 +7,6 @@ import ./homes
 import ./main { play }
 import ./people
 import ./polls
-import ./roll
 import ./scenes {
   Alder, alder_court, id_of, mailed, only_email, opened, ranked, utc, wait_for_mail_at,
 }
@@ -257,7 +256,7 @@ test "a reset that races a reminder puts it off only if it came first" {
     block = opened(lasting: 48h + 2s)
     _ = (block.resident("ann", 1), block.resident("bo", 2))
     (since, due_at) = (checkpoint(), block.closes_at() - 48h)
-    resetting = Server.roll.reset(block.id, Seen.of(block.flat(1)))
+    resetting = block.resetting(1)
     wait(due_at - Clock.now() - each(0ms, 50ms))
     simulate(only: [], () => {
       block.office.send(resetting)

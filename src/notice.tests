@@ -73,8 +73,7 @@ test "letters and then the notice give the time with its zone, and drop the seco
   play(() => {
     closes_at = utc("04-30 18:00") + 59s
     move_clock(closes_at - 1h - Clock.now())
-    block = drafted()
-    block.office.send(block.opening_until(closes_at))
+    block = drafted().open_until(closes_at)
     tab = open_blank_tab()
     tab.set_language(language)
     tab.set_time_zone(zone)

@@ -85,7 +85,7 @@ test "a disabled account is recorded in each open vote where it's a resident's, 
       _ = ann.send(Server.homes.join(code))
     }
 
-    alder.office.send(Server.people.set_disabled(id_of(alder.office, "ann"), true))
+    alder.disable("ann")
     expect alder.deeds() == [:disabled("Flat 2")] and birch.deeds() == [:disabled("Flat 3")]
     for block in [closed, waiting_in, elsewhere] { expect block.deeds().is_empty() }
   })

@@ -29,7 +29,7 @@ test "of two housemates who save at once, one is told about the other" {
     block = opened()
     (ann, bo) = block.couple()
     savers = [ann, bo]
-    saving = Server.rankings.save(block.id, Seen<OwnRanking?>.of(none), [0, 1, 2])
+    saving = block.saving([0, 1, 2])
     replies = tasks.map_index(2, at => savers[at].post_call(saving))
     expect replies.count(reply => reply.status() == 200) == 1
     expect replies.count(reply => reply.contains("changed_elsewhere")) == 1

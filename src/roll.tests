@@ -85,14 +85,11 @@ test "a household isn't reset if it has ranked since the office looked, or after
   play(() => {
     (block, _) = ranked([[0, 1, 2]])
     bo = block.resident("bo", 2)
-    late_reset = Server.roll.reset(block.id, Seen.of(block.flat(2)))
+    late_reset = block.resetting(2)
     block.rank(bo, [0, 1, 2])
     expect block.office.send(late_reset) fails e and e.code == "changed_elsewhere"
     wait(1h)
-    for change in [
-      Server.roll.reset(block.id, Seen.of(block.flat(2))),
-      Server.roll.add(block.id, "Lodge"),
-    ] {
+    for change in [block.resetting(2), Server.roll.add(block.id, "Lodge")] {
       expect block.office.send(change) fails e and e.message == "Voting has already closed."
     }
   })

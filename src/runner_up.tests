@@ -18,21 +18,13 @@ fn swatches_of(scheme: Size) -> List<Text> {
 }
 
 // The draw can't be chosen, so this opens votes until one has that tie order. The others stay open.
-fn opened_with(tie_order: List<Size>) -> Block {
+fn drawn_as(tie_order: List<Size>) -> Block {
   office = signed_in("admin")
   loop {
     block = drafted_by(office, "Alder Court", schemes: tie_order.size, flats: 7)
     office.send(block.opening())
     if block.overview().poll?.tie_order == tie_order { return block }
   }
-}
-
-// Each ballot is saved by the next flat. This also returns the first flat's resident.
-fn voted(ballots: List<Ballot>, tie_order: List<Size>) -> (Block, TestClient) {
-  block = opened_with(tie_order)
-  residents = List.filled_by(ballots.size, at => block.resident("resident{at + 1}", at + 1))
-  for at, ballot in ballots { block.rank(residents[at], ballot) }
-  (block, residents[0])
 }
 
 const picked = "The tie order picked the runner-up from schemes that lasted equally long."
@@ -87,10 +79,8 @@ fn expect_no_runner_up(block: Block, resident: TestClient) {
 test "the last scheme to run out is the runner-up, once voting has closed" {
   set_time_limit(2m)
   play(() => {
-    (block, ann) = voted(
-      [[brick, moss, chalk], [brick, moss, chalk], [moss, brick, chalk]],
-      [brick, chalk, moss],
-    )
+    (block, ann) = drawn_as([brick, chalk, moss])
+      .with_rankings([[brick, moss, chalk], [brick, moss, chalk], [moss, brick, chalk]])
 
     expect_no_runner_up(block, ann)
     expect_result(block, ann, chalk, moss, is_tied: false)
@@ -101,10 +91,12 @@ test "if two run out together behind the winner, the tie order picks one, and th
   set_time_limit(2m)
   play(() => {
     (tie_order, second) = each(([brick, chalk, moss], brick), ([chalk, moss, brick], moss))
-    (block, ann) = voted(
-      [[brick, moss, chalk], [brick, moss, chalk], [moss, brick, chalk], [moss, brick, chalk]],
-      tie_order,
-    )
+    (block, ann) = drawn_as(tie_order).with_rankings([
+      [brick, moss, chalk],
+      [brick, moss, chalk],
+      [moss, brick, chalk],
+      [moss, brick, chalk],
+    ])
 
     expect_result(block, ann, chalk, second, is_tied: true)
   })
@@ -113,10 +105,12 @@ test "if two run out together behind the winner, the tie order picks one, and th
 test "the loser of a tie for the win is the runner-up, which the tie order didn't pick" {
   set_time_limit(2m)
   play(() => {
-    (block, ann) = voted(
-      [[brick, moss, chalk], [brick, moss, chalk], [brick, chalk, moss], [brick, chalk, moss]],
+    (block, ann) = drawn_as([brick, chalk, moss]).with_rankings([
+      [brick, moss, chalk],
+      [brick, moss, chalk],
       [brick, chalk, moss],
-    )
+      [brick, chalk, moss],
+    ])
 
     expect_result(block, ann, chalk, moss, is_tied: false)
   })
@@ -125,10 +119,8 @@ test "the loser of a tie for the win is the runner-up, which the tie order didn'
 test "if all run out together, the tie order picks the winner and the runner-up" {
   set_time_limit(2m)
   play(() => {
-    (block, ann) = voted(
-      [[brick, moss, chalk], [moss, chalk, brick], [chalk, brick, moss]],
-      [moss, chalk, brick],
-    )
+    (block, ann) = drawn_as([moss, chalk, brick])
+      .with_rankings([[brick, moss, chalk], [moss, chalk, brick], [chalk, brick, moss]])
 
     expect_result(block, ann, moss, chalk, is_tied: true)
   })
@@ -140,7 +132,7 @@ test "the runner-up needn't be what would win without the winner" {
     ballots = List<Ballot>.filled(3, [brick, moss, chalk])
       + List<Ballot>.filled(2, [moss, brick, chalk])
       + List<Ballot>.filled(2, [chalk, moss, brick])
-    (block, ann) = voted(ballots, [brick, chalk, moss])
+    (block, ann) = drawn_as([brick, chalk, moss]).with_rankings(ballots)
     expect_result(block, ann, chalk, moss, is_tied: false)
   })
 }
@@ -149,10 +141,8 @@ test "the runner-up needn't be what would win without the winner" {
 test "a vote that had closed before the server started has its runner-up, and sends no new email" {
   set_time_limit(2m)
   play(() => {
-    (block, ann) = voted(
-      [[brick, moss, chalk], [brick, moss, chalk], [moss, brick, chalk]],
-      [brick, chalk, moss],
-    )
+    (block, ann) = drawn_as([brick, chalk, moss])
+      .with_rankings([[brick, moss, chalk], [brick, moss, chalk], [moss, brick, chalk]])
     wait(61m)
     kill()
     since = checkpoint()
@@ -166,7 +156,7 @@ test "a vote that had closed before the server started has its runner-up, and se
 test "a vote that nobody ranked in names no runner-up" {
   set_time_limit(2m)
   play(() => {
-    block = if each(false, true) { opened_with([moss, brick]) } else { opened() }
+    block = if each(false, true) { drawn_as([moss, brick]) } else { opened() }
     ann = block.resident("resident1", 1)
     expect mailed_verdict().ends_with("Nobody ranked, so no scheme was chosen.")
     expect_no_runner_up(block, ann)
@@ -191,7 +181,7 @@ test "of two schemes, the loser is the runner-up however few ranked, with no wor
     ]
 
     (ballots, winner, second) = choices[each(0, 1)]
-    (block, ann) = voted(ballots, [moss, brick])
+    (block, ann) = drawn_as([moss, brick]).with_rankings(ballots)
     expect ann.open_tab(block.address()).screen().contains("only the winner and the runner-up.")
     expect_result(block, ann, winner, second, is_tied: false)
     expect ann.open_tab(block.address()).texts(css(".verdict")) == [

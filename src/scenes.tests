@@ -10,14 +10,14 @@ import server/scenarios {
 }
 import ../share/joining { anyone_may_join }
 import ../share/scheme { Design, Paints }
-import ../share/veto { Tally }
+import ../share/veto { Ballot, Tally }
 import ./account
 import ./closing
 import ./drafts
 import ./homes
 import ./people
 import ./polls { Terms }
-import ./rankings
+import ./rankings { OwnRanking }
 import ./record { Deed }
 import ./reset
 import ./roles { Role }
@@ -137,20 +137,28 @@ pub fn drafted_by(office: TestClient, building: Str, schemes: Size, flats: Int) 
 pub const a_week = 24h * 7
 
 pub fn opened(building: Str = "Alder Court", lasting: Duration = 1h) -> Block {
-  block = drafted(building)
-  block.office.send(block.opening_until(Clock.now() + lasting))
-  block
+  drafted(building).open_until(Clock.now() + lasting)
 }
 
-// Each ballot is saved by the next flat. This also returns the first flat's resident.
-pub fn ranked(ballots: List<List<Size>>, lasting: Duration = 1h) -> (Block, TestClient) {
-  block = opened(lasting: lasting)
-  residents = List.filled_by(ballots.size, at => block.resident("resident{at + 1}", at + 1))
-  for at, ballot in ballots { block.rank(residents[at], ballot) }
-  (block, residents[0])
+// This also returns the first flat's resident.
+pub fn ranked(ballots: List<Ballot>, lasting: Duration = 1h) -> (Block, TestClient) {
+  opened(lasting: lasting).with_rankings(ballots)
 }
 
-// Voting lasts an hour.
+pub fn Block.open_until(self, closes_at: Moment) -> Block {
+  @office.send(@opening_until(closes_at))
+  self
+}
+
+// Each ballot is saved by the next flat, where resident1, resident2 and so on live. This also
+// returns the first of them.
+pub fn Block.with_rankings(self, ballots: List<Ballot>) -> (Block, TestClient) {
+  residents = List.filled_by(ballots.size, at => @resident("resident{at + 1}", at + 1))
+  for at, ballot in ballots { @rank(residents[at], ballot) }
+  (self, residents[0])
+}
+
+// These return a call, for a test to send when it likes. Voting lasts an hour.
 pub fn Block.opening(self) -> ExportCall<()> { @opening_until(Clock.now() + 1h) }
 
 pub fn Block.opening_until(self, closes_at: Moment) -> ExportCall<()> {
@@ -161,6 +169,15 @@ pub fn Block.opening_until(self, closes_at: Moment) -> ExportCall<()> {
 
 pub fn Block.closing(self) -> ExportCall<()> {
   Server.closing.close_early(@id, Seen.of(@overview().deed_count))
+}
+
+pub fn Block.resetting(self, flat: Int) -> ExportCall<()> {
+  Server.roll.reset(@id, Seen.of(@flat(flat)))
+}
+
+// This is for a household that hasn't ranked yet.
+pub fn Block.saving(self, worst_first: Ballot) -> ExportCall<OwnRanking> {
+  Server.rankings.save(@id, Seen<OwnRanking?>.of(none), worst_first)
 }
 
 pub fn Block.flat(self, number: Int) -> Entry {
@@ -202,7 +219,7 @@ pub fn Block.rank(self, resident: TestClient, worst_first: List<Size>) {
   _ = resident.send(Server.rankings.save(@id, seen, worst_first))
 }
 
-pub fn Block.reset(self, flat: Int) { @office.send(Server.roll.reset(@id, Seen.of(@flat(flat)))) }
+pub fn Block.reset(self, flat: Int) { @office.send(@resetting(flat)) }
 
 pub fn Block.disable(self, name: Str) {
   @office.send(Server.people.set_disabled(id_of(@office, name), true))
@@ -216,8 +233,7 @@ pub data Alder { block: Block, ann: TestClient, di: TestClient }
 
 pub fn alder_court() -> Alder {
   move_clock(utc("04-01 09:00") - Clock.now())
-  block = drafted()
-  block.office.send(block.opening_until(utc("04-30 18:00")))
+  block = drafted().open_until(utc("04-30 18:00"))
   (ann, _) = block.couple()
   (_, di) = (block.resident("cy", 1), block.resident("di", 2))
   block.rank(di, [0, 1, 2])

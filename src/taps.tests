@@ -49,8 +49,7 @@ test "two taps let in or turn away only the person who was chosen" {
 test "two clicks remove only the household that was chosen" {
   set_time_limit(2m)
   play(() => {
-    block = drafted()
-    block.office.send(Server.roll.add(block.id, "Flat 5"))
+    block = drafted(flats: 5)
     tab = block.office.open_tab("{block.address()}?section=households")
     press_twice(tab, "Remove Flat 2")
     agree_if_asked(tab, "Flat 2", "Remove it")
