@@ -146,17 +146,6 @@ test "a housemate's new ranking is shown before it can be replaced" with test_ta
   })
 }
 
-test "a resident is asked before they leave a ranking that they haven't saved" with test_tabs {
-  play(() => {
-    block = opened()
-    tab = block.resident("ann", 1).open_tab(block.address())
-    tab.click("This is the worst: Chalk")
-    tab.click("Next worst: Brick")
-    tab.click("Votes")  // A test's tab says no when it's asked.
-    expect tab.texts(css(".placed")) == ["Chalk", "Brick", "Moss"]
-  })
-}
-
 test "every way out of the screen asks just when there's a ranking to lose" with test_tabs {
   set_time_limit(2m)
   play(() => {
@@ -178,6 +167,9 @@ test "every way out of the screen asks just when there's a ranking to lose" with
     if steps == 4 { wait(61m) }
 
     placed = tab.texts(css(".placed"))
+    if steps == 2 { expect placed == ["Chalk", "Brick", "Moss"] }
+
+    // A test's tab says no when it's asked.
     way_out = each("Votes", "Your account", "Sign out", "back")
     if way_out == "back" { tab.back() } else { tab.click(way_out) }
     if steps is 1 | 2 {

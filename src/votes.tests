@@ -188,30 +188,28 @@ test "a visitor sees how the method works, and nothing of a vote" with test_tabs
   })
 }
 
-test "a resident who follows a link from the office's list of households still sees the record"
-    with test_tabs {
-  play(() => {
-    block = opened()
-    tab = block.resident("ann", 1).open_tab("{block.address()}?section=households")
-    expect tab.texts(css(".record span")) == ["Voting opened."]
-  })
-}
-
-test "whichever of the office's tabs a link was copied from, a resident sees the same"
+test "whichever of the office's tabs a link was copied from, a resident sees the same, with the record"
     with test_tabs {
   play(() => {
     (block, ann) = ranked([[0, 1, 2]])
-    if each(false, true) { wait(61m) }
+    resident = if each(false, true) { ann } else { block.resident("idle", 2) }
+    var record: List<Text> = ["Voting opened."]
+    if each(false, true) {
+      wait(61m)
+      record.push("Voting closed on time.")
+    }
+
     office = block.office.open_tab(block.address())
     links = office.texts(css("[role=tab]")).map(label => {
       office.click(label)
       office.address()
     })
 
-    expect Set.of(links).size > 1
+    expect Set.of(links).size > 1 and links.has("{block.address()}?section=households")
     for link in links {
-      expect ann.open_tab(link).texts(css("main"))
-        == ann.open_tab(block.address()).texts(css("main"))
+      tab = resident.open_tab(link)
+      expect tab.texts(css("main")) == resident.open_tab(block.address()).texts(css("main"))
+      expect tab.texts(css(".record span")) == record
     }
   })
 }
