@@ -1,8 +1,11 @@
 import tasks
 import test_tabs { css, open_tab }
-import server/scenarios { becomes_true, wait }
+import server/scenarios { becomes_true, checkpoint, wait }
 import ./main { play }
-import ./scenes { drafted, join_by_form, joined, opened, sign_in_by_form }
+import ./rankings
+import ./scenes {
+  brick, chalk, drafted, join_by_form, joined, look_away, mailed, moss, opened, sign_in_by_form,
+}
 import ./votes
 
 test "a letter's link leads a visitor through signing up or in to their vote"
@@ -101,6 +104,56 @@ test "the second person with a code sees nothing until they're let in" with scen
     ann.click("Remove bo@example.com")
     ann.click("Remove them")
     expect bo.send(Server.votes.list()).is_empty()
+  })
+}
+
+test "someone who is turned away can ask again, and reads no ranking until they're let in"
+    with scenarios, test_tabs {
+  play(() => {
+    block = opened()
+    (ann, bo) = (block.resident("ann", 1), block.resident("bo", 1))
+    block.rank(ann, [brick, moss, chalk])
+    (requests, ranking) = (Server.homes.my_requests(), Server.rankings.mine(block.id))
+    tab = ann.open_tab(block.address())
+    tab.click("Let in bo@example.com")
+    tab.click("Cancel")
+    expect bo.send(requests).size == 1 and bo.send(ranking) is none
+
+    tab.click("Turn away bo@example.com")
+    tab.click("Turn them away")
+    expect bo.send(requests).is_empty() and bo.send(ranking) is none
+
+    expect bo.send(Server.homes.join(block.flat(1).code)) is none
+    expect bo.send(requests).size == 1 and bo.send(ranking) is none
+
+    wait(3s)
+    tab.click("Let in bo@example.com")
+    tab.click("Let them in")
+    expect bo.send(ranking)?.worst_first == [brick, moss, chalk]
+  })
+}
+
+test "after closing, an unused code shows its first user the result, and the next one waits"
+    with scenarios, test_tabs {
+  play(() => {
+    block = drafted(flats: 2).open_until(Clock.now() + 1h)
+    _ = block.with_rankings([[chalk, moss, brick]])
+    closing = checkpoint()
+    wait(61m)
+    expect mailed(closing) == ["resident1"]
+
+    (di, ed) = (joined("di"), joined("ed"))
+    (since, joining) = (checkpoint(), Server.homes.join(block.flat(2).code))
+    expect di.send(joining) == block.id
+    tab = di.open_tab(block.address())
+    expect tab.texts(css(".winner h2")) == ["Brick"] and tab.is_visible("1 of 2 households ranked")
+    expect not tab.is_visible("Save ranking")
+    expect block.rank(di, [brick, moss, chalk]) fails e and e.message.contains("Voting has closed")
+
+    expect ed.send(joining) is none and ed.send(Server.homes.my_requests()).size == 1
+    expect ed.send(Server.votes.get(block.id)) fails e and e.kind is :not_found
+    look_away(tab, 1h)
+    expect mailed(since) == []
   })
 }
 

@@ -77,6 +77,17 @@ test "the office prints for all, the unranked or its pick, and a reset changes a
   })
 }
 
+test "once every household has ranked, there are no letters for those that haven't" with test_tabs {
+  play(() => {
+    block = drafted(flats: 2).open_until(Clock.now() + 1h)
+    _ = block.with_rankings([[0, 1, 2], [0, 1, 2]])
+    tab = block.office.open_tab("{block.address()}?section=households")
+    tab.click("Those that haven't ranked")
+    expect tab.is_visible("0 letters") and tab.is_visible("Every household has ranked.")
+    expect tab.count(css(".sheet")) == 0 and tab.is_disabled("Print")
+  })
+}
+
 test "a letter has the message, the paints, the closing time in the browser's zone and a link"
     with test_tabs {
   play(() => {

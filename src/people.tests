@@ -1,5 +1,5 @@
 import tasks
-import test_tabs { css }
+import test_tabs { css, open_tab }
 import server/scenarios { anonymous, checkpoint, wait }
 import ./homes
 import ./main { play }
@@ -8,7 +8,7 @@ import ./polls
 import ./rankings
 import ./reset
 import ./roles { Role }
-import ./scenes { a_week, id_of, invited, joined, mailed_code, opened, signed_in }
+import ./scenes { a_week, id_of, invited, joined, mailed_code, opened, sign_in_by_form, signed_in }
 import ./votes
 
 test "an admin invites someone as staff, demotes them, and disables them"
@@ -28,6 +28,32 @@ test "an admin invites someone as staff, demotes them, and disables them"
     expect ann.send(Server.people.list()) fails e and e.kind is :forbidden
     office.click("Disable ann@example.com")
     expect ann.send(Server.people.list()) fails e and e.kind is :signed_out
+  })
+}
+
+test "a deleted invitation's link is refused, and the address can be invited again"
+    with scenarios, test_tabs {
+  play(() => {
+    (admin, first) = (signed_in("admin"), checkpoint())
+    inviting = Server.people.invite("Flo", "flo@example.com", :manager)
+    admin.send(inviting)
+    tab = open_tab("/reset#{mailed_code("flo", first)}", browser: "Flo's")
+    office = admin.open_tab("/people")
+    office.click("Delete flo@example.com")
+    office.click("Delete it")
+    tab.type("Password", "a-password")
+    tab.click("Set password")
+    expect tab.screen().contains("This link has been used or has expired.")
+
+    second = checkpoint()
+    admin.send(inviting)
+    tab.visit("/reset#{mailed_code("flo", second)}")
+    tab.type("Password", "a-password")
+    tab.click("Set password")
+    tab.click("Sign in with it")
+    sign_in_by_form(tab, "flo", "a-password")
+    tab.click("People")
+    expect tab.texts(css("li small")) == ["admin", "manager"]
   })
 }
 

@@ -5,8 +5,8 @@ import ../share/scheme { Paints }
 import ../share/veto { Ballot }
 import ./main { play }
 import ./scenes {
-  Block, brick, chalk, drafted_by, mailed, moss, only_email, opened, paints_of, ranked,
-  scheme_names, signed_in,
+  Block, brick, chalk, drafted, drafted_by, mailed, moss, only_email, opened, paints_of, ranked,
+  scheme_names, signed_in, sky,
 }
 import ./votes
 
@@ -126,6 +126,29 @@ test "if all run out together, the tie order picks the winner and the runner-up"
   })
 }
 
+test "a tie earlier in the count doesn't make the runner-up a tied one" {
+  set_time_limit(2m)
+  play(() => {
+    ballots = List<Ballot>.filled(2, [brick, chalk, moss, sky])
+      + List<Ballot>.filled(2, [moss, sky, brick, chalk])
+      + List<Ballot>.filled(1, [chalk, brick, moss, sky])
+    (block, ann) = drafted(schemes: 4, flats: 5).open_until(Clock.now() + 1h).with_rankings(ballots)
+    expect_result(block, ann, sky, chalk, is_tied: false)
+
+    tab = ann.open_tab(block.address())
+    expect tab.texts(css(".eliminations strong, .eliminations small")) == [
+      "Brick and Moss ran out together",
+      "Vetoed by 4 households. Everyone had spent 50.0 points.",
+      "Chalk ran out",
+      "Vetoed by 3 households. Everyone had spent 66.7 points.",
+      "Sky wins",
+    ]
+    expect tab.is_visible("It outlasted the rest, with 66.7 of its 100 points left.")
+    tab.click("Show exact figures")
+    expect tab.is_visible("It outlasted the rest, with 66 2/3 of its 100 points left.")
+  })
+}
+
 test "the runner-up needn't be what would win without the winner" {
   set_time_limit(2m)
   play(() => {
@@ -187,5 +210,19 @@ test "of two schemes, the loser is the runner-up however few ranked, with no wor
     expect ann.open_tab(block.address()).texts(css(".verdict")) == [
       "Fewer than 3 households ranked, so only the winner and the runner-up are shown, since anything more could give a ranking away.",
     ]
+  })
+}
+
+test "of two schemes, three rankings give a timeline as well as the runner-up" {
+  set_time_limit(2m)
+  play(() => {
+    (block, ann) =
+      drawn_as([brick, moss]).with_rankings([[brick, moss], [brick, moss], [moss, brick]])
+    expect_result(block, ann, moss, brick, is_tied: false)
+
+    tab = ann.open_tab(block.address())
+    expect tab.texts(css(".eliminations strong, .eliminations small"))
+      == ["Brick ran out", "Vetoed by 2 households. Everyone had spent 50.0 points.", "Moss wins"]
+    expect tab.is_visible("It outlasted the rest, with 50.0 of its 100 points left.")
   })
 }

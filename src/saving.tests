@@ -4,7 +4,9 @@ import test_tabs { BrowserTab, css }
 import server/scenarios { TestClient, becomes_true, kill, start, wait }
 import ./main { play }
 import ./rankings
-import ./scenes { Block, brick, chalk, is_in_view, look_away, moss, opened, scheme_names }
+import ./scenes {
+  Block, brick, chalk, is_in_view, look_away, moss, opened, scheme_names, signed_in,
+}
 
 with scenarios, test_tabs
 
@@ -203,6 +205,32 @@ test "someone who leaves while saves wait, and comes back, has the last one" {
 
     flat.save([brick, chalk, moss])
     expect flat.on_server() == [brick, chalk, moss] and not flat.says_overtaken()
+  })
+}
+
+test "a save that waited through a reset is dropped, and doesn't hold up the next" {
+  play(() => {
+    flat = flat_with([brick, moss, chalk])
+    (block, tab) = (flat.block, flat.tab)
+    tab.set_network(:offline)
+    flat.save([chalk, moss, brick])
+    block.reset(1)
+    wait(each(1s, 2m))
+    tab.set_network(:ok)
+    wait(30s)
+    expect block.flat(1).progress is :not_joined and not flat.says_saved()
+
+    tab.click("Go to your votes")
+    tab.type("The code on your letter", block.flat(1).code)
+    tab.click("Join my household")
+    wait(5s)
+    expect tab.address() == block.address() and block.flat(1).progress is :joined
+    expect flat.on_screen() == [] and not flat.says_saved()
+
+    flat.save([moss, brick, chalk])
+    expect signed_in("ann").send(Server.rankings.mine(block.id))?.worst_first
+      == [moss, brick, chalk]
+    expect flat.says_saved()
   })
 }
 
