@@ -7,7 +7,9 @@ import ./main { play }
 import ./people
 import ./polls
 import ./roll
-import ./scenes { Block, a_week, drafted, id_of, joined, look_away, opened, ranked, utc, wait_until }
+import ./scenes {
+  Block, a_week, drafted, id_of, joined, look_away, opened, ranked, utc, wait_until,
+}
 import ./votes
 
 with scenarios

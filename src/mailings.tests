@@ -7,7 +7,9 @@ import ./homes
 import ./main { play }
 import ./people
 import ./polls
-import ./scenes { Alder, alder_court, id_of, mailed, only_email, opened, ranked, utc, wait_for_mail_at }
+import ./scenes {
+  Alder, alder_court, id_of, mailed, only_email, opened, ranked, utc, wait_for_mail_at,
+}
 import ./votes
 
 with scenarios

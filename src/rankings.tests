@@ -139,7 +139,7 @@ test "a housemate's new ranking is shown before it can be replaced" with test_ta
     wait(3s)
     tab.click("Save ranking")
     expect tab.is_visible("That goes, from worst to best: Moss, Brick, Chalk.")
-    expect is_in_view(tab, css(".save-status"))
+    expect is_in_view(tab, css(".last-saved"))
     expect bo.send(Server.rankings.mine(block.id))?.saved_by == "bo"
     tab.click("Save ranking")
     expect bo.send(Server.rankings.mine(block.id))?.worst_first == [2, 0, 1]

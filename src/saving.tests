@@ -241,7 +241,7 @@ test "on a phone, a save that waits is in view, and so is its refusal once votin
     wait(59m)
     flat.tab.set_network(:offline)
     flat.save([chalk, moss, brick])
-    expect is_in_view(flat.tab, css(".standing p"))
+    expect is_in_view(flat.tab, css(".save-state p"))
     flat.save([moss, chalk, brick])
     wait(70s)
     flat.tab.set_network(:ok)

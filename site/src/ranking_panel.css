@@ -23,8 +23,8 @@
 .prompt h2 { font-size: clamp(1.05rem, 4vw, 1.35rem) }
 
 /* This has its line even when it's empty, so that the schemes don't move as it appears. */
-.standing { grid-column: 1 / -1; min-height: 1lh; font-size: 0.85rem }
-.standing .status { display: flex; white-space: normal }
+.save-state { grid-column: 1 / -1; min-height: 1lh; font-size: 0.85rem }
+.save-state .status { display: flex; white-space: normal }
 
 /* What gets the focus isn't scrolled under the prompt. */
 .ranking :is(.gallery, aside) * { scroll-margin-top: 7.5rem }
@@ -34,4 +34,4 @@
 .gap { padding: 1.25rem; border: 1px dashed var(--input); color: var(--muted-foreground) }
 .place { padding: 0.4rem; background: var(--muted); font-weight: 600 }
 .placed { display: grid; grid-template-columns: 3.5rem 1fr; align-items: center; gap: 0.6rem; overflow-wrap: anywhere }
-.save-status { font-size: 0.85rem; scroll-margin-bottom: 10rem }
+.last-saved { font-size: 0.85rem; scroll-margin-bottom: 10rem }

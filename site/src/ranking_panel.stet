@@ -2,8 +2,6 @@
 // so there's no default order to sway them, and no mistaking which end is which.
 import icons { Icon }
 import locale
-import notices
-import router
 import extra/sortable { Sortable }
 import ../../share/scheme { Design, Scheme }
 import ../../share/turnout
@@ -11,65 +9,27 @@ import ../../share/veto
 import ../../src/rankings { OwnRanking }
 import ../../src/votes { Overview }
 import ./facade { Facade, SchemeCard }
-import ./saving
-
-// What the page says of the order on screen. Only the last two call it saved.
-type Standing = blank | changed | on_its_way | behind_a_save | in_doubt | just_saved | saved
+import ./saving { SaveState }
 
 pub view RankingPanel(vote: Overview, saved: OwnRanking?) {
-  live saver = saving.saver(vote.id, saved)
-  var edited: List<Size>? = none
-  live unedited = @saver.waiting else saved?.worst_first else []
-  live order = @edited else @unedited
+  live draft = saving.ranking_draft(vote.id, saved)
+  live order = @draft.order
   live unplaced = veto.positions(vote.schemes.size).filter(scheme => not @order.has(scheme))
-  live standing: Standing = if @saver.waiting is not none {
-    if @order == @unedited { :on_its_way } else { :behind_a_save }
-  } else if @saver.is_in_doubt {
-    :in_doubt
-  } else if @order != @unedited {
-    :changed
-  } else if @saver.is_own {
-    :just_saved
-  } else if saved is not none {
-    :saved
-  } else {
-    :blank
-  }
-
-  task keep_unsaved {
-    run while @standing is not :blank | :just_saved | :saved
-    restart on @standing
-
-    await router.ask_before_leaving(
-      if @standing is :changed {
-        "Your ranking isn't saved. Leave without it?"
-      } else {
-        "The server hasn't answered your last save, which may still count. Leave anyway?"
-      }
-    )
-  }
 
   // Once only one would be left, that's the best.
   fn pick(scheme: Size) {
     rest = @unplaced.filter(other => other != scheme)
-    @edited = if rest.size == 1 { @order + [scheme] + rest } else { @order + [scheme] }
+    @draft.arrange(if rest.size == 1 { @order + [scheme] + rest } else { @order + [scheme] })
   }
 
   action save() {
     overlap if running
 
-    // Stet leaves this up if the save that it stopped had been sent again after an outage.
-    for notice in notices.all {
-      if notice.kind is :changed_elsewhere { notice.choose(:dismiss) }
-    }
-
-    kept = await @saver.save(@order) catch refusal {
+    await @draft.save() catch refusal {
       // On a phone, what a housemate has saved may be far from the button.
-      if refusal.code == "changed_elsewhere" { Window.scroll_into_view("save-status") }
+      if saving.is_overtaken(refusal) { Window.scroll_into_view("last-saved") }
       fail refusal
     }
-
-    if kept == @edited { @edited = none }
   }
 
   <div class="ranking">
@@ -87,12 +47,12 @@ pub view RankingPanel(vote: Overview, saved: OwnRanking?) {
         </hgroup>
         <button
           class="primary"
-          disabled={not @unplaced.is_empty() or @standing is :on_its_way | :just_saved | :saved}
+          disabled={not @unplaced.is_empty() or not @draft.state.offers_save}
           on.click={save()}
         >
           "Save ranking"
         </button>
-        <StandingLine standing={@standing}/>
+        <SaveStateLine state={@draft.state}/>
       </div>
       <small class="muted">
         <Icon name={icons.lock}/>
@@ -115,17 +75,17 @@ pub view RankingPanel(vote: Overview, saved: OwnRanking?) {
     <aside class="card stack" aria-label="Your ranking">
       <h2>"Your ranking"</h2>
       <p class="end-label">"Worst: your veto starts here"</p>
-      <PlacedSchemes schemes={vote.schemes} order={@order} on.reorder={@edited = value}/>
+      <PlacedSchemes schemes={vote.schemes} order={@order} on.reorder={@draft.arrange(value)}/>
       if not @unplaced.is_empty() { <p class="gap">"{@unplaced.size} still to place"</p> }
       <p class="end-label">"Best: your veto never touches it"</p>
       if not @order.is_empty() {
-        <div><button class="ghost" on.click={@edited = List<Size>()}>"Start over"</button></div>
+        <div><button class="ghost" on.click={@draft.arrange([])}>"Start over"</button></div>
       }
-      <SaveStatus
+      <LastSaved
         schemes={vote.schemes}
         saved={saved}
-        standing={@standing}
-        on.discard={@edited = none}
+        state={@draft.state}
+        on.go_back={@draft.go_back_to_saved()}
       />
     </aside>
   </div>
@@ -181,9 +141,10 @@ view PlacedSchemes(schemes: List<Scheme>, order: List<Size>, on.reorder: List<Si
   </Sortable>
 }
 
-view StandingLine(standing: Standing) {
-  <div class="standing" role="status">
-    match standing {
+// What has become of the order on screen. This is beside Save, so it's always in view.
+view SaveStateLine(state: SaveState) {
+  <div class="save-state" role="status">
+    match state {
       :blank | :saved => {}
       :changed => <p class="status warning">"Not saved yet"</p>
       :on_its_way => <p class="status warning">
@@ -198,18 +159,19 @@ view StandingLine(standing: Standing) {
   </div>
 }
 
-// While there are changes, this spells out what's saved, which a housemate may have just replaced.
-view SaveStatus(schemes: List<Scheme>, saved: OwnRanking?, standing: Standing, on.discard) {
-  <div id="save-status" class="save-status" role="status">
-    if saved is some(ranking) and standing is :changed | :just_saved | :saved {
-      if standing is not :changed {
+// Who saved the household's ranking, and when. While there are changes, this spells it out too,
+// since a housemate may have just replaced it. It says nothing while a save could still do so.
+view LastSaved(schemes: List<Scheme>, saved: OwnRanking?, state: SaveState, on.go_back) {
+  <div id="last-saved" class="last-saved" role="status">
+    if saved is some(ranking) and (state.is_saved or state is :changed) {
+      if state.is_saved {
         <p class="status success">"Saved. You can change it until closing."</p>
       }
       <p class="muted">"Last saved by {ranking.saved_by}, {locale.date_time(ranking.saved_at)}."</p>
-      if standing is :changed {
+      if state is :changed {
         names = ranking.worst_first.map(scheme => schemes[scheme].design.name).join(", ")
         <p class="muted">"That goes, from worst to best: {names}."</p>
-        <button class="link" on.click={on.discard()}>"Go back to that"</button>
+        <button class="link" on.click={on.go_back()}>"Go back to that"</button>
       }
     }
   </div>
