@@ -21,8 +21,8 @@ h2 { font-size: 1.35rem }
 .status-line { display: flex; flex-wrap: wrap; align-items: center; gap: 0.25rem 0.6rem }
 .votes .stack { --gap: 0.4rem; overflow-wrap: anywhere }
 .message { max-width: 46rem; white-space: pre-line; overflow-wrap: anywhere }
-.notice { display: flex; flex-wrap: wrap; align-items: center; gap: 0.5rem }
-.notice p { flex: 1 1 20rem; overflow-wrap: anywhere }
+.join-request { display: flex; flex-wrap: wrap; align-items: center; gap: 0.5rem }
+.join-request p { flex: 1 1 20rem; overflow-wrap: anywhere }
 .own-ranking { gap: 0.5rem 1.5rem; padding: 0; list-style: decimal inside }
 .own-ranking li { margin: 0 }
 .own-account { display: flex; align-items: center; gap: 0.5rem; color: inherit; text-decoration: none }

@@ -93,14 +93,17 @@ test "the second person with a code sees nothing until they're let in" with scen
     tab = bo.open_tab("/")
     tab.type("The code on your letter", block.flat(1).code.lower_ascii().replace("-", " "))
     tab.click("Join my household")
-    expect tab.has_text(css(".notice"), "Flat 1, Alder Court")
+    expect tab.has_text(css(".join-request"), "Flat 1, Alder Court")
     expect bo.send(Server.votes.get(block.id)) fails e and e.kind is :not_found
     expect bo.send(Server.homes.mine(block.id)) is none
 
     wait(3s)
     ann.click("Let in bo@example.com")
     ann.click("Let them in")
-    expect becomes_true(5s, () => tab.is_visible("Alder Court") and tab.count(css(".notice")) == 0)
+    expect becomes_true(
+      5s,
+      () => tab.is_visible("Alder Court") and tab.count(css(".join-request")) == 0,
+    )
     ann.click("Remove bo@example.com")
     ann.click("Remove them")
     expect bo.send(Server.votes.list()).is_empty()

@@ -36,7 +36,7 @@ test "two taps let in or turn away only the person who was chosen" {
     press_twice(tab, "{verb} bo@example.com")
     agree_if_asked(tab, "bo@example.com", answer)
     expect block.flat(1).residents == if verb == "Let in" { "ann, bo" } else { "ann" }
-    expect tab.count(css(".notice")) == 1 and cy.send(Server.homes.my_requests()).size == 1
+    expect tab.count(css(".join-request")) == 1 and cy.send(Server.homes.my_requests()).size == 1
     expect cy.send(Server.rankings.mine(block.id)) is none
 
     wait(1s)
@@ -65,7 +65,7 @@ test "two clicks end only the wait that was chosen" {
     (ann, bo) = (alder.resident("ann", 1), alder.resident("bo", 1))
     for person in [ann, copy bo] { _ = person.send(Server.homes.join(birch.flat(1).code)) }
     tab = bo.open_tab("/")
-    press_twice(tab, css(".notice:first-of-type button"))
+    press_twice(tab, css(".join-request:first-of-type button"))
     agree_if_asked(tab, "Alder Court", "Withdraw my request")
     expect bo.send(Server.homes.my_requests()).map(request => request.building) == ["Birch Row"]
   })

@@ -15,8 +15,8 @@ import ./layout { Narrow }
 import ./letters_screen
 import ./method { Method }
 import ./notice_screen
+import ./password_screens
 import ./people_screen
-import ./reset_screens
 import ./sign_in { SignInForm }
 import ./vote_screen
 

@@ -21,7 +21,7 @@ view HomeScreen() at "/" in Shell {
       <button class="primary" on.click={@is_creating = true}>"New vote"</button>
     }
   </header>
-  for request in @requests { <WaitingNotice request={request}/> }
+  for request in @requests { <JoinRequest request={request}/> }
   if not @all_votes.is_empty() {
     <ul class="list votes">
       for vote in @all_votes { <VoteRow vote={vote}/> }
@@ -48,7 +48,8 @@ view VoteRow(vote: Overview) {
   </li>
 }
 
-view WaitingNotice(request: Request) {
+// A household that this person is waiting to be let into.
+view JoinRequest(request: Request) {
   action withdraw() {
     skip if running
 
@@ -58,7 +59,7 @@ view WaitingNotice(request: Request) {
     }
   }
 
-  <div class="alert warning notice">
+  <div class="alert warning join-request">
     <p>
       "Someone has already joined {request.household}, {request.building}. "
       "Ask them to let you in. If it's nobody you live with, tell the housing office."

@@ -29,7 +29,7 @@ pub view Doorbell(vote_id: Text, home: Home) {
   }
 
   for person in home.housemates if not person.is_let_in {
-    <div class="alert warning notice">
+    <div class="alert warning join-request">
       <p>
         "{person.name} ({person.email}) asks to join {home.name}. They could then see and change your ranking."
       </p>

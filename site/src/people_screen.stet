@@ -4,7 +4,7 @@ import widgets/dialog
 import ../../src/account
 import ../../src/people { Person }
 import ../../src/roles { Role }
-import ./grace_notice
+import ./grace_warning
 import ./layout { Field, Shell }
 
 // Not every button in the list asks first, and answering a question uncovers someone else's.
@@ -62,7 +62,7 @@ view PersonRow(person: Person, is_admin: Bool) {
     if buildings.is_empty()
         or await ask(
           "{verb} {person.name}?",
-          detail: "They're a resident in the vote at {locale.list(buildings)}. {grace_notice.text()}",
+          detail: "They're a resident in the vote at {locale.list(buildings)}. {grace_warning.text()}",
           accept: "{verb} them",
         ) {
       await Server.people.set_disabled(id, is_disabled)

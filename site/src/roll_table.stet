@@ -5,7 +5,7 @@ import extra/data_table { DataTable }
 import widgets/dialog
 import ../../src/roll { Entry }
 import ../../src/votes { Overview }
-import ./grace_notice
+import ./grace_warning
 import ./letters_screen
 
 pub view RollTable(vote: Overview) {
@@ -67,7 +67,7 @@ view EntryActions(vote: Overview, entry: Entry) {
   action reset() {
     skip if running
 
-    detail = "Its people and its ranking will be removed, and it will need a new letter. Residents will see that you did this. {grace_notice.text()}"
+    detail = "Its people and its ranking will be removed, and it will need a new letter. Residents will see that you did this. {grace_warning.text()}"
     if await dialog.confirm(
       "Reset {entry.name}?",
       detail: detail,
@@ -118,7 +118,7 @@ view AddDialog(vote: Overview, on.close) {
       <p class="muted">
         "A line such as “Flat 1..24” adds all 24. Each household gets one ranking."
       </p>
-      if vote.stage is :open { <p class="alert warning">{grace_notice.text()}</p> }
+      if vote.stage is :open { <p class="alert warning">{grace_warning.text()}</p> }
       <footer>
         <button class="primary">"Add to the list"</button>
         <button type="button" on.click={on.close()}>"Cancel"</button>

@@ -12,12 +12,12 @@ import ../../src/votes { Overview }
 import ./facade { Chip, SchemeCard }
 import ./housemates { Doorbell, Housemates }
 import ./layout { Shell }
-import ./notice_board { NoticeBoard }
 import ./office_actions { OfficeActions }
 import ./ranking_panel { RankingPanel }
 import ./result_panel { ResultPanel }
 import ./roll_table { RollTable }
 import ./scheme_editor { SchemeEditor }
+import ./tie_order_and_record { TieOrderAndRecord }
 
 table Section | label: Str {
   schemes     | "Colors"
@@ -53,9 +53,9 @@ view VoteScreen(id: Text, edit section: Section = :schemes) at "/votes/{id}" in 
     <RankingPanel vote={@vote} saved={@ranking}/>
   }
   if @vote.poll is some(poll) and (not @is_office or @section is :schemes) {
-    <NoticeBoard vote={@vote} poll={poll}>
+    <TieOrderAndRecord vote={@vote} poll={poll}>
       if @home is some(home) { <Housemates vote_id={id} home={home}/> }
-    </NoticeBoard>
+    </TieOrderAndRecord>
   }
 }
 

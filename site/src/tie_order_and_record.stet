@@ -5,7 +5,7 @@ import ../../src/vote { Poll }
 import ../../src/votes { Overview }
 import ./facade { Chip }
 
-pub view NoticeBoard(vote: Overview, poll: Poll, children: view()) {
+pub view TieOrderAndRecord(vote: Overview, poll: Poll, children: view()) {
   <div class="columns">
     children()
     <section class="stack">

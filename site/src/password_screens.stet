@@ -1,4 +1,6 @@
-// A form that asks for a link by email, and the form that a reset link or an invitation opens.
+// A form that asks for a link to choose a password, and the form that such a link or an invitation
+// opens. The word reset, in that link and in `Server.reset`, means a password's and not a
+// household's. It stays because links that have been sent have to work.
 import router
 import ../../src/reset
 import ./layout { Field, Narrow }
