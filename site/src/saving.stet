@@ -8,14 +8,15 @@ import ../../src/rankings { OwnRanking }
 
 // ## Whether the order on screen is saved
 
+// `Saves.state` says when each applies. Only the last two may be called saved.
 pub table SaveState | is_saved: Bool | offers_save: Bool | leaving_question: Str? {
-  blank         | false | false | none              // Nothing is placed, or saved.
-  changed       | false | true  | leave_unsaved     // It isn't what the server has.
-  on_its_way    | false | false | leave_unanswered  // Its save is waiting.
-  behind_a_save | false | true  | leave_unanswered  // Another order's save is waiting.
-  in_doubt      | false | true  | leave_unanswered  // A save got no answer.
-  just_saved    | true  | false | none              // This tab has saved it.
-  saved         | true  | false | none              // It was saved earlier, or elsewhere.
+  blank             | false          | false             | none
+  changed           | false          | true              | leave_unsaved
+  on_its_way        | false          | false             | leave_unanswered
+  behind_a_save     | false          | true              | leave_unanswered
+  in_doubt          | false          | true              | leave_unanswered
+  just_saved        | true           | false             | none
+  saved             | true           | false             | none
 }
 
 const leave_unsaved = "Your ranking isn't saved. Leave without it?"
