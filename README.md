@@ -17,7 +17,7 @@ During voting, the office can add a household that it forgot, but can't remove o
     ADMIN_EMAIL=you@example.com ADMIN_PASSWORD=… stet run --watch   # http://127.0.0.1:8081
     stet test
 
-Sign in as that admin to start a vote, and to invite managers at /people. Admins can demote or disable each other. `stet run` prints mail in place of sending it. Start reading at share/veto.stet (the count), share/runner_up.stet, src/state.stet (the rules) and src/access.stet. For email, src/mailings.stet says when, src/news.stet to whom and what, and src/vote_mail.stet sends it. site/src/saving.stet gets a press of Save to the server.
+Sign in as that admin to start a vote, and to invite managers at /people. Admins can demote or disable each other. `stet run` prints mail in place of sending it. Start reading at share/veto.stet (the count), share/runner_up.stet, src/state.stet (the rules) and src/access.stet. src/vote_mail/ has the emails about votes. site/src/saving.stet gets a press of Save to the server.
 
 ## The office is trusted
 No rule stops the office from doing these things, and the owner has chosen to trust it with them.
@@ -77,7 +77,7 @@ The owner knows of these, and has chosen to leave them.
 
 The last three cover every query but the office's list of people and the one that gives the site's address, and a test fails if a new one is left out. They don't cover timing, or what a result gives away, as when everyone agrees.
 
-**Proved of letters and email** (src/letters.stet, src/news.stet, src/closing.stet and src/privacy.stet):
+**Proved of letters and email** (src/letters.stet, src/vote_mail/contents.stet, src/closing.stet and src/privacy.stet):
 - The list that letters are printed from has every household of the vote, each with its own name and current code.
 - An email about a vote is made out to its account's own address, and never to a disabled account.
 - A reminder or a result is only made out to a resident of that vote who hasn't turned emails off. Turning them off doesn't stop word of a reset.

@@ -4,9 +4,9 @@ import server/backend { After, Staff, Tx }
 import ../share/scheme { Scheme, max_schemes, min_schemes }
 import ../share/veto
 import ./access
-import ./mailings
 import ./state { State }
 import ./vote { Details, Poll }
+import ./vote_mail/schedule
 
 const longest_vote = 24h * 366
 
@@ -53,7 +53,7 @@ Opening is backend.Change {
     // allow(slow-guard): This tests an order of at most 12 schemes, once for each vote.
     vote.poll = Poll { tie_order, opened_at: tx.now, closes_at: @closes_at }
     db.votes.put(@vote_id, vote)
-    mailings.plan_reminder(edit db, @vote_id, @closes_at, tx.now)
+    schedule.plan_reminder(edit db, @vote_id, @closes_at, tx.now)
   }
 }
 
@@ -73,7 +73,7 @@ pub fn move_closing(edit db: State, edit tx: Tx, id: Str, closes_at: Moment) {
   vote.poll = Poll { ..poll, closes_at }
   db.votes.put(id, vote)
   db.put_on_record(edit tx, id, :postponed(closes_at))
-  mailings.plan_reminder(edit db, id, closes_at, tx.now)
+  schedule.plan_reminder(edit db, id, closes_at, tx.now)
 }
 
 fn check_closing_time(closes_at: Moment, now: Moment) {

@@ -12,8 +12,6 @@ import ./account
 import ./homes { Home, Request }
 import ./household { Household, HouseholdKey, Ranking }
 import ./letters { Letter }
-import ./news
-import ./outbox { Owed }
 import ./people
 import ./rankings { OwnRanking }
 import ./record { Deed }
@@ -21,6 +19,8 @@ import ./roles { Role }
 import ./roll { Entry }
 import ./state { State }
 import ./vote { Outcome, Vote }
+import ./vote_mail/contents
+import ./vote_mail/outbox { Owed }
 import ./votes { Overview }
 
 type Answer<T> = replied(T) | refused(CallError) | failed(error.Error)
@@ -195,7 +195,7 @@ pub fn secrets_change_no_email(
 ) -> ProofOnly<Bool> fails nothing {
   claim result
 
-  before = news.email_for(db, accounts, now, owed)
+  before = contents.email_for(db, accounts, now, owed)
   if db.rankings.has(home) { db.rankings.put(home, Private(home.1, other_ranking)) }
   if db.households.get(home) is some(household) {
     db.households.put(home, Household { ..household, code: other_code })
@@ -212,6 +212,6 @@ pub fn secrets_change_no_email(
     db.votes.put(home.0, Vote { ..vote, outcome: Outcome { ..outcome, tally: other_tally } })
   }
 
-  after = news.email_for(db, accounts, now, owed)
+  after = contents.email_for(db, accounts, now, owed)
   proof_only(identical(before, after))
 }

@@ -8,9 +8,9 @@ import ./codes
 import ./grace
 import ./household { Household, HouseholdKey, MembershipKey }
 import ./household_names
-import ./outbox
 import ./record { RecordEntry }
 import ./state { State }
+import ./vote_mail/outbox
 
 pub type Progress = not_joined | joined | ranked
 

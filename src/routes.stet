@@ -7,14 +7,14 @@ import ./closing
 import ./drafts
 import ./homes
 import ./letters
-import ./mailings
 import ./people
 import ./polls
 import ./rankings
 import ./reset
 import ./roll
 import ./state { database }
-import ./vote_mail
+import ./vote_mail/schedule
+import ./vote_mail/sending
 import ./votes
 
 // To keep one user from filling the server, add `calls_per_tenant` (`stet doc OVERLOAD`).
@@ -41,8 +41,8 @@ pub fn add(edit router: backend.Router) {
   router.background(() => closing.close_on_time())
   router.background(() => account_mail.send_codes(database))
   router.background(() => account_mail.send_links(database))
-  router.background(() => mailings.queue_on_time())
-  router.background(() => vote_mail.send_owed())
+  router.background(() => schedule.queue_on_time())
+  router.background(() => sending.send_owed())
 }
 
 // Says who sent each request.

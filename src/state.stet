@@ -7,12 +7,12 @@ import server/store
 import ./household {
   Household, HouseholdIndexes, HouseholdKey, Membership, MembershipIndexes, MembershipKey, Ranking,
 }
-import ./mailing { Mailing, MailingIndexes }
 import ./record { Deed, RecordEntry }
 import ./record_rules
 import ./roles { Role }
 import ./rules
 import ./vote { Vote, VoteIndexes }
+import ./vote_mail/schedule { Mailing, MailingIndexes }
 
 // A form shows the message that follows each `where`.
 pub type UserName = Text
@@ -34,7 +34,7 @@ pub type State {
   // key as its household.
   pub record: store.Table<(Text, Text), RecordEntry> = store.Table(),
 
-  // By the vote's id.
+  // The next email that each vote has scheduled, by the vote's id.
   pub mailings: store.Table<Text, Mailing, store.InMemory, MailingIndexes> = store.Table(),
 
   // Who has turned reminders and results off, by user id.

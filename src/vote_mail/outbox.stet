@@ -15,7 +15,7 @@ pub Owed is Json { is_saved = true }
 pub data Outbox {}
 
 pub Outbox is jobs.Queue {
-  name = "vote_mail"
+  name = "vote_mail"  // Emails that are waiting are saved under this name.
   Value = Owed
 }
 

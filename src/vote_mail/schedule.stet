@@ -3,11 +3,26 @@
 import server/jobs
 import server/rules
 import server/saved_state { Tx }
-import ./mailing { Mailing }
+import server/store
+import ../state { database, State }
 import ./outbox
-import ./state { database, State }
 
 const reminder_lead = 48h
+
+// The next time that a vote writes to its residents, as it's saved in `State.mailings`. `nothing`
+// is for an open vote that has had its reminder, or is too short for one.
+pub type Mailing = reminder(at: Moment) | nothing | result(at: Moment)
+
+pub data MailingIndexes { due: store.Due }
+
+pub MailingIndexes is store.Indexes<Text, Mailing> {
+  fn add_keys(edit self, _vote_id: Text, mailing: Mailing) {
+    match mailing {
+      :reminder(at) | :result(at) => @due.add(at)
+      :nothing => {}
+    }
+  }
+}
 
 // Call this whenever a vote is given a closing time.
 pub fn plan_reminder(edit db: State, vote_id: Str, closes_at: Moment, now: Moment) {

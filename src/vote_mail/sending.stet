@@ -5,11 +5,11 @@ import zone { Zone }
 import server/backend
 import server/jobs { Queue }
 import server/mail
-import ../share/turnout
-import ./mail_settings { Mailer }
-import ./news { Email }
+import ../../share/turnout
+import ../mail_settings { Mailer }
+import ../state { database }
+import ./contents { Email }
 import ./outbox { Outbox, Owed }
-import ./state { database }
 
 // This runs until the server stops. With bad settings, which `account_mail.send_links` logs, the
 // emails wait for a start that has good ones.
@@ -19,7 +19,7 @@ pub fn send_owed() {
 }
 
 fn current_email(owed: Owed) -> Email? {
-  news.email_for(database.state(), database.members(), Clock.now(), owed)
+  contents.email_for(database.state(), database.members(), Clock.now(), owed)
 }
 
 // If this fails, it's called again, for three days.

@@ -2,15 +2,15 @@
 import calls
 import test_tabs
 import server/scenarios { checkpoint, kill, set_peer, start, wait }
-import ./account
-import ./homes
-import ./main { play }
-import ./people
-import ./polls
-import ./scenes {
+import ../account
+import ../homes
+import ../main { play }
+import ../people
+import ../polls
+import ../scenes {
   Alder, alder_court, id_of, mailed, only_email, opened, ranked, utc, wait_for_mail_at,
 }
-import ./votes
+import ../votes
 
 with scenarios
 

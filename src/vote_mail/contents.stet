@@ -1,11 +1,11 @@
 // Whether an email that's owed should still go, and what it tells. This is asked as it's sent,
 // which may be days after it was owed.
 import server/members { Members }
-import ./access
+import ../access
+import ../roles { Role }
+import ../state { State }
+import ../vote { Vote }
 import ./outbox { Owed }
-import ./roles { Role }
-import ./state { State }
-import ./vote { Vote }
 
 pub type Closing = ahead(at: Moment) | past(at: Moment)
 

@@ -1,8 +1,8 @@
 // Word of a household's reset, and how any email about a vote is sent.
 import server/scenarios { checkpoint, kill, listen_at, set_peer, start, wait, write }
-import ./main { play }
-import ./polls
-import ./scenes { Alder, alder_court, mailed, only_email, opened, utc, wait_for_mail_at }
+import ../main { play }
+import ../polls
+import ../scenes { Alder, alder_court, mailed, only_email, opened, utc, wait_for_mail_at }
 
 with scenarios
 
