@@ -1,5 +1,5 @@
 // Who may see and do what. Queries and mutations get their rows from these functions, and don't
-// test the user themselves.
+// test the user themselves. Only who may change whose account is elsewhere, in people.stet.
 import calls
 import server/backend { Staff, Tx, User }
 import server/private_rows
@@ -9,13 +9,15 @@ import ./roles { Role }
 import ./state { State }
 import ./vote { Vote }
 
-fn is_office(rank: Int) -> Bool { rank >= Role.manager.rank() }
+pub fn is_office(rank: Int) -> Bool { rank >= Role.manager.rank() }
+pub fn is_admin(rank: Int) -> Bool { rank >= Role.admin.rank() }
 
 fn may_see(db: State, user: User, vote_id: Str) -> Bool {
   is_office(user.role) or db.home_of(user.id, vote_id) is not none
 }
 
-// The same in the terms of NOTES.md, for the claims below.
+// The same in the terms of NOTES.md, for the claims below. It calls neither function above, or a
+// mistake there would change the rule along with the code.
 spec fn is_entitled(db: State, user: User, vote_id: Str) -> Bool {
   user.role >= Role.manager.rank() or db.memberships.row((user.id, vote_id))?.is_let_in == true
 }

@@ -2,8 +2,8 @@
 import calls
 import server/backend { Password, Session, Tx, User }
 import ../share/joining { anyone_may_join }
+import ./access
 import ./account_mail
-import ./roles { Role }
 import ./state { database, State }
 
 pub type UserName = state.UserName
@@ -12,8 +12,10 @@ pub fn name_of(db: State, user_id: Str) -> Text { db.names.get(user_id) else "" 
 
 export query my_name(user: User, db: State) -> Text { name_of(db, user.id) }
 
-export query is_staff(user: User) -> Bool { user.role >= Role.manager.rank() }
-export query is_admin(user: User) -> Bool { user.role >= Role.admin.rank() }
+// Staff is Stet's word for the office. This keeps it because its name is part of a route.
+export query is_staff(user: User) -> Bool { access.is_office(user.role) }
+
+export query is_admin(user: User) -> Bool { access.is_admin(user.role) }
 
 // These are for reminders and results. Word of a reset always goes.
 export query wants_emails(user: User, db: State) -> Bool { not db.unsubscribed.has(user.id) }

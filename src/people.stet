@@ -12,6 +12,7 @@ import ./account
 import ./account { UserName }
 import ./account_mail
 import ./grace
+import ./household { HouseholdKey }
 import ./roles
 import ./roles { Role }
 import ./state { database, State }
@@ -92,15 +93,28 @@ fn has_vote_under_way(db: State, person_id: Str) -> Bool {
   db.memberships.all().under(person_id).keys().any(key => db.votes.get(key.1)?.outcome is none)
 }
 
-// The buildings whose votes would wait if this person were disabled or restored now.
-export query voting_in(_: Staff, now: Now, db: State, id: Text) -> List<Text> {
-  // The proofs in privacy.stet can't follow a `filter` that reads `db`.
-  marked = db.memberships.all().under(id).keys().map(((_, vote_id)) => {
-    vote = db.votes.get(vote_id) else panic("a household's vote exists")
-    (Text(vote.details.building), vote.takes_rankings(now) and db.home_of(id, vote_id) is not none)
+// The households that someone could rank for now. `voting_in` warns the office by this list, and
+// `set_disabled` acts on it.
+//
+// The proofs in privacy.stet have to look inside it. They can't if it has claims, so those are on
+// `voting_households`, and nor can they follow a `filter` that reads `db`.
+fn voting_homes(db: State, person_id: Str, now: Moment) -> List<HouseholdKey> {
+  found = db.memberships.all().under(person_id).keys().map(((_, vote_id)) => {
+    if (try db.votes.get(vote_id)).takes_rankings(now) {
+      db.home_of(person_id, vote_id)
+    } else {
+      none
+    }
   })
 
-  marked.filter(((_, is_voting)) => is_voting).map(((building, _)) => building)
+  found.filter_map(home => home)
+}
+
+// The buildings whose votes would wait if this person were disabled or restored now.
+export query voting_in(_: Staff, now: Now, db: State, id: Text) -> List<Text> {
+  voting_homes(db, id, now).map(((vote_id, _)) => {
+    Text(db.votes.get(vote_id)?.details.building else panic("a household's vote exists"))
+  })
 }
 
 // For someone who has left. They're signed out and can't sign in, and their rows stay. That can
@@ -168,7 +182,7 @@ spec fn has_new_entry(
   }
 }
 
-// Each vote that someone could rank in now, with the name of their household there.
+// The vote's id and the household's name, for each of `voting_homes`.
 fn voting_households(db: State, person_id: Str, now: Moment) -> List<(Text, Text)> {
   claim every vote_id: Text {
     if db.home_of(person_id, vote_id) is some(home)
@@ -183,9 +197,16 @@ fn voting_households(db: State, person_id: Str, now: Moment) -> List<(Text, Text
     db.votes.row(found.0) is some(vote) and vote.takes_rankings(now)
   }
 
-  db.memberships.all().under(person_id).keys().filter_map(((_, vote_id)) => {
-    home = try db.home_of(person_id, vote_id)
-    if not (try db.votes.get(vote_id)).takes_rankings(now) { return none }
-    (vote_id, (try db.households.get(home)).name)
-  })
+  homes = voting_homes(db, person_id, now)
+
+  // This step saves the prover a long search.
+  prove every vote_id: Text {
+    if db.home_of(person_id, vote_id) is some(home)
+        and db.votes.row(vote_id) is some(vote)
+        and vote.takes_rankings(now) {
+      db.memberships.all().under(person_id).keys().has((person_id, vote_id)) and homes.has(home)
+    }
+  }
+
+  homes.filter_map(home => (home.0, (try db.households.get(home)).name))
 }

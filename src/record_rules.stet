@@ -83,15 +83,6 @@ fn residents(db: State, vote_id: Str, name: Str, accounts: Members) -> List<Memb
   db.residents_of(home).filter_map(person_id => accounts.get(person_id))
 }
 
-// Only a resident's account goes on the record as it's disabled. So anyone who came in already
-// disabled would be locked out with no entry.
-pub fn newcomers_can_sign_in(before: State, after: State, accounts: Members) -> Bool {
-  after.memberships.all_changes(before.memberships, (key, old_membership, new_membership) => {
-    is_newcomer = new_membership?.is_let_in == true and old_membership?.is_let_in != true
-    not is_newcomer or accounts.get(key.0)?.disabled != true
-  })
-}
-
 pub fn record_stays(before: State, after: State) -> Bool {
   after.record.all_old_rows(before.record, _ => false)
 }

@@ -1,7 +1,8 @@
 // What each of `State.rules` means. Each function compares the data before a change with the data
-// after it.
+// after it. They have their own tests of roles and times, and don't ask access.stet or grace.stet,
+// so that one slip can't change both the code and its check.
 import unicode
-import server/members { Members }
+import server/members { Member, Members }
 import server/private_rows
 import ../share/veto { Ballot }
 import ./household { HouseholdKey, max_households, max_people }
@@ -154,12 +155,28 @@ pub fn only_clears_households(before: State, after: State) -> Bool {
     and after.rankings.all_changes(before.rankings, (_, _, ranking) => ranking is none)
 }
 
-// That goes for whoever makes the change. `accounts` is as the change left it.
+// That goes for whoever makes the change.
 pub fn newcomers_hold_no_office(before: State, after: State, accounts: Members) -> Bool {
+  all_newcomers(before, after, accounts, account => account.role < Role.manager.rank())
+}
+
+// Only a resident's account goes on the record as it's disabled. So anyone who came in already
+// disabled would be locked out with no entry.
+pub fn newcomers_can_sign_in(before: State, after: State, accounts: Members) -> Bool {
+  all_newcomers(before, after, accounts, account => not account.disabled)
+}
+
+// Tests the account of everyone whom the change made a resident. `accounts` is as it left them.
+fn all_newcomers(
+  before: State,
+  after: State,
+  accounts: Members,
+  is_fit: fn(Member) -> Bool,
+) -> Bool {
   after.memberships.all_changes(before.memberships, (key, old_membership, new_membership) => {
     is_newcomer = new_membership?.is_let_in == true and old_membership?.is_let_in != true
     account = accounts.get(key.0) else return true
-    not is_newcomer or account.role < Role.manager.rank()
+    not is_newcomer or is_fit(account)
   })
 }
 

@@ -204,7 +204,7 @@ pub State is saved_state.Stored {
 
     tx.guard_rule(
       "nobody becomes a resident while their account is disabled",
-      record_rules.newcomers_can_sign_in(before, after, tx.members),
+      rules.newcomers_can_sign_in(before, after, tx.members),
     )
 
     kept_homes = tx.keeps_rule(
