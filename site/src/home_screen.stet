@@ -7,7 +7,7 @@ import ./details_forms { NewVoteDialog }
 import ./facade { Chip }
 import ./join_screen { JoinForm }
 import ./layout { Shell }
-import ./vote_screen { StatusLine }
+import ./status_line { StatusLine }
 
 view HomeScreen() at "/" in Shell {
   live all_votes = await Server.votes.list()

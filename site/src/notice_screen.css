@@ -10,7 +10,7 @@ h3 { font-size: 11.5pt }
 .paintwork :global(.swatches small) { font-size: inherit; font-weight: bold }
 
 .runner-up { display: flex; flex-wrap: wrap; align-items: center; gap: 1mm 5mm; padding-block: 2mm; border-block: 0.2mm solid }
-.runner-up > :first-child { flex: 1 1 90mm }
+.runner-up :global(.naming) { flex: 1 1 90mm }
 .runner-up :global(.swatches) { flex: 0 1 70mm; color: inherit; font-size: 9pt }
 .runner-up :global(.swatches i) { height: 5mm }
 .runner-up :global(.swatches small) { font-size: inherit }

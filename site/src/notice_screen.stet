@@ -1,12 +1,12 @@
 // A vote's result on one sheet, for the stairwell or the painter. It leaves out the office's
 // message and the schemes' descriptions, which could name someone.
-import ../../share/scheme { Design, Scheme }
+import ../../share/scheme { Scheme }
 import ../../share/turnout
 import ../../share/veto { Tally }
 import ../../src/votes { Overview }
 import ./facade { Facade, Swatches }
 import ./paper { Desk, PrintBar, Sheet }
-import ./result_panel
+import ./runner_up_panel { RunnerUpPanel }
 import ./timeline
 
 view NoticeScreen(id: Text) at "/votes/{id}/notice" in Desk {
@@ -35,9 +35,7 @@ view NoticeSheet(vote: Overview, closed_at: Moment, tally: Tally?) {
     } else {
       <p class="chosen">{turnout.nobody_ranked}</p>
     }
-    if vote.runner_up is some(second) {
-      <RunnerUpLine design={vote.schemes[second.scheme].design} is_tied={second.is_tied}/>
-    }
+    <RunnerUpPanel class="runner-up" vote={vote}/>
     <p class="turnout">
       "{turnout.in_words(vote.ranked_count, vote.household_count)}. "
       "Voting closed on {paper.written(closed_at)}."
@@ -48,21 +46,11 @@ view NoticeSheet(vote: Overview, closed_at: Moment, tally: Tally?) {
 
 fn has_long_list(schemes: [Scheme]) -> Bool { schemes.size > 6 }
 
-view RunnerUpLine(design: Design, is_tied: Bool) {
-  <div class="runner-up">
-    <div>
-      <p>"The runner-up is " <strong>{design.name}</strong> "."</p>
-      if is_tied { <p>{result_panel.tied_for_runner_up}</p> }
-    </div>
-    <Swatches paints={design.paints}/>
-  </div>
-}
-
 view RunningOut(schemes: List<Scheme>, tally: Tally) {
   <h3>"The order in which the schemes ran out"</h3>
   <ol class="running-out" class.many={has_long_list(schemes)}>
     for index, elimination in timeline.eliminations(tally) key index {
-      <li>{result_panel.ran_out(schemes, elimination)}</li>
+      <li>{timeline.ran_out(schemes, elimination)}</li>
     }
   </ol>
   <p class="tie">

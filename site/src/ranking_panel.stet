@@ -57,7 +57,7 @@ pub view RankingPanel(vote: Overview, saved: OwnRanking?) {
       <small class="muted">
         <Icon name={icons.lock}/>
         " Neither the office nor your neighbors can see your ranking. "
-        "If fewer than {turnout.fewest_for_timeline} households rank, the result shows only {turnout.named_if_few(vote.schemes.size)}. "
+        "{turnout.warning_of_no_timeline(vote.schemes.size)} "
         "A result names nobody, but it can still give something away, as when few rank or all agree."
       </small>
       <ul class="gallery">

@@ -19,6 +19,7 @@
   gap: 0.75rem 2rem;
   overflow-wrap: anywhere;
 }
+.runner-up :global(.tie-note) { color: var(--muted-foreground) }
 .runner-up :global(.swatches) { max-width: 18rem }
 
 .count { display: grid; gap: 2rem; align-items: start }

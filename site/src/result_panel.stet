@@ -1,11 +1,11 @@
 // A closed vote's winner and runner-up, and the timeline of how the others left.
-import locale
 import ../../share/scheme { Design, Scheme }
 import ../../share/turnout
 import ../../share/veto { Tally, full_stock }
 import ../../src/votes { Overview }
 import ./facade { Chip, Facade, Swatches }
 import ./replay { Replay }
+import ./runner_up_panel { RunnerUpPanel }
 import ./timeline { Elimination }
 
 // `tally` is none if too few ranked for it to be shown.
@@ -22,9 +22,7 @@ pub view ResultPanel(vote: Overview, tally: Tally?) {
   } else {
     <p class="card verdict">{turnout.nobody_ranked}</p>
   }
-  if vote.runner_up is some(second) {
-    <RunnerUpCard design={vote.schemes[second.scheme].design} is_tied={second.is_tied}/>
-  }
+  <RunnerUpPanel class="card runner-up" vote={vote}/>
   if tally is some(counted) {
     <Timeline schemes={vote.schemes} tally={counted} is_exact={edit @is_exact}/>
   }
@@ -42,24 +40,10 @@ view Winner(schemes: List<Scheme>, winner: Design, tally: Tally?, is_exact: Bool
         if tally is some(counted) {
           {verdict(schemes, counted, is_exact)}
         } else {
-          verb = if schemes.size == 2 { "are" } else { "is" }
-          "Fewer than {turnout.fewest_for_timeline} households ranked, so only {turnout.named_if_few(schemes.size)} {verb} shown, since anything more could give a ranking away."
+          {turnout.why_no_timeline(schemes.size)}
         }
       </p>
     </div>
-  </div>
-}
-
-pub const tied_for_runner_up =
-  "The tie order picked the runner-up from schemes that lasted equally long."
-
-view RunnerUpCard(design: Design, is_tied: Bool) {
-  <div class="card runner-up">
-    <div>
-      <p>"The runner-up is " <strong>{design.name}</strong> "."</p>
-      if is_tied { <p class="muted">{tied_for_runner_up}</p> }
-    </div>
-    <Swatches paints={design.paints}/>
   </div>
 }
 
@@ -96,7 +80,7 @@ view Timeline(schemes: List<Scheme>, tally: Tally, edit is_exact: Bool) {
 
 fn verdict(schemes: [Scheme], tally: Tally, is_exact: Bool) -> Text {
   if tally.finalists.size > 1 {
-    return "{names(schemes, tally.finalists)} ran out together at the very end, so the order drawn before voting decided."
+    return "{timeline.names(schemes, tally.finalists)} ran out together at the very end, so the order drawn before voting decided."
   }
 
   left = timeline.left(timeline.last_standing(tally), tally.winner)
@@ -105,19 +89,10 @@ fn verdict(schemes: [Scheme], tally: Tally, is_exact: Bool) -> Text {
 
 view EliminationStep(schemes: List<Scheme>, elimination: Elimination, is_exact: Bool) {
   <li>
-    <strong>{ran_out(schemes, elimination)}</strong>
+    <strong>{timeline.ran_out(schemes, elimination)}</strong>
     <small>
       "Vetoed by {elimination.households.with_noun("household", "households")}. "
       "Everyone had spent {elimination.spent.written(is_exact)} points."
     </small>
   </li>
-}
-
-pub fn ran_out(schemes: [Scheme], elimination: Elimination) -> Text {
-  who = names(schemes, elimination.schemes)
-  if elimination.schemes.size == 1 { "{who} ran out" } else { "{who} ran out together" }
-}
-
-fn names(schemes: [Scheme], positions: [Size]) -> Text {
-  locale.list(positions.map(position => Text(schemes[position].design.name)))
 }

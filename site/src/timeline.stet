@@ -1,5 +1,7 @@
-// Turns a tally into what the result's screen shows.
+// Turns a tally into what the result's page and the notice show.
+import locale
 import ../../share/fraction { Fraction }
+import ../../share/scheme { Scheme }
 import ../../share/veto { Round, Standing, Tally }
 
 // The schemes that ran out at one moment, and what each household had spent by then.
@@ -29,6 +31,15 @@ pub fn eliminations(tally: Tally) -> List<Elimination> {
     households = schemes.sum(scheme => round.vetoes[scheme])
     Elimination { schemes, spent: spent(round.end), households }
   })
+}
+
+pub fn ran_out(schemes: [Scheme], elimination: Elimination) -> Text {
+  who = names(schemes, elimination.schemes)
+  if elimination.schemes.size == 1 { "{who} ran out" } else { "{who} ran out together" }
+}
+
+pub fn names(schemes: [Scheme], positions: [Size]) -> Text {
+  locale.list(positions.map(position => Text(schemes[position].design.name)))
 }
 
 // The schemes in the order that they left, ending with the winner.

@@ -1,9 +1,6 @@
 // One vote, as the office or a resident sees it.
 import icons { Icon }
-import locale
-import widgets/relative_time { RelativeTime }
 import widgets/tabs
-import ../../share/turnout
 import ../../share/veto { Tally }
 import ../../src/account
 import ../../src/homes
@@ -17,6 +14,7 @@ import ./ranking_panel { RankingPanel }
 import ./result_panel { ResultPanel }
 import ./roll_table { RollTable }
 import ./scheme_editor { SchemeEditor }
+import ./status_line { StatusLine }
 import ./tie_order_and_record { TieOrderAndRecord }
 
 table Section | label: Str {
@@ -93,24 +91,4 @@ view Gallery(vote: Overview) {
   <ul class="gallery">
     for scheme in vote.schemes { <SchemeCard design={scheme.design}/> }
   </ul>
-}
-
-pub view StatusLine(vote: Overview) {
-  <p class="status-line">
-    if vote.closed_at is some(at) {
-      <span class="badge">"Closed"</span>
-      <span>{locale.date_time(at)}</span>
-    } else if vote.poll is some(poll) {
-      <span class="badge success">"Open"</span>
-      <span>
-        "Closes {locale.date_time(poll.closes_at)} (" <RelativeTime at={poll.closes_at}/> ")"
-      </span>
-    } else {
-      <span class="badge warning">"Draft"</span>
-      <span>"Only the office can see this."</span>
-    }
-    if vote.stage is not :draft {
-      <span class="turnout">{turnout.in_words(vote.ranked_count, vote.household_count)}</span>
-    }
-  </p>
 }
