@@ -1,6 +1,5 @@
 // Where a resident enters the code from their letter.
 import router
-import ../../share/joining { anyone_may_join }
 import ../../src/homes
 import ./layout { Field, Shell }
 
@@ -27,11 +26,7 @@ view JoinScreen() at "/join" in Shell {
 pub view LetterGreeting() {
   <h1>"Repainting by Veto"</h1>
   <p>
-    if anyone_may_join {
-      "To use your letter, create an account or sign in."
-    } else {
-      "To use your letter, sign in."
-    }
+    "To use your letter, create an account or sign in."
     if not router.fragment().is_empty() { " You won't need to type its code." }
   </p>
 }
