@@ -1,6 +1,6 @@
 @import "stet/look";
 
-/* The build works out the page's colors from this one. `stet doc PAGE-PARTS.look` has the other settings, and the classes. */
+/* The build works out the page's colors from this one. */
 @palette { color: #a8482a; gray: warm; buttons: ink }
 
 /* The page is plaster and ink, so that the schemes are the only strong colors on it. */

@@ -11,8 +11,8 @@ import ./roles { Role }
 import ./roll
 import ./scenes { Block, a_week, design, drafted, invited, joined, mailed_code, opened, signed_in }
 
-// This fails if a user can see or change what's another's, or use what's only for staff. It finds
-// each export by itself. What the app is meant to share is listed here.
+// This fails if a user can see or change what's another's, or use what's only for the office. It
+// finds each export by itself, and the list has those that are meant for everyone.
 test "each route keeps users apart" with scenarios {
   set_time_limit(5m)
   access_test.run(play, set_up_users, [
@@ -154,7 +154,7 @@ fn try_writes(outsiders: [TestClient]) {
   }
 }
 
-// List what a lower role may use after `except`, so that a route that's added later is refused too.
+// This lists what a manager may use, so that a route that's added later has to refuse them too.
 const only_for_admins = """
   /_calls/people/* except /_calls/people/list /_calls/people/invite /_calls/people/withdraw
   /_calls/people/set_disabled /_calls/people/voting_in

@@ -1,4 +1,4 @@
-// Joining, signing in, and a user's own account.
+// Signing up, signing in, and a user's own account.
 import server/backend { Password, Session, Tx, User }
 import ./access
 import ./account_mail
@@ -22,10 +22,9 @@ export mutation set_wants_emails(_: User, edit db: State, edit tx: Tx, is_wanted
   if is_wanted { db.unsubscribed.remove(tx.user_id) } else { db.unsubscribed.put(tx.user_id, ()) }
 }
 
-// The page calls this twice: the first call mails a code, and the second brings it. Without that, a
-// stranger could take someone's address, and be given their records by staff who go by it. The
-// function that's passed last runs in the transaction that adds the user. It can refuse them or
-// save rows.
+// Creates an account, which anyone may do. Joining a household is `homes.join`. The page calls this
+// twice: the first call mails a code, and the second brings it. Without that, a stranger could take
+// a neighbor's address, and be let in by a household that goes by it.
 export mutation join(
   edit session: Session,
   name: UserName,

@@ -7,7 +7,6 @@ import ./scenes { mailed, opened }
 // `stet eval src/main.stet` only looks for it here.
 pub fn play(scene: fn()) { scenarios.run(main, settings: scene_settings(), scene) }
 
-// Put any settings that the server needs here, as in "LIMIT=5".
 fn scene_settings() -> List<Text> {
   [
     "ADMIN_EMAIL=admin@example.com",

@@ -1,10 +1,10 @@
-// Each account has one role, which is saved as its rank (`user.role`). An export that takes `Staff`
-// in place of `User` refuses anyone whose rank is below the staff's.
+// Each account has one role, which is saved as its rank (`user.role`). Managers and admins are the
+// office, which Stet calls staff: an export that takes `Staff` refuses everyone else.
 import calls
 
 pub type Role = resident | manager | admin
 
-// The gap is for roles that you add later, since a saved rank can't change its meaning.
+// These numbers are saved with each account, so they can't change.
 pub table Role.rank(self) -> Int {
   :resident => 0
   :manager  => 1

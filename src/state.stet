@@ -19,7 +19,7 @@ pub type UserName = Text
   where not it.is_blank() and it.char_count() <= 100, "Enter a name of up to 100 characters."
 
 pub type State {
-  // By user id. Show these to others, and not email addresses.
+  // Each account's name, by user id.
   pub names: store.Table<Text, UserName> = store.Table(),
   pub votes: store.Table<Text, Vote, store.InMemory, VoteIndexes> = store.Table(),  // by id
   pub households: store.Table<HouseholdKey, Household, store.InMemory, HouseholdIndexes> =
@@ -78,7 +78,7 @@ pub const store_options: saved_state.Options = saved_state.Options {
     token_transport: :cookie,
     names: :confirmed_emails,
     // So that an admin who leaves can be removed by another. Any admin can then demote or disable
-    // the rest, so say that in your README.
+    // the rest.
     top_role: Role.admin.rank(),
   },
 }

@@ -1,5 +1,4 @@
-// The page. Each screen is a view with an address. To add one, write it in a file of its own and
-// import that file here.
+// The page. Each screen is a view with an address, and is only served if its file is imported here.
 import calls { CallError }
 import router
 import site
@@ -20,7 +19,7 @@ import ./people_screen
 import ./sign_in { SignInForm }
 import ./vote_screen
 
-// The page's settings, which an ordinary app leaves as they are.
+// Stet reads the page's settings from this. They're all the defaults.
 const config = site.Config {}
 
 // Rows move, so a tap can land on a button that wasn't aimed at. One tap therefore never lets

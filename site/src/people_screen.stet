@@ -1,4 +1,4 @@
-// The staff's list of accounts. For anyone else the query is refused, and they get the error page.
+// The office's list of accounts. Anyone else is refused, and gets the error page.
 import locale
 import widgets/dialog
 import ../../src/account
