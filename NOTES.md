@@ -6,7 +6,7 @@ The points under a rule say how the program keeps it today.
 Who sees and does what:
 - A visitor sees only how the method works. Someone with an account sees no vote until they're in one of its households.
 - A resident sees their vote's schemes, tie order, turnout, record and result, and their own household's people and ranking.
-- Only the office (managers and admins) sets up, changes, opens or closes a vote, except that a vote closes by itself on time. It sees each household's code, who has joined it and whether it has ranked, but never a ranking.
+- Only the office (managers and admins) sets up, opens, closes or changes a vote or its list of households, except that a vote closes by itself on time. It sees each household's code, who has joined it and whether it has ranked, but never a ranking.
 - An office account never joins a household, ranks or lets anyone in.
   - A manager who lives in the block uses a personal account.
   - Nobody is given an office role while they're in a household that's voting, or waiting to be. After closing they can be, and then see that vote as the office does. If they were waiting, they can't be let in until they're demoted, and a resident who tries is told why.

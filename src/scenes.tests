@@ -151,7 +151,8 @@ pub fn Block.with_rankings(self, ballots: List<Ballot>) -> (Block, TestClient) {
   (self, residents[0])
 }
 
-// These return a call, for a test to send when it likes. Voting lasts an hour.
+// From here to `saving`, each helper returns a call, for a test to send when it likes. With this
+// one, voting lasts an hour.
 pub fn Block.opening(self) -> ExportCall<()> { @opening_until(Clock.now() + 1h) }
 
 pub fn Block.opening_until(self, closes_at: Moment) -> ExportCall<()> {
